@@ -1,0 +1,34 @@
+# Notes
+
+## Open questions about the spec
+- **What if nobody said "just right"?** Then there's no average to compare with, so by the brief's rule nothing is suggested, even if every taster found the batch too sour. The app keeps that rule, and tells the cook plainly about such a complaint. Should it be suggested anyway?
+- **May the cook see results early?** The brief only keeps them from tasters. Here nobody sees them until the batch is closed, since a cook can hand in a card too, and since watching the figures move would give away each taster's card.
+- **What if opposite complaints both qualify,** such as too salty and not salty enough? Both are suggested, in order of cost, with a warning that the tasters are split.
+
+## Rules that must always hold
+Who may do what:
+- A **newcomer** has joined, and sees nothing of the kitchen until a cook lets them in.
+- A **taster** sees the recipes and batches, fills in their own cards, and sees the results of closed batches.
+- A **cook** does all that, and is the only one who can add or change a recipe, or open, change or close a batch. Cooks also invite tasters, let newcomers in, and see who has handed in a card.
+- The **head cook** is a cook who also gives out roles.
+
+Cards:
+- Nobody has more than one card for a batch.
+- A card has a mark from 1 to 9, and one answer each for salt, sourness, dill and texture.
+- Nobody can write, change or take back someone else's card.
+- Nobody sees a batch's results, or anything that's on someone else's card, until a cook closes it.
+- Once a batch is closed it stays closed, and neither it nor its cards ever change.
+- Tasters can't see what the cook changed in a batch until it's closed.
+- Results never say who wrote a card.
+
+Suggestions:
+- A complaint's cost is how much lower its tasters marked the batch, on average, than those who said "just right" about the same thing, times the share of all the cards that made it.
+- An adjustment is suggested exactly when at least three people made the complaint, and their average mark is below that of the people who said "just right".
+- The adjustment to try first is the suggested one that costs the most.
+
+## Other rules that a user would notice
+- Of two complaints that cost the same, the one that more people made comes first, and then the one that's earlier on the card.
+- Figures are compared exactly, and only rounded to be shown.
+- A taster can change or take back their card until the batch is closed.
+- A batch can be deleted only while it's open and has no cards, and a recipe only while it has no batches.
+- A recipe is a soup or a pickle, which decides the words for its texture, so that can't be changed later. No two recipes have the same name.
