@@ -1,0 +1,31 @@
+// The recipes that the kitchen is testing.
+import calls
+import unicode
+import server/backend { Staff, Tx, User }
+import ../share/dishes { Dish }
+import ./access
+import ./state { Recipe, State }
+
+pub type RecipeName = state.RecipeName
+
+pub data ListedRecipe { key id: Text, name: RecipeName, dish: Dish }
+
+export query list(user: User, db: State) -> List<ListedRecipe> {
+  access.recipes(db, user)
+    .map(((id, recipe)) => ListedRecipe { id, name: recipe.name, dish: recipe.dish })
+}
+
+// Returns the new recipe's id.
+export mutation add(_: Staff, edit db: State, edit tx: Tx, name: RecipeName, dish: Dish) -> Text {
+  id = tx.new_id()
+  check_name_is_free(db, id, name)
+  db.recipes.insert(id, Recipe { name, dish })
+  id
+}
+
+fn check_name_is_free(db: State, id: Str, name: Str) {
+  (holder_id, _) = db.recipes.find(it => it.name, unicode.name_key(name)) else return
+  if holder_id != id {
+    fail calls.invalid("There's already a recipe with that name.", field: "name")
+  }
+}
