@@ -3,13 +3,17 @@
 
 // The gaps are for roles that are added later, since a saved rank can't change its meaning.
 pub table Role | rank: Int | label: Str {
-  taster       | 0         | "Taster"
+  newcomer     | 0         | "Newcomer"  // Everyone who joins starts here, until a cook lets them in.
+  taster       | 2         | "Taster"
   cook         | 4         | "Cook"
   head_cook    | 6         | "Head cook"
 }
 
 pub fn with_rank(rank: Int) -> Role {
-  Role.all.filter(role => role.rank <= rank).max_by(role => role.rank) else :taster
+  Role.all.filter(role => role.rank <= rank).max_by(role => role.rank) else :newcomer
 }
 
 pub fn Role.is_cook(self) -> Bool { @rank >= Role.cook.rank }
+
+// The code of the refusal that a newcomer gets, by which the page knows to show the waiting room.
+pub const waiting_code = "waiting_to_be_let_in"

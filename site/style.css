@@ -24,3 +24,6 @@ fieldset[name=code] { display: contents }
   padding: 0;
   list-style: none;
 }
+
+.person { display: inline-flex; align-items: center; gap: 0.6rem }
+.row-actions { display: flex; justify-content: end; align-items: center; gap: 0.25rem }

@@ -33,23 +33,31 @@ test "only staff can tell what a member's email address is" with scenarios {
 }
 
 // List what a lower role may use after `except`, so that a route that's added later is refused too.
-const only_for_admins = """
+const only_for_head_cooks = """
   /_calls/people/* except /_calls/people/list /_calls/people/invite /_calls/people/withdraw
-  /_calls/people/set_disabled
+  /_calls/people/set_disabled /_calls/people/let_in
+  """
+
+const not_for_newcomers = """
+  /_calls/* except /_calls/account/* /_calls/reset/* /_calls/session /_calls/sign_out
   """
 
 // This is called for each of two users, on one server. If the test can't make an export work, it
 // prints a line to add here, and a release waits for that.
 fn set_up_users(name: Str) -> Customer {
-  (user, signed_out, admin) = (joined(name), joined("old-{name}"), signed_in("admin"))
+  ((taster, _), (cook, _)) = (invited(name), invited("cook-{name}", :cook))
+  (newcomer, signed_out, admin) = (joined("new-{name}"), joined("old-{name}"), signed_in("admin"))
   expect signed_out.post("/_calls/sign_out", "").status() == 204
-  ((clerk, _), (leaver, leaver_id)) =
-    (invited("clerk-{name}", :cook), invited("left-{name}", :cook))
+  (leaver, leaver_id) = invited("left-{name}", :cook)
   Customer {
-    people: [user],
-    staff: [copy admin, copy clerk],  // They may see every user's data.
+    people: [taster],
+    staff: [copy admin, copy cook],
     staff_only: ["/_calls/people/*", "/_calls/recipes/add"],
-    refused: [(signed_out, "/_calls/account/me"), (clerk, only_for_admins)],
+    refused: [
+      (signed_out, "/_calls/account/me"),
+      (newcomer, not_for_newcomers),
+      (cook, only_for_head_cooks),
+    ],
     leavers: [(leaver, admin.new_call(Server.people.set_disabled(leaver_id, true)))],
   }
 }

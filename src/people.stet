@@ -3,6 +3,8 @@
 //
 // Nothing here sets a password or an address, since whoever can do that can sign in as anyone, and
 // read what's private to them. People choose their own passwords, by a link that's mailed to them.
+import calls
+import fields
 import server/backend { After, Staff, Tx }
 import server/members
 import server/password_reset
@@ -33,6 +35,8 @@ pub data Person {
   is_disabled: Bool,
   may_change: Bool,
 }
+
+pub Person is fields.Fields
 
 export query list(staff: Staff) -> List<Person> {
   database.members().list().items.map(member => Person {
@@ -65,6 +69,14 @@ Invitation is backend.Change {
     member = password_reset.invite(edit tx, @email, members.as_staff(staff), database)
     members.set_role(edit tx, member.id, @role.rank, members.as_staff(staff), database)
     db.names.put(member.id, @name)
+  }
+}
+
+// Makes a newcomer a taster. Anyone else keeps their role, since the screen may be out of date.
+export mutation let_in(staff: Staff, edit _db: State, edit tx: Tx, id: Text) {
+  member = tx.members.get(id) else fail calls.not_found("That account no longer exists.")
+  if roles.with_rank(member.role) is :newcomer {
+    members.set_role(edit tx, id, Role.taster.rank, members.as_staff(staff), database)
   }
 }
 

@@ -1,10 +1,11 @@
-import test_tabs { open_tab }
-import server/scenarios { TestClient, anonymous, checkpoint }
-import ./account { email_of, mailed_code, signed_in }
+import test_tabs { css, in_row }
+import server/scenarios { TestClient, anonymous, becomes_true, checkpoint }
+import ./account { email_of, joined, mailed_code, signed_in }
 import ./main { play }
 import ./people
 import ./reset
 import ../share/roles { Role }
+import ./recipes
 
 // Returns someone whom the admin has invited, and their account's id.
 pub fn invited(name: Str, role: Role = :taster) -> (TestClient, Text) {
@@ -24,17 +25,20 @@ test "the head cook invites someone as a cook, demotes them, and disables them"
   play(() => {
     (office, since) = (signed_in("admin").open_tab("/"), checkpoint())
     office.click("People")
+    office.click("Invite someone")
     office.type("Their name", "ann")
     office.type("Their email", "ann@example.com")
     office.type("Their role", "cook")
-    office.click("Invite")
+    office.click("Send the invitation")
     anonymous().send(Server.reset.set_password(mailed_code("ann", since), "a-password"))
 
     ann = signed_in("ann")
     expect ann.send(Server.people.list()).size == 2
-    office.click("Make ann@example.com taster")
+    office.click("Change ann@example.com")
+    office.click("Make taster")
     expect ann.send(Server.people.list()) fails e and e.kind is :forbidden
-    office.click("Disable ann@example.com")
+    office.click("Change ann@example.com")
+    office.click("Disable")
     expect ann.send(Server.people.list()) fails e and e.kind is :signed_out
   })
 }
@@ -56,5 +60,28 @@ test "a head cook can disable another, even the first, but not themselves" with 
     ann.send(Server.people.set_disabled(id_of(ann, "admin"), true))
     expect first.send(Server.people.list()) fails e and e.kind is :signed_out
     expect ann.send(Server.people.set_disabled(ann_id, true)) fails e and e.kind is :forbidden
+  })
+}
+
+test "a newcomer waits outside until a cook lets them in" with scenarios, test_tabs {
+  play(() => {
+    ((cook, _), ola) = (invited("Halina", :cook), joined("Ola"))
+    tab = ola.open_tab("/")
+    expect tab.is_visible("You're nearly in")
+    expect ola.send(Server.recipes.list()) fails e and e.kind is :forbidden
+    expect ola.send(Server.people.let_in(id_of(cook, "Ola"))) fails e and e.kind is :forbidden
+
+    office = cook.open_tab("/people")
+    office.click("Let Ola in")
+    expect office.is_visible(in_row("Ola", css("td", text: "Taster")))
+    expect becomes_true(20s, () => tab.is_visible("Recipes"))
+  })
+}
+
+test "a late Let in doesn't demote someone who has become a cook" with scenarios {
+  play(() => {
+    (halina, id) = invited("Halina", :cook)
+    signed_in("admin").send(Server.people.let_in(id))
+    expect halina.send(Server.account.me()).role is :cook
   })
 }

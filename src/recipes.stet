@@ -11,7 +11,7 @@ pub type RecipeName = state.RecipeName
 pub data ListedRecipe { key id: Text, name: RecipeName, dish: Dish }
 
 export query list(user: User, db: State) -> List<ListedRecipe> {
-  access.recipes(db, user)
+  access.recipes(db, access.viewer(user))
     .map(((id, recipe)) => ListedRecipe { id, name: recipe.name, dish: recipe.dish })
 }
 

@@ -2,6 +2,7 @@
 // import that file here.
 import calls { CallError }
 import site
+import ../../share/roles
 import ./layout { Layout, Porch }
 import ./account_screen
 import ./people_screen
@@ -19,9 +20,21 @@ view ErrorPage(error: CallError) at else in Layout {
   <Porch>
     if error.kind is :signed_out and not Server.session_ended {
       <SignInForm/>
+    } else if error.code == roles.waiting_code {
+      <WaitingRoom/>
     } else {
       <h1>{error.message}</h1>
       <a href="/">"Back to the kitchen"</a>
     }
   </Porch>
+}
+
+view WaitingRoom() {
+  task live { await Server.follow_changes() }
+
+  <div class="card stack">
+    <h1>"You're nearly in"</h1>
+    <p>"Tell the cook that you've joined. This page will open as soon as they let you in."</p>
+    <div class="row"><button on.click={Server.sign_out("/")}>"Sign out"</button></div>
+  </div>
 }

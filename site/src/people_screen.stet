@@ -1,4 +1,10 @@
-// The staff's list of accounts. For anyone else the query is refused, and they get the error page.
+// The cooks' list of accounts. For anyone else the query is refused, and they get the error page.
+import avatar { Avatar }
+import icons { Icon }
+import extra/data_table
+import widgets/dialog
+import widgets/menus
+import widgets/toasts
 import ../../share/roles { Role }
 import ../../src/account
 import ../../src/people { Person }
@@ -7,71 +13,113 @@ import ./layout { Field, Shell }
 view PeopleScreen() at "/people" in Shell {
   live everyone = await Server.people.list()
   live me = await Server.account.me()
-  live is_admin = @me.role is :head_cook
+  live gives_roles = @me.role is :head_cook
+  live columns = [
+    data_table.column("name", "Name"),
+    data_table.column("email", "Email"),
+    data_table.column("role", "Role"),
+    data_table.actions_column("Actions", width: 140),
+  ]
+  live table = data_table.table(@everyone, person => person.id, @columns, default_sort: "role,name")
+  var is_inviting = false
 
   <title>"People"</title>
-  <h1>"People"</h1>
-  <ul class="list">
-    for person in @everyone { <PersonRow person={person} is_admin={@is_admin}/> }
-  </ul>
-  <h2>"Invite someone"</h2>
-  <form
-    class="card"
-    on.submit={
-      await Server.people.invite(form)
-      form.reset()
+  <header>
+    <hgroup>
+      <h1>"People"</h1>
+      <p>"Invite your tasters, or send them this site's address and let them in when they join."</p>
+    </hgroup>
+    <button class="primary" on.click={@is_inviting = true}>
+      <Icon name={icons.mail}/>"Invite someone"
+    </button>
+  </header>
+  <data_table.Table table={@table} label="People">
+    view cell(person, field) {
+      match field {
+        "name" => <span class="person">
+          <Avatar name={person.name} aria-hidden="true"/>{person.name}
+        </span>
+        "email" => "{person.email}"
+        "role" => <Standing person={person}/>
+        else => if person.may_change { <Actions person={person} gives_roles={@gives_roles}/> }
+      }
     }
-  >
-    <Field label="Their name" name="name" required autocomplete="off"/>
-    <Field label="Their email" name="email" type="email" required autocomplete="off"/>
-    <label>
-      "Their role"
-      <select name="role">
-        for role in Role.all.filter(it => @is_admin or it is :taster) key role {
-          <option value={role}>{role.name}</option>
-        }
-      </select>
-    </label>
-    if @is_admin {
-      <p class="muted">"An admin can demote or disable any other admin, including you."</p>
-    }
-    <button class="primary">"Invite"</button>
-  </form>
+  </data_table.Table>
+  <data_table.Footer table={@table}/>
+  if @is_inviting {
+    <InviteDialog gives_roles={@gives_roles} on.close={@is_inviting = false}/>
+  }
 }
 
-view PersonRow(person: Person, is_admin: Bool) {
-  <li tabindex="-1">
-    <div>
-      "{person.name} ({person.email})"
-      <small>
-        {person.role.name}
-        if person.is_invited { ", invited" }
-      </small>
-    </div>
-    if person.may_change {
-      for role in Role.all.filter(it => is_admin and it != person.role) key role {
-        <button
-          aria-label="Make {person.email} {role.name}"
-          on.click={await Server.people.set_role(person.id, role)}
-        >
-          "Make {role.name}"
-        </button>
-      }
-      verb = if person.is_disabled { "Enable" } else { "Disable" }
+view Standing(person: Person) {
+  {person.role.label}
+  if person.is_disabled { " " <span class="badge danger">"Disabled"</span> }
+  if person.is_invited { " " <span class="badge">"Invited"</span> }
+}
+
+view Actions(person: Person, gives_roles: Bool) {
+  <div class="row-actions">
+    if person.role is :newcomer and not person.is_disabled {
       <button
-        aria-label="{verb} {person.email}"
+        class="small"
+        aria-label="Let {person.name} in"
+        on.click={await Server.people.let_in(person.id)}
+      >
+        "Let in"
+      </button>
+    }
+    <menus.Menu class="ghost icon small" aria-label="Change {person.email}">
+      view label() { <Icon name={icons.ellipsis}/> }
+      for role in offered_roles(gives_roles) if gives_roles and role != person.role key role {
+        <menus.MenuItem on.click={await Server.people.set_role(person.id, role)}>
+          "Make {role.label.lower_ascii()}"
+        </menus.MenuItem>
+      }
+      <menus.MenuItem
         on.click={await Server.people.set_disabled(person.id, not person.is_disabled)}
       >
-        {verb}
-      </button>
+        if person.is_disabled { "Enable" } else { "Disable" }
+      </menus.MenuItem>
       if person.is_invited {
-        <button
-          aria-label="Delete {person.email}"
-          on.click={await Server.people.withdraw(person.id)}
-        >
-          "Delete"
-        </button>
+        <menus.MenuItem on.click={await Server.people.withdraw(person.id)}>
+          "Withdraw the invitation"
+        </menus.MenuItem>
       }
-    }
-  </li>
+    </menus.Menu>
+  </div>
+}
+
+fn offered_roles(gives_roles: Bool) -> List<Role> {
+  if gives_roles { [:taster, :cook, :head_cook] } else { [:taster] }
+}
+
+view InviteDialog(gives_roles: Bool, on.close) {
+  <dialog.Dialog aria-label="Invite someone" on.close={on.close()}>
+    <form
+      on.submit={
+        await Server.people.invite(form)
+        toasts.show("The invitation is on its way.", kind: :success)
+        await on.close()
+      }
+    >
+      <h2>"Invite someone"</h2>
+      <Field label="Their name" name="name" required autocomplete="off" autofocus/>
+      <Field label="Their email" name="email" type="email" required autocomplete="off"/>
+      <label>
+        "Their role"
+        <select name="role">
+          for role in offered_roles(gives_roles) key role {
+            <option value={role}>{role.label}</option>
+          }
+        </select>
+      </label>
+      if gives_roles {
+        <p class="muted">"A head cook can demote or disable any other, including you."</p>
+      }
+      <footer>
+        <button class="primary">"Send the invitation"</button>
+        <button type="button" on.click={on.close()}>"Cancel"</button>
+      </footer>
+    </form>
+  </dialog.Dialog>
 }
