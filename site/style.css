@@ -27,3 +27,15 @@ fieldset[name=code] { display: contents }
 
 .person { display: inline-flex; align-items: center; gap: 0.6rem }
 .row-actions { display: flex; justify-content: end; align-items: center; gap: 0.25rem }
+
+/* A tile's title is a link that covers the whole tile. */
+.tile { position: relative; display: flex; flex-direction: column; gap: 1rem }
+.tile:hover { border-color: var(--primary) }
+.tile :is(h2, h3) { font-size: 1.2rem }
+.tile :is(h2, h3) a { color: inherit; text-decoration: none }
+.tile :is(h2, h3) a::after { content: ""; position: absolute; inset: 0 }
+
+.titled { display: flex; align-items: center; gap: 0.9rem; min-width: 0 }
+.titled > * { min-width: 0; overflow-wrap: anywhere }
+.slim { max-width: 36rem }
+.written { white-space: pre-line; overflow-wrap: anywhere }

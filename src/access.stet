@@ -1,9 +1,10 @@
 // Who may see and do what. Queries and mutations get their rows from these functions, and don't
 // test the user themselves. An export that's only for cooks says so by taking `Staff`.
-import calls
+import calls { CallError }
 import server/backend { Staff, User }
+import ../share/dishes { Dish }
 import ../share/roles { Role }
-import ./state { Recipe, State }
+import ./state { Batch, Plan, Recipe, RecipeName, State }
 
 // Someone who has been let into the kitchen. Only this module can make one, so an export can't skip
 // the check, or ask as someone else.
@@ -22,9 +23,74 @@ pub fn viewer(user: User) -> Viewer {
   Viewer { id: user.id, is_cook: user.role >= Role.cook.rank }
 }
 
-pub fn check_head_cook(cook: Staff) {
-  if cook.role < Role.head_cook.rank { fail calls.forbidden("Only the head cook can give roles.") }
+pub fn cook(staff: Staff) -> Viewer { Viewer { id: staff.id, is_cook: true } }
+
+pub fn check_head_cook(staff: Staff) {
+  if staff.role < Role.head_cook.rank { fail calls.forbidden("Only the head cook can give roles.") }
 }
 
-// Every recipe, with its id.
-pub fn recipes(db: State, _viewer: Viewer) -> List<(Text, Recipe)> { db.recipes.all().to_list() }
+// ## Recipes
+// Everyone in the kitchen sees all of them.
+
+pub data ShownRecipe { key id: Text, name: RecipeName, dish: Dish }
+
+fn show_recipe(id: Str, saved: Recipe) -> ShownRecipe {
+  ShownRecipe { id, name: saved.name, dish: saved.dish }
+}
+
+pub fn recipes(db: State, _viewer: Viewer) -> List<ShownRecipe> {
+  db.recipes.all().map(row => show_recipe(row.key(), row.value()))
+}
+
+pub fn recipe(db: State, _viewer: Viewer, id: Str) -> ShownRecipe {
+  show_recipe(id, db.recipes.get(id) else fail no_such_recipe())
+}
+
+pub fn no_such_recipe() -> CallError {
+  calls.not_found("There's no such recipe. It may have been deleted.")
+}
+
+// ## Batches
+
+// `plan` is none if the viewer may not see it yet.
+pub data ShownBatch {
+  key id: Text,
+  recipe: ShownRecipe,
+  number: Int,
+  plan: Plan?,
+  opened_at: Moment,
+  closed_at: Moment?,
+}
+
+fn show_batch(db: State, asker: Viewer, id: Str, saved: Batch) -> ShownBatch {
+  // Knowing that there's less vinegar this time would sway a taster.
+  claim if succeeds {
+    (result.plan is none) == (saved.closed_at is none and not asker.is_cook)
+  }
+
+  may_see_plan = asker.is_cook or saved.closed_at is not none
+  ShownBatch {
+    id,
+    recipe: recipe(db, asker, saved.recipe_id),
+    number: saved.number,
+    plan: if may_see_plan { saved.plan } else { none },
+    opened_at: saved.opened_at,
+    closed_at: saved.closed_at,
+  }
+}
+
+pub fn batch(db: State, asker: Viewer, id: Str) -> ShownBatch {
+  show_batch(db, asker, id, saved_batch(db, id))
+}
+
+// Newest first.
+pub fn open_batches(db: State, asker: Viewer) -> List<ShownBatch> {
+  rows = db.batches.all_by(it => it.open_since).reversed().to_list()
+  rows.map(((id, saved)) => show_batch(db, asker, id, saved))
+}
+
+pub fn batch_to_change(db: State, _cook: Staff, id: Str) -> Batch { saved_batch(db, id) }
+
+fn saved_batch(db: State, id: Str) -> Batch {
+  db.batches.get(id) else fail calls.not_found("There's no such batch. It may have been deleted.")
+}

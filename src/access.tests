@@ -2,8 +2,10 @@ import server/access_test { Customer }
 import server/scenarios { anonymous }
 import server/two_worlds
 import ./account { joined, signed_in }
+import ./kitchen { open_batch }
 import ./main { play }
 import ./people { invited }
+import ./recipes
 
 // This fails if a user can see or change what's another's, or use what's only for staff. It finds
 // each export by itself. What the whole kitchen is meant to share is listed here.
@@ -13,6 +15,7 @@ test "each route keeps users apart" with scenarios {
     :shared("/_calls/account/join"),
     :shared("/_calls/reset/*"),
     :shared_reply("/_calls/recipes/list"),
+    :shared("/_calls/batches/one /_calls/batches/open_ones"),
   ])
 }
 
@@ -32,6 +35,12 @@ test "only staff can tell what a member's email address is" with scenarios {
   })
 }
 
+const only_for_cooks: List<Text> = [
+  "/_calls/people/*",
+  "/_calls/recipes/* except /_calls/recipes/list",
+  "/_calls/batches/* except /_calls/batches/one /_calls/batches/open_ones",
+]
+
 // List what a lower role may use after `except`, so that a route that's added later is refused too.
 const only_for_head_cooks = """
   /_calls/people/* except /_calls/people/list /_calls/people/invite /_calls/people/withdraw
@@ -49,10 +58,11 @@ fn set_up_users(name: Str) -> Customer {
   (newcomer, signed_out, admin) = (joined("new-{name}"), joined("old-{name}"), signed_in("admin"))
   expect signed_out.post("/_calls/sign_out", "").status() == 204
   (leaver, leaver_id) = invited("left-{name}", :cook)
+  _ = open_batch(cook, cook.send(Server.recipes.add("Soup of {name}", :soup)))
   Customer {
     people: [taster],
     staff: [copy admin, copy cook],
-    staff_only: ["/_calls/people/*", "/_calls/recipes/add"],
+    staff_only: only_for_cooks,
     refused: [
       (signed_out, "/_calls/account/me"),
       (newcomer, not_for_newcomers),

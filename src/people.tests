@@ -74,7 +74,7 @@ test "a newcomer waits outside until a cook lets them in" with scenarios, test_t
     office = cook.open_tab("/people")
     office.click("Let Ola in")
     expect office.is_visible(in_row("Ola", css("td", text: "Taster")))
-    expect becomes_true(20s, () => tab.is_visible("Recipes"))
+    expect becomes_true(20s, () => tab.is_visible("On the table"))
   })
 }
 

@@ -3,16 +3,13 @@ import calls
 import unicode
 import server/backend { Staff, Tx, User }
 import ../share/dishes { Dish }
-import ./access
+import ./access { ShownRecipe }
 import ./state { Recipe, State }
 
 pub type RecipeName = state.RecipeName
 
-pub data ListedRecipe { key id: Text, name: RecipeName, dish: Dish }
-
-export query list(user: User, db: State) -> List<ListedRecipe> {
+export query list(user: User, db: State) -> List<ShownRecipe> {
   access.recipes(db, access.viewer(user))
-    .map(((id, recipe)) => ListedRecipe { id, name: recipe.name, dish: recipe.dish })
 }
 
 // Returns the new recipe's id.

@@ -6,6 +6,7 @@ import server/saved_state
 import server/store
 import ../share/dishes { Dish }
 import ../share/roles { Role }
+import ../share/tasting { Complaint }
 
 // A form shows the message that follows each `where`.
 pub type UserName = Text
@@ -24,10 +25,41 @@ pub RecipeIndexes is store.Indexes<Text, Recipe> {
   }
 }
 
+pub type KitchenNote = Text where it.char_count() <= 2_000, "Keep the note to 2,000 characters."
+
+// What's different about a batch. `aim` is the complaint that it sets out to answer.
+pub data Plan { aim: Complaint?, note: KitchenNote }
+
+// Each recipe's batches are numbered from 1.
+pub data Batch {
+  recipe_id: Text,
+  number: Int,
+  plan: Plan,
+  opened_at: Moment,
+  closed_at: Moment? = none,
+}
+
+pub data BatchIndexes {
+  recipe: store.Index<Text>,
+  open_since: store.Index<Moment>,
+  closed_since: store.Index<Moment>,
+}
+
+pub BatchIndexes is store.Indexes<Text, Batch> {
+  fn add_keys(edit self, _id: Text, batch: Batch) {
+    @recipe.add(batch.recipe_id)
+    match batch.closed_at {
+      none => @open_since.add(batch.opened_at)
+      some(closed_at) => @closed_since.add(closed_at)
+    }
+  }
+}
+
 pub type State {
   // By user id. Show these to others, and not email addresses.
   pub names: store.Table<Text, UserName> = store.Table(),
   pub recipes: store.Table<Text, Recipe, store.InMemory, RecipeIndexes> = store.Table(),
+  pub batches: store.Table<Text, Batch, store.InMemory, BatchIndexes> = store.Table(),
 }
 
 pub State is store.Tables
@@ -52,7 +84,7 @@ pub State is saved_state.Stored {
   // This runs after every change, whichever mutation, job or sign-up made it. If a rule is broken,
   // nothing is saved. `stet prove` shows that no change breaks one that has a `proved require`.
   fn rules(before: State, after: State, edit tx: saved_state.Tx) {
-    State { names, recipes } = after
+    State { names, recipes, batches } = after
     is_cook = tx.role >= Role.cook.rank
 
     only_own_name = names.all_changes(before.names, (member_id, _, _) => member_id == tx.user_id)
@@ -62,5 +94,27 @@ pub State is saved_state.Stored {
     kept_recipes =
       tx.keeps_rule("only a cook can add, change or delete a recipe", cooks_keep_recipes)
     proved require kept_recipes
+
+    cooks_keep_batches = batches.all_changes(before.batches, (_, _, _) => is_cook)
+    kept_batches =
+      tx.keeps_rule("only a cook can open, change or close a batch", cooks_keep_batches)
+    proved require kept_batches
+  }
+
+  // These are proved too, and a release tests them on the rows that it starts with.
+  fn invariants(before: State, after: State, edit checks: saved_state.Checks) {
+    State { recipes, batches, .. } = after
+
+    has_recipe = batches.all_new_values(
+      before.batches,
+      batch => batch.recipe_id,
+      id => recipes.has(id),
+    )
+      and recipes.all_changes(before.recipes, (id, _, _) => {
+        recipes.has(id) or batches.count_by(it => it.recipe, id) == 0
+      })
+
+    kept_has_recipe = checks.keeps_rule("every batch has a recipe", has_recipe)
+    proved require kept_has_recipe
   }
 }

@@ -3,9 +3,17 @@
 
 const soup = Recipe { name: "Mushroom soup", dish: :soup }
 
+const open_batch = Batch {
+  recipe_id: "soup",
+  number: 1,
+  plan: Plan { aim: none, note: "" },
+  opened_at: Moment.epoch(),
+}
+
 fn kitchen() -> State {
   var db = State {}
   db.recipes.insert("soup", soup)
+  db.batches.insert("open", open_batch)
   db
 }
 
@@ -28,4 +36,16 @@ test "only a cook can add, change or delete a recipe" {
   role: Role = each(:taster, :cook)
   (id, renamed) = (each("soup", "new"), Recipe { ..soup, name: "Żurek" })
   expect is_allowed("ola", role, db => db.recipes.put(id, renamed)) == (role is :cook)
+}
+
+test "only a cook can open, change or close a batch" {
+  role: Role = each(:taster, :cook)
+  (id, second) = (each("open", "new"), Batch { ..open_batch, number: 2 })
+  expect is_allowed("ola", role, db => db.batches.put(id, second)) == (role is :cook)
+}
+
+test "every batch has a recipe" {
+  orphan = Batch { ..open_batch, recipe_id: "gone" }
+  expect not is_allowed("halina", :cook, db => db.batches.put("new", orphan))
+  expect not is_allowed("halina", :cook, db => db.recipes.remove("soup"))
 }

@@ -5,7 +5,10 @@ import site
 import ../../share/roles
 import ./layout { Layout, Porch }
 import ./account_screen
+import ./batch_screen
+import ./home_screen
 import ./people_screen
+import ./plan_forms
 import ./recipes_screen
 import ./reset_screens
 import ./sign_in { SignInForm }

@@ -31,7 +31,10 @@ pub view Shell(children: view()) in Layout {
     <header>
       <Brand/>
       <nav>
-        <a href="/" aria-current={current_if("")}><Icon name={icons.book_open}/>"Recipes"</a>
+        <a href="/" aria-current={current_if("")}><Icon name={icons.utensils}/>"Tasting"</a>
+        <a href="/recipes" aria-current={current_if("recipes")}>
+          <Icon name={icons.book_open}/>"Recipes"
+        </a>
         if @me.role.is_cook() {
           <a href="/people" aria-current={current_if("people")}>
             <Icon name={icons.users}/>"People"

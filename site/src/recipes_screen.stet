@@ -2,14 +2,15 @@
 import icons { Icon }
 import widgets/dialog
 import ../../share/dishes { Dish }
+import ../../src/access { ShownRecipe }
 import ../../src/account
-import ../../src/recipes { ListedRecipe }
+import ../../src/recipes
+import ./dish_mark { DishMark }
 import ./layout { Field, Shell }
 
-view RecipesScreen() at "/" in Shell {
+view RecipesScreen(edit is_adding: Bool = false) at "/recipes" in Shell {
   live me = await Server.account.me()
   live listed = await Server.recipes.list()
-  var is_adding = false
 
   <title>"Recipes"</title>
   <header>
@@ -31,8 +32,10 @@ view RecipesScreen() at "/" in Shell {
   if @is_adding { <NewRecipeDialog on.close={@is_adding = false}/> }
 }
 
-view RecipeTile(recipe: ListedRecipe) {
-  <li class="card tile"><h2>{recipe.name}</h2><p class="muted">{recipe.dish.label}</p></li>
+view RecipeTile(recipe: ShownRecipe) {
+  <li class="card tile">
+    <div class="titled"><DishMark dish={recipe.dish}/><h2>{recipe.name}</h2></div>
+  </li>
 }
 
 view NewRecipeDialog(on.close) {

@@ -1,0 +1,22 @@
+// One batch.
+import locale
+import ../../src/batches
+import ./cook_panel { CookPanel }
+import ./dish_mark { DishMark }
+import ./layout { Shell }
+
+view BatchScreen(id: Text) at "/batches/{id}" in Shell {
+  live batch = await Server.batches.one(id)
+
+  <title>"{@batch.recipe.name}, batch {@batch.number}"</title>
+  <header>
+    <div class="titled">
+      <DishMark dish={@batch.recipe.dish}/>
+      <hgroup>
+        <h1>"{@batch.recipe.name}, batch {@batch.number}"</h1>
+        <p>"Open since {locale.moment_date(@batch.opened_at)}"</p>
+      </hgroup>
+    </div>
+  </header>
+  if @batch.plan is some(plan) { <CookPanel batch={@batch} plan={plan}/> }
+}

@@ -1,0 +1,62 @@
+// What a cook sees and does while a batch is open.
+import router
+import widgets/dialog
+import ../../share/dishes { Dish }
+import ../../src/access { ShownBatch }
+import ../../src/batches { Plan }
+import ./plan_forms { PlanDialog }
+import ./wording
+
+pub view CookPanel(batch: ShownBatch, plan: Plan) {
+  var is_editing = false
+
+  <aside class="stack" aria-label="For the cook">
+    <div class="card stack">
+      <div class="row">
+        <h2>"What's different"</h2>
+        <button
+          class="ghost small end"
+          aria-label="Edit what's different"
+          on.click={@is_editing = true}
+        >
+          "Edit"
+        </button>
+      </div>
+      <PlanText plan={plan} dish={batch.recipe.dish}/>
+      <small class="muted">"Only cooks see this until the batch is closed."</small>
+    </div>
+    <DeleteButton batch={batch}/>
+  </aside>
+  if @is_editing {
+    <PlanDialog batch={batch} plan={plan} on.close={@is_editing = false}/>
+  }
+}
+
+pub view PlanText(plan: Plan, dish: Dish) {
+  if plan.aim is some(aim) {
+    <p><strong>"Trying: {wording.adjustment(aim, dish)}"</strong></p>
+  }
+  if not plan.note.is_blank() {
+    <p class="written">{plan.note}</p>
+  } else if plan.aim is none {
+    <p class="muted">"Nothing was noted."</p>
+  }
+}
+
+view DeleteButton(batch: ShownBatch) {
+  <button
+    class="ghost"
+    on.click={
+      if await dialog.confirm(
+        "Delete batch {batch.number}?",
+        accept: "Delete",
+        is_destructive: true,
+      ) {
+        await Server.batches.delete(batch.id)
+        router.replace("/")
+      }
+    }
+  >
+    "Delete this batch"
+  </button>
+}

@@ -1,0 +1,59 @@
+// The first screen, which has the batches that are being tasted.
+import icons { Icon }
+import widgets/menus
+import widgets/relative_time { RelativeTime }
+import ../../src/access { ShownBatch }
+import ../../src/account
+import ../../src/batches
+import ../../src/recipes
+import ./dish_mark { DishMark }
+import ./layout { Shell }
+
+view HomeScreen() at "/" in Shell {
+  live me = await Server.account.me()
+  live open = await Server.batches.open_ones()
+
+  <title>"On the table"</title>
+  <header>
+    <hgroup><h1>"On the table"</h1><p>"The batches that are open for tasting."</p></hgroup>
+    if @me.role.is_cook() { <NewBatchMenu/> }
+  </header>
+  if @open.is_empty() {
+    <div class="empty">
+      <h2>"Nothing to taste just now"</h2>
+      if @me.role.is_cook() {
+        <p>"Open a batch, and your tasters will find their cards here."</p>
+      } else {
+        <p>"Your card will be here when the cook opens the next batch."</p>
+      }
+    </div>
+  } else {
+    <ul class="tiles" aria-label="Open batches">
+      for batch in @open { <OpenTile batch={batch}/> }
+    </ul>
+  }
+}
+
+view NewBatchMenu() {
+  live listed = Server.recipes.list()
+
+  <menus.Menu class="primary">
+    view label() { <Icon name={icons.plus}/> "New batch" }
+    for recipe in @listed else [] {
+      <menus.MenuLink href="/recipes/{recipe.id}/new-batch">{recipe.name}</menus.MenuLink>
+    }
+    <menus.MenuLink href="/recipes?is_adding=true">"Of a new recipe…"</menus.MenuLink>
+  </menus.Menu>
+}
+
+view OpenTile(batch: ShownBatch) {
+  <li class="card tile">
+    <div class="titled">
+      <DishMark dish={batch.recipe.dish}/>
+      <div>
+        <h2><a href="/batches/{batch.id}">"{batch.recipe.name}, batch {batch.number}"</a></h2>
+        <p class="muted">"Opened " <RelativeTime at={batch.opened_at} is_past={true}/></p>
+      </div>
+    </div>
+  </li>
+}

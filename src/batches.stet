@@ -1,0 +1,64 @@
+// Opening a batch for tasting, and what a cook does with it afterward.
+import calls { Edit, Seen }
+import server/backend { Staff, Tx, User }
+import ./access { ShownBatch }
+import ./state { Batch, State }
+
+pub type Plan = state.Plan
+
+// The batches that are being tasted, newest first.
+export query open_ones(user: User, db: State) -> List<ShownBatch> {
+  access.open_batches(db, access.viewer(user))
+}
+
+export query one(user: User, db: State, id: Text) -> ShownBatch {
+  access.batch(db, access.viewer(user), id)
+}
+
+pub data NextBatch { recipe: access.ShownRecipe, number: Int }
+
+export query next(cook: Staff, db: State, recipe_id: Text) -> NextBatch {
+  NextBatch {
+    recipe: access.recipe(db, access.cook(cook), recipe_id),
+    number: next_number(db, recipe_id),
+  }
+}
+
+fn next_number(db: State, recipe_id: Str) -> Int {
+  numbers = db.batches.all_with_key(it => it.recipe, recipe_id).map(row => row.value().number)
+  (numbers.max() else 0) + 1
+}
+
+// Returns the new batch's id. The cook says which number they're opening, so that two cooks who
+// both set out to open batch 3 don't get a batch 4 as well.
+export mutation open(
+  _: Staff,
+  edit db: State,
+  edit tx: Tx,
+  recipe_id: Text,
+  seen_number: Seen<Int>,
+  plan: Plan,
+) -> Text {
+  if not db.recipes.has(recipe_id) { fail access.no_such_recipe() }
+  number = next_number(db, recipe_id)
+  seen_number.check_unchanged(
+    number,
+    message: "Another cook has just opened or deleted a batch of this recipe.",
+  )
+  id = tx.new_id()
+  db.batches.insert(id, Batch { recipe_id, number, plan, opened_at: tx.now })
+  id
+}
+
+export mutation change_plan(cook: Staff, edit db: State, id: Text, change: Edit<Plan>) -> Plan {
+  var batch = access.batch_to_change(db, cook, id)
+  batch.plan = change.over(batch.plan)
+  db.batches.put(id, batch)
+  batch.plan
+}
+
+// For a batch that was opened by mistake.
+export mutation delete(cook: Staff, edit db: State, id: Text) {
+  _ = access.batch_to_change(db, cook, id)
+  db.batches.remove(id)
+}

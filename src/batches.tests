@@ -1,0 +1,75 @@
+import tasks
+import test_tabs { css }
+import server/scenarios { becomes_true }
+import ./account { signed_in }
+import ./kitchen { add_soup, no_plan, open_batch }
+import ./main { play }
+import ./people { invited }
+import ./recipes
+
+with scenarios
+
+test "a cook opens a batch, and tasters find it but not what's different about it" with test_tabs {
+  play(() => {
+    cook = signed_in("admin")
+    _ = add_soup(cook)
+    (kitchen_tab, ola) = (cook.open_tab("/"), invited("Ola").0.open_tab("/"))
+    expect ola.is_visible("Nothing to taste just now") and not ola.is_visible("New batch")
+
+    kitchen_tab.click("New batch")
+    kitchen_tab.click("Mushroom soup")
+    kitchen_tab.type("Adjustment you're trying", "Make it thicker")
+    kitchen_tab.type("Kitchen note", "A spoon more flour")
+    kitchen_tab.click("Open batch 1 for tasting")
+    expect kitchen_tab.is_visible("Trying: Make it thicker")
+
+    kitchen_tab.click("Edit what's different")
+    kitchen_tab.type("Kitchen note", "Two spoons more flour")
+    kitchen_tab.click("Save")
+    expect kitchen_tab.is_visible("Two spoons more flour")
+
+    expect becomes_true(10s, () => ola.is_visible("Mushroom soup, batch 1"))
+    ola.click("Mushroom soup, batch 1")
+    expect not ola.received_text().contains("flour")
+  })
+}
+
+test "each recipe numbers its own batches, and a deleted batch frees its number" with test_tabs {
+  play(() => {
+    cook = signed_in("admin")
+    (soup, pickles) = (add_soup(cook), cook.send(Server.recipes.add("Dill pickles", :pickles)))
+    _ = open_batch(cook, soup)
+    tab = cook.open_tab("/batches/{open_batch(cook, soup)}")
+    tab.click("Delete this batch")
+    tab.click("Delete")
+    expect tab.texts(css(".tile h2")) == ["Mushroom soup, batch 1"]
+
+    _ = open_batch(cook, pickles)
+    _ = open_batch(cook, soup)
+    tab.reload()
+    expect tab.texts(css(".tile h2"))
+      == ["Mushroom soup, batch 2", "Dill pickles, batch 1", "Mushroom soup, batch 1"]
+  })
+}
+
+test "two cooks who open batch 1 at the same moment get one batch" {
+  play(() => {
+    cooks = [signed_in("admin"), invited("Halina", :cook).0]
+    opening = Server.batches.open(add_soup(cooks[0]), Seen.of(1), no_plan)
+    replies = tasks.map_index(2, i => cooks[i].post_call(opening))
+    expect replies.count(reply => reply.contains("Another cook has just opened")) == 1
+    expect cooks[0].send(Server.batches.open_ones()).size == 1
+  })
+}
+
+test "a taster can't open, change or delete a batch" {
+  play(() => {
+    (cook, (ola, _)) = (signed_in("admin"), invited("Ola"))
+    soup = add_soup(cook)
+    id = open_batch(cook, soup)
+    expect ola.send(Server.batches.open(soup, Seen.of(2), no_plan)) fails e and e.kind is :forbidden
+    expect ola.send(Server.batches.change_plan(id, Edit.of(no_plan, no_plan))) fails e
+      and e.kind is :forbidden
+    expect ola.send(Server.batches.delete(id)) fails e and e.kind is :forbidden
+  })
+}
