@@ -3,6 +3,31 @@
 pub type Aspect = salt | sourness | dill | texture
 pub type Answer = too_little | just_right | too_much
 
+pub const lowest_mark = 1
+pub const highest_mark = 9
+
+pub type Mark = Int where lowest_mark <= it <= highest_mark, "Choose a mark from 1 to 9."
+pub type Comment = Text where it.char_count() <= 500, "Keep your comment to 500 characters."
+
+// What one taster made of one batch.
+pub data Card {
+  mark: Mark,
+  salt: Answer,
+  sourness: Answer,
+  dill: Answer,
+  texture: Answer,
+  comment: Comment = "",
+}
+
+pub fn Card.answer(self, aspect: Aspect) -> Answer {
+  match aspect {
+    :salt => @salt
+    :sourness => @sourness
+    :dill => @dill
+    :texture => @texture
+  }
+}
+
 // Any answer but "just right". These are in the order of the card.
 pub table Complaint   | aspect: Aspect | answer: Answer {
   too_little_salt     | :salt          | :too_little

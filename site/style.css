@@ -39,3 +39,14 @@ fieldset[name=code] { display: contents }
 .titled > * { min-width: 0; overflow-wrap: anywhere }
 .slim { max-width: 36rem }
 .written { white-space: pre-line; overflow-wrap: anywhere }
+
+/* Each answer has one color everywhere. */
+.too_little { --tone: light-dark(#2b6cab, #86b8ea) }
+.just_right { --tone: light-dark(#477636, #9bc985) }
+.too_much { --tone: light-dark(#b4531a, #f0a473) }
+
+/* A main column with a narrower one beside it, which goes below on a phone. */
+.beside { display: flex; flex-wrap: wrap; align-items: start; gap: 1.25rem }
+.beside > * { flex: 3 1 28rem; min-width: 0 }
+.beside > aside { flex: 1 1 18rem }
+.tasting-card { max-width: 44rem; border-top: 4px solid var(--primary) }

@@ -2,8 +2,10 @@
 // test the user themselves. An export that's only for cooks says so by taking `Staff`.
 import calls { CallError }
 import server/backend { Staff, User }
+import server/private_rows
 import ../share/dishes { Dish }
 import ../share/roles { Role }
+import ../share/tasting { Card }
 import ./state { Batch, Plan, Recipe, RecipeName, State }
 
 // Someone who has been let into the kitchen. Only this module can make one, so an export can't skip
@@ -60,6 +62,8 @@ pub data ShownBatch {
   plan: Plan?,
   opened_at: Moment,
   closed_at: Moment?,
+  card_count: Int,
+  has_own_card: Bool,
 }
 
 fn show_batch(db: State, asker: Viewer, id: Str, saved: Batch) -> ShownBatch {
@@ -76,6 +80,8 @@ fn show_batch(db: State, asker: Viewer, id: Str, saved: Batch) -> ShownBatch {
     plan: if may_see_plan { saved.plan } else { none },
     opened_at: saved.opened_at,
     closed_at: saved.closed_at,
+    card_count: db.cards.count_under(id),
+    has_own_card: db.cards.has((id, asker.id)),
   }
 }
 
@@ -93,4 +99,18 @@ pub fn batch_to_change(db: State, _cook: Staff, id: Str) -> Batch { saved_batch(
 
 fn saved_batch(db: State, id: Str) -> Batch {
   db.batches.get(id) else fail calls.not_found("There's no such batch. It may have been deleted.")
+}
+
+// ## Cards
+
+pub fn own_card(db: State, asker: Viewer, batch_id: Str) -> Card? {
+  claim if result is not none { db.cards.row((batch_id, asker.id))?.owner == asker.id }
+
+  stored = try db.cards.get((batch_id, asker.id))
+  stored.read(private_rows.read_as(asker.id))?.card
+}
+
+pub fn own_card_to_change(db: State, asker: Viewer, batch_id: Str) -> Card? {
+  _ = saved_batch(db, batch_id)
+  own_card(db, asker, batch_id)
 }

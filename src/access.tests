@@ -1,11 +1,13 @@
+import calls { Edit, Seen }
 import server/access_test { Customer }
 import server/scenarios { anonymous }
 import server/two_worlds
 import ./account { joined, signed_in }
-import ./kitchen { open_batch }
+import ./kitchen { card, open_batch }
 import ./main { play }
 import ./people { invited }
 import ./recipes
+import ./cards
 
 // This fails if a user can see or change what's another's, or use what's only for staff. It finds
 // each export by itself. What the whole kitchen is meant to share is listed here.
@@ -16,6 +18,7 @@ test "each route keeps users apart" with scenarios {
     :shared("/_calls/reset/*"),
     :shared_reply("/_calls/recipes/list"),
     :shared("/_calls/batches/one /_calls/batches/open_ones"),
+    :shared_input("/_calls/cards/*", "batch_id"),
   ])
 }
 
@@ -37,6 +40,7 @@ test "only staff can tell what a member's email address is" with scenarios {
 
 const only_for_cooks: List<Text> = [
   "/_calls/people/*",
+  "/_calls/cards/roster",
   "/_calls/recipes/* except /_calls/recipes/list",
   "/_calls/batches/* except /_calls/batches/one /_calls/batches/open_ones",
 ]
@@ -58,7 +62,12 @@ fn set_up_users(name: Str) -> Customer {
   (newcomer, signed_out, admin) = (joined("new-{name}"), joined("old-{name}"), signed_in("admin"))
   expect signed_out.post("/_calls/sign_out", "").status() == 204
   (leaver, leaver_id) = invited("left-{name}", :cook)
-  _ = open_batch(cook, cook.send(Server.recipes.add("Soup of {name}", :soup)))
+  batch_id = open_batch(cook, cook.send(Server.recipes.add("Soup of {name}", :soup)))
+  handed_in = card(5, comment: "Said by {name}")
+  taster.send(Server.cards.hand_in(batch_id, card(4)))
+  taster.send(Server.cards.take_back(batch_id, Seen.of(card(4))))
+  taster.send(Server.cards.hand_in(batch_id, card(3)))
+  _ = taster.send(Server.cards.revise(batch_id, Edit.of(card(3), handed_in)))
   Customer {
     people: [taster],
     staff: [copy admin, copy cook],

@@ -1,6 +1,7 @@
 // Opening a batch for tasting, and what a cook does with it afterward.
 import calls { Edit, Seen }
 import server/backend { Staff, Tx, User }
+import ../share/tasting { Card }
 import ./access { ShownBatch }
 import ./state { Batch, State }
 
@@ -11,8 +12,11 @@ export query open_ones(user: User, db: State) -> List<ShownBatch> {
   access.open_batches(db, access.viewer(user))
 }
 
-export query one(user: User, db: State, id: Text) -> ShownBatch {
-  access.batch(db, access.viewer(user), id)
+pub data BatchPage { batch: ShownBatch, own_card: Card? }
+
+export query one(user: User, db: State, id: Text) -> BatchPage {
+  viewer = access.viewer(user)
+  BatchPage { batch: access.batch(db, viewer, id), own_card: access.own_card(db, viewer, id) }
 }
 
 pub data NextBatch { recipe: access.ShownRecipe, number: Int }
@@ -60,5 +64,9 @@ export mutation change_plan(cook: Staff, edit db: State, id: Text, change: Edit<
 // For a batch that was opened by mistake.
 export mutation delete(cook: Staff, edit db: State, id: Text) {
   _ = access.batch_to_change(db, cook, id)
+  if db.cards.count_under(id) > 0 {
+    fail calls.invalid("Someone has handed in a card for this batch, so it can't be deleted.")
+  }
+
   db.batches.remove(id)
 }

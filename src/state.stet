@@ -2,11 +2,12 @@
 // synced to a log on disk before the reply is sent.
 import unicode
 import server/members
+import server/private_rows { Private }
 import server/saved_state
 import server/store
 import ../share/dishes { Dish }
 import ../share/roles { Role }
-import ../share/tasting { Complaint }
+import ../share/tasting { Card, Complaint }
 
 // A form shows the message that follows each `where`.
 pub type UserName = Text
@@ -55,11 +56,17 @@ pub BatchIndexes is store.Indexes<Text, Batch> {
   }
 }
 
+// The page sends and gets a Card, so anything that it mustn't see or set goes beside that.
+pub data SavedCard { card: Card }
+
 pub type State {
   // By user id. Show these to others, and not email addresses.
   pub names: store.Table<Text, UserName> = store.Table(),
   pub recipes: store.Table<Text, Recipe, store.InMemory, RecipeIndexes> = store.Table(),
   pub batches: store.Table<Text, Batch, store.InMemory, BatchIndexes> = store.Table(),
+
+  // By batch and taster, which leaves no room for a second card. Only access.stet can look inside.
+  pub cards: store.Table<(Text, Text), Private<SavedCard>> = store.Table(),
 }
 
 pub State is store.Tables
@@ -84,7 +91,7 @@ pub State is saved_state.Stored {
   // This runs after every change, whichever mutation, job or sign-up made it. If a rule is broken,
   // nothing is saved. `stet prove` shows that no change breaks one that has a `proved require`.
   fn rules(before: State, after: State, edit tx: saved_state.Tx) {
-    State { names, recipes, batches } = after
+    State { names, recipes, batches, cards } = after
     is_cook = tx.role >= Role.cook.rank
 
     only_own_name = names.all_changes(before.names, (member_id, _, _) => member_id == tx.user_id)
@@ -99,11 +106,21 @@ pub State is saved_state.Stored {
     kept_batches =
       tx.keeps_rule("only a cook can open, change or close a batch", cooks_keep_batches)
     proved require kept_batches
+
+    only_own_cards = cards.all_changes(before.cards, ((_, taster_id), _, card) => {
+      taster_id == tx.user_id
+        and tx.role >= Role.taster.rank
+        and (card?.owner else taster_id) == taster_id
+    })
+
+    kept_own_cards =
+      tx.keeps_rule("only its taster can write, change or take back a card", only_own_cards)
+    proved require kept_own_cards
   }
 
   // These are proved too, and a release tests them on the rows that it starts with.
   fn invariants(before: State, after: State, edit checks: saved_state.Checks) {
-    State { recipes, batches, .. } = after
+    State { recipes, batches, cards, .. } = after
 
     has_recipe = batches.all_new_values(
       before.batches,
@@ -116,5 +133,16 @@ pub State is saved_state.Stored {
 
     kept_has_recipe = checks.keeps_rule("every batch has a recipe", has_recipe)
     proved require kept_has_recipe
+
+    has_batch = cards.all_changes(
+      before.cards,
+      ((batch_id, _), _, card) => card is none or batches.has(batch_id),
+    )
+      and batches.all_changes(
+        before.batches,
+        (id, _, _) => batches.has(id) or cards.count_under(id) == 0,
+      )
+    kept_has_batch = checks.keeps_rule("every card has a batch", has_batch)
+    proved require kept_has_batch
   }
 }

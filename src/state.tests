@@ -1,5 +1,6 @@
 // These tests break each rule in `State.rules` on purpose. The mutations never do, so nothing else
 // would notice if a rule were weakened or removed.
+import ./kitchen { card }
 
 const soup = Recipe { name: "Mushroom soup", dish: :soup }
 
@@ -10,16 +11,22 @@ const open_batch = Batch {
   opened_at: Moment.epoch(),
 }
 
-fn kitchen() -> State {
+fn card_of(taster_id: Str, mark: Int) -> Private<SavedCard> {
+  Private(taster_id, SavedCard { card: card(mark) })
+}
+
+// Ola has handed in a card for the open batch.
+fn sample_kitchen() -> State {
   var db = State {}
   db.recipes.insert("soup", soup)
   db.batches.insert("open", open_batch)
+  db.cards.insert(("open", "ola"), card_of("ola", 5))
   db
 }
 
 // Returns whether the rules let this person make this edit to the kitchen above.
 fn is_allowed(user_id: Str, role: Role, make_edit: fn(edit State)) -> Bool {
-  before = kitchen()
+  before = sample_kitchen()
   var after = copy before, tx = saved_state.fake_tx(user_id, Moment.epoch(), role.rank)
   make_edit(edit after)
   saved_state.run_rules(before, after, edit tx)
@@ -48,4 +55,20 @@ test "every batch has a recipe" {
   orphan = Batch { ..open_batch, recipe_id: "gone" }
   expect not is_allowed("halina", :cook, db => db.batches.put("new", orphan))
   expect not is_allowed("halina", :cook, db => db.recipes.remove("soup"))
+}
+
+test "only its taster can write, change or take back a card" {
+  expect is_allowed("ola", :taster, db => db.cards.put(("open", "ola"), card_of("ola", 9)))
+  expect is_allowed("ola", :taster, db => db.cards.remove(("open", "ola")))
+  expect is_allowed("jan", :taster, db => db.cards.put(("open", "jan"), card_of("jan", 9)))
+  expect not is_allowed("jan", :newcomer, db => db.cards.put(("open", "jan"), card_of("jan", 9)))
+  expect not is_allowed("jan", :taster, db => db.cards.put(("open", "jan"), card_of("ola", 9)))
+  expect not is_allowed("ola", :taster, db => db.cards.put(("open", "spare"), card_of("ola", 9)))
+  expect not is_allowed("jan", :head_cook, db => db.cards.put(("open", "ola"), card_of("ola", 9)))
+  expect not is_allowed("jan", :head_cook, db => db.cards.remove(("open", "ola")))
+}
+
+test "every card has a batch" {
+  expect not is_allowed("ola", :taster, db => db.cards.put(("gone", "ola"), card_of("ola", 9)))
+  expect not is_allowed("halina", :cook, db => db.batches.remove("open"))
 }

@@ -1,12 +1,14 @@
 // One batch.
 import locale
 import ../../src/batches
+import ./card_form { OwnCard }
 import ./cook_panel { CookPanel }
 import ./dish_mark { DishMark }
 import ./layout { Shell }
 
 view BatchScreen(id: Text) at "/batches/{id}" in Shell {
-  live batch = await Server.batches.one(id)
+  live page = await Server.batches.one(id)
+  live batch = @page.batch
 
   <title>"{@batch.recipe.name}, batch {@batch.number}"</title>
   <header>
@@ -18,5 +20,8 @@ view BatchScreen(id: Text) at "/batches/{id}" in Shell {
       </hgroup>
     </div>
   </header>
-  if @batch.plan is some(plan) { <CookPanel batch={@batch} plan={plan}/> }
+  <div class="beside">
+    <OwnCard batch={@batch} card={@page.own_card}/>
+    if @batch.plan is some(plan) { <CookPanel batch={@batch} plan={plan}/> }
+  </div>
 }

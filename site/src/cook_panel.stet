@@ -4,6 +4,7 @@ import widgets/dialog
 import ../../share/dishes { Dish }
 import ../../src/access { ShownBatch }
 import ../../src/batches { Plan }
+import ../../src/cards { Seat }
 import ./plan_forms { PlanDialog }
 import ./wording
 
@@ -11,6 +12,10 @@ pub view CookPanel(batch: ShownBatch, plan: Plan) {
   var is_editing = false
 
   <aside class="stack" aria-label="For the cook">
+    <div class="card stack">
+      <h2>"{batch.card_count.with_noun("card is", "cards are")} in"</h2>
+      <Roster batch_id={batch.id}/>
+    </div>
     <div class="card stack">
       <div class="row">
         <h2>"What's different"</h2>
@@ -25,10 +30,34 @@ pub view CookPanel(batch: ShownBatch, plan: Plan) {
       <PlanText plan={plan} dish={batch.recipe.dish}/>
       <small class="muted">"Only cooks see this until the batch is closed."</small>
     </div>
-    <DeleteButton batch={batch}/>
+    if batch.card_count == 0 { <DeleteButton batch={batch}/> }
   </aside>
   if @is_editing {
     <PlanDialog batch={batch} plan={plan} on.close={@is_editing = false}/>
+  }
+}
+
+view Roster(batch_id: Str) {
+  live seats = Server.cards.roster(batch_id)
+
+  if @seats is some(seats) {
+    <Names title="Handed in" class="handed-in" seats={seats.filter(seat => seat.has_card)}/>
+    <Names
+      title="Still to taste"
+      class="waited-for"
+      seats={seats.filter(seat => not seat.has_card)}
+    />
+  }
+}
+
+view Names(title: Str, seats: List<Seat>, ...ul) {
+  if not seats.is_empty() {
+    <div class="names">
+      <small class="muted">{title}</small>
+      <ul aria-label={title} ...>
+        for seat in seats { <li>{seat.name}</li> }
+      </ul>
+    </div>
   }
 }
 

@@ -55,5 +55,15 @@ view OpenTile(batch: ShownBatch) {
         <p class="muted">"Opened " <RelativeTime at={batch.opened_at} is_past={true}/></p>
       </div>
     </div>
+    <div class="row">
+      if batch.has_own_card {
+        <span class="badge success">"Your card is in"</span>
+      } else {
+        <span class="badge warning">"Waiting for your card"</span>
+      }
+      <small class="muted end card-count">
+        "{batch.card_count.with_noun("card", "cards")} so far"
+      </small>
+    </div>
   </li>
 }

@@ -18,7 +18,7 @@ view NewBatchScreen(
 ) at "/recipes/{recipe_id}/new-batch" in Shell {
   live next = await Server.batches.next(recipe_id)
   live decision = calls.deciding_on(@next.number)
-  var draft = Draft.of(Plan { aim, note: "" })
+  var draft = Draft<Plan>.blank().preset((edit plan) => plan.aim.set(aim))
 
   <title>"New batch of {@next.recipe.name}"</title>
   <header>

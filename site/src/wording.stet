@@ -1,7 +1,33 @@
 // The kitchen's words for each question, complaint and remedy. Texture is thickness in a soup, and
 // crunch in pickles.
 import ../../share/dishes { Dish }
-import ../../share/tasting { Complaint }
+import ../../share/tasting { Answer, Aspect, Complaint, Mark }
+
+pub table mark(given: Mark) -> Str {
+  1    => "Can't stand it"
+  2    => "Dislike it a lot"
+  3    => "Dislike it"
+  4    => "Dislike it a little"
+  5    => "Can take it or leave it"
+  6    => "Like it a little"
+  7    => "Like it"
+  8    => "Like it a lot"
+  else => "Love it"
+}
+
+pub table aspect(asked: Aspect, dish: Dish) -> Str {
+  :salt     | _        => "Salt"
+  :sourness | _        => "Sourness"
+  :dill     | _        => "Dill"
+  :texture  | :soup    => "Texture (thickness)"
+  :texture  | :pickles => "Texture (crunch)"
+}
+
+pub table answer(given: Answer) -> Str {
+  :too_little => "Too little"
+  :just_right => "Just right"
+  :too_much   => "Too much"
+}
 
 pub table complaint(made: Complaint, dish: Dish) -> Str {
   :too_little_salt     | _        => "Not salty enough"

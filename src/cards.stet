@@ -1,0 +1,50 @@
+// A taster's own card for a batch, and the cook's list of who has handed one in.
+import calls { Edit, Seen }
+import server/backend { Staff, User }
+import server/private_rows { Private }
+import ../share/roles
+import ../share/tasting { Card }
+import ./access
+import ./account
+import ./state { database, SavedCard, State }
+
+export mutation hand_in(user: User, edit db: State, batch_id: Text, card: Card) {
+  taster = access.viewer(user)
+  if access.own_card_to_change(db, taster, batch_id) is not none {
+    fail calls.invalid("You've already handed in a card for this batch.")
+  }
+
+  db.cards.insert((batch_id, taster.id), Private(taster.id, SavedCard { card }))
+}
+
+export mutation revise(user: User, edit db: State, batch_id: Text, change: Edit<Card>) -> Card {
+  taster = access.viewer(user)
+  saved = access.own_card_to_change(db, taster, batch_id)
+    else fail calls.invalid("You've taken that card back, so there's nothing to change.")
+
+  card = change.over(saved)
+  db.cards.put((batch_id, taster.id), Private(taster.id, SavedCard { card }))
+  card
+}
+
+export mutation take_back(user: User, edit db: State, batch_id: Text, seen: Seen<Card>) {
+  taster = access.viewer(user)
+  saved = access.own_card_to_change(db, taster, batch_id) else return
+  seen.check_unchanged(saved)
+  db.cards.remove((batch_id, taster.id))
+}
+
+pub data Seat { key id: Text, name: Text, has_card: Bool }
+
+// Everyone who has handed in a card for this batch, or still could. It says nothing of what's on
+// it.
+export query roster(cook: Staff, batch_id: Text) -> List<Seat> {
+  db = database.state()
+  _ = access.batch(db, access.cook(cook), batch_id)
+  database.members().list().items.filter_map(member => {
+    has_card = db.cards.has((batch_id, member.id))
+    may_taste = roles.with_rank(member.role) is not :newcomer and not member.disabled
+    if not (has_card or may_taste) { return none }
+    some(Seat { id: member.id, name: account.name_of(db, member.id), has_card })
+  })
+}

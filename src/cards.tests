@@ -1,0 +1,147 @@
+import tasks
+import test_tabs { BrowserTab, css }
+import server/scenarios { TestClient, becomes_true, kill, start, wait }
+import ./account { joined, signed_in }
+import ./batches
+import ./kitchen { add_soup, card, open_batch }
+import ./main { play }
+import ./people { invited }
+import ./recipes
+
+with scenarios
+
+// Returns the cook, a taster called Ola, and the id of an open batch.
+fn set_table() -> (TestClient, TestClient, Text) {
+  cook = signed_in("admin")
+  id = open_batch(cook, add_soup(cook))
+  (cook, invited("Ola").0, id)
+}
+
+pub fn fill_in(tab: BrowserTab) {
+  tab.click("Mark 4")
+  tab.click("Salt: Too little")
+  tab.click("Sourness: Too much")
+  tab.click("Dill: Just right")
+  tab.click("Texture (thickness): Too much")
+}
+
+test "a taster hands in a card, changes it and takes it back" with test_tabs {
+  play(() => {
+    (_, ola, id) = set_table()
+    tab = ola.open_tab("/")
+    tab.click("Mushroom soup, batch 1")
+    fill_in(tab)
+    tab.type("Anything else?", "Sharp!")
+    tab.click("Hand in my card")
+    expect tab.is_visible("4 out of 9. Dislike it a little.") and tab.is_visible("“Sharp!”")
+    expect tab.texts(css(".own-answers dd")) == ["Too little", "Too much", "Just right", "Too much"]
+
+    tab.click("Change my card")
+    tab.click("Mark 6")
+    tab.click("Dill: Too little")
+    tab.click("Save my card")
+    expect ola.send(Server.batches.one(id)).own_card == Card {
+      mark: 6,
+      salt: :too_little,
+      sourness: :too_much,
+      dill: :too_little,
+      texture: :too_much,
+      comment: "Sharp!",
+    }
+
+    tab.click("Take back my card")
+    tab.click("Take it back")
+    expect tab.is_visible("Hand in my card") and not tab.is_checked("Mark 6")
+    expect ola.send(Server.batches.one(id)).batch.card_count == 0
+  })
+}
+
+test "a card that skips a question isn't handed in, and keeps its other answers" with test_tabs {
+  play(() => {
+    (_, ola, id) = set_table()
+    tab = ola.open_tab("/batches/{id}")
+    skipped = each(0..5)
+    answers = [
+      "Mark 7",
+      "Salt: Too much",
+      "Sourness: Too much",
+      "Dill: Too much",
+      "Texture (thickness): Too much",
+    ]
+    for i, answer in answers {
+      if i != skipped { tab.click(answer) }
+    }
+
+    tab.click("Hand in my card")
+    expect tab.count(css(".field-error")) == 1 and tab.count(css("input:checked")) == 4
+    expect ola.send(Server.batches.one(id)).own_card is none
+  })
+}
+
+test "a card is handed in once, whatever the network does" with test_tabs {
+  play(() => {
+    (_, ola, id) = set_table()
+    tab = ola.open_tab("/batches/{id}")
+    fill_in(tab)
+    tab.set_network(each(:lost_request(1), :lost_reply(1), :repeat(5s)))
+    tab.click("Hand in my card")
+    wait(45s)
+    expect tab.is_visible("Your card is in") and not tab.screen().contains("already handed in")
+    expect ola.send(Server.batches.one(id)).batch.card_count == 1
+  })
+}
+
+test "of three cards that one taster sends at once, one counts, and it lasts through a restart" {
+  play(() => {
+    (_, ola, id) = set_table()
+    replies = tasks.map_index(3, i => ola.post_call(Server.cards.hand_in(id, card(i + 1))))
+    expect replies.count(reply => reply.contains("already handed in a card")) == 2
+    kill()
+    start([])
+    page = ola.send(Server.batches.one(id))
+    accepted = replies.find_where(reply => reply.status() == 200) else never
+    expect page.batch.card_count == 1 and page.own_card == card(accepted + 1)
+  })
+}
+
+test "a screen that's out of date can't overwrite or take back a newer card" {
+  play(() => {
+    (_, ola, id) = set_table()
+    ola.send(Server.cards.hand_in(id, card(5)))
+    _ = ola.send(Server.cards.revise(id, Edit.of(card(5), card(8))))
+    expect ola.send(Server.cards.revise(id, Edit.of(card(5), card(2)))) fails _
+    expect ola.send(Server.cards.take_back(id, Seen.of(card(5)))) fails _
+    expect ola.send(Server.batches.one(id)).own_card == card(8)
+  })
+}
+
+test "the cook sees whose cards are in, and can't delete a batch that has any" with test_tabs {
+  play(() => {
+    (cook, ola, id) = set_table()
+    (_, newcomer) = (invited("Jan"), joined("Mal"))
+    tab = cook.open_tab("/batches/{id}")
+    ola.send(Server.cards.hand_in(id, card(5)))
+    expect becomes_true(10s, () => tab.is_visible("1 card is in"))
+    wait(3s)
+    expect tab.texts(css(".handed-in li")) == ["Ola"]
+    expect tab.texts(css(".waited-for li")) == ["Head cook", "Jan"]
+
+    expect not tab.is_visible("Delete this batch")
+    expect cook.send(Server.batches.delete(id)) fails e and e.message.contains("handed in a card")
+    expect ola.send(Server.cards.roster(id)) fails e and e.kind is :forbidden
+    expect newcomer.send(Server.cards.hand_in(id, card(1))) fails e and e.kind is :forbidden
+  })
+}
+
+test "the first screen says which batches still need the taster's card" with test_tabs {
+  play(() => {
+    (cook, ola, id) = set_table()
+    pickles = open_batch(cook, cook.send(Server.recipes.add("Dill pickles", :pickles)))
+    ola.send(Server.cards.hand_in(id, card(5)))
+    cook.send(Server.cards.hand_in(id, card(5)))
+    cook.send(Server.cards.hand_in(pickles, card(5)))
+    tab = ola.open_tab("/")
+    expect tab.texts(css(".tile .badge")) == ["Waiting for your card", "Your card is in"]
+    expect tab.texts(css(".tile .card-count")) == ["1 card so far", "2 cards so far"]
+  })
+}
