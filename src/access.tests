@@ -2,8 +2,9 @@ import calls { Edit, Seen }
 import server/access_test { Customer }
 import server/scenarios { anonymous }
 import server/two_worlds
+import ../share/results { card }
 import ./account { joined, signed_in }
-import ./kitchen { card, open_batch }
+import ./kitchen { open_batch }
 import ./main { play }
 import ./people { invited }
 import ./recipes

@@ -1,9 +1,10 @@
 import tasks
 import test_tabs { BrowserTab, css }
 import server/scenarios { TestClient, becomes_true, kill, start, wait }
+import ../share/results { card }
 import ./account { joined, signed_in }
 import ./batches
-import ./kitchen { add_soup, card, open_batch }
+import ./kitchen { add_soup, open_batch }
 import ./main { play }
 import ./people { invited }
 import ./recipes

@@ -1,0 +1,81 @@
+// The brief's arithmetic, written out again from its words, for the claims in penalty.stet and
+// results.stet. Nothing here runs. Keep it apart from that code, or one slip would change both.
+import ./fraction { Fraction }
+import ./tasting { Answer, Aspect, Card, Complaint }
+
+pub spec fn how_many(cards: [Card], aspect: Aspect, answer: Answer) -> Int {
+  cards.filter(card => card.answer(aspect) == answer).size
+}
+
+pub spec fn their_marks(cards: [Card], aspect: Aspect, answer: Answer) -> Int {
+  cards.filter(card => card.answer(aspect) == answer).sum(card => card.mark)
+}
+
+pub spec fn complainers(cards: [Card], complaint: Complaint) -> Int {
+  how_many(cards, complaint.aspect, complaint.answer)
+}
+
+pub spec fn satisfied(cards: [Card], complaint: Complaint) -> Int {
+  how_many(cards, complaint.aspect, :just_right)
+}
+
+// The satisfied tasters' average less the complainers', times the sizes of both groups. So a
+// complaint costs `gap / (satisfied * cards.size)`.
+pub spec fn gap(cards: [Card], complaint: Complaint) -> Int {
+  their_marks(cards, complaint.aspect, :just_right) * complainers(cards, complaint)
+    - their_marks(cards, complaint.aspect, complaint.answer) * satisfied(cards, complaint)
+}
+
+pub spec fn deserves_adjustment(cards: [Card], complaint: Complaint) -> Bool {
+  complainers(cards, complaint) >= 3
+    and satisfied(cards, complaint) > 0
+    and gap(cards, complaint) > 0
+}
+
+pub spec fn is_the_cost(cards: [Card], complaint: Complaint, cost: Fraction?) -> Bool {
+  can_compare = complainers(cards, complaint) > 0 and satisfied(cards, complaint) > 0
+  match cost {
+    none => not can_compare
+    some(it) => can_compare
+      and it.top * (satisfied(cards, complaint) * cards.size) == gap(cards, complaint) * it.bottom
+  }
+}
+
+pub spec fn is_at_most(cost: Fraction?, other: Fraction?) -> Bool {
+  (a, b) = (cost else fraction.zero, other else fraction.zero)
+  a.top * b.bottom <= b.top * a.bottom
+}
+
+pub proof fn at_most_chains(a: Fraction?, b: Fraction?, c: Fraction?) {
+  require is_at_most(a, b) and is_at_most(b, c)
+  claim is_at_most(a, c)
+}
+
+// ## What the rule mustn't do
+// `Results.of` suggests just what `deserves_adjustment`, so these hold of it too.
+
+// A cook is never sent to change a recipe that only three people have tasted.
+pub proof fn three_cards_change_nothing(cards: [Card], complaint: Complaint) {
+  require cards.size <= 3
+  claim not deserves_adjustment(cards, complaint)
+
+  nobody_is_in_both_groups(cards, complaint)
+}
+
+// Nor if everyone liked it equally, however much they grumbled.
+pub proof fn equal_marks_change_nothing(cards: [Card], complaint: Complaint, mark: Int) {
+  require every card in cards { card.mark == mark }
+  claim not deserves_adjustment(cards, complaint)
+
+  total_of_equal_marks(cards, complaint.aspect, complaint.answer, mark)
+  total_of_equal_marks(cards, complaint.aspect, :just_right, mark)
+}
+
+proof fn nobody_is_in_both_groups(cards: [Card], complaint: Complaint) {
+  claim complainers(cards, complaint) + satisfied(cards, complaint) <= cards.size
+}
+
+proof fn total_of_equal_marks(cards: [Card], aspect: Aspect, answer: Answer, mark: Int) {
+  require every card in cards { card.mark == mark }
+  claim their_marks(cards, aspect, answer) == mark * how_many(cards, aspect, answer)
+}

@@ -1,0 +1,80 @@
+// What one complaint cost a batch. Sensory scientists call this penalty analysis.
+import ./brief
+import ./fraction { Fraction }
+import ./tasting { Answer, Aspect, Card, Complaint, Mark }
+
+pub const fewest_complainers = 3
+
+// The marks of some tasters. They're sorted, so that their order can't say who gave which.
+pub data Group { marks: List<Mark> }
+
+pub fn Group.of(cards: [Card]) -> Group {
+  claim result.count() == cards.size and result.total() == cards.sum(card => card.mark)
+
+  var marks = cards.map(card => card.mark)
+  marks.sort()
+  Group { marks }
+}
+
+pub fn Group.count(self) -> Int { @marks.size }
+
+pub fn Group.total(self) -> Int { @marks.sum(mark => Int(mark)) }
+
+pub fn Group.average(self) -> Fraction? {
+  if @count() == 0 { none } else { Fraction { top: @total(), bottom: @count() } }
+}
+
+pub fn who_said(cards: [Card], aspect: Aspect, answer: Answer) -> Group {
+  claim result.count() == brief.how_many(cards, aspect, answer)
+  claim result.total() == brief.their_marks(cards, aspect, answer)
+
+  Group.of(cards.filter(card => card.answer(aspect) == answer))
+}
+
+pub type Verdict = not_made | too_few | nobody_satisfied | harmless | suggested
+
+// Those who made a complaint, beside those who found the same thing just right. Anyone who made the
+// opposite complaint is in neither group. `drop` and `cost` are none if either group is empty.
+pub data Finding {
+  key complaint: Complaint,
+  complainers: Group,
+  satisfied: Group,
+
+  // How much lower the complainers marked the batch, on average.
+  drop: Fraction?,
+
+  // The drop times the complainers' share of all the cards. That's how far the batch's average
+  // would rise if they marked it as the satisfied did.
+  cost: Fraction?,
+  verdict: Verdict,
+}
+
+pub fn Finding.of(cards: [Card], complaint: Complaint) -> Finding {
+  claim result.complaint == complaint
+  claim (result.verdict is :suggested) == brief.deserves_adjustment(cards, complaint)
+  claim brief.is_the_cost(cards, complaint, result.cost)
+
+  complainers = who_said(cards, complaint.aspect, complaint.answer)
+  satisfied = who_said(cards, complaint.aspect, :just_right)
+  drop = drop_between(satisfied, complainers)
+  cost = drop.map(it => it.times(Fraction { top: complainers.count(), bottom: cards.size }))
+  Finding {
+    complaint,
+    drop,
+    cost,
+    verdict: judge(complainers.count(), drop),
+    complainers,
+    satisfied,
+  }
+}
+
+fn drop_between(satisfied: Group, complainers: Group) -> Fraction? {
+  (try satisfied.average()).minus(try complainers.average())
+}
+
+fn judge(complainers: Int, drop: Fraction?) -> Verdict {
+  if complainers == 0 { return :not_made }
+  if complainers < fewest_complainers { return :too_few }
+  measured = drop else return :nobody_satisfied
+  if measured.top > 0 { :suggested } else { :harmless }
+}

@@ -1,0 +1,93 @@
+// All that's shown of a closed batch's cards.
+import ./brief { is_at_most }
+import ./fraction
+import ./penalty { Finding, Group }
+import ./tasting { Card, Complaint }
+
+// There's a finding for every complaint, in the order of the card. `suggestions` has those that are
+// worth acting on, starting with the one to try first.
+pub data Results {
+  everyone: Group,
+  findings: List<Finding>,
+  suggestions: List<Finding>,
+  comments: List<Text>,
+}
+
+pub fn Results.of(cards: [Card]) -> Results {
+  // An adjustment is suggested exactly when the brief allows it.
+  claim every finding in result.suggestions { brief.deserves_adjustment(cards, finding.complaint) }
+  claim every complaint: Complaint {
+    if brief.deserves_adjustment(cards, complaint) {
+      any finding in result.suggestions { finding.complaint == complaint }
+    }
+  }
+
+  // Every cost is the brief's, and no suggestion costs more than the first.
+  claim every finding in result.findings {
+    brief.is_the_cost(cards, finding.complaint, finding.cost)
+  }
+
+  claim every finding in result.suggestions {
+    brief.is_the_cost(cards, finding.complaint, finding.cost)
+      and is_at_most(finding.cost, result.suggestions[0].cost)
+  }
+
+  findings = Complaint.all.map(complaint => Finding.of(cards, complaint))
+  Results {
+    everyone: Group.of(cards),
+    suggestions: ranked(findings.filter(finding => finding.verdict is :suggested)),
+    findings,
+
+    // These are sorted, so that their order can't say who wrote which.
+    comments: cards.map(card => card.comment).filter(comment => not comment.is_blank()).sorted(),
+  }
+}
+
+pub fn Results.finding(self, complaint: Complaint) -> Finding { @findings[Int(complaint)] }
+
+// A full tie stays in the order that it came in.
+fn ranked(take findings: List<Finding>) -> List<Finding> {
+  claim is_permutation(result, old findings)
+  claim every finding in result { is_at_most(finding.cost, result[0].cost) }
+
+  var in_order = List<Finding>()
+  while not findings.is_empty() {
+    invariant is_permutation(in_order + findings, old findings)
+    invariant every finding in in_order { is_at_most(finding.cost, in_order[0].cost) }
+    invariant in_order.is_empty()
+      or every finding in findings { is_at_most(finding.cost, in_order[0].cost) }
+
+    in_order.push(findings.remove(costliest(findings)))
+  }
+
+  in_order
+}
+
+// Returns its position. Of those that cost the same, it's the one that most people made.
+fn costliest(findings: [Finding]) -> Int {
+  require not findings.is_empty()
+  claim 0 <= result < findings.size
+  claim every finding in findings { is_at_most(finding.cost, findings[result].cost) }
+
+  var best = 0
+  for at, finding in findings {
+    invariant 0 <= best < findings.size
+    invariant every i in 0..at { is_at_most(findings[i].cost, findings[best].cost) }
+
+    is_commoner = finding.complainers.count() > findings[best].complainers.count()
+    if costs_less(findings[best], finding)
+        or (is_commoner and not costs_less(finding, findings[best])) {
+      prove every i in 0..at { is_at_most(findings[i].cost, finding.cost) } by {
+        brief.at_most_chains(findings[i].cost, findings[best].cost, finding.cost)
+      }
+
+      best = at
+    }
+  }
+
+  best
+}
+
+fn costs_less(a: Finding, b: Finding) -> Bool {
+  (a.cost else fraction.zero).is_below(b.cost else fraction.zero)
+}
