@@ -4,6 +4,7 @@ import calls { CallError }
 import server/backend { Staff, User }
 import server/private_rows
 import ../share/dishes { Dish }
+import ../share/results { Results }
 import ../share/roles { Role }
 import ../share/tasting { Card }
 import ./state { Batch, Plan, Recipe, RecipeName, State }
@@ -95,7 +96,11 @@ pub fn open_batches(db: State, asker: Viewer) -> List<ShownBatch> {
   rows.map(((id, saved)) => show_batch(db, asker, id, saved))
 }
 
-pub fn batch_to_change(db: State, _cook: Staff, id: Str) -> Batch { saved_batch(db, id) }
+pub fn batch_to_change(db: State, _cook: Staff, id: Str) -> Batch {
+  saved = saved_batch(db, id)
+  if saved.closed_at is not none { fail calls.invalid("This batch has already been closed.") }
+  saved
+}
 
 fn saved_batch(db: State, id: Str) -> Batch {
   db.batches.get(id) else fail calls.not_found("There's no such batch. It may have been deleted.")
@@ -111,6 +116,24 @@ pub fn own_card(db: State, asker: Viewer, batch_id: Str) -> Card? {
 }
 
 pub fn own_card_to_change(db: State, asker: Viewer, batch_id: Str) -> Card? {
-  _ = saved_batch(db, batch_id)
+  if saved_batch(db, batch_id).closed_at is not none {
+    fail calls.invalid(
+      "The cook has closed this batch, so it's too late to hand in or change a card."
+    )
+  }
+
   own_card(db, asker, batch_id)
+}
+
+// This is the only way to learn anything from other people's cards, even for a cook.
+pub fn results(db: State, _asker: Viewer, batch_id: Str) -> Results? {
+  claim (result is not none) == (db.batches.row(batch_id)?.closed_at is not none)
+
+  if db.batches.get(batch_id)?.closed_at is none { return none }
+  cards = db.cards.all().under(batch_id).values().map(stored => {
+    saved = stored.read(private_rows.read_as(stored.owner)) else panic("it's read as its owner")
+    saved.card
+  })
+
+  Results.of(cards)
 }

@@ -4,7 +4,8 @@ import server/scenarios { anonymous }
 import server/two_worlds
 import ../share/results { card }
 import ./account { joined, signed_in }
-import ./kitchen { open_batch }
+import ./batches { Plan }
+import ./kitchen { add_soup, close_batch, no_plan, open_batch, set_table }
 import ./main { play }
 import ./people { invited }
 import ./recipes
@@ -39,6 +40,60 @@ test "only staff can tell what a member's email address is" with scenarios {
   })
 }
 
+test "nobody else can tell what's on a card while its batch is open" with scenarios {
+  set_time_limit(5m)
+  two_worlds.run(play, except: ["POST /_calls/batches/close"], worlds => {
+    (cook, ola, id) = set_table()
+    (jan, _) = invited("Jan")
+    jan.send(Server.cards.hand_in(id, card(5)))
+    _ = worlds.secretly_either(
+      owner: ola,
+      outsiders: [cook, jan, anonymous()],
+      () => ola.post_call(Server.cards.hand_in(id, card(9))),
+      () => ola.post_call(Server.cards.hand_in(id, card(1, salt: :too_much, comment: "Brine"))),
+    )
+  })
+}
+
+test "nobody else can tell whose card was whose once the batch is closed" with scenarios {
+  set_time_limit(5m)
+  two_worlds.run(play, worlds => {
+    (cook, ola, id) = set_table()
+    (jan, _) = invited("Jan")
+    (kind, harsh) = (card(9, comment: "Lovely"), card(1, salt: :too_much, comment: "Brine"))
+    _ = worlds.secretly_either(
+      owner: ola,
+      outsiders: [copy cook],
+      () => {
+        jan.send(Server.cards.hand_in(id, kind))
+        ola.post_call(Server.cards.hand_in(id, harsh))
+      },
+      () => {
+        jan.send(Server.cards.hand_in(id, harsh))
+        ola.post_call(Server.cards.hand_in(id, kind))
+      },
+    )
+
+    close_batch(cook, id)
+  })
+}
+
+test "a taster can't tell what's different about an open batch" with scenarios {
+  set_time_limit(5m)
+  two_worlds.run(play, worlds => {
+    (cook, ola, id) = set_table()
+    change = Edit.of(no_plan, Plan { aim: :too_much_sourness, note: "Half the vinegar" })
+    _ = worlds.secretly(
+      owner: cook,
+      outsiders: [ola],
+      () => cook.post_call(Server.batches.change_plan(id, change)),
+    )
+
+    ola.send(Server.cards.hand_in(id, card(5)))
+    _ = ola.send(Server.cards.revise(id, Edit.of(card(5), card(6))))
+  })
+}
+
 const only_for_cooks: List<Text> = [
   "/_calls/people/*",
   "/_calls/cards/roster",
@@ -64,7 +119,14 @@ fn set_up_users(name: Str) -> Customer {
   expect signed_out.post("/_calls/sign_out", "").status() == 204
   (leaver, leaver_id) = invited("left-{name}", :cook)
   batch_id = open_batch(cook, cook.send(Server.recipes.add("Soup of {name}", :soup)))
-  handed_in = card(5, comment: "Said by {name}")
+  handed_in = card(
+    5,
+    salt: :too_much,
+    sourness: :too_much,
+    dill: :too_much,
+    texture: :too_much,
+    comment: "Said by {name}",
+  )
   taster.send(Server.cards.hand_in(batch_id, card(4)))
   taster.send(Server.cards.take_back(batch_id, Seen.of(card(4))))
   taster.send(Server.cards.hand_in(batch_id, card(3)))

@@ -1,6 +1,7 @@
 // Opening a batch for tasting, and what a cook does with it afterward.
 import calls { Edit, Seen }
 import server/backend { Staff, Tx, User }
+import ../share/results { Results }
 import ../share/tasting { Card }
 import ./access { ShownBatch }
 import ./state { Batch, State }
@@ -12,11 +13,16 @@ export query open_ones(user: User, db: State) -> List<ShownBatch> {
   access.open_batches(db, access.viewer(user))
 }
 
-pub data BatchPage { batch: ShownBatch, own_card: Card? }
+// `results` is none until the batch is closed.
+pub data BatchPage { batch: ShownBatch, own_card: Card?, results: Results? }
 
 export query one(user: User, db: State, id: Text) -> BatchPage {
   viewer = access.viewer(user)
-  BatchPage { batch: access.batch(db, viewer, id), own_card: access.own_card(db, viewer, id) }
+  BatchPage {
+    batch: access.batch(db, viewer, id),
+    own_card: access.own_card(db, viewer, id),
+    results: access.results(db, viewer, id),
+  }
 }
 
 pub data NextBatch { recipe: access.ShownRecipe, number: Int }
@@ -59,6 +65,18 @@ export mutation change_plan(cook: Staff, edit db: State, id: Text, change: Edit<
   batch.plan = change.over(batch.plan)
   db.batches.put(id, batch)
   batch.plan
+}
+
+// Closing can't be undone, so it's refused unless the batch has as many cards as the cook was told.
+export mutation close(cook: Staff, edit db: State, edit tx: Tx, id: Text, seen_cards: Seen<Int>) {
+  var batch = access.batch_to_change(db, cook, id)
+  seen_cards.check_unchanged(
+    db.cards.count_under(id),
+    message: "A card has just come in or been taken back, so the batch is still open. Look again before you close it.",
+  )
+
+  batch.closed_at = tx.now
+  db.batches.put(id, batch)
 }
 
 // For a batch that was opened by mistake.

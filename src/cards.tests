@@ -4,19 +4,12 @@ import server/scenarios { TestClient, becomes_true, kill, start, wait }
 import ../share/results { card }
 import ./account { joined, signed_in }
 import ./batches
-import ./kitchen { add_soup, open_batch }
+import ./kitchen { open_batch, set_table }
 import ./main { play }
 import ./people { invited }
 import ./recipes
 
 with scenarios
-
-// Returns the cook, a taster called Ola, and the id of an open batch.
-fn set_table() -> (TestClient, TestClient, Text) {
-  cook = signed_in("admin")
-  id = open_batch(cook, add_soup(cook))
-  (cook, invited("Ola").0, id)
-}
 
 pub fn fill_in(tab: BrowserTab) {
   tab.click("Mark 4")

@@ -19,7 +19,7 @@ import ./state { database }
 
 // Only these functions can look inside a saved card, and each claims whose cards it gives, and
 // when.
-claim never uses private_rows.read_as except [access.own_card]
+claim never uses private_rows.read_as except [access.own_card, access.results]
 
 fn main() {
   system.private_file_modes()  // so that this machine's other users can't read what it saves

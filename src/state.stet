@@ -116,6 +116,18 @@ pub State is saved_state.Stored {
     kept_own_cards =
       tx.keeps_rule("only its taster can write, change or take back a card", only_own_cards)
     proved require kept_own_cards
+
+    closed_is_final = batches.all_old_rows(before.batches, batch => batch.closed_at is none)
+    kept_closed =
+      tx.keeps_rule("a closed batch is never reopened, changed or deleted", closed_is_final)
+    proved require kept_closed
+
+    only_while_open = cards.all_changes(before.cards, ((batch_id, _), _, _) => {
+      before.batches.get(batch_id) is some(batch) and batch.closed_at is none
+    })
+
+    kept_while_open = tx.keeps_rule("a batch's cards only change while it's open", only_while_open)
+    proved require kept_while_open
   }
 
   // These are proved too, and a release tests them on the rows that it starts with.

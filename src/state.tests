@@ -15,12 +15,14 @@ fn card_of(taster_id: Str, mark: Int) -> Private<SavedCard> {
   Private(taster_id, SavedCard { card: card(mark) })
 }
 
-// Ola has handed in a card for the open batch.
+// Ola has handed in a card for each of two batches, one of which is closed.
 fn sample_kitchen() -> State {
   var db = State {}
   db.recipes.insert("soup", soup)
   db.batches.insert("open", open_batch)
   db.cards.insert(("open", "ola"), card_of("ola", 5))
+  db.batches.insert("closed", Batch { ..open_batch, closed_at: Moment.epoch() })
+  db.cards.insert(("closed", "ola"), card_of("ola", 5))
   db
 }
 
@@ -71,4 +73,21 @@ test "only its taster can write, change or take back a card" {
 test "every card has a batch" {
   expect not is_allowed("ola", :taster, db => db.cards.put(("gone", "ola"), card_of("ola", 9)))
   expect not is_allowed("halina", :cook, db => db.batches.remove("open"))
+}
+
+test "a closed batch is never reopened, changed or deleted" {
+  closed = Batch { ..open_batch, closed_at: Moment.epoch() }
+  expect is_allowed("halina", :cook, db => db.batches.put("open", closed))
+  changed = each(open_batch, Batch { ..closed, number: 7 })
+  expect not is_allowed("halina", :head_cook, db => db.batches.put("closed", changed))
+  expect not is_allowed("ola", :head_cook, db => {
+    db.cards.remove(("closed", "ola"))
+    db.batches.remove("closed")
+  })
+}
+
+test "a batch's cards only change while it's open" {
+  taster: Str = each("ola", "jan")
+  expect not is_allowed(taster, :taster, db => db.cards.put(("closed", taster), card_of(taster, 9)))
+  expect not is_allowed("ola", :taster, db => db.cards.remove(("closed", "ola")))
 }

@@ -1,7 +1,9 @@
 // What a cook sees and does while a batch is open.
+import calls { Seen }
 import router
 import widgets/dialog
 import ../../share/dishes { Dish }
+import ../../share/penalty { fewest_complainers }
 import ../../src/access { ShownBatch }
 import ../../src/batches { Plan }
 import ../../src/cards { Seat }
@@ -15,6 +17,7 @@ pub view CookPanel(batch: ShownBatch, plan: Plan) {
     <div class="card stack">
       <h2>"{batch.card_count.with_noun("card is", "cards are")} in"</h2>
       <Roster batch_id={batch.id}/>
+      <CloseButton batch={batch}/>
     </div>
     <div class="card stack">
       <div class="row">
@@ -70,6 +73,31 @@ pub view PlanText(plan: Plan, dish: Dish) {
   } else if plan.aim is none {
     <p class="muted">"Nothing was noted."</p>
   }
+}
+
+view CloseButton(batch: ShownBatch) {
+  // The count keeps changing as the cook watches, so what matters is the one in the question.
+  action close(count: Int) {
+    skip if running
+
+    question = "Close batch {batch.number} with {count.with_noun("card", "cards")}?"
+    if await dialog.confirm(
+      question,
+      detail: closing_warning(count),
+      accept: "Close and see results",
+    ) {
+      await Server.batches.close(batch.id, Seen.of(count))
+    }
+  }
+
+  <button on.click={close(batch.card_count)}>"Close the batch"</button>
+  <small class="muted">"Nobody sees any results until then, not even you."</small>
+}
+
+fn closing_warning(count: Int) -> Text {
+  final = "Everyone will see the results, no more cards can come in, and it can't be reopened."
+  if count > fewest_complainers { return final }
+  "It takes at least {fewest_complainers + 1} cards to suggest an adjustment. {final}"
 }
 
 view DeleteButton(batch: ShownBatch) {

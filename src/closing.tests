@@ -1,0 +1,104 @@
+// What happens as a batch is closed, and afterward.
+import calls { Edit, Seen }
+import tasks
+import test_tabs
+import server/scenarios { becomes_true, kill, start, wait }
+import ../share/results { card }
+import ./batches
+import ./cards { fill_in }
+import ./kitchen { close_batch, no_plan, set_table }
+import ./main { play }
+import ./people { invited }
+
+with scenarios
+
+test "the results appear for everyone when the cook closes the batch, and not before"
+    with test_tabs {
+  play(() => {
+    (cook, ola, id) = set_table()
+    ola.send(Server.cards.hand_in(id, card(7)))
+    expect ola.send(Server.batches.one(id)).results is none
+    expect cook.send(Server.batches.one(id)).results is none
+
+    (kitchen_tab, tab) = (cook.open_tab("/batches/{id}"), ola.open_tab("/batches/{id}"))
+    expect not tab.is_visible("Close the batch")
+    expect ola.send(Server.batches.close(id, Seen.of(1))) fails e and e.kind is :forbidden
+
+    kitchen_tab.click("Close the batch")
+    expect kitchen_tab.is_visible("Close batch 1 with 1 card?")
+    expect kitchen_tab.screen().contains("It takes at least 4 cards")
+    kitchen_tab.click("Close and see results")
+    expect kitchen_tab.screen().contains("7.00")
+    expect becomes_true(10s, () => tab.screen().contains("7.00"))
+    expect not tab.is_visible("Change my card")
+  })
+}
+
+test "nothing about a closed batch can be changed, even after a restart" {
+  play(() => {
+    (cook, ola, id) = set_table()
+    ola.send(Server.cards.hand_in(id, card(7)))
+    close_batch(cook, id)
+    kill()
+    start([])
+
+    expect cook.send(Server.cards.hand_in(id, card(1))) fails e and e.message.contains("too late")
+    expect ola.send(Server.cards.revise(id, Edit.of(card(7), card(1)))) fails e
+      and e.message.contains("too late")
+    expect ola.send(Server.cards.take_back(id, Seen.of(card(7)))) fails e
+      and e.message.contains("too late")
+    expect cook.send(Server.batches.close(id, Seen.of(1))) fails e
+      and e.message.contains("already been closed")
+    expect cook.send(Server.batches.change_plan(id, Edit.of(no_plan, no_plan))) fails e
+      and e.message.contains("already been closed")
+    expect cook.send(Server.batches.delete(id)) fails e
+      and e.message.contains("already been closed")
+    expect ola.send(Server.batches.one(id)).results?.everyone.marks == [7]
+  })
+}
+
+test "a batch stays open if a card comes in while the cook is being asked" with test_tabs {
+  play(() => {
+    (cook, ola, id) = set_table()
+    tab = cook.open_tab("/batches/{id}")
+    tab.click("Close the batch")
+    ola.send(Server.cards.hand_in(id, card(7)))
+    wait(3s)
+    tab.click("Close and see results")
+    expect tab.screen().contains("so the batch is still open")
+    expect cook.send(Server.batches.one(id)).results is none
+  })
+}
+
+test "a taster whose card arrives after the close is told that it didn't count" with test_tabs {
+  play(() => {
+    (cook, ola, id) = set_table()
+    tab = ola.open_tab("/batches/{id}")
+    fill_in(tab)
+    tab.set_network(:late_request(3s))
+    tab.click("Hand in my card")
+    close_batch(cook, id)
+    wait(10s)
+    expect tab.screen().contains("too late to hand in")
+    expect tab.screen().contains("closed without a card from you")
+    expect ola.send(Server.batches.one(id)).batch.card_count == 0
+  })
+}
+
+test "when cards race the close, the results have just those that were accepted" {
+  play(() => {
+    simulate(only: [], () => {
+      (cook, ola, id) = set_table()
+      tasters = [ola, invited("Jan").0, invited("Ewa").0]
+      replies = tasks.map_index(4, i => {
+        if i == 3 { return cook.post_call(Server.batches.close(id, Seen.of(1))) }
+        tasters[i].post_call(Server.cards.hand_in(id, card(i + 1)))
+      })
+
+      accepted = [1, 2, 3].filter(mark => replies[mark - 1].status() == 200)
+      expect accepted.size == if replies[3].status() < 300 { 1 } else { 3 }
+      if accepted.size == 3 { close_batch(cook, id) }
+      expect cook.send(Server.batches.one(id)).results?.everyone.marks == accepted
+    })
+  })
+}
