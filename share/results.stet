@@ -75,8 +75,7 @@ fn costliest(findings: [Finding]) -> Int {
     invariant every i in 0..at { is_at_most(findings[i].cost, findings[best].cost) }
 
     is_commoner = finding.complainers.count() > findings[best].complainers.count()
-    if costs_less(findings[best], finding)
-        or (is_commoner and not costs_less(finding, findings[best])) {
+    if costs_less(findings[best], finding) or (is_commoner and is_tie(finding, findings[best])) {
       prove every i in 0..at { is_at_most(findings[i].cost, finding.cost) } by {
         brief.at_most_chains(findings[i].cost, findings[best].cost, finding.cost)
       }
@@ -87,6 +86,8 @@ fn costliest(findings: [Finding]) -> Int {
 
   best
 }
+
+pub fn is_tie(a: Finding, b: Finding) -> Bool { not costs_less(a, b) and not costs_less(b, a) }
 
 fn costs_less(a: Finding, b: Finding) -> Bool {
   (a.cost else fraction.zero).is_below(b.cost else fraction.zero)

@@ -39,3 +39,8 @@ pub table Complaint   | aspect: Aspect | answer: Answer {
   too_little_texture  | :texture       | :too_little
   too_much_texture    | :texture       | :too_much
 }
+
+pub fn Complaint.opposite(self) -> Complaint {
+  Complaint.all.first_where(other => other.aspect == @aspect and other.answer != @answer)
+    else panic("each aspect has two complaints")
+}

@@ -7,6 +7,10 @@
   --font-heading: "Iowan Old Style", "Palatino Linotype", Palatino, Georgia, "Liberation Serif", serif;
   --font-size: 16px;
   --radius: 0.6rem;
+
+  /* Beetroot is kept for what costs a batch marks. */
+  --beetroot: light-dark(#8f1d4c, #f59cc0);
+  --beetroot-soft: light-dark(#fbeef2, #341a25);
 }
 
 .sign-in { width: 100%; max-width: 24rem; margin-inline: auto }
@@ -50,3 +54,7 @@ fieldset[name=code] { display: contents }
 .beside > * { flex: 3 1 28rem; min-width: 0 }
 .beside > aside { flex: 1 1 18rem }
 .tasting-card { max-width: 44rem; border-top: 4px solid var(--primary) }
+.beside.level { align-items: stretch }
+
+.eyebrow { color: var(--muted-foreground); font-size: 0.78rem; font-weight: 600; letter-spacing: 0.08em; text-transform: uppercase }
+.badge.suggested { background: var(--beetroot-soft); color: var(--beetroot) }

@@ -129,7 +129,8 @@ fn set_up_users(name: Str) -> Customer {
   )
   taster.send(Server.cards.hand_in(batch_id, card(4)))
   taster.send(Server.cards.take_back(batch_id, Seen.of(card(4))))
-  taster.send(Server.cards.hand_in(batch_id, card(3)))
+  taster.send(Server.cards.hand_in(batch_id, card(2)))
+  _ = taster.send(Server.cards.revise(batch_id, Edit.of(card(2), card(3))))
   _ = taster.send(Server.cards.revise(batch_id, Edit.of(card(3), handed_in)))
   Customer {
     people: [taster],

@@ -1,10 +1,13 @@
 // Helpers that set up a kitchen for a scene.
 import calls { Seen }
 import server/scenarios { TestClient }
+import ../share/results { card }
+import ../share/tasting { Card }
 import ./account { signed_in }
 import ./batches { Plan }
 import ./people { invited }
 import ./recipes
+import ./cards
 
 pub const no_plan = Plan { aim: none, note: "" }
 
@@ -26,4 +29,40 @@ pub fn set_table() -> (TestClient, TestClient, Text) {
   cook = signed_in("admin")
   id = open_batch(cook, add_soup(cook))
   (cook, invited("Ola").0, id)
+}
+
+const names: List<Text> = [
+  "Ola", "Jan", "Ewa", "Piotr", "Zofia", "Marek", "Kasia", "Tomek", "Basia", "Wojtek",
+]
+
+pub fn tasters(count: Int) -> List<TestClient> { names[..count].map(name => invited(name).0) }
+
+// Opens a batch, has the first tasters hand in these cards, closes it, and returns its id.
+pub fn taste_batch(
+  cook: TestClient,
+  recipe_id: Str,
+  panel: [TestClient],
+  cards: [Card],
+  plan: Plan = no_plan,
+) -> Text {
+  id = open_batch(cook, recipe_id, plan: plan)
+  for i, filled_in in cards { panel[i].send(Server.cards.hand_in(id, filled_in)) }
+  close_batch(cook, id)
+  id
+}
+
+// The commonest complaint here is about the dill, but it's the sourness that costs marks.
+pub fn sour_soup_cards() -> List<Card> {
+  [
+    card(3, sourness: :too_much, comment: "Far too sharp for me."),
+    card(4, sourness: :too_much, dill: :too_little),
+    card(9, comment: "Just like babcia's."),
+    card(4, salt: :too_little, sourness: :too_much),
+    card(5, salt: :too_little, sourness: :too_much, dill: :too_little, texture: :too_much),
+    card(6, salt: :too_little, comment: " "),
+    card(7, salt: :too_little, texture: :too_much),
+    card(8, dill: :too_little),
+    card(8, dill: :too_little),
+    card(6, sourness: :too_little, dill: :too_little),
+  ]
 }

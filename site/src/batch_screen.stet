@@ -2,14 +2,19 @@
 import locale
 import ../../share/results { Results }
 import ../../share/tasting { Card }
+import ../../src/access { ShownBatch }
+import ../../src/account
 import ../../src/batches
+import ./card_fields { CardSummary }
 import ./card_form { OwnCard }
-import ./cook_panel { CookPanel }
+import ./cook_panel { CookPanel, PlanText }
 import ./dish_mark { DishMark }
 import ./layout { Shell }
+import ./report { Report }
 
 view BatchScreen(id: Text) at "/batches/{id}" in Shell {
   live page = await Server.batches.one(id)
+  live me = await Server.account.me()
   live batch = @page.batch
 
   <title>"{@batch.recipe.name}, batch {@batch.number}"</title>
@@ -28,7 +33,12 @@ view BatchScreen(id: Text) at "/batches/{id}" in Shell {
     </div>
   </header>
   if @page.results is some(results) {
-    <ClosedBatch results={results} own_card={@page.own_card}/>
+    <ClosedBatch
+      batch={@batch}
+      is_cook={@me.role.is_cook()}
+      results={results}
+      own_card={@page.own_card}
+    />
   } else {
     <div class="beside">
       <OwnCard batch={@batch} card={@page.own_card}/>
@@ -37,9 +47,33 @@ view BatchScreen(id: Text) at "/batches/{id}" in Shell {
   }
 }
 
-view ClosedBatch(results: Results, own_card: Card?) {
-  <p>"The average mark was {results.everyone.average()?.text() else "–"}."</p>
-  if own_card is none {
-    <p class="muted">"This batch was closed without a card from you."</p>
-  }
+view ClosedBatch(batch: ShownBatch, results: Results, own_card: Card?, is_cook: Bool) {
+  live dish = batch.recipe.dish
+
+  <Report results={results} dish={@dish}>
+    if is_cook and results.suggestions.first() is some(first) {
+      <div class="row">
+        <a
+          class="button primary"
+          href="/recipes/{batch.recipe.id}/new-batch?aim={first.complaint.name}"
+        >
+          "Try it in a new batch"
+        </a>
+      </div>
+    }
+  </Report>
+  <div class="columns">
+    <section>
+      <h2>"What was different"</h2>
+      if batch.plan is some(plan) { <PlanText plan={plan} dish={@dish}/> }
+    </section>
+    <section>
+      <h2>"Your card"</h2>
+      if own_card is some(card) {
+        <CardSummary card={card} dish={@dish}/>
+      } else {
+        <p class="muted">"This batch was closed without a card from you."</p>
+      }
+    </section>
+  </div>
 }

@@ -76,7 +76,6 @@ pub view PlanText(plan: Plan, dish: Dish) {
 }
 
 view CloseButton(batch: ShownBatch) {
-  // The count keeps changing as the cook watches, so what matters is the one in the question.
   action close(count: Int) {
     skip if running
 
@@ -86,6 +85,7 @@ view CloseButton(batch: ShownBatch) {
       detail: closing_warning(count),
       accept: "Close and see results",
     ) {
+      // allow(unchecked-edit): The count changes as the cook watches, and this one was in the question.
       await Server.batches.close(batch.id, Seen.of(count))
     }
   }

@@ -54,3 +54,23 @@ pub table adjustment(answered: Complaint, dish: Dish) -> Str {
   :too_little_texture  | :pickles => "Make it crunchier"
   :too_much_texture    | :pickles => "Make it more tender"
 }
+
+// Salt and acid are what keep a pickle safe, so those tips never say simply to leave some out.
+pub table tip(answered: Complaint, dish: Dish) -> Str {
+  :too_little_salt     | :soup    => "Add it at the end, a little at a time, once the soup has cooked down."
+  :too_much_salt       | :soup    => "Check the stock first, which may be bringing most of it."
+  :too_little_sourness | :soup    => "A splash of sauerkraut juice or a little more śmietana will lift it."
+  :too_much_sourness   | :soup    => "Hold back some of the souring, or round it off with sweet cream."
+  :too_little_dill     | :soup    => "Stir in fresh dill off the heat, where it keeps its scent."
+  :too_much_dill       | :soup    => "Use less in the pot, and put a bowl of it on the table."
+  :too_little_texture  | :soup    => "Cook it down for longer, or add a little zasmażka."
+  :too_much_texture    | :soup    => "Let it down with the water that the mushrooms soaked in."
+  :too_little_salt     | :pickles => "Weigh the salt, since a spoonful varies with the grain."
+  :too_much_salt       | :pickles => "Salt keeps a pickle safe, so stay within a tested recipe, or rinse them before serving."
+  :too_little_sourness | :pickles => "Give the jars a few more days before they go into the cold."
+  :too_much_sourness   | :pickles => "Acid keeps a pickle safe, so stay within a tested recipe. Try serving them younger, or with a little sugar."
+  :too_little_dill     | :pickles => "Flowering heads give more than the fronds do."
+  :too_much_dill       | :pickles => "Leave out a head or two from each jar."
+  :too_little_texture  | :pickles => "Use them freshly picked, trim the blossom ends, and add an oak or horseradish leaf."
+  :too_much_texture    | :pickles => "Choose smaller ones, or leave them longer in the brine."
+}

@@ -1,0 +1,13 @@
+.advice { padding: clamp(1.1rem, 3vw, 2rem) }
+.advice h2 { font-size: clamp(1.8rem, 4vw, 2.6rem); line-height: 1.1 }
+
+.has-suggestion {
+  border-color: transparent;
+  background: var(--beetroot-soft);
+}
+
+.has-suggestion h2 { color: var(--beetroot) }
+.reason { max-width: 42rem; font-size: 1.1rem }
+.tip { display: flex; gap: 0.5rem; max-width: 42rem; color: var(--muted-foreground) }
+.tip :global(svg) { flex: none; margin-top: 0.2em }
+.runners-up ol { margin-top: 0.25rem }

@@ -1,0 +1,110 @@
+// The top of a batch's results, which says what to try first and why.
+import icons { Icon }
+import ../../share/dishes { Dish }
+import ../../share/penalty { fewest_complainers, Finding }
+import ../../share/results { is_tie, Results }
+import ../../share/tasting { Complaint }
+import ./figures { figure }
+import ./wording
+
+// `children` goes under the first suggestion, for a button that acts on it.
+pub view Advice(results: Results, dish: Dish, children: view()) {
+  <div class="card advice stack" class.has-suggestion={not results.suggestions.is_empty()}>
+    if results.suggestions.first() is some(first) {
+      <hgroup>
+        <p class="eyebrow">"Try this first"</p><h2>{wording.adjustment(first.complaint, dish)}</h2>
+      </hgroup>
+      <Reason finding={first} card_count={results.everyone.count()} dish={dish}/>
+      <p class="tip">
+        <Icon name={icons.lightbulb}/><span>{wording.tip(first.complaint, dish)}</span>
+      </p>
+    } else {
+      <hgroup><p class="eyebrow">"The verdict"</p><h2>"No adjustment to suggest"</h2></hgroup>
+      <p class="reason">{why_nothing(results)}</p>
+    }
+    for caution in cautions(results, dish) key caution { <p class="alert warning">{caution}</p> }
+    if results.suggestions.size > 1 {
+      <RunnersUp findings={results.suggestions[1..]} dish={dish}/>
+    }
+    children()
+  </div>
+}
+
+view Reason(finding: Finding, card_count: Int, dish: Dish) {
+  <p class="reason">
+    <b>"{finding.complainers.count()} of {card_count}"</b>
+    " tasters said “{wording.complaint(finding.complaint, dish).lower_ascii()}”. They marked it "
+    <b>{figure(finding.complainers.average())}</b>
+    " on average, against "
+    <b>{figure(finding.satisfied.average())}</b>
+    " from the {finding.satisfied.count()} who said “just right”. That cost the batch "
+    <b>{figure(finding.cost)}</b>
+    " points."
+  </p>
+}
+
+view RunnersUp(findings: [Finding], dish: Dish) {
+  <div class="runners-up">
+    <p class="eyebrow">"After that"</p>
+    <ol start="2">
+      for finding in findings {
+        <li>
+          {wording.adjustment(finding.complaint, dish)} <span class="muted">
+            ", worth {figure(finding.cost)} points"
+          </span>
+        </li>
+      }
+    </ol>
+  </div>
+}
+
+fn why_nothing(results: Results) -> Text {
+  if results.everyone.count() == 0 {
+    return "The batch was closed before anyone handed in a card."
+  }
+
+  if results.findings.all(finding => finding.verdict is :not_made) {
+    return "Every taster found everything just right."
+  }
+
+  "No complaint came from at least {fewest_complainers} tasters who also marked the batch lower than those who said “just right”."
+}
+
+// What a cook should know before acting on the figures.
+fn cautions(results: Results, dish: Dish) -> List<Text> {
+  var notes = List<Text>()
+  if results.suggestions.first() is some(first) {
+    if results.suggestions.get(1) is some(second) and is_tie(first, second) {
+      notes.push("It's a tie: {quoted(second.complaint, dish)} cost just as much.")
+    }
+
+    if first.satisfied.count() < fewest_complainers {
+      notes.push(
+        "Only {first.satisfied.count().with_noun("taster", "tasters")} said “just right”, so the comparison rests on little."
+      )
+    }
+  }
+
+  for finding in results.findings {
+    opposite = results.finding(finding.complaint.opposite())
+    if finding.complaint.answer is :too_little
+        and finding.verdict is :suggested
+        and opposite.verdict is :suggested {
+      notes.push(
+        "The tasters are split: {quoted(finding.complaint, dish)} and {quoted(opposite.complaint, dish)} both cost marks, so pleasing one side may lose the other."
+      )
+    }
+
+    if finding.verdict is :nobody_satisfied {
+      notes.push(
+        "{finding.complainers.count()} tasters said {quoted(finding.complaint, dish)} and nobody said “just right”, so its cost can't be measured. It may well matter."
+      )
+    }
+  }
+
+  notes
+}
+
+fn quoted(complaint: Complaint, dish: Dish) -> Text {
+  "“{wording.complaint(complaint, dish).lower_ascii()}”"
+}

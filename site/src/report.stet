@@ -1,0 +1,44 @@
+// A closed batch's results.
+import ../../share/dishes { Dish }
+import ../../share/results { Results }
+import ../../share/tasting { highest_mark }
+import ./advice { Advice }
+import ./cost_table { CostTable }
+import ./figures { figure }
+
+// `children` goes with the advice.
+pub view Report(results: Results, dish: Dish, children: view()) {
+  <div class="beside level">
+    <Advice results={results} dish={dish}>children()</Advice>
+    if results.everyone.count() > 0 { <Liking results={results}/> }
+  </div>
+  if results.everyone.count() > 0 {
+    <section>
+      <hgroup>
+        <h2>"What each complaint cost"</h2>
+        <p>
+          "The drop is how much lower its tasters marked the batch. The cost is that drop, times their share of the cards."
+        </p>
+      </hgroup>
+      <CostTable results={results} dish={dish}/>
+    </section>
+  }
+  if not results.comments.is_empty() {
+    <section>
+      <h2>"In their own words"</h2>
+      <ul class="comments">
+        for i, comment in results.comments key i { <li class="written">"“{comment}”"</li> }
+      </ul>
+    </section>
+  }
+}
+
+view Liking(results: Results) {
+  <aside class="card stack liking" aria-label="Average mark">
+    <div>
+      <p class="eyebrow">"Average mark"</p>
+      <p class="average"><b>{figure(results.everyone.average())}</b> " out of {highest_mark}"</p>
+      <p class="muted">"From {results.everyone.count().with_noun("card", "cards")}"</p>
+    </div>
+  </aside>
+}

@@ -1,0 +1,91 @@
+// These read a batch's results back from the page, and compare them with sums that were done by
+// hand.
+import test_tabs { BrowserTab, css }
+import server/scenarios
+import ../share/results { card }
+import ../share/tasting { Card }
+import ./account { signed_in }
+import ./kitchen { add_soup, sour_soup_cards, taste_batch, tasters }
+import ./main { play }
+
+with scenarios, test_tabs
+
+// Opens the cook's page on a closed batch of soup that got these cards.
+fn report_on(cards: [Card]) -> BrowserTab {
+  cook = signed_in("admin")
+  id = taste_batch(cook, add_soup(cook), tasters(cards.size), cards)
+  cook.open_tab("/batches/{id}")
+}
+
+test "the cook is told what to try first, and can check every figure" {
+  play(() => {
+    tab = report_on(sour_soup_cards())
+    expect tab.texts(css(".advice h2")) == ["Make it less sour"]
+    expect tab.texts(css(".reason")) == [
+      "4 of 10 tasters said “too sour”. They marked it 4.00 on average, against 7.60 from the 5 who said “just right”. That cost the batch 1.44 points.",
+    ]
+    expect tab.texts(css(".runners-up li")) == ["Use more salt, worth 0.33 points"]
+    expect tab.count(css(".advice .alert")) == 0
+    expect tab.is_visible("6.00 out of 9") and tab.is_visible("From 10 cards")
+
+    expect tab.texts(css("tbody td")).chunks(7).map(cells => cells.join(" | ")) == [
+      "Too sour | 4 of 10 | 4.00 | 7.60 | 3.60 | 1.44 | Worth fixing",
+      "Not salty enough | 4 of 10 | 5.50 | 6.33 | 0.83 | 0.33 | Worth fixing",
+      "Not enough dill | 5 of 10 | 6.20 | 5.80 | −0.40 | −0.20 | Cost no liking",
+      "Too thick | 2 of 10 | 6.00 | 6.00 | 0.00 | 0.00 | Fewer than 3 said so",
+      "Not sour enough | 1 of 10 | 6.00 | 7.60 | 1.60 | 0.16 | Fewer than 3 said so",
+    ]
+
+    widths =
+      [1, 2, 3].map(row => tab.attribute(css("tbody tr:nth-of-type({row}) .bar"), "style") else "")
+    expect widths == ["width: 100%;", "width: 23%;", "width: 0%;"]
+    expect tab.texts(css(".comments li")) == ["“Far too sharp for me.”", "“Just like babcia's.”"]
+  })
+}
+
+test "a batch with no cards, or no complaints, says so" {
+  play(() => {
+    count = each(0, 2)
+    tab = report_on(List.filled(count, card(8)))
+    expect tab.is_visible("No adjustment to suggest")
+    expect tab.is_visible("The batch was closed before anyone handed in a card.") == (count == 0)
+    expect tab.is_visible("Every taster found everything just right.") == (count == 2)
+  })
+}
+
+test "a complaint that everyone makes isn't suggested, but isn't passed over" {
+  play(() => {
+    tab = report_on([2, 3, 4, 5].map(mark => card(mark, sourness: :too_much)))
+    expect tab.is_visible("No adjustment to suggest") and tab.is_visible("Nobody to compare with")
+    expect tab.texts(css(".advice .alert")) == [
+      "4 tasters said “too sour” and nobody said “just right”, so its cost can't be measured. It may well matter.",
+    ]
+  })
+}
+
+test "the cook is warned of a tie, a thin comparison and a split" {
+  play(() => {
+    sides = [4, 4, 4].flat_map(mark => [card(mark, salt: :too_little), card(mark, salt: :too_much)])
+    tab = report_on(sides + [card(8)])
+    expect tab.texts(css(".advice h2")) == ["Use more salt"]
+    expect tab.texts(css(".advice .alert")) == [
+      "It's a tie: “too salty” cost just as much.",
+      "Only 1 taster said “just right”, so the comparison rests on little.",
+      "The tasters are split: “not salty enough” and “too salty” both cost marks, so pleasing one side may lose the other.",
+    ]
+  })
+}
+
+test "a suggestion leads the cook, and only the cook, to a new batch that tries it" {
+  play(() => {
+    (cook, panel) = (signed_in("admin"), tasters(10))
+    id = taste_batch(cook, add_soup(cook), panel, sour_soup_cards())
+    (tab, tasters_tab) = (cook.open_tab("/batches/{id}"), panel[0].open_tab("/batches/{id}"))
+    expect tasters_tab.is_visible("Make it less sour")
+      and tasters_tab.is_visible("3 out of 9. Dislike it.")
+    expect not tasters_tab.is_visible("Try it in a new batch")
+    tab.click("Try it in a new batch")
+    tab.click("Open batch 2 for tasting")
+    expect tab.is_visible("Trying: Make it less sour")
+  })
+}
