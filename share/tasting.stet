@@ -40,7 +40,10 @@ pub table Complaint   | aspect: Aspect | answer: Answer {
   too_much_texture    | :texture       | :too_much
 }
 
-pub fn Complaint.opposite(self) -> Complaint {
-  Complaint.all.first_where(other => other.aspect == @aspect and other.answer != @answer)
-    else panic("each aspect has two complaints")
+// Returns "too little" and "too much".
+pub table Aspect.complaints(self) -> (Complaint, Complaint) {
+  :salt     => (:too_little_salt, :too_much_salt)
+  :sourness => (:too_little_sourness, :too_much_sourness)
+  :dill     => (:too_little_dill, :too_much_dill)
+  :texture  => (:too_little_texture, :too_much_texture)
 }

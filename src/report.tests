@@ -36,10 +36,35 @@ test "the cook is told what to try first, and can check every figure" {
       "Not sour enough | 1 of 10 | 6.00 | 7.60 | 1.60 | 0.16 | Fewer than 3 said so",
     ]
 
-    widths =
-      [1, 2, 3].map(row => tab.attribute(css("tbody tr:nth-of-type({row}) .bar"), "style") else "")
+    widths = [1, 2, 3].map(row => style(tab, "tbody tr:nth-of-type({row}) .bar"))
     expect widths == ["width: 100%;", "width: 23%;", "width: 0%;"]
     expect tab.texts(css(".comments li")) == ["“Far too sharp for me.”", "“Just like babcia's.”"]
+  })
+}
+
+// How many dots there are over each mark from 1 to 9.
+fn dots(tab: BrowserTab, strip: Str) -> List<Int> {
+  List.filled_by(9, i => tab.count(css("{strip} .cell:nth-of-type({i + 1}) .dot")))
+}
+
+fn style(tab: BrowserTab, selector: Str) -> Text { tab.attribute(css(selector), "style") else "" }
+
+test "the drawings put each taster at their mark, and shade only the drops that count" {
+  play(() => {
+    tab = report_on(sour_soup_cards())
+    expect dots(tab, ".plot-sourness .too_little") == [0, 0, 0, 0, 0, 1, 0, 0, 0]
+    expect dots(tab, ".plot-sourness .just_right") == [0, 0, 0, 0, 0, 1, 1, 2, 1]
+    expect dots(tab, ".plot-sourness .too_much") == [0, 0, 1, 2, 1, 0, 0, 0, 0]
+    expect tab.texts(css(".plot .number")).chunks(3).map(averages => averages.join(" "))
+      == ["5.50 6.33 –", "6.00 7.60 4.00", "6.20 5.80 –", "– 6.00 6.00"]
+
+    // A mark of 4 is 3.5 ninths of the way along, and 7.6 is 7.1 ninths.
+    expect style(tab, ".plot-sourness .too_much .tick") == "left: 39%;"
+    expect style(tab, ".plot-sourness .too_much .gap") == "left: 39%; width: 40%;"
+    expect tab.count(css(".gap")) == 2 and tab.count(css(".plot-salt .too_little .gap")) == 1
+
+    heights = List.filled_by(9, i => style(tab, ".histogram .column:nth-of-type({i + 1}) .fill"))
+    expect heights == [0, 0, 50, 100, 50, 100, 50, 100, 50].map(percent => "height: {percent}%;")
   })
 }
 

@@ -3,7 +3,7 @@ import icons { Icon }
 import ../../share/dishes { Dish }
 import ../../share/penalty { fewest_complainers, Finding }
 import ../../share/results { is_tie, Results }
-import ../../share/tasting { Complaint }
+import ../../share/tasting { Aspect, Complaint }
 import ./figures { figure }
 import ./wording
 
@@ -33,7 +33,7 @@ pub view Advice(results: Results, dish: Dish, children: view()) {
 view Reason(finding: Finding, card_count: Int, dish: Dish) {
   <p class="reason">
     <b>"{finding.complainers.count()} of {card_count}"</b>
-    " tasters said “{wording.complaint(finding.complaint, dish).lower_ascii()}”. They marked it "
+    " tasters said {quoted(finding.complaint, dish)}. They marked it "
     <b>{figure(finding.complainers.average())}</b>
     " on average, against "
     <b>{figure(finding.satisfied.average())}</b>
@@ -72,37 +72,32 @@ fn why_nothing(results: Results) -> Text {
 
 // What a cook should know before acting on the figures.
 fn cautions(results: Results, dish: Dish) -> List<Text> {
-  var notes = List<Text>()
-  if results.suggestions.first() is some(first) {
-    if results.suggestions.get(1) is some(second) and is_tie(first, second) {
-      notes.push("It's a tie: {quoted(second.complaint, dish)} cost just as much.")
-    }
+  [tie(results, dish), thin_comparison(results)].filter_map(note => note)
+    + Aspect.all.filter_map(aspect => split(results, aspect, dish))
+    + results.findings.filter_map(finding => unmeasured(finding, dish))
+}
 
-    if first.satisfied.count() < fewest_complainers {
-      notes.push(
-        "Only {first.satisfied.count().with_noun("taster", "tasters")} said “just right”, so the comparison rests on little."
-      )
-    }
-  }
+fn tie(results: Results, dish: Dish) -> Text? {
+  [first, second, ..] = results.suggestions else return none
+  if not is_tie(first, second) { return none }
+  "It's a tie: {quoted(second.complaint, dish)} cost just as much."
+}
 
-  for finding in results.findings {
-    opposite = results.finding(finding.complaint.opposite())
-    if finding.complaint.answer is :too_little
-        and finding.verdict is :suggested
-        and opposite.verdict is :suggested {
-      notes.push(
-        "The tasters are split: {quoted(finding.complaint, dish)} and {quoted(opposite.complaint, dish)} both cost marks, so pleasing one side may lose the other."
-      )
-    }
+fn thin_comparison(results: Results) -> Text? {
+  count = (try results.suggestions.first()).satisfied.count()
+  if count >= fewest_complainers { return none }
+  "Only {count.with_noun("taster", "tasters")} said “just right”, so the comparison rests on little."
+}
 
-    if finding.verdict is :nobody_satisfied {
-      notes.push(
-        "{finding.complainers.count()} tasters said {quoted(finding.complaint, dish)} and nobody said “just right”, so its cost can't be measured. It may well matter."
-      )
-    }
-  }
+fn split(results: Results, aspect: Aspect, dish: Dish) -> Text? {
+  (less, more) = aspect.complaints()
+  if [less, more].any(side => results.finding(side).verdict is not :suggested) { return none }
+  "The tasters are split: {quoted(less, dish)} and {quoted(more, dish)} both cost marks, so pleasing one side may lose the other."
+}
 
-  notes
+fn unmeasured(finding: Finding, dish: Dish) -> Text? {
+  if finding.verdict is not :nobody_satisfied { return none }
+  "{finding.complainers.count()} tasters said {quoted(finding.complaint, dish)} and nobody said “just right”, so its cost can't be measured. It may well matter."
 }
 
 fn quoted(complaint: Complaint, dish: Dish) -> Text {

@@ -1,4 +1,4 @@
-.liking { justify-content: space-between; align-content: space-between }
+.liking { align-content: space-between }
 .average b { font-family: var(--font-heading); font-size: 3.2rem; line-height: 1.1 }
 .comments { columns: 18rem; gap: 1rem; padding: 0; list-style: none }
 
@@ -12,3 +12,5 @@
   font-style: italic;
   break-inside: avoid;
 }
+
+.plots { display: grid; grid-template-columns: repeat(auto-fit, minmax(min(26rem, 100%), 1fr)); gap: 1rem }

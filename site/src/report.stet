@@ -1,10 +1,11 @@
 // A closed batch's results.
 import ../../share/dishes { Dish }
 import ../../share/results { Results }
-import ../../share/tasting { highest_mark }
+import ../../share/tasting { Aspect, highest_mark }
 import ./advice { Advice }
 import ./cost_table { CostTable }
 import ./figures { figure }
+import ./mark_plots { AspectPlot, Histogram }
 
 // `children` goes with the advice.
 pub view Report(results: Results, dish: Dish, children: view()) {
@@ -21,6 +22,19 @@ pub view Report(results: Results, dish: Dish, children: view()) {
         </p>
       </hgroup>
       <CostTable results={results} dish={dish}/>
+    </section>
+    <section>
+      <hgroup>
+        <h2>"Where the marks fell"</h2>
+        <p>
+          "Each dot is a taster's overall mark, and each line is an average. A shaded drop is worth fixing."
+        </p>
+      </hgroup>
+      <div class="plots">
+        for aspect in Aspect.all key aspect {
+          <AspectPlot results={results} aspect={aspect} dish={dish}/>
+        }
+      </div>
     </section>
   }
   if not results.comments.is_empty() {
@@ -40,5 +54,6 @@ view Liking(results: Results) {
       <p class="average"><b>{figure(results.everyone.average())}</b> " out of {highest_mark}"</p>
       <p class="muted">"From {results.everyone.count().with_noun("card", "cards")}"</p>
     </div>
+    <Histogram group={results.everyone}/>
   </aside>
 }
