@@ -13,6 +13,9 @@
   --beetroot-soft: light-dark(#fbeef2, #341a25);
 }
 
+h2, h3 { font-family: var(--font-heading) }
+h2 { font-size: 1.35rem }
+
 .sign-in { width: 100%; max-width: 24rem; margin-inline: auto }
 .signed-out { visibility: hidden }
 .sign-in-again { width: 26rem; border: 0; background: none; box-shadow: none }

@@ -23,10 +23,10 @@ pub view Advice(results: Results, dish: Dish, children: view()) {
       <p class="reason">{why_nothing(results)}</p>
     }
     for caution in cautions(results, dish) key caution { <p class="alert warning">{caution}</p> }
+    children()
     if results.suggestions.size > 1 {
       <RunnersUp findings={results.suggestions[1..]} dish={dish}/>
     }
-    children()
   </div>
 }
 

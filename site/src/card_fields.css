@@ -32,7 +32,7 @@
 .scale-ends strong { color: var(--foreground) }
 
 .own-mark b { font-family: var(--font-heading); font-size: 2.6rem; line-height: 1 }
-.own-answers { display: grid; grid-template-columns: repeat(auto-fit, minmax(7rem, 1fr)); gap: 0.5rem }
+.own-answers { display: grid; grid-template-columns: repeat(auto-fit, minmax(8.5rem, 1fr)); gap: 0.5rem }
 .own-answers div { padding: 0.6rem 0.75rem; border-radius: var(--radius); background: var(--muted) }
 .own-answers dt { color: var(--muted-foreground); font-size: 0.85rem; font-weight: 400 }
 .own-answers dd { margin: 0; color: var(--tone); font-weight: 600 }

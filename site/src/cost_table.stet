@@ -24,12 +24,12 @@ pub view CostTable(results: Results, dish: Dish) {
   live rows = in_order(results).map(finding => row_for(finding, results.everyone.count(), dish))
   live columns = [
     data_table.column("complaint", "Complaint", sortable: false),
-    number_column("tasters", "Said by"),
-    number_column("their_average", "Their mark"),
-    number_column("satisfied_average", "“Just right” mark"),
-    number_column("drop", "Drop"),
+    data_table.column("tasters", "Said by", sortable: false, numeric: true),
+    working_column("their_average", "Their mark"),
+    working_column("satisfied_average", "“Just right” mark"),
+    working_column("drop", "Drop"),
     data_table.column("cost", "Cost", sortable: false),
-    data_table.column("verdict", "Verdict", sortable: false),
+    data_table.column("verdict", "Verdict", sortable: false, cell_class: "card-top"),
   ]
   live table = data_table.table(@rows, row => row.complaint, @columns)
 
@@ -59,8 +59,9 @@ view CostBar(row: CostRow, full: F64) {
   </span>
 }
 
-fn number_column(field: Str, label: Str) -> data_table.Column {
-  data_table.column(field, label, sortable: false, numeric: true)
+// A phone leaves these out, since the drawings below have the same averages.
+fn working_column(field: Str, label: Str) -> data_table.Column {
+  data_table.column(field, label, sortable: false, numeric: true, cell_class: "wide-only")
 }
 
 // The suggestions come first, and then the other complaints, from the commonest.

@@ -1,4 +1,4 @@
-.histogram { display: grid; grid-template-columns: repeat(9, 1fr); gap: 0.25rem; padding-top: 1.25rem; text-align: center }
+.histogram { width: 100%; display: grid; grid-template-columns: repeat(9, 1fr); gap: 0.25rem; padding-top: 1.25rem; text-align: center }
 .histogram small, .axis small, .answer small { color: var(--muted-foreground) }
 .shaft { display: flex; align-items: end; height: 5.5rem; border-bottom: 1px solid var(--border) }
 .fill { position: relative; flex: 1; border-radius: 0.25rem 0.25rem 0 0; background: var(--chart-1) }

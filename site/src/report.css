@@ -1,4 +1,4 @@
-.liking { align-content: space-between }
+.liking { display: flex; flex-direction: column; justify-content: space-between }
 .average b { font-family: var(--font-heading); font-size: 3.2rem; line-height: 1.1 }
 .comments { columns: 18rem; gap: 1rem; padding: 0; list-style: none }
 
