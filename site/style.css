@@ -37,6 +37,7 @@ fieldset[name=code] { display: contents }
 
 /* A tile's title is a link that covers the whole tile. */
 .tile { position: relative; display: flex; flex-direction: column; gap: 1rem }
+.tile > .row:last-child { margin-top: auto }
 .tile:hover { border-color: var(--primary) }
 .tile :is(h2, h3) { font-size: 1.2rem }
 .tile :is(h2, h3) a { color: inherit; text-decoration: none }
@@ -61,3 +62,5 @@ fieldset[name=code] { display: contents }
 
 .eyebrow { color: var(--muted-foreground); font-size: 0.78rem; font-weight: 600; letter-spacing: 0.08em; text-transform: uppercase }
 .badge.suggested { background: var(--beetroot-soft); color: var(--beetroot) }
+.score { color: var(--muted-foreground); font-size: 0.85rem }
+.score b { color: var(--foreground); font-family: var(--font-heading); font-size: 1.5rem }

@@ -96,6 +96,18 @@ pub fn open_batches(db: State, asker: Viewer) -> List<ShownBatch> {
   rows.map(((id, saved)) => show_batch(db, asker, id, saved))
 }
 
+// The last to be closed comes first.
+pub fn last_closed_batches(db: State, asker: Viewer, count: Int) -> List<ShownBatch> {
+  rows = db.batches.all_by(it => it.closed_since).reversed().limit(count).to_list()
+  rows.map(((id, saved)) => show_batch(db, asker, id, saved))
+}
+
+// In order, from batch 1.
+pub fn batches_of(db: State, asker: Viewer, recipe_id: Str) -> List<ShownBatch> {
+  rows = db.batches.all_with_key(it => it.recipe, recipe_id).to_list()
+  rows.map(((id, saved)) => show_batch(db, asker, id, saved)).sorted_by(shown => shown.number)
+}
+
 pub fn batch_to_change(db: State, _cook: Staff, id: Str) -> Batch {
   saved = saved_batch(db, id)
   if saved.closed_at is not none { fail calls.invalid("This batch has already been closed.") }

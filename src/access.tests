@@ -5,7 +5,7 @@ import server/two_worlds
 import ../share/results { card }
 import ./account { joined, signed_in }
 import ./batches { Plan }
-import ./kitchen { add_soup, close_batch, no_plan, open_batch, set_table }
+import ./kitchen { add_soup, close_batch, no_plan, open_batch, set_table, taste_batch }
 import ./main { play }
 import ./people { invited }
 import ./recipes
@@ -20,6 +20,7 @@ test "each route keeps users apart" with scenarios {
     :shared("/_calls/reset/*"),
     :shared_reply("/_calls/recipes/list"),
     :shared("/_calls/batches/one /_calls/batches/open_ones"),
+    :shared("/_calls/history/latest /_calls/history/of_recipe"),
     :shared_input("/_calls/cards/*", "batch_id"),
   ])
 }
@@ -118,7 +119,9 @@ fn set_up_users(name: Str) -> Customer {
   (newcomer, signed_out, admin) = (joined("new-{name}"), joined("old-{name}"), signed_in("admin"))
   expect signed_out.post("/_calls/sign_out", "").status() == 204
   (leaver, leaver_id) = invited("left-{name}", :cook)
-  batch_id = open_batch(cook, cook.send(Server.recipes.add("Soup of {name}", :soup)))
+  recipe_id = cook.send(Server.recipes.add("Soup of {name}", :soup))
+  _ = taste_batch(cook, recipe_id, [taster], [card(7)])
+  batch_id = open_batch(cook, recipe_id)
   handed_in = card(
     5,
     salt: :too_much,

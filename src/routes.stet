@@ -5,6 +5,7 @@ import ./account
 import ./account_mail
 import ./batches
 import ./cards
+import ./history
 import ./people
 import ./recipes
 import ./reset
@@ -22,6 +23,7 @@ pub fn add(edit router: backend.Router) {
   account.add_routes(edit router)
   batches.add_routes(edit router)
   cards.add_routes(edit router)
+  history.add_routes(edit router)
   people.add_routes(edit router)
   recipes.add_routes(edit router)
   reset.add_routes(edit router)

@@ -9,6 +9,7 @@ import ./batch_screen
 import ./home_screen
 import ./people_screen
 import ./plan_forms
+import ./recipe_screen
 import ./recipes_screen
 import ./reset_screens
 import ./sign_in { SignInForm }

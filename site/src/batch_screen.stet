@@ -31,6 +31,7 @@ view BatchScreen(id: Text) at "/batches/{id}" in Shell {
         </p>
       </hgroup>
     </div>
+    <a class="button ghost" href="/recipes/{@batch.recipe.id}">"All its batches"</a>
   </header>
   if @page.results is some(results) {
     <ClosedBatch

@@ -1,17 +1,20 @@
-// The first screen, which has the batches that are being tasted.
+// The first screen, which has the batches that are being tasted, and the latest results.
 import icons { Icon }
 import widgets/menus
 import widgets/relative_time { RelativeTime }
 import ../../src/access { ShownBatch }
 import ../../src/account
 import ../../src/batches
+import ../../src/history
 import ../../src/recipes
 import ./dish_mark { DishMark }
 import ./layout { Shell }
+import ./outcomes { OutcomeTile }
 
 view HomeScreen() at "/" in Shell {
   live me = await Server.account.me()
   live open = await Server.batches.open_ones()
+  live latest = await Server.history.latest()
 
   <title>"On the table"</title>
   <header>
@@ -31,6 +34,14 @@ view HomeScreen() at "/" in Shell {
     <ul class="tiles" aria-label="Open batches">
       for batch in @open { <OpenTile batch={batch}/> }
     </ul>
+  }
+  if not @latest.is_empty() {
+    <section>
+      <h2>"Latest results"</h2>
+      <ul class="tiles">
+        for outcome in @latest key outcome.batch.id { <OutcomeTile outcome={outcome}/> }
+      </ul>
+    </section>
   }
 }
 

@@ -34,7 +34,9 @@ view RecipesScreen(edit is_adding: Bool = false) at "/recipes" in Shell {
 
 view RecipeTile(recipe: ShownRecipe) {
   <li class="card tile">
-    <div class="titled"><DishMark dish={recipe.dish}/><h2>{recipe.name}</h2></div>
+    <div class="titled">
+      <DishMark dish={recipe.dish}/><h2><a href="/recipes/{recipe.id}">{recipe.name}</a></h2>
+    </div>
   </li>
 }
 

@@ -1,0 +1,84 @@
+// Batches in brief, as tiles or as a table.
+import fields
+import locale
+import extra/data_table
+import ../../src/history { Outcome }
+import ./dish_mark { DishMark }
+import ./figures { figure }
+import ./wording
+
+pub view OutcomeTile(outcome: Outcome) {
+  live batch = outcome.batch
+
+  <li class="card tile">
+    <div class="titled">
+      <DishMark dish={@batch.recipe.dish}/>
+      <div>
+        <h3><a href="/batches/{@batch.id}">"{@batch.recipe.name}, batch {@batch.number}"</a></h3>
+        if @batch.closed_at is some(closed_at) {
+          <p class="muted">"Closed {locale.moment_date(closed_at)}"</p>
+        }
+      </div>
+    </div>
+    <div class="row">
+      <NextStep outcome={outcome}/>
+      if outcome.average is some(average) {
+        <span class="end score"><b>{average.text()}</b> " out of 9"</span>
+      }
+    </div>
+  </li>
+}
+
+pub view NextStep(outcome: Outcome) {
+  if outcome.try_first is some(complaint) {
+    <span class="badge suggested">{wording.adjustment(complaint, outcome.batch.recipe.dish)}</span>
+  } else if outcome.batch.closed_at is none {
+    <span class="badge warning">"Still being tasted"</span>
+  } else {
+    <span class="badge">"Nothing to suggest"</span>
+  }
+}
+
+// What the table can be sorted by. `position` is the batch's place among the outcomes.
+data BatchRow { position: Int, number: Int, opened: Moment, cards: Int, average: F64? }
+
+BatchRow is fields.Fields
+
+pub view BatchTable(outcomes: List<Outcome>) {
+  live rows = List.filled_by(outcomes.size, position => row_for(position, outcomes[position]))
+  live columns = [
+    data_table.column("number", "Batch"),
+    data_table.column("opened", "Opened"),
+    data_table.column("tried", "Tried", has_data: false),
+    data_table.column("cards", "Cards"),
+    data_table.column("average", "Average mark"),
+    data_table.column("next", "To try next", has_data: false),
+  ]
+  live table = data_table.table(@rows, row => "{row.number}", @columns, default_sort: "-number")
+
+  <data_table.Table table={@table} label="Batches">
+    view cell(row, field) {
+      outcome = outcomes.get(row.position) else return
+      batch = outcome.batch
+      match field {
+        "number" => <a class="row-link" href="/batches/{batch.id}">"Batch {batch.number}"</a>
+        "opened" => "{locale.moment_date(batch.opened_at)}"
+        "tried" => "{batch.plan?.aim.map(aim => wording.adjustment(aim, batch.recipe.dish)) else "–"}"
+        "cards" => "{batch.card_count}"
+        "average" => "{figure(outcome.average)}"
+        else => <NextStep outcome={outcome}/>
+      }
+    }
+  </data_table.Table>
+  if @table.page_count > 1 { <data_table.Footer table={@table}/> }
+}
+
+fn row_for(position: Int, outcome: Outcome) -> BatchRow {
+  BatchRow {
+    position,
+    number: outcome.batch.number,
+    opened: outcome.batch.opened_at,
+    cards: outcome.batch.card_count,
+    average: outcome.average?.to_float(),
+  }
+}

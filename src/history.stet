@@ -1,0 +1,37 @@
+// How the batches have turned out, for the lists that look back over them.
+import server/backend { User }
+import ../share/fraction { Fraction }
+import ../share/tasting { Complaint }
+import ./access { ShownBatch, ShownRecipe, Viewer }
+import ./state { State }
+
+// A batch with the gist of its results, which are none while it's open.
+pub data Outcome { batch: ShownBatch, average: Fraction?, try_first: Complaint? }
+
+fn outcome(db: State, viewer: Viewer, batch: ShownBatch) -> Outcome {
+  results = access.results(db, viewer, batch.id)
+  Outcome {
+    batch,
+    average: results?.everyone.average(),
+    try_first: results?.suggestions.first()?.complaint,
+  }
+}
+
+const latest_count = 6
+
+// The batches that were closed last, of any recipe.
+export query latest(user: User, db: State) -> List<Outcome> {
+  viewer = access.viewer(user)
+  access.last_closed_batches(db, viewer, latest_count).map(batch => outcome(db, viewer, batch))
+}
+
+// The outcomes are in order, from batch 1.
+pub data RecipeHistory { recipe: ShownRecipe, outcomes: List<Outcome> }
+
+export query of_recipe(user: User, db: State, id: Text) -> RecipeHistory {
+  viewer = access.viewer(user)
+  RecipeHistory {
+    recipe: access.recipe(db, viewer, id),
+    outcomes: access.batches_of(db, viewer, id).map(batch => outcome(db, viewer, batch)),
+  }
+}

@@ -1,0 +1,84 @@
+import test_tabs { BrowserTab, css }
+import server/scenarios { TestClient, wait }
+import ../share/results { card }
+import ./account { signed_in }
+import ./batches { Plan }
+import ./cards
+import ./kitchen { add_soup, open_batch, sour_soup_cards, taste_batch, tasters }
+import ./main { play }
+
+with scenarios, test_tabs
+
+// The soup's batches average 6.00, 7.75 and 7.00, and a fourth is open. Returns the recipe's id.
+pub fn improve_soup(cook: TestClient, panel: [TestClient]) -> Text {
+  soup = add_soup(cook)
+  _ = taste_batch(cook, soup, panel, sour_soup_cards())
+  wait(24h)
+  milder = [card(8), card(9), card(6, sourness: :too_much), card(8)]
+  _ = taste_batch(cook, soup, panel, milder, plan: Plan {
+    aim: :too_much_sourness,
+    note: "Half the juice",
+  })
+
+  wait(24h)
+  thin =
+    [9, 6, 6, 7].map(mark => card(mark, texture: if mark < 9 { :too_little } else { :just_right }))
+  _ = taste_batch(cook, soup, panel, thin)
+  open_id = open_batch(cook, soup, plan: Plan { aim: :too_little_texture, note: "" })
+  panel[0].send(Server.cards.hand_in(open_id, card(1)))
+  soup
+}
+
+pub fn rows(tab: BrowserTab, columns: Int) -> List<Text> {
+  tab.texts(css("tbody td")).chunks(columns).map(cells => cells.join(" | "))
+}
+
+test "a recipe shows how its batches have gone, and nothing of the one that's open" {
+  play(() => {
+    (cook, panel) = (signed_in("admin"), tasters(10))
+    soup = improve_soup(cook, panel)
+    tab = panel[0].open_tab("/recipes")
+    tab.click("Mushroom soup")
+    expect rows(tab, 6) == [
+      "Batch 4 | Mar 3, 2027 | – | 1 | – | Still being tasted",
+      "Batch 3 | Mar 3, 2027 | – | 4 | 7.00 | Make it thicker",
+      "Batch 2 | Mar 2, 2027 | Make it less sour | 4 | 7.75 | Nothing to suggest",
+      "Batch 1 | Mar 1, 2027 | – | 10 | 6.00 | Make it less sour",
+    ]
+
+    expect tab.texts(css(".standing h2")) == ["Make it thicker", "Batch 2, at 7.75"]
+    expect tab.texts(css(".progress .value")) == ["6.00", "7.75", "7.00"]
+
+    // A mark of 9 is 30 pixels down, and each point below that is 20 more.
+    heights =
+      [1, 2, 3].map(n => tab.attribute(css(".progress circle:nth-of-type({n})"), "cy") else "")
+    expect heights == ["90", "55", "70"]
+    expect not tab.is_visible("New batch")
+    expect rows(cook.open_tab("/recipes/{soup}"), 6)[0].contains("| Make it thicker | 1 | – |")
+  })
+}
+
+test "the first screen has the latest results, newest first" {
+  play(() => {
+    (cook, panel) = (signed_in("admin"), tasters(10))
+    _ = improve_soup(cook, panel)
+    tab = panel[0].open_tab("/")
+    expect tab.texts(css("section .tile h3"))
+      == [3, 2, 1].map(number => "Mushroom soup, batch {number}")
+    expect tab.texts(css("section .score b")) == ["7.00", "7.75", "6.00"]
+    expect tab.texts(css("section .badge"))
+      == ["Make it thicker", "Nothing to suggest", "Make it less sour"]
+  })
+}
+
+test "a long history's chart has its last eight batches that got any cards" {
+  play(() => {
+    (cook, panel) = (signed_in("admin"), tasters(1))
+    soup = add_soup(cook)
+    for mark in 1..=9 { _ = taste_batch(cook, soup, panel, [card(mark)]) }
+    _ = taste_batch(cook, soup, panel, [])
+    tab = cook.open_tab("/recipes/{soup}")
+    expect tab.texts(css(".progress .batch")) == List.filled_by(8, i => "No. {i + 2}")
+    expect tab.is_visible("After batch 9") and rows(tab, 6).size == 10
+  })
+}
