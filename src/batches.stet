@@ -3,7 +3,7 @@ import calls { Edit, Seen }
 import server/backend { Staff, Tx, User }
 import ../share/results { Results }
 import ../share/tasting { Card }
-import ./access { ShownBatch }
+import ./access { ShownBatch, Viewer }
 import ./state { Batch, State }
 
 pub type Plan = state.Plan
@@ -14,16 +14,34 @@ export query open_ones(user: User, db: State) -> List<ShownBatch> {
 }
 
 // `results` is none until the batch is closed.
-pub data BatchPage { batch: ShownBatch, own_card: Card?, results: Results? }
+pub data BatchPage { batch: ShownBatch, own_card: Card?, results: Results?, earlier: EarlierBatch? }
+
+pub data EarlierBatch { id: Text, number: Int, results: Results }
 
 export query one(user: User, db: State, id: Text) -> BatchPage {
   viewer = access.viewer(user)
+  batch = access.batch(db, viewer, id)
   BatchPage {
-    batch: access.batch(db, viewer, id),
     own_card: access.own_card(db, viewer, id),
     results: access.results(db, viewer, id),
+    earlier: batch_to_compare(db, viewer, batch),
+    batch,
   }
 }
+
+// The nearest earlier batch of the same recipe, if both have results.
+fn batch_to_compare(db: State, viewer: Viewer, batch: ShownBatch) -> EarlierBatch? {
+  if not has_results(batch) { return none }
+  siblings = access.batches_of(db, viewer, batch.recipe.id)
+  earlier = try siblings.last_where(other => other.number < batch.number and has_results(other))
+  EarlierBatch {
+    id: earlier.id,
+    number: earlier.number,
+    results: try access.results(db, viewer, earlier.id),
+  }
+}
+
+fn has_results(batch: ShownBatch) -> Bool { batch.closed_at is not none and batch.card_count > 0 }
 
 pub data NextBatch { recipe: access.ShownRecipe, number: Int }
 

@@ -6,6 +6,7 @@ import ./batches { Plan }
 import ./cards
 import ./kitchen { add_soup, open_batch, sour_soup_cards, taste_batch, tasters }
 import ./main { play }
+import ./recipes
 
 with scenarios, test_tabs
 
@@ -80,5 +81,39 @@ test "a long history's chart has its last eight batches that got any cards" {
     tab = cook.open_tab("/recipes/{soup}")
     expect tab.texts(css(".progress .batch")) == List.filled_by(8, i => "No. {i + 2}")
     expect tab.is_visible("After batch 9") and rows(tab, 6).size == 10
+  })
+}
+
+test "a batch is set beside the one before, to show whether its adjustment worked" {
+  play(() => {
+    (cook, panel) = (signed_in("admin"), tasters(10))
+    tab = panel[0].open_tab("/recipes/{improve_soup(cook, panel)}")
+    tab.click("Batch 3")
+    expect tab.texts(css(".comparison dd")) == ["7.75 → 7.00", "Down 0.75"]
+    tab.click("batch 2")
+    expect tab.is_visible("Trying: Make it less sour") and tab.is_visible("Half the juice")
+    expect tab.texts(css(".comparison dd")) == ["6.00 → 7.75", "Up 1.75", "4 of 10 → 1 of 4"]
+    tab.click("batch 1")
+    expect tab.count(css(".comparison")) == 0
+  })
+}
+
+test "the comparison skips batches that are open, empty or of another recipe" {
+  play(() => {
+    (cook, panel) = (signed_in("admin"), tasters(10))
+    (soup, pickles) = (add_soup(cook), cook.send(Server.recipes.add("Dill pickles", :pickles)))
+    _ = taste_batch(cook, soup, panel, sour_soup_cards())
+    panel[0].send(Server.cards.hand_in(open_batch(cook, soup), card(1)))
+    _ = taste_batch(cook, soup, panel, [])
+    _ = taste_batch(cook, pickles, panel, [card(2)])
+    id = taste_batch(cook, soup, panel, sour_soup_cards(), plan: Plan {
+      aim: :too_much_sourness,
+      note: "",
+    })
+
+    tab = cook.open_tab("/batches/{id}")
+    expect tab.is_visible("Beside batch 1")
+    expect tab.texts(css(".comparison dd"))
+      == ["6.00 → 6.00", "No change", "4 of 10 → 4 of 10", "It's still worth fixing"]
   })
 }

@@ -1,16 +1,15 @@
 // One batch, which has the card while it's open, and then the results.
 import locale
 import ../../share/results { Results }
-import ../../share/tasting { Card }
-import ../../src/access { ShownBatch }
 import ../../src/account
-import ../../src/batches
+import ../../src/batches { BatchPage }
 import ./card_fields { CardSummary }
 import ./card_form { OwnCard }
-import ./cook_panel { CookPanel, PlanText }
+import ./cook_panel { CookPanel }
 import ./dish_mark { DishMark }
+import ./follow_up { FollowUp }
 import ./layout { Shell }
-import ./report { Report }
+import ./report { Evidence, Summary }
 
 view BatchScreen(id: Text) at "/batches/{id}" in Shell {
   live page = await Server.batches.one(id)
@@ -34,12 +33,7 @@ view BatchScreen(id: Text) at "/batches/{id}" in Shell {
     <a class="button ghost" href="/recipes/{@batch.recipe.id}">"All its batches"</a>
   </header>
   if @page.results is some(results) {
-    <ClosedBatch
-      batch={@batch}
-      is_cook={@me.role.is_cook()}
-      results={results}
-      own_card={@page.own_card}
-    />
+    <ClosedBatch page={@page} results={results} is_cook={@me.role.is_cook()}/>
   } else {
     <div class="beside">
       <OwnCard batch={@batch} card={@page.own_card}/>
@@ -48,33 +42,26 @@ view BatchScreen(id: Text) at "/batches/{id}" in Shell {
   }
 }
 
-view ClosedBatch(batch: ShownBatch, results: Results, own_card: Card?, is_cook: Bool) {
-  live dish = batch.recipe.dish
+view ClosedBatch(page: BatchPage, results: Results, is_cook: Bool) {
+  live recipe = page.batch.recipe
 
-  <Report results={results} dish={@dish}>
+  <Summary results={results} dish={@recipe.dish}>
     if is_cook and results.suggestions.first() is some(first) {
       <div class="row">
-        <a
-          class="button primary"
-          href="/recipes/{batch.recipe.id}/new-batch?aim={first.complaint.name}"
-        >
+        <a class="button primary" href="/recipes/{@recipe.id}/new-batch?aim={first.complaint.name}">
           "Try it in a new batch"
         </a>
       </div>
     }
-  </Report>
-  <div class="columns">
-    <section>
-      <h2>"What was different"</h2>
-      if batch.plan is some(plan) { <PlanText plan={plan} dish={@dish}/> }
-    </section>
-    <section>
-      <h2>"Your card"</h2>
-      if own_card is some(card) {
-        <CardSummary card={card} dish={@dish}/>
-      } else {
-        <p class="muted">"This batch was closed without a card from you."</p>
-      }
-    </section>
-  </div>
+  </Summary>
+  <FollowUp batch={page.batch} results={results} earlier={page.earlier}/>
+  <Evidence results={results} dish={@recipe.dish}/>
+  <section>
+    <h2>"Your card"</h2>
+    if page.own_card is some(card) {
+      <CardSummary card={card} dish={@recipe.dish}/>
+    } else {
+      <p class="muted">"This batch was closed without a card from you."</p>
+    }
+  </section>
 }

@@ -8,11 +8,14 @@ import ./figures { figure }
 import ./mark_plots { AspectPlot, Histogram }
 
 // `children` goes with the advice.
-pub view Report(results: Results, dish: Dish, children: view()) {
+pub view Summary(results: Results, dish: Dish, children: view()) {
   <div class="beside level">
     <Advice results={results} dish={dish}>children()</Advice>
     if results.everyone.count() > 0 { <Liking results={results}/> }
   </div>
+}
+
+pub view Evidence(results: Results, dish: Dish) {
   if results.everyone.count() > 0 {
     <section>
       <hgroup>
