@@ -67,6 +67,8 @@ pub data ShownBatch {
   has_own_card: Bool,
 }
 
+pub fn ShownBatch.has_results(self) -> Bool { @closed_at is not none and @card_count > 0 }
+
 fn show_batch(db: State, asker: Viewer, id: Str, saved: Batch) -> ShownBatch {
   // Knowing that there's less vinegar this time would sway a taster.
   claim if succeeds {

@@ -20,7 +20,7 @@ test "each route keeps users apart" with scenarios {
     :shared("/_calls/reset/*"),
     :shared_reply("/_calls/recipes/list"),
     :shared("/_calls/batches/one /_calls/batches/open_ones"),
-    :shared("/_calls/history/latest /_calls/history/of_recipe"),
+    :shared("/_calls/history/latest /_calls/history/of_recipe /_calls/history/of_every_recipe"),
     :shared_input("/_calls/cards/*", "batch_id"),
   ])
 }

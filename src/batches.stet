@@ -31,17 +31,15 @@ export query one(user: User, db: State, id: Text) -> BatchPage {
 
 // The nearest earlier batch of the same recipe, if both have results.
 fn batch_to_compare(db: State, viewer: Viewer, batch: ShownBatch) -> EarlierBatch? {
-  if not has_results(batch) { return none }
+  if not batch.has_results() { return none }
   siblings = access.batches_of(db, viewer, batch.recipe.id)
-  earlier = try siblings.last_where(other => other.number < batch.number and has_results(other))
+  earlier = try siblings.last_where(other => other.number < batch.number and other.has_results())
   EarlierBatch {
     id: earlier.id,
     number: earlier.number,
     results: try access.results(db, viewer, earlier.id),
   }
 }
-
-fn has_results(batch: ShownBatch) -> Bool { batch.closed_at is not none and batch.card_count > 0 }
 
 pub data NextBatch { recipe: access.ShownRecipe, number: Int }
 

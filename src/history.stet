@@ -25,6 +25,19 @@ export query latest(user: User, db: State) -> List<Outcome> {
   access.last_closed_batches(db, viewer, latest_count).map(batch => outcome(db, viewer, batch))
 }
 
+// `latest` is the highest-numbered batch that has any results.
+pub data RecipeSummary { recipe: ShownRecipe, batch_count: Int, latest: Outcome? }
+
+export query of_every_recipe(user: User, db: State) -> List<RecipeSummary> {
+  viewer = access.viewer(user)
+  access.recipes(db, viewer).map(recipe => {
+    batches = access.batches_of(db, viewer, recipe.id)
+    latest =
+      batches.last_where(batch => batch.has_results()).map(batch => outcome(db, viewer, batch))
+    RecipeSummary { recipe, batch_count: batches.size, latest }
+  })
+}
+
 // The outcomes are in order, from batch 1.
 pub data RecipeHistory { recipe: ShownRecipe, outcomes: List<Outcome> }
 

@@ -1,5 +1,5 @@
 // The recipes that the kitchen is testing.
-import calls
+import calls { Edit, Seen }
 import unicode
 import server/backend { Staff, Tx, User }
 import ../share/dishes { Dish }
@@ -18,6 +18,29 @@ export mutation add(_: Staff, edit db: State, edit tx: Tx, name: RecipeName, dis
   check_name_is_free(db, id, name)
   db.recipes.insert(id, Recipe { name, dish })
   id
+}
+
+export mutation rename(
+  cook: Staff,
+  edit db: State,
+  id: Text,
+  name: Edit<RecipeName>,
+) -> RecipeName {
+  saved = access.recipe(db, access.cook(cook), id)
+  new_name = name.over(saved.name)
+  check_name_is_free(db, id, new_name)
+  db.recipes.put(id, Recipe { name: new_name, dish: saved.dish })
+  new_name
+}
+
+export mutation delete(cook: Staff, edit db: State, seen: Seen<ShownRecipe>) {
+  id = seen.value.id
+  seen.check_unchanged(access.recipe(db, access.cook(cook), id))
+  if db.batches.count_by(it => it.recipe, id) > 0 {
+    fail calls.invalid("This recipe has a batch, so it can't be deleted.")
+  }
+
+  db.recipes.remove(id)
 }
 
 fn check_name_is_free(db: State, id: Str, name: Str) {

@@ -1,6 +1,8 @@
 import test_tabs { css }
 import server/scenarios { anonymous }
 import ./account { signed_in }
+import ./history { improve_soup }
+import ./kitchen { add_soup, open_batch, tasters }
 import ./main { play }
 import ./people { invited }
 
@@ -9,6 +11,7 @@ test "a cook adds recipes, and each needs a name of its own" with scenarios, tes
     tab = signed_in("admin").open_tab("/recipes")
     expect tab.is_visible("No recipes yet")
     for name in ["Ogórki kiszone", "OGÓRKI KISZONE "] {
+      tab.click("Recipes")
       tab.click("New recipe")
       tab.type("Name", name)
       tab.click("Pickles")
@@ -30,5 +33,52 @@ test "a taster sees the recipes but can't add one, and a visitor sees none"
     expect tab.is_visible("Mushroom soup") and not tab.is_visible("New recipe")
     expect ola.send(Server.recipes.add("Żurek", :soup)) fails e and e.kind is :forbidden
     expect anonymous().send(Server.recipes.list()) fails e and e.kind is :signed_out
+  })
+}
+
+test "the recipes are in order of name, each with its latest result" with scenarios, test_tabs {
+  play(() => {
+    (cook, panel) = (signed_in("admin"), tasters(10))
+    _ = improve_soup(cook, panel)
+    _ = cook.send(Server.recipes.add("Dill pickles", :pickles))
+    tab = panel[0].open_tab("/recipes")
+    expect tab.texts(css(".tile h2")) == ["Dill pickles", "Mushroom soup"]
+    expect tab.texts(css(".tile p")) == ["0 batches", "No results yet", "4 batches"]
+    expect tab.is_visible("Make it thicker") and tab.is_visible("7.00 out of 9")
+  })
+}
+
+test "a cook renames a recipe, but not to another's name, and deletes it"
+    with scenarios, test_tabs {
+  play(() => {
+    cook = signed_in("admin")
+    _ = cook.send(Server.recipes.add("Żurek", :soup))
+    tab = cook.open_tab("/recipes/{add_soup(cook)}")
+    tab.click("More")
+    tab.click("Rename")
+    tab.type("Name", "żurek")
+    tab.click("Save")
+    expect tab.is_visible("There's already a recipe with that name.")
+    tab.type("Name", "Mushroom Soup")
+    tab.click("Save")
+    expect tab.texts(css("h1")) == ["Mushroom Soup"]
+
+    tab.click("More")
+    tab.click("Delete this recipe")
+    tab.click("Delete")
+    expect tab.texts(css(".tile h2")) == ["Żurek"]
+  })
+}
+
+test "a recipe that has a batch can't be deleted, and a taster can't change one" with scenarios {
+  play(() => {
+    (cook, (ola, _)) = (signed_in("admin"), invited("Ola"))
+    soup = add_soup(cook)
+    deleting = Server.recipes.delete(Seen.of(cook.send(Server.recipes.list())[0]))
+    expect ola.send(deleting) fails e and e.kind is :forbidden
+    expect ola.send(Server.recipes.rename(soup, Edit.of("Mushroom soup", "Slop"))) fails e
+      and e.kind is :forbidden
+    _ = open_batch(cook, soup)
+    expect cook.send(deleting) fails e and e.message.contains("has a batch")
   })
 }

@@ -20,16 +20,20 @@ pub view OutcomeTile(outcome: Outcome) {
         }
       </div>
     </div>
-    <div class="row">
-      <NextStep outcome={outcome}/>
-      if outcome.average is some(average) {
-        <span class="end score"><b>{average.text()}</b> " out of 9"</span>
-      }
-    </div>
+    <Gist outcome={outcome}/>
   </li>
 }
 
-pub view NextStep(outcome: Outcome) {
+pub view Gist(outcome: Outcome) {
+  <div class="row">
+    <NextStep outcome={outcome}/>
+    if outcome.average is some(average) {
+      <span class="end score"><b>{average.text()}</b> " out of 9"</span>
+    }
+  </div>
+}
+
+view NextStep(outcome: Outcome) {
   if outcome.try_first is some(complaint) {
     <span class="badge suggested">{wording.adjustment(complaint, outcome.batch.recipe.dish)}</span>
   } else if outcome.batch.closed_at is none {

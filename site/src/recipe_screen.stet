@@ -6,6 +6,7 @@ import ./dish_mark { DishMark }
 import ./layout { Shell }
 import ./outcomes { BatchTable }
 import ./progress_chart { Point, ProgressChart }
+import ./recipe_menu { RecipeMenu }
 import ./wording
 
 view RecipeScreen(id: Text) at "/recipes/{id}" in Shell {
@@ -25,9 +26,12 @@ view RecipeScreen(id: Text) at "/recipes/{id}" in Shell {
       </hgroup>
     </div>
     if @me.role.is_cook() {
-      <a class="button primary" href="/recipes/{id}/new-batch">
-        <Icon name={icons.plus}/>"New batch"
-      </a>
+      <div class="row">
+        <a class="button primary" href="/recipes/{id}/new-batch">
+          <Icon name={icons.plus}/>"New batch"
+        </a>
+        <RecipeMenu recipe={@past.recipe} may_delete={@past.outcomes.is_empty()}/>
+      </div>
     }
   </header>
   if @latest is some(latest) {

@@ -1,16 +1,19 @@
 // The list of recipes, where a cook adds one.
 import icons { Icon }
+import locale
+import router
 import widgets/dialog
 import ../../share/dishes { Dish }
-import ../../src/access { ShownRecipe }
 import ../../src/account
+import ../../src/history { RecipeSummary }
 import ../../src/recipes
 import ./dish_mark { DishMark }
 import ./layout { Field, Shell }
+import ./outcomes { Gist }
 
 view RecipesScreen(edit is_adding: Bool = false) at "/recipes" in Shell {
   live me = await Server.account.me()
-  live listed = await Server.recipes.list()
+  live listed = await Server.history.of_every_recipe()
 
   <title>"Recipes"</title>
   <header>
@@ -27,16 +30,32 @@ view RecipesScreen(edit is_adding: Bool = false) at "/recipes" in Shell {
     </div>
   }
   <ul class="tiles">
-    for recipe in @listed { <RecipeTile recipe={recipe}/> }
+    for summary in by_name(@listed) key summary.recipe.id { <RecipeTile summary={summary}/> }
   </ul>
   if @is_adding { <NewRecipeDialog on.close={@is_adding = false}/> }
 }
 
-view RecipeTile(recipe: ShownRecipe) {
+fn by_name(take summaries: List<RecipeSummary>) -> List<RecipeSummary> {
+  locale.sort_by(edit summaries, summary => summary.recipe.name)
+  summaries
+}
+
+view RecipeTile(summary: RecipeSummary) {
+  live recipe = summary.recipe
+
   <li class="card tile">
     <div class="titled">
-      <DishMark dish={recipe.dish}/><h2><a href="/recipes/{recipe.id}">{recipe.name}</a></h2>
+      <DishMark dish={@recipe.dish}/>
+      <div>
+        <h2><a href="/recipes/{@recipe.id}">{@recipe.name}</a></h2>
+        <p class="muted">{summary.batch_count.with_noun("batch", "batches")}</p>
+      </div>
     </div>
+    if summary.latest is some(latest) {
+      <Gist outcome={latest}/>
+    } else {
+      <p class="muted">"No results yet"</p>
+    }
   </li>
 }
 
@@ -44,8 +63,8 @@ view NewRecipeDialog(on.close) {
   <dialog.Dialog aria-label="New recipe" on.close={on.close()}>
     <form
       on.submit={
-        _ = await Server.recipes.add(form)
-        await on.close()
+        id = await Server.recipes.add(form)
+        router.replace("/recipes/{id}")
       }
     >
       <h2>"New recipe"</h2>
