@@ -47,3 +47,7 @@ pub table Aspect.complaints(self) -> (Complaint, Complaint) {
   :dill     => (:too_little_dill, :too_much_dill)
   :texture  => (:too_little_texture, :too_much_texture)
 }
+
+pub fn Card.complaints(self) -> List<Complaint> {
+  Complaint.all.filter(complaint => @answer(complaint.aspect) == complaint.answer)
+}

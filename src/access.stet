@@ -110,6 +110,12 @@ pub fn batches_of(db: State, asker: Viewer, recipe_id: Str) -> List<ShownBatch> 
   rows.map(((id, saved)) => show_batch(db, asker, id, saved)).sorted_by(shown => shown.number)
 }
 
+// Those that the viewer has a card for, newest first.
+pub fn batches_tasted(db: State, asker: Viewer) -> List<ShownBatch> {
+  keys = db.cards.all_with_key(it => it.taster, asker.id).reversed().keys()
+  keys.map(((batch_id, _)) => batch(db, asker, batch_id))
+}
+
 pub fn batch_to_change(db: State, _cook: Staff, id: Str) -> Batch {
   saved = saved_batch(db, id)
   if saved.closed_at is not none { fail calls.invalid("This batch has already been closed.") }

@@ -1,7 +1,7 @@
 // How the batches have turned out, for the lists that look back over them.
 import server/backend { User }
 import ../share/fraction { Fraction }
-import ../share/tasting { Complaint }
+import ../share/tasting { Card, Complaint }
 import ./access { ShownBatch, ShownRecipe, Viewer }
 import ./state { State }
 
@@ -47,4 +47,16 @@ export query of_recipe(user: User, db: State, id: Text) -> RecipeHistory {
     recipe: access.recipe(db, viewer, id),
     outcomes: access.batches_of(db, viewer, id).map(batch => outcome(db, viewer, batch)),
   }
+}
+
+pub data OwnCard { card: Card, outcome: Outcome }
+
+export query own_cards(user: User, db: State) -> List<OwnCard> {
+  viewer = access.viewer(user)
+  access.batches_tasted(db, viewer).filter_map(batch => {
+    some(OwnCard {
+      card: try access.own_card(db, viewer, batch.id),
+      outcome: outcome(db, viewer, batch),
+    })
+  })
 }

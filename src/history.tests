@@ -117,3 +117,28 @@ test "the comparison skips batches that are open, empty or of another recipe" {
       == ["6.00 → 6.00", "No change", "4 of 10 → 4 of 10", "It's still worth fixing"]
   })
 }
+
+test "a taster sees their own cards beside the averages, and which way they lean" {
+  play(() => {
+    (cook, panel) = (signed_in("admin"), tasters(10))
+    _ = improve_soup(cook, panel)
+    tab = panel[1].open_tab("/")
+    tab.click("My cards")
+    expect rows(tab, 4) == [
+      "Mushroom soup, batch 3 | Too thin | 6 | 7.00",
+      "Mushroom soup, batch 2 | All just right | 9 | 7.75",
+      "Mushroom soup, batch 1 | Too sour · Not enough dill | 4 | 6.00",
+    ]
+
+    expect tab.texts(css(".leaning p span")) == [
+      "Just right × 3",
+      "Just right × 2", "Too much × 1",
+      "Too little × 1", "Just right × 2",
+      "Too little × 1", "Just right × 2",
+    ]
+
+    expect rows(panel[0].open_tab("/my-cards"), 4)[0]
+      == "Mushroom soup, batch 4 | All just right | 1 | Still open"
+    expect cook.open_tab("/my-cards").is_visible("No cards yet")
+  })
+}

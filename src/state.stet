@@ -59,6 +59,14 @@ pub BatchIndexes is store.Indexes<Text, Batch> {
 // The page sends and gets a Card, so anything that it mustn't see or set goes beside that.
 pub data SavedCard { card: Card }
 
+pub data CardIndexes { taster: store.Index<Text> }
+
+pub CardIndexes is store.Indexes<(Text, Text), Private<SavedCard>> {
+  fn add_keys(edit self, _key: (Text, Text), stored: Private<SavedCard>) {
+    @taster.add(stored.owner)
+  }
+}
+
 pub type State {
   // By user id. Show these to others, and not email addresses.
   pub names: store.Table<Text, UserName> = store.Table(),
@@ -66,7 +74,8 @@ pub type State {
   pub batches: store.Table<Text, Batch, store.InMemory, BatchIndexes> = store.Table(),
 
   // By batch and taster, which leaves no room for a second card. Only access.stet can look inside.
-  pub cards: store.Table<(Text, Text), Private<SavedCard>> = store.Table(),
+  pub cards: store.Table<(Text, Text), Private<SavedCard>, store.InMemory, CardIndexes> =
+    store.Table(),
 }
 
 pub State is store.Tables

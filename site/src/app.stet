@@ -7,6 +7,7 @@ import ./layout { Layout, Porch }
 import ./account_screen
 import ./batch_screen
 import ./home_screen
+import ./my_cards_screen
 import ./people_screen
 import ./plan_forms
 import ./recipe_screen

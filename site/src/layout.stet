@@ -31,14 +31,11 @@ pub view Shell(children: view()) in Layout {
     <header>
       <Brand/>
       <nav>
-        <a href="/" aria-current={current_if("")}><Icon name={icons.utensils}/>"Tasting"</a>
-        <a href="/recipes" aria-current={current_if("recipes")}>
-          <Icon name={icons.book_open}/>"Recipes"
-        </a>
+        <NavLink section="" icon={icons.utensils} label="Tasting"/>
+        <NavLink section="recipes" icon={icons.book_open} label="Recipes"/>
+        <NavLink section="my-cards" icon={icons.notebook_pen} label="My cards"/>
         if @me.role.is_cook() {
-          <a href="/people" aria-current={current_if("people")}>
-            <Icon name={icons.users}/>"People"
-          </a>
+          <NavLink section="people" icon={icons.users} label="People"/>
         }
       </nav>
       <div class="row">
@@ -51,8 +48,12 @@ pub view Shell(children: view()) in Layout {
   </div>
 }
 
-fn current_if(section: Str) -> Literal? {
-  if (router.segments().first() else "") == section { "page" } else { none }
+view NavLink(section: Str, icon: icons.Drawing, label: Str) {
+  live is_current = (router.segments().first() else "") == section
+
+  <a href="/{section}" aria-current={if @is_current { "page" }}>
+    <Icon name={icon}/>{label}
+  </a>
 }
 
 // Goes around what's shown to someone who isn't in the kitchen yet.
