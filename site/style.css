@@ -64,3 +64,6 @@ fieldset[name=code] { display: contents }
 .badge.suggested { background: var(--beetroot-soft); color: var(--beetroot) }
 .score { color: var(--muted-foreground); font-size: 0.85rem }
 .score b { color: var(--foreground); font-family: var(--font-heading); font-size: 1.5rem }
+
+.colophon { padding-top: 1rem; font-size: 0.9rem }
+main .brand { display: inline-flex; align-items: center; gap: 0.5rem; font-family: var(--font-heading); font-size: 1.15rem; font-weight: 700; text-decoration: none }

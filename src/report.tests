@@ -1,6 +1,6 @@
 // These read a batch's results back from the page, and compare them with sums that were done by
 // hand.
-import test_tabs { BrowserTab, css }
+import test_tabs { BrowserTab, css, open_tab }
 import server/scenarios
 import ../share/results { card }
 import ../share/tasting { Card }
@@ -112,5 +112,18 @@ test "a suggestion leads the cook, and only the cook, to a new batch that tries 
     tab.click("Try it in a new batch")
     tab.click("Open batch 2 for tasting")
     expect tab.is_visible("Trying: Make it less sour")
+  })
+}
+
+test "a visitor can read the worked example, whose figures bear out its words" {
+  play(() => {
+    tab = open_tab("/")
+    tab.click("See how it works")
+    expect tab.texts(css(".advice h2")) == ["Make it less sour"]
+    expect tab.texts(css("tbody td")).chunks(7).map(cells => cells.join(" | "))[..3] == [
+      "Too sour | 4 of 12 | 4.00 | 7.43 | 3.43 | 1.14 | Worth fixing",
+      "Too soft | 3 of 12 | 4.67 | 6.78 | 2.11 | 0.53 | Worth fixing",
+      "Not enough dill | 6 of 12 | 6.50 | 6.00 | −0.50 | −0.25 | Cost no liking",
+    ]
   })
 }

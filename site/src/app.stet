@@ -6,6 +6,7 @@ import ../../share/roles
 import ./layout { Layout, Porch }
 import ./account_screen
 import ./batch_screen
+import ./example_screen
 import ./home_screen
 import ./my_cards_screen
 import ./people_screen
@@ -13,7 +14,7 @@ import ./plan_forms
 import ./recipe_screen
 import ./recipes_screen
 import ./reset_screens
-import ./sign_in { SignInForm }
+import ./welcome { WaitingRoom, Welcome }
 
 // The page's settings, which an ordinary app leaves as they are.
 const config = site.Config {}
@@ -22,24 +23,11 @@ const config = site.Config {}
 // refused.
 view ErrorPage(error: CallError) at else in Layout {
   // If a session has just ended, the layout is already offering a sign-in.
-  <Porch>
-    if error.kind is :signed_out and not Server.session_ended {
-      <SignInForm/>
-    } else if error.code == roles.waiting_code {
-      <WaitingRoom/>
-    } else {
-      <h1>{error.message}</h1>
-      <a href="/">"Back to the kitchen"</a>
-    }
-  </Porch>
-}
-
-view WaitingRoom() {
-  task live { await Server.follow_changes() }
-
-  <div class="card stack">
-    <h1>"You're nearly in"</h1>
-    <p>"Tell the cook that you've joined. This page will open as soon as they let you in."</p>
-    <div class="row"><button on.click={Server.sign_out("/")}>"Sign out"</button></div>
-  </div>
+  if error.kind is :signed_out and not Server.session_ended {
+    <Welcome/>
+  } else if error.code == roles.waiting_code {
+    <WaitingRoom/>
+  } else {
+    <Porch><h1>{error.message}</h1><a href="/">"Back to the kitchen"</a></Porch>
+  }
 }

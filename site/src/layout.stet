@@ -44,7 +44,10 @@ pub view Shell(children: view()) in Layout {
         <button class="ghost small" on.click={Server.sign_out("/")}>"Sign out"</button>
       </div>
     </header>
-    <main class="flow">children()</main>
+    <main class="flow">
+      children()
+      <footer class="colophon"><a href="/how-it-works">"How it works"</a></footer>
+    </main>
   </div>
 }
 
@@ -56,12 +59,12 @@ view NavLink(section: Str, icon: icons.Drawing, label: Str) {
   </a>
 }
 
-// Goes around what's shown to someone who isn't in the kitchen yet.
+// Goes around an error, or a form that needs no account.
 pub view Porch(children: view()) { <main class="flow narrow"><Brand/> children()</main> }
 
 pub view PorchLayout(children: view()) in Layout { <Porch>children()</Porch> }
 
-view Brand() {
+pub view Brand() {
   <a class="brand" href="/"><Icon name={icons.soup}/>"Too Sour to Love"</a>
 }
 
