@@ -82,3 +82,13 @@ test "nobody joins without the code that was mailed to their address" with scena
     expect anonymous().send(Server.account.sign_in("bo@example.com", "a-password")) fails _
   })
 }
+
+test "someone changes the name that the kitchen knows them by" with scenarios, test_tabs {
+  play(() => {
+    cook = signed_in("admin")
+    tab = cook.open_tab("/account")
+    tab.type("Your name", "Pani Halina")
+    tab.click("Change name")
+    expect cook.send(Server.account.me()).name == "Pani Halina"
+  })
+}

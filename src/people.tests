@@ -71,7 +71,9 @@ test "a newcomer waits outside until a cook lets them in" with scenarios, test_t
     expect ola.send(Server.recipes.list()) fails e and e.kind is :forbidden
     expect ola.send(Server.people.let_in(id_of(cook, "Ola"))) fails e and e.kind is :forbidden
 
-    office = cook.open_tab("/people")
+    office = cook.open_tab("/")
+    expect office.screen().contains("1 person is waiting to be let in.")
+    office.click("See who")
     office.click("Let Ola in")
     expect office.is_visible(in_row("Ola", css("td", text: "Taster")))
     expect becomes_true(20s, () => tab.is_visible("On the table"))

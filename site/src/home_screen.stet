@@ -6,6 +6,7 @@ import ../../src/access { ShownBatch }
 import ../../src/account
 import ../../src/batches
 import ../../src/history
+import ../../src/people
 import ../../src/recipes
 import ./dish_mark { DishMark }
 import ./layout { Shell }
@@ -21,6 +22,7 @@ view HomeScreen() at "/" in Shell {
     <hgroup><h1>"On the table"</h1><p>"The batches that are open for tasting."</p></hgroup>
     if @me.role.is_cook() { <NewBatchMenu/> }
   </header>
+  if @me.role.is_cook() { <AtTheDoor/> }
   if @open.is_empty() {
     <div class="empty">
       <h2>"Nothing to taste just now"</h2>
@@ -42,6 +44,21 @@ view HomeScreen() at "/" in Shell {
         for outcome in @latest key outcome.batch.id { <OutcomeTile outcome={outcome}/> }
       </ul>
     </section>
+  }
+}
+
+view AtTheDoor() {
+  live everyone = Server.people.list()
+  live count =
+    (@everyone else []).count(person => person.role is :newcomer and not person.is_disabled)
+
+  if @count > 0 {
+    <p class="alert">
+      <span>
+        "{@count.with_noun("person is", "people are")} waiting to be let in. "
+        <a href="/people">"See who"</a>
+      </span>
+    </p>
   }
 }
 
