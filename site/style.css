@@ -44,7 +44,10 @@ fieldset[name=code] { display: contents }
 .tile :is(h2, h3) a::after { content: ""; position: absolute; inset: 0 }
 
 .titled { display: flex; align-items: center; gap: 0.9rem; min-width: 0 }
+header > .titled { flex: 1 1 20rem }
+.titled p { margin-block: 0.15rem 0 }
 .titled > * { min-width: 0; overflow-wrap: anywhere }
+.flow > .alert { max-width: none }
 .slim { max-width: 36rem }
 .written { white-space: pre-line; overflow-wrap: anywhere }
 

@@ -27,6 +27,7 @@ test "a taster hands in a card, changes it and takes it back" with test_tabs {
     fill_in(tab)
     tab.type("Anything else?", "Sharp!")
     tab.click("Hand in my card")
+    expect tab.is_visible("Dziękujemy! Your card is in.")
     expect tab.is_visible("4 out of 9. Dislike it a little.") and tab.is_visible("“Sharp!”")
     expect tab.texts(css(".own-answers dd")) == ["Too little", "Too much", "Just right", "Too much"]
 

@@ -80,6 +80,7 @@ test "a taster whose card arrives after the close is told that it didn't count" 
     close_batch(cook, id)
     wait(10s)
     expect tab.screen().contains("too late to hand in")
+    expect tab.is_visible("The cook closed this batch before your card was in.")
     expect tab.screen().contains("closed without a card from you")
     expect ola.send(Server.batches.one(id)).batch.card_count == 0
   })

@@ -11,3 +11,4 @@
 .tip { display: flex; gap: 0.5rem; max-width: 42rem; color: var(--muted-foreground) }
 .tip :global(svg) { flex: none; margin-top: 0.2em }
 .runners-up ol { margin-top: 0.25rem }
+.alert { padding-block: 0.5rem; border-inline-start: 4px solid var(--warning-mark); background: var(--card) }

@@ -67,7 +67,7 @@ fn why_nothing(results: Results) -> Text {
     return "Every taster found everything just right."
   }
 
-  "No complaint came from at least {fewest_complainers} tasters who also marked the batch lower than those who said “just right”."
+  "A suggestion takes {fewest_complainers} or more tasters with the same complaint, whose average mark is below that of the people who said “just right”. No complaint here had both."
 }
 
 // What a cook should know before acting on the figures.

@@ -15,6 +15,7 @@ view BatchScreen(id: Text) at "/batches/{id}" in Shell {
   live page = await Server.batches.one(id)
   live me = await Server.account.me()
   live batch = @page.batch
+  var was_open = @page.results is none
 
   <title>"{@batch.recipe.name}, batch {@batch.number}"</title>
   <header>
@@ -27,12 +28,19 @@ view BatchScreen(id: Text) at "/batches/{id}" in Shell {
             some(closed_at) => "Closed {locale.moment_date(closed_at)}"
             none => "Open since {locale.moment_date(@batch.opened_at)}"
           }
+          " · "
+          <a href="/recipes/{@batch.recipe.id}">"All batches"</a>
         </p>
       </hgroup>
     </div>
-    <a class="button ghost" href="/recipes/{@batch.recipe.id}">"All its batches"</a>
   </header>
   if @page.results is some(results) {
+    // A taster's half-filled card has just gone from the screen, so say why.
+    if @was_open and @page.own_card is none and not @me.role.is_cook() {
+      <p class="alert warning" role="status">
+        "The cook closed this batch before your card was in."
+      </p>
+    }
     <ClosedBatch page={@page} results={results} is_cook={@me.role.is_cook()}/>
   } else {
     <div class="beside">

@@ -15,7 +15,13 @@ pub view CookPanel(batch: ShownBatch, plan: Plan) {
 
   <aside class="stack" aria-label="For the cook">
     <div class="card stack">
-      <h2>"{batch.card_count.with_noun("card is", "cards are")} in"</h2>
+      <h2>
+        if batch.card_count == 0 {
+          "No cards yet"
+        } else {
+          "{batch.card_count.with_noun("card is", "cards are")} in"
+        }
+      </h2>
       <Roster batch_id={batch.id}/>
       <CloseButton batch={batch}/>
     </div>

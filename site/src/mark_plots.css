@@ -1,7 +1,8 @@
-.histogram { width: 100%; display: grid; grid-template-columns: repeat(9, 1fr); gap: 0.25rem; padding-top: 1.25rem; text-align: center }
+.histogram { display: grid; flex: 1; width: 100%; grid-template-columns: repeat(9, 1fr); gap: 0.25rem; padding-top: 1.25rem; text-align: center }
 .histogram small, .axis small, .answer small { color: var(--muted-foreground) }
-.shaft { display: flex; align-items: end; height: 5.5rem; border-bottom: 1px solid var(--border) }
-.fill { position: relative; flex: 1; border-radius: 0.25rem 0.25rem 0 0; background: var(--chart-1) }
+.column { display: grid; grid-template-rows: minmax(5.5rem, 1fr) auto }
+.shaft { position: relative; border-bottom: 1px solid var(--border) }
+.fill { position: absolute; inset: auto 0 0; border-radius: 0.25rem 0.25rem 0 0; background: var(--chart-1) }
 .fill i { position: absolute; inset: auto 0 100%; font-size: 0.8rem; font-style: normal }
 
 .plot h3 { margin-bottom: 0.5rem; font-size: 1.15rem }

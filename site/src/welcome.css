@@ -11,6 +11,7 @@
 }
 
 .pitch { display: grid; justify-items: start; gap: 1rem }
+.pitch p { margin: 0 }
 .dishes { display: flex; gap: 0.75rem }
 .dishes :global(svg) { width: clamp(3.5rem, 9vw, 6rem); height: auto }
 .name { font-family: var(--font-heading); font-size: clamp(2.4rem, 6vw, 3.9rem); font-weight: 700; letter-spacing: -0.02em; line-height: 1 }
