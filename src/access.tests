@@ -1,6 +1,7 @@
 import calls { Edit, Seen }
 import server/access_test { Customer }
-import server/scenarios { anonymous }
+import server/request_search
+import server/scenarios { TestClient, anonymous }
 import server/two_worlds
 import ../share/results { card }
 import ./account { joined, signed_in }
@@ -25,10 +26,9 @@ test "each route keeps users apart" with scenarios {
   ])
 }
 
-// The test above lets a `:shared` route send anything. This one plays a scene twice, changing only
-// a secret, and fails if any route then sends an outsider something different. Copy it for each
-// thing that your app hides, such as a private title or a bid.
-test "only staff can tell what a member's email address is" with scenarios {
+// The test above lets a `:shared` route send anything. Each of the next four plays a scene twice,
+// changing only a secret, and fails if any route then sends an outsider something different.
+test "only a cook can tell what a member's email address is" with scenarios {
   set_time_limit(5m)
   two_worlds.run(play, worlds => {
     (admin, (bo, _)) = (signed_in("admin"), invited("bo"))
@@ -43,6 +43,8 @@ test "only staff can tell what a member's email address is" with scenarios {
 
 test "nobody else can tell what's on a card while its batch is open" with scenarios {
   set_time_limit(5m)
+
+  // Closing is left out, since that's meant to reveal the results.
   two_worlds.run(play, except: ["POST /_calls/batches/close"], worlds => {
     (cook, ola, id) = set_table()
     (jan, _) = invited("Jan")
@@ -95,6 +97,11 @@ test "a taster can't tell what's different about an open batch" with scenarios {
   })
 }
 
+test "no request breaks a rule or panics" (seed: request_search.Seed) with scenarios {
+  set_time_limit(5m)
+  request_search.run(play, seed, set_up_users, requests: 300)
+}
+
 const only_for_cooks: List<Text> = [
   "/_calls/people/*",
   "/_calls/cards/roster",
@@ -119,22 +126,7 @@ fn set_up_users(name: Str) -> Customer {
   (newcomer, signed_out, admin) = (joined("new-{name}"), joined("old-{name}"), signed_in("admin"))
   expect signed_out.post("/_calls/sign_out", "").status() == 204
   (leaver, leaver_id) = invited("left-{name}", :cook)
-  recipe_id = cook.send(Server.recipes.add("Soup of {name}", :soup))
-  _ = taste_batch(cook, recipe_id, [taster], [card(7)])
-  batch_id = open_batch(cook, recipe_id)
-  handed_in = card(
-    5,
-    salt: :too_much,
-    sourness: :too_much,
-    dill: :too_much,
-    texture: :too_much,
-    comment: "Said by {name}",
-  )
-  taster.send(Server.cards.hand_in(batch_id, card(4)))
-  taster.send(Server.cards.take_back(batch_id, Seen.of(card(4))))
-  taster.send(Server.cards.hand_in(batch_id, card(2)))
-  _ = taster.send(Server.cards.revise(batch_id, Edit.of(card(2), card(3))))
-  _ = taster.send(Server.cards.revise(batch_id, Edit.of(card(3), handed_in)))
+  cook_and_taste(name, cook, taster)
   Customer {
     people: [taster],
     staff: [copy admin, copy cook],
@@ -146,4 +138,28 @@ fn set_up_users(name: Str) -> Customer {
     ],
     leavers: [(leaver, admin.new_call(Server.people.set_disabled(leaver_id, true)))],
   }
+}
+
+// Passes through each state of a recipe, a batch and a card, so that the tests can reach them all.
+fn cook_and_taste(name: Str, cook: TestClient, taster: TestClient) {
+  spare_id = cook.send(Server.recipes.add("Pickles of {name}", :pickles))
+  cook.send(Server.batches.delete(open_batch(cook, spare_id)))
+  cook.send(Server.recipes.delete(Seen.of(cook.send(Server.batches.next(spare_id)).recipe)))
+
+  recipe_id = cook.send(Server.recipes.add("Soup of {name}", :soup))
+  _ = taste_batch(cook, recipe_id, [taster], [card(7)])
+  id = open_batch(cook, recipe_id)
+  taster.send(Server.cards.hand_in(id, card(4)))
+  taster.send(Server.cards.take_back(id, Seen.of(card(4))))
+  taster.send(Server.cards.hand_in(id, card(2)))
+  _ = taster.send(Server.cards.revise(id, Edit.of(card(2), card(3))))
+  grumble = card(
+    5,
+    salt: :too_much,
+    sourness: :too_much,
+    dill: :too_much,
+    texture: :too_much,
+    comment: "Said by {name}",
+  )
+  _ = taster.send(Server.cards.revise(id, Edit.of(card(3), grumble)))
 }

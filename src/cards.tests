@@ -140,3 +140,51 @@ test "the first screen says which batches still need the taster's card" with tes
     expect tab.texts(css(".tile .card-count")) == ["1 card so far", "2 cards so far"]
   })
 }
+
+test "a card is saved once, even if the server crashes or its disk fails" {
+  play(() => {
+    (_, ola, id) = set_table()
+    same_call = ola.with_header("idempotency-key", "first-card")
+    _ = simulate(() => same_call.post_call(Server.cards.hand_in(id, card(7))))
+    same_call.send(Server.cards.hand_in(id, card(7)))
+    page = ola.send(Server.batches.one(id))
+    expect page.batch.card_count == 1 and page.own_card == card(7)
+  })
+}
+
+test "the server refuses a mark that's off the scale" {
+  play(() => {
+    (_, ola, id) = set_table()
+    mark = each(0, 1, 9, 10)
+    answers =
+      `"salt":"just_right","sourness":"just_right","dill":"just_right","texture":"just_right"`
+    body = "\{\"batch_id\":\"{id}\",\"card\":\{\"mark\":{mark},{answers}}}"
+    reply = ola.with_header("idempotency-key", "by-hand").post("/_calls/cards/hand_in", body)
+    expect reply.status() == if mark is 1 | 9 { 200 } else { 400 }
+  })
+}
+
+test "a taster is told if the batch that they're tasting is deleted" with test_tabs {
+  play(() => {
+    (cook, ola, id) = set_table()
+    tab = ola.open_tab("/batches/{id}")
+    cook.send(Server.batches.delete(id))
+    expect becomes_true(
+      10s,
+      () => tab.is_visible("There's no such batch. It may have been deleted."),
+    )
+    expect ola.send(Server.cards.hand_in(id, card(5))) fails e and e.kind is :not_found
+  })
+}
+
+test "other people's cards coming in don't disturb one that's being filled in" with test_tabs {
+  play(() => {
+    (cook, ola, id) = set_table()
+    tab = ola.open_tab("/batches/{id}")
+    fill_in(tab)
+    cook.send(Server.cards.hand_in(id, card(9)))
+    wait(5s)
+    tab.click("Hand in my card")
+    expect ola.send(Server.batches.one(id)).own_card?.mark == 4
+  })
+}
