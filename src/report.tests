@@ -7,6 +7,7 @@ import ../share/tasting { Card }
 import ./account { signed_in }
 import ./kitchen { add_soup, sour_soup_cards, taste_batch, tasters }
 import ./main { play }
+import ./recipes
 
 with scenarios, test_tabs
 
@@ -65,6 +66,31 @@ test "the drawings put each taster at their mark, and shade only the drops that 
 
     heights = List.filled_by(9, i => style(tab, ".histogram .column:nth-of-type({i + 1}) .fill"))
     expect heights == [0, 0, 50, 100, 50, 100, 50, 100, 50].map(percent => "height: {percent}%;")
+  })
+}
+
+test "each complaint is answered by a change in the right direction" {
+  play(() => {
+    (cook, panel) = (signed_in("admin"), tasters(4))
+    (soup, pickles) = (add_soup(cook), cook.send(Server.recipes.add("Dill pickles", :pickles)))
+    tab = cook.open_tab("/")
+    for (recipe_id, grumble, complaint, adjustment) in [
+      (soup, card(2, salt: :too_little), "Not salty enough", "Use more salt"),
+      (soup, card(2, salt: :too_much), "Too salty", "Use less salt"),
+      (soup, card(2, sourness: :too_little), "Not sour enough", "Make it more sour"),
+      (soup, card(2, sourness: :too_much), "Too sour", "Make it less sour"),
+      (soup, card(2, dill: :too_little), "Not enough dill", "Use more dill"),
+      (soup, card(2, dill: :too_much), "Too much dill", "Use less dill"),
+      (soup, card(2, texture: :too_little), "Too thin", "Make it thicker"),
+      (soup, card(2, texture: :too_much), "Too thick", "Make it thinner"),
+      (pickles, card(2, texture: :too_little), "Too soft", "Make it crunchier"),
+      (pickles, card(2, texture: :too_much), "Too hard", "Make it more tender"),
+    ] {
+      id = taste_batch(cook, recipe_id, panel, List.filled(3, grumble) + [card(8)])
+      tab.visit("/batches/{id}")
+      expect tab.texts(css("tbody strong")) == [complaint]
+      expect tab.texts(css(".advice h2")) == [adjustment]
+    }
   })
 }
 
