@@ -54,6 +54,9 @@ test "a recipe shows how its batches have gone, and nothing of the one that's op
     heights =
       [1, 2, 3].map(n => tab.attribute(css(".progress circle:nth-of-type({n})"), "cy") else "")
     expect heights == ["90", "55", "70"]
+    expect ["x1", "y1", "x2", "y2"].map(
+      end => tab.attribute(css(".progress .trend:last-of-type"), end) else ""
+    ) == ["53%", "55", "84%", "70"]
     expect not tab.is_visible("New batch")
     expect rows(cook.open_tab("/recipes/{soup}"), 6)[0].contains("| Make it thicker | 1 | – |")
   })
@@ -72,7 +75,7 @@ test "the first screen has the latest results, newest first" {
   })
 }
 
-test "a long history's chart has its last eight batches that got any cards" {
+test "a long history is cut to its last eight results in the chart, and six on the first screen" {
   play(() => {
     (cook, panel) = (signed_in("admin"), tasters(1))
     soup = add_soup(cook)
@@ -81,6 +84,8 @@ test "a long history's chart has its last eight batches that got any cards" {
     tab = cook.open_tab("/recipes/{soup}")
     expect tab.texts(css(".progress .batch")) == List.filled_by(8, i => "No. {i + 2}")
     expect tab.is_visible("After batch 9") and rows(tab, 6).size == 10
+    tab.click("Tasting")
+    expect tab.texts(css(".tile h3")) == List.filled_by(6, i => "Mushroom soup, batch {10 - i}")
   })
 }
 
@@ -137,6 +142,8 @@ test "a taster sees their own cards beside the averages, and which way they lean
       "Too little × 1", "Just right × 2",
     ]
 
+    expect tab.attribute(css(".leaning:nth-of-type(2) .bar .just_right"), "style")
+      == "flex-grow: 2;"
     expect rows(panel[0].open_tab("/my-cards"), 4)[0]
       == "Mushroom soup, batch 4 | All just right | 1 | Still open"
     expect cook.open_tab("/my-cards").is_visible("No cards yet")

@@ -64,6 +64,7 @@ test "the drawings put each taster at their mark, and shade only the drops that 
     expect style(tab, ".plot-sourness .too_much .gap") == "left: 39%; width: 40%;"
     expect tab.count(css(".gap")) == 2 and tab.count(css(".plot-salt .too_little .gap")) == 1
 
+    expect tab.texts(css(".histogram i")) == ["1", "2", "1", "2", "1", "2", "1"]
     heights = List.filled_by(9, i => style(tab, ".histogram .column:nth-of-type({i + 1}) .fill"))
     expect heights == [0, 0, 50, 100, 50, 100, 50, 100, 50].map(percent => "height: {percent}%;")
   })
