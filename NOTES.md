@@ -19,7 +19,7 @@ Cards:
 - Nobody sees a batch's results, or anything that's on someone else's card, until a cook closes it.
 - Once a batch is closed it stays closed, and neither it nor its cards ever change.
 - Tasters can't see what the cook changed in a batch until it's closed.
-- Results never say who wrote a card.
+- Results never say who wrote a card, and a comment is shown without its mark.
 
 Suggestions:
 - A complaint's cost is how much lower its tasters marked the batch, on average, than those who said "just right" about the same thing, times the share of all the cards that made it.
@@ -31,4 +31,8 @@ Suggestions:
 - Figures are compared exactly, and only rounded to be shown.
 - A taster can change or take back their card until the batch is closed.
 - A batch can be deleted only while it's open and has no cards, and a recipe only while it has no batches.
+- A batch isn't closed if its number of cards has changed since the cook was asked to confirm.
+- A card still counts if its taster is disabled later.
+- A closed batch is compared with the nearest earlier batch of its recipe that's closed and has any cards.
+- The first screen has the last six batches to be closed, and a recipe's chart has its last eight that got any cards.
 - A recipe is a soup or a pickle, which decides the words for its texture, so that can't be changed later. No two recipes have the same name.
