@@ -142,8 +142,7 @@ test "a taster sees their own cards beside the averages, and which way they lean
       "Too little × 1", "Just right × 2",
     ]
 
-    expect tab.attribute(css(".leaning:nth-of-type(2) .bar .just_right"), "style")
-      == "flex-grow: 2;"
+    expect tab.attribute(css(".leaning:nth-of-type(2) .bar .just_right"), "style") == "width: 66%;"
     expect rows(panel[0].open_tab("/my-cards"), 4)[0]
       == "Mushroom soup, batch 4 | All just right | 1 | Still open"
     expect cook.open_tab("/my-cards").is_visible("No cards yet")

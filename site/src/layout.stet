@@ -31,11 +31,11 @@ pub view Shell(children: view()) in Layout {
     <header>
       <Brand/>
       <nav>
-        <NavLink section="" icon={icons.utensils} label="Tasting"/>
-        <NavLink section="recipes" icon={icons.book_open} label="Recipes"/>
-        <NavLink section="my-cards" icon={icons.notebook_pen} label="My cards"/>
+        <NavLink to="/" icon={icons.utensils} label="Tasting"/>
+        <NavLink to="/recipes" icon={icons.book_open} label="Recipes"/>
+        <NavLink to="/my-cards" icon={icons.notebook_pen} label="My cards"/>
         if @me.role.is_cook() {
-          <NavLink section="people" icon={icons.users} label="People"/>
+          <NavLink to="/people" icon={icons.users} label="People"/>
         }
       </nav>
       <div class="row">
@@ -51,10 +51,10 @@ pub view Shell(children: view()) in Layout {
   </div>
 }
 
-view NavLink(section: Str, icon: icons.Drawing, label: Str) {
-  live is_current = (router.segments().first() else "") == section
+view NavLink(to: Href, icon: icons.Drawing, label: Str) {
+  live is_current = "/{router.segments().first() else ""}" == "{to}"
 
-  <a href="/{section}" aria-current={if @is_current { "page" }}>
+  <a href={to} aria-current={if @is_current { "page" }}>
     <Icon name={icon}/>{label}
   </a>
 }

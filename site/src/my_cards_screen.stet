@@ -40,7 +40,7 @@ view Leaning(aspect: Aspect, cards: List<Card>) {
     <h3>{aspect.name}</h3>
     <div class="bar" aria-hidden="true">
       for (answer, count) in @counts key answer {
-        <span class={answer.name} style.flex-grow={count}></span>
+        <span class={answer.name} style.width="{100 * count / cards.size}%"></span>
       }
     </div>
     <p>

@@ -45,7 +45,7 @@ view PeopleScreen() at "/people" in Shell {
       }
     }
   </data_table.Table>
-  <data_table.Footer table={@table}/>
+  if @table.page_count > 1 { <data_table.Footer table={@table}/> }
   if @is_inviting {
     <InviteDialog gives_roles={@gives_roles} on.close={@is_inviting = false}/>
   }
