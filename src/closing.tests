@@ -88,9 +88,9 @@ test "a taster whose card arrives after the close is told that it didn't count" 
 
 test "when cards race the close, the results have just those that were accepted" {
   play(() => {
+    (cook, ola, id) = set_table()
+    tasters = [ola, invited("Jan").0, invited("Ewa").0]
     simulate(only: [], () => {
-      (cook, ola, id) = set_table()
-      tasters = [ola, invited("Jan").0, invited("Ewa").0]
       replies = tasks.map_index(4, i => {
         if i == 3 { return cook.post_call(Server.batches.close(id, Seen.of(1))) }
         tasters[i].post_call(Server.cards.hand_in(id, card(i + 1)))

@@ -20,6 +20,7 @@ import ./state { database }
 // Only these functions can look inside a saved card, and each claims whose cards it gives, and
 // when.
 claim never uses private_rows.read_as except [access.own_card, access.results]
+claim never uses private_rows.Private.read_for_index
 
 fn main() {
   system.private_file_modes()  // so that this machine's other users can't read what it saves
