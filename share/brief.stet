@@ -1,14 +1,25 @@
 // The brief's arithmetic, written out again from its words, for the claims in penalty.stet and
 // results.stet. Nothing here runs. Keep it apart from that code, or one slip would change both.
 import ./fraction { Fraction }
-import ./tasting { Answer, Aspect, Card, Complaint }
+import ./penalty { Finding, Verdict }
+import ./tasting { Answer, Aspect, Card, Complaint, Mark }
+
+pub spec fn cards_saying(cards: [Card], aspect: Aspect, answer: Answer) -> [Card] {
+  cards.filter(card => card.answer(aspect) == answer)
+}
 
 pub spec fn how_many(cards: [Card], aspect: Aspect, answer: Answer) -> Int {
-  cards.filter(card => card.answer(aspect) == answer).size
+  cards_saying(cards, aspect, answer).size
 }
 
 pub spec fn their_marks(cards: [Card], aspect: Aspect, answer: Answer) -> Int {
-  cards.filter(card => card.answer(aspect) == answer).sum(card => card.mark)
+  cards_saying(cards, aspect, answer).sum(card => card.mark)
+}
+
+// Each card's mark, from the lowest.
+pub spec fn are_the_marks(cards: [Card], marks: [Mark]) -> Bool {
+  is_permutation(marks, cards.map(card => card.mark))
+    and every i in 1..marks.size { marks[i - 1] <= marks[i] }
 }
 
 pub spec fn complainers(cards: [Card], complaint: Complaint) -> Int {
@@ -32,6 +43,16 @@ pub spec fn deserves_adjustment(cards: [Card], complaint: Complaint) -> Bool {
     and gap(cards, complaint) > 0
 }
 
+pub spec fn is_the_drop(cards: [Card], complaint: Complaint, drop: Fraction?) -> Bool {
+  can_compare = complainers(cards, complaint) > 0 and satisfied(cards, complaint) > 0
+  match drop {
+    none => not can_compare
+    some(it) => can_compare
+      and it.top * (satisfied(cards, complaint) * complainers(cards, complaint))
+        == gap(cards, complaint) * it.bottom
+  }
+}
+
 pub spec fn is_the_cost(cards: [Card], complaint: Complaint, cost: Fraction?) -> Bool {
   can_compare = complainers(cards, complaint) > 0 and satisfied(cards, complaint) > 0
   match cost {
@@ -39,6 +60,28 @@ pub spec fn is_the_cost(cards: [Card], complaint: Complaint, cost: Fraction?) ->
     some(it) => can_compare
       and it.top * (satisfied(cards, complaint) * cards.size) == gap(cards, complaint) * it.bottom
   }
+}
+
+// The page gives the verdict as its reason for suggesting an adjustment, or for not doing so.
+pub spec fn is_the_verdict(cards: [Card], complaint: Complaint, verdict: Verdict) -> Bool {
+  (made_by, content) = (complainers(cards, complaint), satisfied(cards, complaint))
+  match verdict {
+    :not_made => made_by == 0
+    :too_few => 0 < made_by < 3
+    :nobody_satisfied => made_by >= 3 and content == 0
+    :harmless => made_by >= 3 and content > 0 and gap(cards, complaint) <= 0
+    :suggested => deserves_adjustment(cards, complaint)
+  }
+}
+
+// This names every field, so one that's added to Finding won't compile until it's described here.
+pub spec fn is_the_finding(cards: [Card], finding: Finding) -> Bool {
+  Finding { complaint, complainers: unhappy, satisfied: content, drop, cost, verdict } = finding
+  are_the_marks(cards_saying(cards, complaint.aspect, complaint.answer), unhappy.marks)
+    and are_the_marks(cards_saying(cards, complaint.aspect, :just_right), content.marks)
+    and is_the_drop(cards, complaint, drop)
+    and is_the_cost(cards, complaint, cost)
+    and is_the_verdict(cards, complaint, verdict)
 }
 
 pub spec fn is_at_most(cost: Fraction?, other: Fraction?) -> Bool {

@@ -9,6 +9,7 @@ pub const fewest_complainers = 3
 pub data Group { marks: List<Mark> }
 
 pub fn Group.of(cards: [Card]) -> Group {
+  claim brief.are_the_marks(cards, result.marks)
   claim result.count() == cards.size and result.total() == cards.sum(card => card.mark)
 
   var marks = cards.map(card => card.mark)
@@ -21,10 +22,17 @@ pub fn Group.count(self) -> Int { @marks.size }
 pub fn Group.total(self) -> Int { @marks.sum(mark => Int(mark)) }
 
 pub fn Group.average(self) -> Fraction? {
+  claim match result {
+    none => @marks.is_empty()
+    some(average) => not @marks.is_empty()
+      and average.top * @marks.size == @marks.sum(mark => Int(mark)) * average.bottom
+  }
+
   if @count() == 0 { none } else { Fraction { top: @total(), bottom: @count() } }
 }
 
 pub fn who_said(cards: [Card], aspect: Aspect, answer: Answer) -> Group {
+  claim brief.are_the_marks(brief.cards_saying(cards, aspect, answer), result.marks)
   claim result.count() == brief.how_many(cards, aspect, answer)
   claim result.total() == brief.their_marks(cards, aspect, answer)
 
@@ -52,7 +60,7 @@ pub data Finding {
 pub fn Finding.of(cards: [Card], complaint: Complaint) -> Finding {
   claim result.complaint == complaint
   claim (result.verdict is :suggested) == brief.deserves_adjustment(cards, complaint)
-  claim brief.is_the_cost(cards, complaint, result.cost)
+  claim brief.is_the_finding(cards, result)
 
   complainers = who_said(cards, complaint.aspect, complaint.answer)
   satisfied = who_said(cards, complaint.aspect, :just_right)

@@ -22,14 +22,15 @@ pub fn Results.of(cards: [Card]) -> Results {
     }
   }
 
-  // Every cost is the brief's, and no suggestion costs more than the first.
-  claim every finding in result.findings {
-    brief.is_the_cost(cards, finding.complaint, finding.cost)
-  }
+  // Each complaint's finding is at its own position, and all its figures are the brief's.
+  claim result.findings.size == 8
+  claim every complaint: Complaint { result.findings[Int(complaint)].complaint == complaint }
+  claim every finding in result.findings { brief.is_the_finding(cards, finding) }
+  claim brief.are_the_marks(cards, result.everyone.marks)
 
+  // So are a suggestion's, and none costs more than the first.
   claim every finding in result.suggestions {
-    brief.is_the_cost(cards, finding.complaint, finding.cost)
-      and is_at_most(finding.cost, result.suggestions[0].cost)
+    brief.is_the_finding(cards, finding) and is_at_most(finding.cost, result.suggestions[0].cost)
   }
 
   findings = Complaint.all.map(complaint => Finding.of(cards, complaint))
@@ -43,7 +44,11 @@ pub fn Results.of(cards: [Card]) -> Results {
   }
 }
 
-pub fn Results.finding(self, complaint: Complaint) -> Finding { @findings[Int(complaint)] }
+pub fn Results.finding(self, complaint: Complaint) -> Finding {
+  claim identical(result, @findings[Int(complaint)])
+
+  @findings[Int(complaint)]
+}
 
 // A full tie stays in the order that it came in.
 fn ranked(take findings: List<Finding>) -> List<Finding> {

@@ -20,6 +20,12 @@ pub data Card {
 }
 
 pub fn Card.answer(self, aspect: Aspect) -> Answer {
+  // The sums and their claims both call this, so only this claim would notice a mistake in it.
+  claim if aspect is :salt { result == @salt }
+  claim if aspect is :sourness { result == @sourness }
+  claim if aspect is :dill { result == @dill }
+  claim if aspect is :texture { result == @texture }
+
   match aspect {
     :salt => @salt
     :sourness => @sourness
@@ -38,6 +44,26 @@ pub table Complaint   | aspect: Aspect | answer: Answer {
   too_much_dill       | :dill          | :too_much
   too_little_texture  | :texture       | :too_little
   too_much_texture    | :texture       | :too_much
+}
+
+// The sums and their claims both read that table too. It has one row for each way to complain.
+claim every aspect: Aspect {
+  every answer: Answer {
+    Complaint.all.count(it => it.aspect == aspect and it.answer == answer)
+      == if answer is :just_right { 0 } else { 1 }
+  }
+}
+
+claim every aspect: Aspect {
+  (less, more) = aspect.complaints()
+  less.aspect == aspect
+    and less.answer is :too_little
+    and more.aspect == aspect
+    and more.answer is :too_much
+}
+
+test "each complaint reads the answer that it's named after" {
+  for it in Complaint.all { expect it.name == "{it.answer.name}_{it.aspect.name}" }
 }
 
 // Returns "too little" and "too much".
