@@ -94,6 +94,25 @@ pub proof fn at_most_chains(a: Fraction?, b: Fraction?, c: Fraction?) {
   claim is_at_most(a, c)
 }
 
+// The costlier goes first, then the one that more people made, then the one that's earlier on the
+// card.
+pub spec fn goes_before(a: Finding, b: Finding) -> Bool {
+  (made_a, made_b) = (a.complainers.marks.size, b.complainers.marks.size)
+  wins_a_tie = made_a > made_b or (made_a == made_b and Int(a.complaint) < Int(b.complaint))
+  not is_at_most(a.cost, b.cost) or (is_at_most(b.cost, a.cost) and wins_a_tie)
+}
+
+pub proof fn order_chains(a: Finding, b: Finding, c: Finding) {
+  require goes_before(a, b) and goes_before(b, c)
+  claim goes_before(a, c)
+
+  at_most_chains(c.cost, b.cost, a.cost)
+  if is_at_most(a.cost, c.cost) {
+    at_most_chains(a.cost, c.cost, b.cost)
+    at_most_chains(b.cost, a.cost, c.cost)
+  }
+}
+
 // ## What the rule mustn't do
 // `Results.of` suggests just what `deserves_adjustment`, so these hold of it too.
 

@@ -1,5 +1,5 @@
 // All that's shown of a closed batch's cards.
-import ./brief { is_at_most }
+import ./brief { goes_before, is_at_most }
 import ./fraction
 import ./penalty { Finding, Group }
 import ./tasting { Card, Complaint }
@@ -33,6 +33,10 @@ pub fn Results.of(cards: [Card]) -> Results {
     brief.is_the_finding(cards, finding) and is_at_most(finding.cost, result.suggestions[0].cost)
   }
 
+  claim every i in 0..result.suggestions.size {
+    every j in 0..i { goes_before(result.suggestions[j], result.suggestions[i]) }
+  }
+
   findings = Complaint.all.map(complaint => Finding.of(cards, complaint))
   Results {
     everyone: Group.of(cards),
@@ -52,15 +56,22 @@ pub fn Results.finding(self, complaint: Complaint) -> Finding {
 
 // A full tie stays in the order that it came in.
 fn ranked(take findings: List<Finding>) -> List<Finding> {
+  proved require are_in_card_order(findings)
   claim is_permutation(result, old findings)
-  claim every finding in result { is_at_most(finding.cost, result[0].cost) }
+  claim every i in 0..result.size {
+    every j in 0..i { goes_before(result[j], result[i]) }
+  }
 
   var in_order = List<Finding>()
   while not findings.is_empty() {
-    invariant is_permutation(in_order + findings, old findings)
-    invariant every finding in in_order { is_at_most(finding.cost, in_order[0].cost) }
-    invariant in_order.is_empty()
-      or every finding in findings { is_at_most(finding.cost, in_order[0].cost) }
+    invariant is_permutation(in_order + findings, old findings) and are_in_card_order(findings)
+    invariant every i in 0..in_order.size {
+      every j in 0..i { goes_before(in_order[j], in_order[i]) }
+    }
+
+    invariant every done in in_order {
+      every finding in findings { goes_before(done, finding) }
+    }
 
     in_order.push(findings.remove(costliest(findings)))
   }
@@ -68,21 +79,28 @@ fn ranked(take findings: List<Finding>) -> List<Finding> {
   in_order
 }
 
+spec fn are_in_card_order(findings: [Finding]) -> Bool {
+  every i in 0..findings.size {
+    every j in 0..i { Int(findings[j].complaint) < Int(findings[i].complaint) }
+  }
+}
+
 // Returns its position. Of those that cost the same, it's the one that most people made.
 fn costliest(findings: [Finding]) -> Int {
   require not findings.is_empty()
+  proved require are_in_card_order(findings)
   claim 0 <= result < findings.size
-  claim every finding in findings { is_at_most(finding.cost, findings[result].cost) }
+  claim every i in 0..findings.size { i == result or goes_before(findings[result], findings[i]) }
 
   var best = 0
   for at, finding in findings {
-    invariant 0 <= best < findings.size
-    invariant every i in 0..at { is_at_most(findings[i].cost, findings[best].cost) }
+    invariant 0 <= best < findings.size and best <= at
+    invariant every i in 0..at { i == best or goes_before(findings[best], findings[i]) }
 
     is_commoner = finding.complainers.count() > findings[best].complainers.count()
     if costs_less(findings[best], finding) or (is_commoner and is_tie(finding, findings[best])) {
-      prove every i in 0..at { is_at_most(findings[i].cost, finding.cost) } by {
-        brief.at_most_chains(findings[i].cost, findings[best].cost, finding.cost)
+      prove every i in 0..at { goes_before(finding, findings[i]) } by {
+        if i != best { brief.order_chains(finding, findings[best], findings[i]) }
       }
 
       best = at
