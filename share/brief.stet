@@ -22,6 +22,16 @@ pub spec fn are_the_marks(cards: [Card], marks: [Mark]) -> Bool {
     and every i in 1..marks.size { marks[i - 1] <= marks[i] }
 }
 
+pub spec fn written_on(cards: [Card]) -> [Text] {
+  cards.map(card => card.comment).filter(text => not text.is_blank())
+}
+
+// They're in the order of their text alone. Any other could say who wrote one, or with what mark.
+pub spec fn are_the_comments(cards: [Card], comments: [Text]) -> Bool {
+  is_permutation(comments, written_on(cards))
+    and every i in 1..comments.size { comments[i - 1] <= comments[i] }
+}
+
 pub spec fn complainers(cards: [Card], complaint: Complaint) -> Int {
   how_many(cards, complaint.aspect, complaint.answer)
 }

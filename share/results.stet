@@ -37,15 +37,25 @@ pub fn Results.of(cards: [Card]) -> Results {
     every j in 0..i { goes_before(result.suggestions[j], result.suggestions[i]) }
   }
 
+  claim brief.are_the_comments(cards, result.comments)
+
   findings = Complaint.all.map(complaint => Finding.of(cards, complaint))
   Results {
     everyone: Group.of(cards),
     suggestions: ranked(findings.filter(finding => finding.verdict is :suggested)),
     findings,
-
-    // These are sorted, so that their order can't say who wrote which.
-    comments: cards.map(card => card.comment).filter(comment => not comment.is_blank()).sorted(),
+    comments: comments_on(cards),
   }
+}
+
+// They're sorted, so that their order can't say who wrote which.
+fn comments_on(cards: [Card]) -> List<Text> {
+  claim brief.are_the_comments(cards, result)
+
+  var comments = cards.map(card => card.comment).filter(comment => not comment.is_blank())
+  prove identical(comments, brief.written_on(cards))
+  comments.sort()
+  comments
 }
 
 pub fn Results.finding(self, complaint: Complaint) -> Finding {

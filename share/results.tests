@@ -91,3 +91,19 @@ test "the results don't depend on whose card is whose" (cards: List<Card>, cut: 
   at = min(Int(cut), cards.size)
   expect Results.of(cards[at..].reversed() + cards[..at]) == Results.of(cards)
 }
+
+test "the comments are in alphabetical order, whatever marks they came with" {
+  cards = [
+    card(1, comment: "Mushy"), card(5, comment: " "), card(9, comment: "Crisp"),
+    card(4, comment: "Sharp"), card(2, comment: "Mushy"),
+  ]
+  expect Results.of(cards).comments == ["Crisp", "Mushy", "Mushy", "Sharp"]
+}
+
+test "the results don't say which card a comment was on" (cards: List<Card>, shift: u8) {
+  passed_along = List.filled_by(cards.size, i => {
+    Card { ..cards[i], comment: cards[(i + shift) % cards.size].comment }
+  })
+
+  expect Results.of(passed_along) == Results.of(cards)
+}
