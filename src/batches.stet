@@ -51,8 +51,21 @@ export query next(cook: Staff, db: State, recipe_id: Text) -> NextBatch {
 }
 
 fn next_number(db: State, recipe_id: Str) -> Int {
-  numbers = db.batches.all_with_key(it => it.recipe, recipe_id).map(row => row.value().number)
-  (numbers.max() else 0) + 1
+  claim result == 1 or any id: Text {
+    db.batches.row(id) is some(last) and last.recipe_id == recipe_id and last.number == result - 1
+  }
+
+  claim result >= 1
+  claim every id: Text {
+    if db.batches.row(id) is some(batch) and batch.recipe_id == recipe_id { batch.number < result }
+  }
+
+  var highest = 0
+  for (_, batch) in db.batches.all_with_key(it => it.recipe, recipe_id).to_list() {
+    highest = max(highest, batch.number)
+  }
+
+  highest + 1
 }
 
 // Returns the new batch's id. The cook says which number they're opening, so that two cooks who

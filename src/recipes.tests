@@ -82,3 +82,12 @@ test "a recipe that has a batch can't be deleted, and a taster can't change one"
     expect cook.send(deleting) fails e and e.message.contains("has a batch")
   })
 }
+
+test "a recipe that's renamed is still the same dish" with scenarios {
+  play(() => {
+    (cook, dish) = (signed_in("admin"), each(Dish.soup, Dish.pickles))
+    id = cook.send(Server.recipes.add("Babcia's", dish))
+    _ = cook.send(Server.recipes.rename(id, Edit.of("Babcia's", "Halina's")))
+    expect cook.send(Server.recipes.list()) == [ShownRecipe { id, name: "Halina's", dish }]
+  })
+}

@@ -42,6 +42,7 @@ pub data Batch {
 
 pub data BatchIndexes {
   recipe: store.Index<Text>,
+  number: store.Index<(Text, Int)>,  // with its recipe's id
   open_since: store.Index<Moment>,
   closed_since: store.Index<Moment>,
 }
@@ -49,6 +50,7 @@ pub data BatchIndexes {
 pub BatchIndexes is store.Indexes<Text, Batch> {
   fn add_keys(edit self, _id: Text, batch: Batch) {
     @recipe.add(batch.recipe_id)
+    @number.add((batch.recipe_id, batch.number))
     match batch.closed_at {
       none => @open_since.add(batch.opened_at)
       some(closed_at) => @closed_since.add(closed_at)
@@ -104,17 +106,35 @@ pub State is saved_state.Stored {
     is_cook = tx.role >= Role.cook.rank
 
     only_own_name = names.all_changes(before.names, (member_id, _, _) => member_id == tx.user_id)
-    tx.guard_rule("only a cook can set someone else's name", only_own_name or is_cook)
+    kept_names = tx.keeps_rule("only a cook can set someone else's name", only_own_name or is_cook)
+    proved require kept_names
 
     cooks_keep_recipes = recipes.all_changes(before.recipes, (_, _, _) => is_cook)
     kept_recipes =
       tx.keeps_rule("only a cook can add, change or delete a recipe", cooks_keep_recipes)
     proved require kept_recipes
 
+    // The dish decides what "too little texture" meant on the cards that are already in.
+    same_dish = recipes.all_changes(before.recipes, (_, old_recipe, new_recipe) => {
+      (some(was), some(now)) = (old_recipe, new_recipe) else return true
+      now.dish == was.dish
+    })
+
+    kept_dish = tx.keeps_rule("a recipe's dish never changes", same_dish)
+    proved require kept_dish
+
     cooks_keep_batches = batches.all_changes(before.batches, (_, _, _) => is_cook)
     kept_batches =
       tx.keeps_rule("only a cook can open, change or close a batch", cooks_keep_batches)
     proved require kept_batches
+
+    same_batch = batches.all_changes(before.batches, (_, old_batch, new_batch) => {
+      (some(was), some(now)) = (old_batch, new_batch) else return true
+      now.recipe_id == was.recipe_id and now.number == was.number and now.opened_at == was.opened_at
+    })
+
+    kept_same_batch = tx.keeps_rule("a batch keeps its recipe, number and opening time", same_batch)
+    proved require kept_same_batch
 
     only_own_cards = cards.all_changes(before.cards, ((_, taster_id), _, card) => {
       taster_id == tx.user_id
@@ -154,6 +174,16 @@ pub State is saved_state.Stored {
 
     kept_has_recipe = checks.keeps_rule("every batch has a recipe", has_recipe)
     proved require kept_has_recipe
+
+    has_own_number = batches.all_new_values(
+      before.batches,
+      batch => (batch.recipe_id, batch.number),
+      numbered => numbered.1 >= 1 and batches.count_by(it => it.number, numbered) <= 1,
+    )
+
+    kept_own_number =
+      checks.keeps_rule("each batch of a recipe has a number of its own, from 1", has_own_number)
+    proved require kept_own_number
 
     has_batch = cards.all_changes(
       before.cards,

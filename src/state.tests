@@ -15,79 +15,139 @@ fn card_of(taster_id: Str, mark: Int) -> Private<SavedCard> {
   Private(taster_id, SavedCard { card: card(mark) })
 }
 
-// Ola has handed in a card for each of two batches, one of which is closed.
+const closed_batch = Batch { ..open_batch, number: 2, closed_at: Moment.epoch() }
+
+// Ola has handed in a card for each of the soup's two batches. The pickles have no batch yet.
 fn sample_kitchen() -> State {
   var db = State {}
   db.recipes.insert("soup", soup)
+  db.recipes.insert("pickles", Recipe { name: "Dill pickles", dish: :pickles })
   db.batches.insert("open", open_batch)
   db.cards.insert(("open", "ola"), card_of("ola", 5))
-  db.batches.insert("closed", Batch { ..open_batch, closed_at: Moment.epoch() })
+  db.batches.insert("closed", closed_batch)
   db.cards.insert(("closed", "ola"), card_of("ola", 5))
   db
 }
 
-// Returns whether the rules let this person make this edit to the kitchen above.
-fn is_allowed(user_id: Str, role: Role, make_edit: fn(edit State)) -> Bool {
+// Returns the rule that stops this person from making this edit to the kitchen above. The tests ask
+// for it by name, so that one rule can't hide the loss of another.
+fn refusal(user_id: Str, role: Role, make_edit: fn(edit State)) -> Text? {
   before = sample_kitchen()
   var after = copy before, tx = saved_state.fake_tx(user_id, Moment.epoch(), role.rank)
   make_edit(edit after)
   saved_state.run_rules(before, after, edit tx)
-  tx.broken_rule is none
+  tx.broken_rule.map(broken => "{broken.text()}")
 }
 
+fn cooks_refusal(make_edit: fn(edit State)) -> Text? { refusal("halina", :head_cook, make_edit) }
+
 test "only a cook can set someone else's name" {
-  expect is_allowed("ola", :taster, db => db.names.put("ola", "Ola"))
-  expect not is_allowed("jan", :taster, db => db.names.put("ola", "Ola"))
-  expect is_allowed("jan", :cook, db => db.names.put("ola", "Ola"))
+  rule = "only a cook can set someone else's name"
+  expect refusal("ola", :taster, db => db.names.put("ola", "Ola")) is none
+  expect refusal("jan", :taster, db => db.names.put("ola", "Ola")) == rule
+  expect refusal("jan", :cook, db => db.names.put("ola", "Ola")) is none
 }
 
 test "only a cook can add, change or delete a recipe" {
   role: Role = each(:taster, :cook)
+  expected: Text? = if role is :taster {
+    "only a cook can add, change or delete a recipe"
+  } else {
+    none
+  }
+
   (id, renamed) = (each("soup", "new"), Recipe { ..soup, name: "Żurek" })
-  expect is_allowed("ola", role, db => db.recipes.put(id, renamed)) == (role is :cook)
+  expect refusal("ola", role, db => db.recipes.put(id, renamed)) == expected
+  expect refusal("ola", role, db => db.recipes.remove("pickles")) == expected
+}
+
+test "a recipe's dish never changes" {
+  expect cooks_refusal(db => db.recipes.put("soup", Recipe { ..soup, dish: :pickles }))
+    == "a recipe's dish never changes"
 }
 
 test "only a cook can open, change or close a batch" {
   role: Role = each(:taster, :cook)
-  (id, second) = (each("open", "new"), Batch { ..open_batch, number: 2 })
-  expect is_allowed("ola", role, db => db.batches.put(id, second)) == (role is :cook)
+  expected: Text? = if role is :taster {
+    "only a cook can open, change or close a batch"
+  } else {
+    none
+  }
+
+  (id, batch) = each(
+    ("new", Batch { ..open_batch, number: 3 }),
+    ("open", Batch { ..open_batch, plan: Plan { aim: :too_much_salt, note: "Less stock" } }),
+    ("open", Batch { ..open_batch, closed_at: Moment.epoch() }),
+  )
+  expect refusal("ola", role, db => db.batches.put(id, batch)) == expected
+}
+
+test "a batch keeps its recipe, number and opening time" {
+  changed = each(
+    Batch { ..open_batch, recipe_id: "pickles" },
+    Batch { ..open_batch, number: 3 },
+    Batch { ..open_batch, opened_at: Moment.epoch() + 1h },
+  )
+  expect cooks_refusal(db => db.batches.put("open", changed))
+    == "a batch keeps its recipe, number and opening time"
+}
+
+test "each batch of a recipe has a number of its own, from 1" {
+  rule = "each batch of a recipe has a number of its own, from 1"
+  number = each(0, 1, 2)
+  expect cooks_refusal(db => db.batches.put("new", Batch { ..open_batch, number })) == rule
+  expect cooks_refusal(db => {
+    for id in ["new", "newer"] { db.batches.put(id, Batch { ..open_batch, number: 3 }) }
+  }) == rule
+
+  expect cooks_refusal(db => db.batches.put("new", Batch { ..open_batch, recipe_id: "pickles" }))
+    is none
 }
 
 test "every batch has a recipe" {
-  orphan = Batch { ..open_batch, recipe_id: "gone" }
-  expect not is_allowed("halina", :cook, db => db.batches.put("new", orphan))
-  expect not is_allowed("halina", :cook, db => db.recipes.remove("soup"))
+  rule = "every batch has a recipe"
+  expect cooks_refusal(db => db.batches.put("new", Batch { ..open_batch, recipe_id: "gone" }))
+    == rule
+  expect cooks_refusal(db => db.recipes.remove("soup")) == rule
 }
 
 test "only its taster can write, change or take back a card" {
-  expect is_allowed("ola", :taster, db => db.cards.put(("open", "ola"), card_of("ola", 9)))
-  expect is_allowed("ola", :taster, db => db.cards.remove(("open", "ola")))
-  expect is_allowed("jan", :taster, db => db.cards.put(("open", "jan"), card_of("jan", 9)))
-  expect not is_allowed("jan", :newcomer, db => db.cards.put(("open", "jan"), card_of("jan", 9)))
-  expect not is_allowed("jan", :taster, db => db.cards.put(("open", "jan"), card_of("ola", 9)))
-  expect not is_allowed("ola", :taster, db => db.cards.put(("open", "spare"), card_of("ola", 9)))
-  expect not is_allowed("jan", :head_cook, db => db.cards.put(("open", "ola"), card_of("ola", 9)))
-  expect not is_allowed("jan", :head_cook, db => db.cards.remove(("open", "ola")))
+  rule = "only its taster can write, change or take back a card"
+  (olas, jans) = (card_of("ola", 9), card_of("jan", 9))
+  expect refusal("ola", :taster, db => db.cards.put(("open", "ola"), olas)) is none
+  expect refusal("ola", :taster, db => db.cards.remove(("open", "ola"))) is none
+  expect refusal("jan", :taster, db => db.cards.put(("open", "jan"), jans)) is none
+  expect refusal("jan", :newcomer, db => db.cards.put(("open", "jan"), jans)) == rule
+  expect refusal("jan", :taster, db => db.cards.put(("open", "jan"), olas)) == rule
+  expect refusal("ola", :taster, db => db.cards.put(("open", "spare"), olas)) == rule
+  expect cooks_refusal(db => db.cards.put(("open", "ola"), olas)) == rule
+  expect cooks_refusal(db => db.cards.remove(("open", "ola"))) == rule
 }
 
 test "every card has a batch" {
-  expect not is_allowed("ola", :taster, db => db.cards.put(("gone", "ola"), card_of("ola", 9)))
-  expect not is_allowed("halina", :cook, db => db.batches.remove("open"))
+  expect cooks_refusal(db => db.batches.remove("open")) == "every card has a batch"
+  expect refusal("ola", :taster, db => db.cards.put(("gone", "ola"), card_of("ola", 9)))
+    == "a batch's cards only change while it's open"
 }
 
 test "a closed batch is never reopened, changed or deleted" {
-  closed = Batch { ..open_batch, closed_at: Moment.epoch() }
-  expect is_allowed("halina", :cook, db => db.batches.put("open", closed))
-  changed = each(open_batch, Batch { ..closed, number: 7 })
-  expect not is_allowed("halina", :head_cook, db => db.batches.put("closed", changed))
-  expect not is_allowed("ola", :head_cook, db => {
+  rule = "a closed batch is never reopened, changed or deleted"
+  changed = each(
+    Batch { ..closed_batch, closed_at: none },
+    Batch { ..closed_batch, closed_at: Moment.epoch() + 1h },
+    Batch { ..closed_batch, plan: Plan { aim: none, note: "With hindsight" } },
+  )
+  expect cooks_refusal(db => db.batches.put("closed", changed)) == rule
+  expect refusal("ola", :head_cook, db => {
     db.cards.remove(("closed", "ola"))
     db.batches.remove("closed")
-  })
+  }) == rule
 }
 
 test "a batch's cards only change while it's open" {
+  rule = "a batch's cards only change while it's open"
   taster: Str = each("ola", "jan")
-  expect not is_allowed(taster, :taster, db => db.cards.put(("closed", taster), card_of(taster, 9)))
-  expect not is_allowed("ola", :taster, db => db.cards.remove(("closed", "ola")))
+  expect refusal(taster, :taster, db => db.cards.put(("closed", taster), card_of(taster, 9)))
+    == rule
+  expect refusal("ola", :taster, db => db.cards.remove(("closed", "ola"))) == rule
 }
