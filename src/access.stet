@@ -2,12 +2,12 @@
 // test the user themselves. An export that's only for cooks says so by taking `Staff`.
 import calls { CallError }
 import server/backend { Staff, User }
-import server/private_rows
+import server/private_rows { Private }
 import ../share/dishes { Dish }
 import ../share/results { Results }
 import ../share/roles { Role }
 import ../share/tasting { Card }
-import ./state { Batch, Plan, Recipe, RecipeName, State }
+import ./state { Batch, Plan, Recipe, RecipeName, SavedCard, State }
 
 // Someone who has been let into the kitchen. Only this module can make one, so an export can't skip
 // the check, or ask as someone else.
@@ -149,11 +149,46 @@ pub fn own_card_to_change(db: State, asker: Viewer, batch_id: Str) -> Card? {
 pub fn results(db: State, _asker: Viewer, batch_id: Str) -> Results? {
   claim (result is not none) == (db.batches.row(batch_id)?.closed_at is not none)
 
+  // They come from all of this batch's cards, once each, and no others.
+  claim if result is some(found) { identical(found, Results.of(cards_of(db, batch_id))) }
+
   if db.batches.get(batch_id)?.closed_at is none { return none }
-  cards = db.cards.all().under(batch_id).values().map(stored => {
+  Results.of(all_cards(db, batch_id))
+}
+
+// This doesn't ask whether the batch is closed. The claim in main.stet lets only `results` call it.
+fn all_cards(db: State, batch_id: Str) -> List<Card> {
+  claim identical(result, cards_of(db, batch_id))
+
+  rows = db.cards.all().under(batch_id).to_list()
+
+  // Both lists have the same rows, in the order of their keys.
+  spec wanted = rows_of(db, batch_id)
+  prove every (key, stored) in rows {
+    key.0 == batch_id and identical(db.cards.row(key), some(stored))
+  }
+
+  prove every i in 1..rows.size { rows[i - 1].0 < rows[i].0 }
+  prove every (key, stored) in wanted {
+    key.0 == batch_id and identical(db.cards.row(key), some(stored))
+  }
+
+  prove every row in wanted { rows.has(row) }
+  prove db.cards.entries().strictly_sorted((a, b) => a.0 < b.0)
+  prove wanted.strictly_sorted((a, b) => a.0 < b.0)
+  proof same_members_sorted(rows, wanted, (a, b) => a.0 < b.0)
+
+  rows.map(((_, stored)) => {
     saved = stored.read(private_rows.read_as(stored.owner)) else panic("it's read as its owner")
     saved.card
   })
+}
 
-  Results.of(cards)
+spec fn rows_of(db: State, batch_id: Str) -> [((Text, Text), Private<SavedCard>)] {
+  db.cards.entries().filter(((key, _)) => key.0 == batch_id)
+}
+
+spec fn cards_of(db: State, batch_id: Str) -> [Card] {
+  rows_of(db, batch_id)
+    .map(((_, stored)) => (stored.read(private_rows.read_as(stored.owner)) else never).card)
 }
