@@ -2,12 +2,13 @@
 // test the user themselves. An export that's only for cooks says so by taking `Staff`.
 import calls { CallError }
 import server/backend { Staff, User }
-import server/private_rows { Private }
+import server/private_rows
 import ../share/dishes { Dish }
 import ../share/results { Results }
 import ../share/roles { Role }
 import ../share/tasting { Card }
-import ./state { Batch, Plan, Recipe, RecipeName, SavedCard, State }
+import ./card_rows
+import ./state { Batch, Plan, Recipe, RecipeName, State }
 
 // Someone who has been let into the kitchen. Only this module can make one, so an export can't skip
 // the check, or ask as someone else.
@@ -71,14 +72,13 @@ pub fn ShownBatch.has_results(self) -> Bool { @closed_at is not none and @card_c
 
 fn show_batch(db: State, asker: Viewer, id: Str, saved: Batch) -> ShownBatch {
   // Knowing that there's less vinegar this time would sway a taster.
-  claim if succeeds {
-    (result.plan is none) == (saved.closed_at is none and not asker.is_cook)
-  }
+  claim (result.plan is none) == (saved.closed_at is none and not asker.is_cook)
 
+  its_recipe = db.recipes.get(saved.recipe_id) else panic("every batch has a recipe")
   may_see_plan = asker.is_cook or saved.closed_at is not none
   ShownBatch {
     id,
-    recipe: recipe(db, asker, saved.recipe_id),
+    recipe: show_recipe(saved.recipe_id, its_recipe),
     number: saved.number,
     plan: if may_see_plan { saved.plan } else { none },
     opened_at: saved.opened_at,
@@ -112,8 +112,9 @@ pub fn batches_of(db: State, asker: Viewer, recipe_id: Str) -> List<ShownBatch> 
 
 // Those that the viewer has a card for, newest first.
 pub fn batches_tasted(db: State, asker: Viewer) -> List<ShownBatch> {
-  keys = db.cards.all_with_key(it => it.taster, asker.id).reversed().keys()
-  keys.map(((batch_id, _)) => batch(db, asker, batch_id))
+  card_rows.of_taster(db, asker.id).reversed().map(((id, _)) => {
+    show_batch(db, asker, id, db.batches.get(id) else panic("every card has a batch"))
+  })
 }
 
 pub fn batch_to_change(db: State, _cook: Staff, id: Str) -> Batch {
@@ -160,35 +161,13 @@ pub fn results(db: State, _asker: Viewer, batch_id: Str) -> Results? {
 fn all_cards(db: State, batch_id: Str) -> List<Card> {
   claim identical(result, cards_of(db, batch_id))
 
-  rows = db.cards.all().under(batch_id).to_list()
-
-  // Both lists have the same rows, in the order of their keys.
-  spec wanted = rows_of(db, batch_id)
-  prove every (key, stored) in rows {
-    key.0 == batch_id and identical(db.cards.row(key), some(stored))
-  }
-
-  prove every i in 1..rows.size { rows[i - 1].0 < rows[i].0 }
-  prove every (key, stored) in wanted {
-    key.0 == batch_id and identical(db.cards.row(key), some(stored))
-  }
-
-  prove every row in wanted { rows.has(row) }
-  prove db.cards.entries().strictly_sorted((a, b) => a.0 < b.0)
-  prove wanted.strictly_sorted((a, b) => a.0 < b.0)
-  proof same_members_sorted(rows, wanted, (a, b) => a.0 < b.0)
-
-  rows.map(((_, stored)) => {
+  card_rows.of_batch(db, batch_id).map(((_, stored)) => {
     saved = stored.read(private_rows.read_as(stored.owner)) else panic("it's read as its owner")
     saved.card
   })
 }
 
-spec fn rows_of(db: State, batch_id: Str) -> [((Text, Text), Private<SavedCard>)] {
-  db.cards.entries().filter(((key, _)) => key.0 == batch_id)
-}
-
 spec fn cards_of(db: State, batch_id: Str) -> [Card] {
-  rows_of(db, batch_id)
+  card_rows.rows_of(db, batch_id)
     .map(((_, stored)) => (stored.read(private_rows.read_as(stored.owner)) else never).card)
 }

@@ -1,6 +1,7 @@
 // A taster's own card for a batch, and the cook's list of who has handed one in.
 import calls { Edit, Seen }
 import server/backend { Staff, User }
+import server/members { Member }
 import server/private_rows { Private }
 import ../share/roles
 import ../share/tasting { Card }
@@ -39,12 +40,17 @@ pub data Seat { key id: Text, name: Text, has_card: Bool }
 // Everyone who has handed in a card for this batch, or still could. It says nothing of what's on
 // it.
 export query roster(cook: Staff, batch_id: Text) -> List<Seat> {
-  db = database.state()
+  seats(cook, database.state(), batch_id, database.members().list().items)
+}
+
+// This is apart from the query so that privacy.stet can call it.
+pub fn seats(cook: Staff, db: State, batch_id: Str, everyone: [Member]) -> List<Seat> {
   _ = access.batch(db, access.cook(cook), batch_id)
-  database.members().list().items.filter_map(member => {
+  candidates = everyone.map(member => {
     has_card = db.cards.has((batch_id, member.id))
     may_taste = roles.with_rank(member.role) is not :newcomer and not member.disabled
-    if not (has_card or may_taste) { return none }
-    some(Seat { id: member.id, name: account.name_of(db, member.id), has_card })
+    (Seat { id: member.id, name: account.name_of(db, member.id), has_card }, may_taste)
   })
+
+  candidates.filter(((seat, may_taste)) => seat.has_card or may_taste).map(((seat, _)) => seat)
 }

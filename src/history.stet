@@ -53,10 +53,8 @@ pub data OwnCard { card: Card, outcome: Outcome }
 
 export query own_cards(user: User, db: State) -> List<OwnCard> {
   viewer = access.viewer(user)
-  access.batches_tasted(db, viewer).filter_map(batch => {
-    some(OwnCard {
-      card: try access.own_card(db, viewer, batch.id),
-      outcome: outcome(db, viewer, batch),
-    })
+  access.batches_tasted(db, viewer).map(batch => OwnCard {
+    card: access.own_card(db, viewer, batch.id) else panic("a card is saved under its taster"),
+    outcome: outcome(db, viewer, batch),
   })
 }
