@@ -2,13 +2,13 @@
 // test the user themselves. An export that's only for cooks says so by taking `Staff`.
 import calls { CallError }
 import server/backend { Staff, User }
-import server/private_rows
+import server/private_rows { Private }
 import ../share/dishes { Dish }
 import ../share/results { Results }
 import ../share/roles { Role }
 import ../share/tasting { Card }
 import ./card_rows
-import ./state { Batch, Plan, Recipe, RecipeName, State }
+import ./state { Batch, Plan, Recipe, RecipeName, SavedCard, State }
 
 // Someone who has been let into the kitchen. Only this module can make one, so an export can't skip
 // the check, or ask as someone else.
@@ -30,6 +30,8 @@ pub fn viewer(user: User) -> Viewer {
 pub fn cook(staff: Staff) -> Viewer { Viewer { id: staff.id, is_cook: true } }
 
 pub fn check_head_cook(staff: Staff) {
+  claim succeeds == (staff.role >= Role.head_cook.rank)
+
   if staff.role < Role.head_cook.rank { fail calls.forbidden("Only the head cook can give roles.") }
 }
 
@@ -131,6 +133,9 @@ fn saved_batch(db: State, id: Str) -> Batch {
 
 pub fn own_card(db: State, asker: Viewer, batch_id: Str) -> Card? {
   claim if result is not none { db.cards.row((batch_id, asker.id))?.owner == asker.id }
+  claim if db.cards.row((batch_id, asker.id)) is some(stored) and stored.owner == asker.id {
+    identical(result, some(card_in(stored)))
+  }
 
   stored = try db.cards.get((batch_id, asker.id))
   stored.read(private_rows.read_as(asker.id))?.card
@@ -168,6 +173,9 @@ fn all_cards(db: State, batch_id: Str) -> List<Card> {
 }
 
 spec fn cards_of(db: State, batch_id: Str) -> [Card] {
-  card_rows.rows_of(db, batch_id)
-    .map(((_, stored)) => (stored.read(private_rows.read_as(stored.owner)) else never).card)
+  card_rows.rows_of(db, batch_id).map(((_, stored)) => card_in(stored))
+}
+
+pub spec fn card_in(stored: Private<SavedCard>) -> Card {
+  (stored.read(private_rows.read_as(stored.owner)) else never).card
 }

@@ -98,6 +98,15 @@ export mutation change_plan(cook: Staff, edit db: State, id: Text, change: Edit<
 
 // Closing can't be undone, so it's refused unless the batch has as many cards as the cook was told.
 export mutation close(cook: Staff, edit db: State, edit tx: Tx, id: Text, seen_cards: Seen<Int>) {
+  claim succeeds
+    == ((old db).batches.row(id) is some(was)
+      and was.closed_at is none
+      and (old db).cards.count_under(id) == seen_cards.value)
+  claim if succeeds and (old db).batches.row(id) is some(was) {
+    db.batches.row(id) == Batch { ..was, closed_at: tx.now }
+      and db.batches.differs_only_at((old db).batches, id)
+  }
+
   var batch = access.batch_to_change(db, cook, id)
   seen_cards.check_unchanged(
     db.cards.count_under(id),

@@ -3,13 +3,31 @@ import calls { Edit, Seen }
 import server/backend { Staff, User }
 import server/members { Member }
 import server/private_rows { Private }
-import ../share/roles
+import ../share/roles { Role }
 import ../share/tasting { Card }
 import ./access
 import ./account
 import ./state { database, SavedCard, State }
 
+spec fn may_fill_in(user: User, db: State, batch_id: Str) -> Bool {
+  user.role >= Role.taster.rank
+    and db.batches.row(batch_id) is some(batch)
+    and batch.closed_at is none
+}
+
+// The user's card for this batch is now `card`, and nothing else has changed.
+spec fn saves_just(before: State, after: State, user: User, batch_id: Str, card: Card?) -> Bool {
+  key = (Text(batch_id), Text(user.id))
+  identical(after.cards.row(key).map(access.card_in), card)
+    and after.cards.differs_only_at(before.cards, key)
+    and identical(after, State { ..before, cards: after.cards })
+}
+
 export mutation hand_in(user: User, edit db: State, batch_id: Text, card: Card) {
+  claim succeeds
+    == (may_fill_in(user, old db, batch_id) and not (old db).cards.has((batch_id, user.id)))
+  claim if succeeds { saves_just(old db, db, user, batch_id, card) }
+
   taster = access.viewer(user)
   if access.own_card_to_change(db, taster, batch_id) is not none {
     fail calls.invalid("You've already handed in a card for this batch.")
@@ -19,6 +37,8 @@ export mutation hand_in(user: User, edit db: State, batch_id: Text, card: Card) 
 }
 
 export mutation revise(user: User, edit db: State, batch_id: Text, change: Edit<Card>) -> Card {
+  claim if succeeds { saves_just(old db, db, user, batch_id, result) }
+
   taster = access.viewer(user)
   saved = access.own_card_to_change(db, taster, batch_id)
     else fail calls.invalid("You've taken that card back, so there's nothing to change.")
@@ -29,6 +49,10 @@ export mutation revise(user: User, edit db: State, batch_id: Text, change: Edit<
 }
 
 export mutation take_back(user: User, edit db: State, batch_id: Text, seen: Seen<Card>) {
+  claim if succeeds and (old db).cards.row((batch_id, user.id))?.owner == user.id {
+    saves_just(old db, db, user, batch_id, none)
+  }
+
   taster = access.viewer(user)
   saved = access.own_card_to_change(db, taster, batch_id) else return
   seen.check_unchanged(saved)
