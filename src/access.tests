@@ -8,7 +8,7 @@ import ./account { joined, signed_in }
 import ./batches { Plan }
 import ./kitchen { add_soup, close_batch, no_plan, open_batch, set_table, taste_batch }
 import ./main { play }
-import ./people { invited }
+import ./people { invited, send_invitation }
 import ./recipes
 import ./cards
 
@@ -127,6 +127,7 @@ fn set_up_users(name: Str) -> Customer {
   expect signed_out.post("/_calls/sign_out", "").status() == 204
   (leaver, leaver_id) = invited("left-{name}", :cook)
   cook_and_taste(name, cook, taster)
+  manage_people(name, admin)
   Customer {
     people: [taster],
     staff: [copy admin, copy cook],
@@ -140,9 +141,18 @@ fn set_up_users(name: Str) -> Customer {
   }
 }
 
+// Changes accounts in each way that a head cook can, and leaves an invitation to withdraw.
+fn manage_people(name: Str, admin: TestClient) {
+  admin.send(Server.people.withdraw(send_invitation(admin, "gone-{name}").0))
+  (id, _) = send_invitation(admin, "asked-{name}")
+  for role in [Role.cook, :taster] { admin.send(Server.people.set_role(id, role)) }
+  for is_disabled in [true, false] { admin.send(Server.people.set_disabled(id, is_disabled)) }
+}
+
 // Passes through each state of a recipe, a batch and a card, so that the tests can reach them all.
 fn cook_and_taste(name: Str, cook: TestClient, taster: TestClient) {
   spare_id = cook.send(Server.recipes.add("Pickles of {name}", :pickles))
+  _ = cook.send(Server.recipes.rename(spare_id, Edit.of("Pickles of {name}", "Jar of {name}")))
   cook.send(Server.batches.delete(open_batch(cook, spare_id)))
   cook.send(Server.recipes.delete(Seen.of(cook.send(Server.batches.next(spare_id)).recipe)))
 

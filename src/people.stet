@@ -65,6 +65,8 @@ data Invitation { name: UserName, email: Text, role: Role }
 
 Invitation is backend.Change {
   fn save(self, staff: Staff, edit db: State, edit tx: Tx) {
+    claim if succeeds { @role is :taster or staff.role >= Role.head_cook.rank }
+
     if @role is not :taster { access.check_head_cook(staff) }
     member = password_reset.invite(edit tx, @email, members.as_staff(staff), database)
     members.set_role(edit tx, member.id, @role.rank, members.as_staff(staff), database)
@@ -87,6 +89,8 @@ export mutation withdraw(staff: Staff, edit db: State, edit tx: Tx, id: Text) {
 }
 
 export mutation set_role(staff: Staff, edit _db: State, edit tx: Tx, id: Text, role: Role) {
+  claim if succeeds { staff.role >= Role.head_cook.rank }
+
   access.check_head_cook(staff)
   members.set_role(edit tx, id, role.rank, members.as_staff(staff), database)
 }

@@ -1,3 +1,4 @@
+import tasks
 import test_tabs { css, in_row }
 import server/scenarios { TestClient, anonymous, becomes_true, checkpoint }
 import ./account { email_of, joined, mailed_code, signed_in }
@@ -9,10 +10,20 @@ import ./recipes
 
 // Returns someone whom the admin has invited, and their account's id.
 pub fn invited(name: Str, role: Role = :taster) -> (TestClient, Text) {
-  (admin, since) = (signed_in("admin"), checkpoint())
-  admin.send(Server.people.invite(name, email_of(name), role))
-  anonymous().send(Server.reset.set_password(mailed_code(name, since), "a-password"))
-  (signed_in(name), id_of(admin, name))
+  (id, code) = send_invitation(signed_in("admin"), name, role: role)
+  accept(code)
+  (signed_in(name), id)
+}
+
+// Returns their account's id, and the code in the link that they're mailed.
+pub fn send_invitation(staff: TestClient, name: Str, role: Role = :taster) -> (Text, Text) {
+  since = checkpoint()
+  staff.send(Server.people.invite(name, email_of(name), role))
+  (id_of(staff, name), mailed_code(name, since))
+}
+
+fn accept(code: Str) {
+  anonymous().send(Server.reset.set_password(code, "a-password"))
 }
 
 fn id_of(staff: TestClient, name: Str) -> Text {
@@ -85,5 +96,93 @@ test "a late Let in doesn't demote someone who has become a cook" with scenarios
     (halina, id) = invited("Halina", :cook)
     signed_in("admin").send(Server.people.let_in(id))
     expect halina.send(Server.account.me()).role is :cook
+  })
+}
+
+test "withdrawing an invitation ends its link, and frees its address" with scenarios, test_tabs {
+  play(() => {
+    (cook, _) = invited("Halina", :cook)
+    (_, code) = send_invitation(cook, "Ola")
+    office = cook.open_tab("/people")
+    office.click("Change ola@example.com")
+    office.click("Withdraw the invitation")
+    expect not office.screen().contains("ola@example.com")
+    expect accept(code) fails e and e.kind is :invalid
+    expect anonymous().send(Server.account.sign_in("ola@example.com", "a-password")) fails _
+    expect joined("Ola").send(Server.account.me()).role is :newcomer
+  })
+}
+
+test "a late Withdraw doesn't remove someone who has accepted, or their name" with scenarios {
+  play(() => {
+    (ola, id) = invited("Ola")
+    expect signed_in("admin").send(Server.people.withdraw(id)) fails e and e.code == "in_use"
+    expect ola.send(Server.account.me()) == account.Me { name: "Ola", role: :taster }
+  })
+}
+
+test "when an invitation is accepted and withdrawn at once, just one of those happens"
+    with scenarios {
+  play(() => {
+    admin = signed_in("admin")
+    (id, code) = send_invitation(admin, "Ola")
+    simulate(only: [], () => {
+      replies = tasks.map_index(2, i => {
+        if i == 0 {
+          return anonymous().post_call(Server.reset.set_password(code, "a-password"))
+        }
+
+        admin.post_call(Server.people.withdraw(id))
+      })
+
+      is_accepted = replies[0].status() < 300
+      expect is_accepted != (replies[1].status() < 300)
+      expect admin.send(Server.people.list()).count(it => it.name == "Ola") == Int(is_accepted)
+    })
+  })
+}
+
+test "inviting someone again ends their first link" with scenarios {
+  play(() => {
+    admin = signed_in("admin")
+    (_, first) = send_invitation(admin, "Ola", role: :cook)
+    (_, second) = send_invitation(admin, "Ola")
+    expect accept(first) fails e and e.kind is :invalid
+    accept(second)
+    expect signed_in("Ola").send(Server.account.me()).role is :taster
+  })
+}
+
+test "a cook can't withdraw or replace the invitation of another cook" with scenarios {
+  play(() => {
+    (cook, _) = invited("Halina", :cook)
+    (id, code) = send_invitation(signed_in("admin"), "Jan", role: :cook)
+    expect cook.send(Server.people.withdraw(id)) fails e and e.kind is :forbidden
+    expect cook.send(Server.people.invite("Mal", email_of("Jan"), :taster)) fails e
+      and e.kind is :forbidden
+    accept(code)
+    expect signed_in("Jan").send(Server.account.me()) == account.Me { name: "Jan", role: :cook }
+  })
+}
+
+test "each person is offered just the accounts that they may change" with scenarios {
+  play(() => {
+    _ = (joined("Mal"), invited("Ola"), invited("Jan", :cook), invited("Ewa", :head_cook))
+    (cook, _) = invited("Halina", :cook)
+    for (staff, names) in [(cook, "Mal Ola"), (signed_in("admin"), "Ewa Halina Jan Mal Ola")] {
+      offered = staff.send(Server.people.list()).filter(it => it.may_change)
+      expect offered.map(it => it.name).sorted().join(" ") == names
+    }
+  })
+}
+
+test "someone who is disabled can't sign in until they're enabled" with scenarios {
+  play(() => {
+    (admin, (_, id)) = (signed_in("admin"), invited("Ola"))
+    admin.send(Server.people.set_disabled(id, true))
+    expect anonymous().send(Server.account.sign_in(email_of("Ola"), "a-password")) fails e
+      and e.kind is :forbidden
+    admin.send(Server.people.set_disabled(id, false))
+    expect signed_in("Ola").send(Server.account.me()).role is :taster
   })
 }
