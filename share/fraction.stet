@@ -5,7 +5,8 @@ pub data Fraction { top: Int, bottom: Int } where bottom > 0
 pub const zero = Fraction { top: 0, bottom: 1 }
 
 pub fn Fraction.is_below(self, other: Fraction) -> Bool {
-  @top * other.bottom < other.top * @bottom
+  // With a couple of thousand cards, these products no longer fit in an Int.
+  i128(@top) * other.bottom < i128(other.top) * @bottom
 }
 
 pub fn Fraction.minus(self, other: Fraction) -> Fraction {

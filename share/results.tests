@@ -107,3 +107,13 @@ test "the results don't say which card a comment was on" (cards: List<Card>, shi
 
   expect Results.of(passed_along) == Results.of(cards)
 }
+
+test "a batch with thousands of cards is still ranked exactly" {
+  // Sourness costs (17/3 - 3) * 2/5, and salt costs (5 - 4) * 2/5.
+  cards = too_salty(List.filled(8_000, 4))
+    + too_sour(List.filled(8_000, 3))
+    + content(List.filled(4_000, 9))
+  expect Results.of(cards).suggestions
+      .map(finding => (finding.complaint, finding.cost?.text() else ""))
+    == [(:too_much_sourness, "1.07"), (:too_much_salt, "0.40")]
+}
