@@ -103,3 +103,22 @@ test "when cards race the close, the results have just those that were accepted"
     })
   })
 }
+
+test "a card still counts if its taster is disabled or shut out before the close" {
+  play(() => {
+    (cook, _, id) = set_table()
+    (jan, jan_id) = invited("Jan")
+    jan.send(Server.cards.hand_in(id, card(3)))
+    if each(true, false) {
+      cook.send(Server.people.set_disabled(jan_id, true))
+    } else {
+      cook.send(Server.people.set_role(jan_id, :newcomer))
+    }
+
+    expect jan.send(Server.cards.take_back(id, Seen.of(card(3)))) fails _
+    roster = cook.send(Server.cards.roster(id))
+    expect roster.filter(seat => seat.has_card).map(seat => seat.name) == ["Jan"]
+    close_batch(cook, id)
+    expect cook.send(Server.batches.one(id)).results?.everyone.marks == [3]
+  })
+}

@@ -1,0 +1,227 @@
+// Runs generated actions on the server and on plain lists, and compares all that a person is then
+// sent. The model follows NOTES.md, and shares only the proved `Results.of` with the server.
+import calls { Edit, Seen }
+import server/scenarios { TestClient, kill, start, wait }
+import ../share/results { card, Results }
+import ../share/tasting { Card, Mark }
+import ./access
+import ./account { signed_in }
+import ./batches { Plan }
+import ./cards
+import ./history { Outcome }
+import ./kitchen { add_soup, no_plan, open_batch, tasters }
+import ./main { play }
+import ./recipes
+
+// These are small, so that actions often meet on one batch. Person 0 is the cook.
+type Person = Int where 0 <= it < 5
+type RecipeAt = Int where 0 <= it < 2
+type BatchAt = Int where 0 <= it < 4
+
+type Action =
+  | open(RecipeAt)
+  | change_plan(BatchAt, Plan)
+  | hand_in(BatchAt, Person, Card)
+  | everyone_tastes(BatchAt, Mark)
+  | revise(BatchAt, Person, Card)
+  | take_back(BatchAt, Person)
+  | close(BatchAt)
+  | delete(BatchAt)
+  | crash
+
+type Actions = List<Action> where it.size <= 24
+
+data ModelBatch {
+  id: Text,
+  recipe: RecipeAt,
+  number: Int,
+  plan: Plan = no_plan,
+  cards: List<Card?> = List.filled(5, none),  // by person
+  is_closed: Bool = false,
+}
+
+// `batches` is in the order that they were opened, and `closed_ids` in the order of closing.
+data Kitchen {
+  people: List<TestClient>,
+  recipe_ids: List<Text>,
+  batches: List<ModelBatch> = [],
+  closed_ids: List<Text> = [],
+}
+
+test "the server agrees with plain lists" (actions: Actions) with scenarios {
+  set_time_limit(5m)
+  run_on_both(actions)
+}
+
+// A quick run of the test above has few inputs, so this one takes every kind of action.
+test "the server agrees with plain lists over a busy day" with scenarios {
+  run_on_both([
+    :delete(3),
+    :open(0),
+    :open(0),
+    :open(1),
+    :open(0),
+    :open(0),
+    :change_plan(1, Plan { aim: :too_much_salt, note: "Less stock" }),
+    :everyone_tastes(0, 2),
+    :everyone_tastes(1, 9),
+    :hand_in(3, 1, card(4, comment: "Flat")),
+    :revise(0, 1, card(1, dill: :too_much)),
+    :revise(2, 1, card(3)),
+    :take_back(1, 4),
+    :delete(3),
+    :close(1),
+    :crash,
+    :revise(1, 2, card(1)),
+    :close(3),
+    :hand_in(3, 2, card(8)),
+  ])
+}
+
+// The cook has opened four batches before the first action.
+fn run_on_both(actions: [Action]) {
+  play(() => {
+    cook = signed_in("admin")
+    recipe_ids = [add_soup(cook), cook.send(Server.recipes.add("Dill pickles", :pickles))]
+    var model = Kitchen { people: [cook] + tasters(4), recipe_ids }
+    for recipe in [0, 0, 1, 0] { model.act(:open(recipe)) }
+    for action in actions { model.act(action) }
+    for person in 0..5 { model.compare(person) }
+
+    // This reveals what the cards really hold. The batches aren't closed in the order of opening.
+    for at in [2, 0, 3, 1] { model.act(:close(at)) }
+    model.compare(1)
+  })
+}
+
+// Asks the server, expects it to accept just what the rules allow, and keeps the model in step.
+fn Kitchen.act(edit self, action: Action) {
+  cook = copy @people[0]
+  match action {
+    :open(recipe) => {
+      number = (@batches.filter(it => it.recipe == recipe).last()?.number else 0) + 1
+      @batches.push(ModelBatch { id: open_batch(cook, @recipe_ids[recipe]), recipe, number })
+    }
+    :change_plan(at, plan) => {
+      batch = copy (@batches.get(at) else return)
+      reply = cook.post_call(Server.batches.change_plan(batch.id, Edit.of(batch.plan, plan)))
+      if is_accepted(reply, not batch.is_closed) { @batches[at].plan = plan }
+    }
+    :hand_in(at, person, filled_in) => {
+      batch = copy (@batches.get(at) else return)
+      reply = @people[person].post_call(Server.cards.hand_in(batch.id, filled_in))
+      if is_accepted(reply, not batch.is_closed and batch.cards[person] is none) {
+        @batches[at].cards[person] = filled_in
+      }
+    }
+    :everyone_tastes(at, mark) => for person in 0..5 {
+      // Single cards seldom add up to a suggestion.
+      filled_in = if person < 3 { card(mark, salt: :too_much, dill: :too_much) } else { card(7) }
+      @act(:hand_in(at, person, filled_in))
+    }
+    :revise(at, person, filled_in) => {
+      batch = copy (@batches.get(at) else return)
+      change = Edit.of(batch.cards[person] else card(5), filled_in)
+      reply = @people[person].post_call(Server.cards.revise(batch.id, change))
+      if is_accepted(reply, not batch.is_closed and batch.cards[person] is not none) {
+        @batches[at].cards[person] = filled_in
+      }
+    }
+    :take_back(at, person) => {
+      batch = copy (@batches.get(at) else return)
+      seen = Seen.of(batch.cards[person] else card(5))
+      reply = @people[person].post_call(Server.cards.take_back(batch.id, seen))
+      if is_accepted(reply, not batch.is_closed) { @batches[at].cards[person] = none }
+    }
+    :close(at) => {
+      batch = copy (@batches.get(at) else return)
+      reply = cook.post_call(Server.batches.close(batch.id, Seen.of(batch.handed_in().size)))
+      if is_accepted(reply, not batch.is_closed) {
+        @batches[at].is_closed = true
+        @closed_ids.push(batch.id)
+      }
+    }
+    :delete(at) => {
+      batch = copy (@batches.get(at) else return)
+      reply = cook.post_call(Server.batches.delete(batch.id))
+      if is_accepted(reply, not batch.is_closed and batch.handed_in().is_empty()) {
+        _ = @batches.remove(at)
+      }
+    }
+    :crash => {
+      kill()
+      start([])
+    }
+  }
+}
+
+fn is_accepted(reply: scenarios.Reply, is_allowed: Bool) -> Bool {
+  expect reply.status() == if is_allowed { 200 } else { 400 }
+  is_allowed
+}
+
+fn ModelBatch.handed_in(self) -> List<Card> { @cards.filter_map(it => it) }
+
+fn ModelBatch.results(self) -> Results? {
+  if @is_closed { Results.of(@handed_in()) } else { none }
+}
+
+fn Kitchen.tasted_batches(self, recipe: RecipeAt) -> List<ModelBatch> {
+  @batches.filter(it => it.recipe == recipe and it.is_closed and not it.handed_in().is_empty())
+}
+
+fn Kitchen.compare(self, person: Person) {
+  client = @people[person]
+  for batch in @batches {
+    page = client.send(Server.batches.one(batch.id))
+    expect @compare_batch(person, page.batch) == batch.id
+    expect page.own_card == batch.cards[person] and page.results == batch.results()
+    tasted = @tasted_batches(batch.recipe)
+    earlier = tasted.find(batch).map(at => tasted[..at].last()) else none
+    expect page.earlier.map(it => (it.id, it.number, some(it.results)))
+      == earlier.map(it => (it.id, it.number, it.results()))
+  }
+
+  expect client.send(Server.batches.open_ones()).map(it => @compare_batch(person, it))
+    == ids(@batches.filter(it => not it.is_closed).reversed())
+  expect client.send(Server.history.latest()).map(it => @compare_outcome(person, it))
+    == @closed_ids.reversed()[..min(6, @closed_ids.size)]
+  expect client.send(Server.history.own_cards())
+      .map(it => (@compare_outcome(person, it.outcome), it.card))
+    == @batches.reversed().filter_map(it => it.cards[person].map(own => (it.id, own)))
+
+  summaries = client.send(Server.history.of_every_recipe())
+  for recipe, id in @recipe_ids {
+    expected = ids(@batches.filter(it => it.recipe == recipe))
+    outcomes = client.send(Server.history.of_recipe(id)).outcomes
+    expect outcomes.map(it => @compare_outcome(person, it)) == expected
+    summary = summaries.first_where(it => it.recipe.id == id) else panic("it isn't listed")
+    expect summary.batch_count == expected.size
+    expect summary.latest.map(it => @compare_outcome(person, it))
+      == ids(@tasted_batches(recipe)).last()
+  }
+}
+
+fn ids(listed: [ModelBatch]) -> List<Text> { listed.map(it => it.id) }
+
+fn Kitchen.batch(self, id: Str) -> ModelBatch {
+  @batches.first_where(it => it.id == id) else panic("the server has a batch that it shouldn't")
+}
+
+// This and the next return the batch's id, so that a whole list can be compared.
+fn Kitchen.compare_batch(self, person: Person, shown: access.ShownBatch) -> Text {
+  batch = @batch(shown.id)
+  expect shown.recipe.id == @recipe_ids[batch.recipe] and shown.number == batch.number
+  expect shown.plan == if batch.is_closed or person == 0 { some(batch.plan) } else { none }
+  expect (shown.closed_at is not none) == batch.is_closed
+  expect shown.card_count == batch.handed_in().size
+  expect shown.has_own_card == (batch.cards[person] is not none)
+  batch.id
+}
+
+fn Kitchen.compare_outcome(self, person: Person, outcome: Outcome) -> Text {
+  expected = @batch(outcome.batch.id).results()
+  expect outcome.average == expected?.everyone.average()
+  expect outcome.try_first == expected?.suggestions.first()?.complaint
+  @compare_batch(person, outcome.batch)
+}
