@@ -26,7 +26,7 @@ test "each route keeps users apart" with scenarios {
   ])
 }
 
-// The test above lets a `:shared` route send anything. Each of the next four plays a scene twice,
+// The test above lets a `:shared` route send anything. Each of the next five plays a scene twice,
 // changing only a secret, and fails if any route then sends an outsider something different.
 test "only a cook can tell what a member's email address is" with scenarios {
   set_time_limit(5m)
@@ -74,6 +74,28 @@ test "nobody else can tell whose card was whose once the batch is closed" with s
       () => {
         jan.send(Server.cards.hand_in(id, harsh))
         ola.post_call(Server.cards.hand_in(id, kind))
+      },
+    )
+
+    close_batch(cook, id)
+  })
+}
+
+test "nobody else can tell which mark a comment came with" with scenarios {
+  set_time_limit(5m)
+  two_worlds.run(play, worlds => {
+    (cook, ola, id) = set_table()
+    (jan, _) = invited("Jan")
+    _ = worlds.secretly_either(
+      owner: ola,
+      outsiders: [copy cook],
+      () => {
+        jan.send(Server.cards.hand_in(id, card(9, comment: "Crisp")))
+        ola.post_call(Server.cards.hand_in(id, card(1, salt: :too_much, comment: "Sharp")))
+      },
+      () => {
+        jan.send(Server.cards.hand_in(id, card(9, comment: "Sharp")))
+        ola.post_call(Server.cards.hand_in(id, card(1, salt: :too_much, comment: "Crisp")))
       },
     )
 
