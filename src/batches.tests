@@ -73,3 +73,26 @@ test "a taster can't open, change or delete a batch" {
     expect ola.send(Server.batches.delete(id)) fails e and e.kind is :forbidden
   })
 }
+
+test "a cook whose screen is out of date can't overwrite another's note" {
+  play(() => {
+    cook = signed_in("admin")
+    id = open_batch(cook, add_soup(cook))
+    (first, second) = (Plan { ..no_plan, note: "More dill" }, Plan { ..no_plan, note: "Less" })
+    _ = cook.send(Server.batches.change_plan(id, Edit.of(no_plan, first)))
+    expect cook.send(Server.batches.change_plan(id, Edit.of(no_plan, second))) fails e
+      and e.kind is :invalid
+    expect cook.send(Server.batches.one(id)).batch.plan == first
+  })
+}
+
+test "a batch that's deleted from the middle leaves a gap in the numbers" {
+  play(() => {
+    cook = signed_in("admin")
+    soup = add_soup(cook)
+    (first, _) = (open_batch(cook, soup), open_batch(cook, soup))
+    cook.send(Server.batches.delete(first))
+    _ = open_batch(cook, soup)
+    expect cook.send(Server.batches.open_ones()).map(batch => batch.number) == [3, 2]
+  })
+}

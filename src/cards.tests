@@ -153,14 +153,18 @@ test "a card is saved once, even if the server crashes or its disk fails" {
   })
 }
 
+// The page's types wouldn't let it send a bad card.
+fn hand_in_by_hand(taster: TestClient, id: Str, mark: Int, comment: Str) -> scenarios.Reply {
+  answers = `"salt":"just_right","sourness":"just_right","dill":"just_right","texture":"just_right"`
+  body = "\{\"batch_id\":\"{id}\",\"card\":\{\"mark\":{mark},{answers},\"comment\":\"{comment}\"}}"
+  taster.with_header("idempotency-key", "by-hand").post("/_calls/cards/hand_in", body)
+}
+
 test "the server refuses a mark that's off the scale" {
   play(() => {
     (_, ola, id) = set_table()
     mark = each(0, 1, 9, 10)
-    answers =
-      `"salt":"just_right","sourness":"just_right","dill":"just_right","texture":"just_right"`
-    body = "\{\"batch_id\":\"{id}\",\"card\":\{\"mark\":{mark},{answers}}}"
-    reply = ola.with_header("idempotency-key", "by-hand").post("/_calls/cards/hand_in", body)
+    reply = hand_in_by_hand(ola, id, mark, "")
     expect reply.status() == if mark is 1 | 9 { 200 } else { 400 }
   })
 }
@@ -187,5 +191,35 @@ test "other people's cards coming in don't disturb one that's being filled in" w
     wait(5s)
     tab.click("Hand in my card")
     expect ola.send(Server.batches.one(id)).own_card?.mark == 4
+  })
+}
+
+test "each question's answer is saved for that question, and read back under it" with test_tabs {
+  play(() => {
+    (_, ola, id) = set_table()
+    questions: List<Text> = ["Salt", "Sourness", "Dill", "Texture (thickness)"]
+    (asked, expected) = each(
+      (0, card(4, salt: :too_much)),
+      (1, card(4, sourness: :too_much)),
+      (2, card(4, dill: :too_much)),
+      (3, card(4, texture: :too_much)),
+    )
+    answers = List<Text>.filled_by(4, i => if i == asked { "Too much" } else { "Just right" })
+    tab = ola.open_tab("/batches/{id}")
+    tab.click("Mark 4")
+    for i, question in questions { tab.click("{question}: {answers[i]}") }
+    tab.click("Hand in my card")
+    expect ola.send(Server.batches.one(id)).own_card == expected
+    expect tab.texts(css(".own-answers dt")) == questions
+    expect tab.texts(css(".own-answers dd")) == answers
+  })
+}
+
+test "a comment can have 500 characters, however many bytes they take, and no more" {
+  play(() => {
+    (_, ola, id) = set_table()
+    length = each(500, 501)
+    reply = hand_in_by_hand(ola, id, 5, "ż".repeat(length))
+    expect reply.status() == if length == 500 { 200 } else { 400 }
   })
 }

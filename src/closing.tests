@@ -4,9 +4,10 @@ import tasks
 import test_tabs
 import server/scenarios { becomes_true, kill, start, wait }
 import ../share/results { card }
+import ./account { signed_in }
 import ./batches
 import ./cards { fill_in }
-import ./kitchen { close_batch, no_plan, set_table }
+import ./kitchen { add_soup, close_batch, no_plan, open_batch, set_table, tasters }
 import ./main { play }
 import ./people { invited }
 
@@ -89,11 +90,11 @@ test "a taster whose card arrives after the close is told that it didn't count" 
 test "when cards race the close, the results have just those that were accepted" {
   play(() => {
     (cook, ola, id) = set_table()
-    tasters = [ola, invited("Jan").0, invited("Ewa").0]
+    panel = [ola, invited("Jan").0, invited("Ewa").0]
     simulate(only: [], () => {
       replies = tasks.map_index(4, i => {
         if i == 3 { return cook.post_call(Server.batches.close(id, Seen.of(1))) }
-        tasters[i].post_call(Server.cards.hand_in(id, card(i + 1)))
+        panel[i].post_call(Server.cards.hand_in(id, card(i + 1)))
       })
 
       accepted = [1, 2, 3].filter(mark => replies[mark - 1].status() == 200)
@@ -120,5 +121,17 @@ test "a card still counts if its taster is disabled or shut out before the close
     expect roster.filter(seat => seat.has_card).map(seat => seat.name) == ["Jan"]
     close_batch(cook, id)
     expect cook.send(Server.batches.one(id)).results?.everyone.marks == [3]
+  })
+}
+
+test "the cook is warned before closing on too few cards for any suggestion" with test_tabs {
+  play(() => {
+    (cook, count) = (signed_in("admin"), each(3, 4))
+    id = open_batch(cook, add_soup(cook))
+    for taster in tasters(count) { taster.send(Server.cards.hand_in(id, card(5))) }
+    tab = cook.open_tab("/batches/{id}")
+    tab.click("Close the batch")
+    expect tab.is_visible("Close batch 1 with {count} cards?")
+    expect tab.screen().contains("It takes at least 4 cards") == (count == 3)
   })
 }

@@ -176,6 +176,7 @@ fn agree<T, E>(a: State, b: State, call: fn(edit State) -> T fails E) -> ProofOn
 }
 
 fn outcome<T, E>(take db: State, call: fn(edit State) -> T fails E) -> Outcome<T, E> {
+  // allow(lost-edit): Only the reply is compared, so the copy is thrown away.
   :replied(call(edit db) catch refusal { return :refused(refusal) })
 }
 

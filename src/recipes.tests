@@ -91,3 +91,15 @@ test "a recipe that's renamed is still the same dish" with scenarios {
     expect cook.send(Server.recipes.list()) == [ShownRecipe { id, name: "Halina's", dish }]
   })
 }
+
+test "a cook whose screen is out of date can't rename or delete a recipe" with scenarios {
+  play(() => {
+    cook = signed_in("admin")
+    (id, seen) = (add_soup(cook), Seen.of(cook.send(Server.recipes.list())[0]))
+    _ = cook.send(Server.recipes.rename(id, Edit.of("Mushroom soup", "Żurek")))
+    expect cook.send(Server.recipes.rename(id, Edit.of("Mushroom soup", "Barszcz"))) fails e
+      and e.kind is :invalid
+    expect cook.send(Server.recipes.delete(seen)) fails e and e.kind is :invalid
+    expect cook.send(Server.recipes.list()).map(recipe => recipe.name) == ["Żurek"]
+  })
+}

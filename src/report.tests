@@ -154,3 +154,22 @@ test "a visitor can read the worked example, whose figures bear out its words" {
     ]
   })
 }
+
+test "the cook is warned when fewer than three said just right, and only then" {
+  play(() => {
+    count = each(2, 3)
+    tab = report_on(List.filled(3, card(4, salt: :too_much)) + List.filled(count, card(8)))
+    warning = "Only 2 tasters said “just right”, so the comparison rests on little."
+    expect tab.texts(css(".advice .alert")) == List<Text>.filled(3 - count, warning)
+  })
+}
+
+test "complaints that fall short of the rule aren't reported as no complaints" {
+  play(() => {
+    tab = report_on(List.filled(2, card(1, salt: :too_much)) + List.filled(3, card(9)))
+    expect tab.is_visible("No adjustment to suggest") and tab.is_visible("Fewer than 3 said so")
+    expect tab.texts(css(".reason")) == [
+      "A suggestion takes 3 or more tasters with the same complaint, whose average mark is below that of the people who said “just right”. No complaint here had both.",
+    ]
+  })
+}
