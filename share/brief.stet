@@ -99,28 +99,12 @@ pub spec fn is_at_most(cost: Fraction?, other: Fraction?) -> Bool {
   a.top * b.bottom <= b.top * a.bottom
 }
 
-pub proof fn at_most_chains(a: Fraction?, b: Fraction?, c: Fraction?) {
-  require is_at_most(a, b) and is_at_most(b, c)
-  claim is_at_most(a, c)
-}
-
 // The costlier goes first, then the one that more people made, then the one that's earlier on the
 // card.
 pub spec fn goes_before(a: Finding, b: Finding) -> Bool {
   (made_a, made_b) = (a.complainers.marks.size, b.complainers.marks.size)
   wins_a_tie = made_a > made_b or (made_a == made_b and Int(a.complaint) < Int(b.complaint))
   not is_at_most(a.cost, b.cost) or (is_at_most(b.cost, a.cost) and wins_a_tie)
-}
-
-pub proof fn order_chains(a: Finding, b: Finding, c: Finding) {
-  require goes_before(a, b) and goes_before(b, c)
-  claim goes_before(a, c)
-
-  at_most_chains(c.cost, b.cost, a.cost)
-  if is_at_most(a.cost, c.cost) {
-    at_most_chains(a.cost, c.cost, b.cost)
-    at_most_chains(b.cost, a.cost, c.cost)
-  }
 }
 
 // ## What the rule mustn't do
@@ -130,8 +114,6 @@ pub proof fn order_chains(a: Finding, b: Finding, c: Finding) {
 pub proof fn three_cards_change_nothing(cards: [Card], complaint: Complaint) {
   require cards.size <= 3
   claim not deserves_adjustment(cards, complaint)
-
-  nobody_is_in_both_groups(cards, complaint)
 }
 
 // Nor if everyone liked it equally, however much they grumbled.
@@ -141,10 +123,6 @@ pub proof fn equal_marks_change_nothing(cards: [Card], complaint: Complaint, mar
 
   total_of_equal_marks(cards, complaint.aspect, complaint.answer, mark)
   total_of_equal_marks(cards, complaint.aspect, :just_right, mark)
-}
-
-proof fn nobody_is_in_both_groups(cards: [Card], complaint: Complaint) {
-  claim complainers(cards, complaint) + satisfied(cards, complaint) <= cards.size
 }
 
 proof fn total_of_equal_marks(cards: [Card], aspect: Aspect, answer: Answer, mark: Int) {

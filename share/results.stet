@@ -75,10 +75,8 @@ fn ranked(take findings: List<Finding>) -> List<Finding> {
   var in_order = List<Finding>()
   while not findings.is_empty() {
     invariant is_permutation(in_order + findings, old findings) and are_in_card_order(findings)
-    invariant every i in 0..in_order.size {
-      every j in 0..i { goes_before(in_order[j], in_order[i]) }
-    }
 
+    // What's been picked goes before all that's left.
     invariant every done in in_order {
       every finding in findings { goes_before(done, finding) }
     }
@@ -105,14 +103,12 @@ fn costliest(findings: [Finding]) -> Int {
   var best = 0
   for at, finding in findings {
     invariant 0 <= best < findings.size and best <= at
+
+    // `best` goes before every other that's been seen.
     invariant every i in 0..at { i == best or goes_before(findings[best], findings[i]) }
 
     is_commoner = finding.complainers.count() > findings[best].complainers.count()
     if costs_less(findings[best], finding) or (is_commoner and is_tie(finding, findings[best])) {
-      prove every i in 0..at { goes_before(finding, findings[i]) } by {
-        if i != best { brief.order_chains(finding, findings[best], findings[i]) }
-      }
-
       best = at
     }
   }

@@ -45,15 +45,11 @@ pub fn of_taster(db: State, taster_id: Str) -> List<CardKey> {
   // Both lists have the same keys, in order.
   spec wanted = keys_of(db, taster_id)
   prove every key in keys { db.cards.row(key)?.owner == taster_id }
-  prove every key in wanted { db.cards.row(key)?.owner == taster_id }
   prove every key in wanted { keys.has(key) }
   prove every key in keys { wanted.has(key) }
-  prove db.cards.entries().strictly_sorted((a, b) => a.0 < b.0)
   prove db.cards.entries()
     .filter(((_, stored)) => stored.owner == taster_id)
     .strictly_sorted((a, b) => a.0 < b.0)
-  prove wanted.strictly_sorted((a, b) => a < b)
-  prove every i in 1..keys.size { keys[i - 1] < keys[i] }
   proof same_members_sorted(keys, wanted, (a, b) => a < b)
   keys
 }
