@@ -12,6 +12,10 @@ Who may do what:
 - A **cook** does all that, and is the only one who can add or change a recipe, or open, change or close a batch. Cooks also invite tasters, let newcomers in, and see who has handed in a card.
 - The **head cook** is a cook who also gives out roles.
 
+Recipes and batches:
+- A recipe is a soup or a pickle, which decides the words for its texture, so that never changes. No two recipes have the same name.
+- A batch keeps its recipe and its number, and no other batch of that recipe has the same number.
+
 Cards:
 - Nobody has more than one card for a batch.
 - A card has a mark from 1 to 9, and one answer each for salt, sourness, dill and texture.
@@ -35,4 +39,6 @@ Suggestions:
 - A card still counts if its taster is disabled later.
 - A closed batch is compared with the nearest earlier batch of its recipe that's closed and has any cards.
 - The first screen has the last six batches to be closed, and a recipe's chart has its last eight that got any cards.
-- A recipe is a soup or a pickle, which decides the words for its texture, so that can't be changed later. No two recipes have the same name.
+- A new batch is numbered one above its recipe's highest, so deleting an earlier batch leaves a gap.
+- Comments are listed in the order of their text, and blank ones are left out.
+- Withdrawing an invitation ends its link and frees its address, and is refused once it's been accepted. Inviting someone again ends their earlier link.

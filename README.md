@@ -13,26 +13,43 @@ Open http://127.0.0.1:8081 and sign in with those, as the head cook. Add a recip
 `stet test` runs the tests, which need Node 22.15 or later, and `stet prove` checks the proofs.
 
 ## What's proved
-For any cards at all, unless there are so many that the sums overflow, which stops the request (share/results.stet and share/brief.stet):
+For any cards at all (share/results.stet and share/brief.stet):
 - An adjustment is suggested exactly when at least three people made the complaint, and their average mark is below that of the people who said "just right".
-- Each complaint's cost is that difference times their share of the cards, and no suggestion costs more than the first.
+- Each complaint's cost is that difference times their share of the cards. The suggestions are in order of cost, and ties are broken as NOTES.md says.
+- Each complaint has the right two groups of marks, averages, drop and verdict, and is where the page looks for it. The batch's own average is of every card's mark.
+- The marks are listed from the lowest, and the comments by their text alone, so neither order says whose card it was, or which mark a comment came with.
 - Nothing is suggested on three cards or fewer, or when everyone gave the same mark.
 
 For every change that the server can make (src/state.stet):
 - A card is saved under its batch and its taster, so nobody has two. Only that taster can write, change or take it back, and only while the batch is open.
-- Only a cook can change a recipe or a batch, and a closed batch is never reopened, changed or deleted.
+- Only a cook can change a recipe, a batch or someone else's name, and a closed batch is never reopened, changed or deleted.
+- A recipe's dish never changes, and nor does a batch's recipe, number or opening time. No two batches of a recipe have the same number.
 - Every card has a batch, and every batch a recipe.
 
-About who sees what (src/access.stet):
-- Only two functions can look inside a saved card. One gives a card to nobody but its own taster, and the other gives results only for a closed batch.
+For particular calls (src/cards.stet, src/batches.stet and src/people.stet):
+- A taster's first card for an open batch is accepted and saved as it was sent, and nothing else changes. Changing a card or taking it back touches only that card.
+- An open batch is closed exactly when it has as many cards as the cook was told.
+- Only a head cook can set a role, or invite anyone but a taster.
+
+About who sees what (src/access.stet and src/privacy.stet):
+- Only two functions can look inside a saved card. One gives a card to nobody but its own taster. The other gives results only for a closed batch, and from all of that batch's cards and no others.
+- While a batch is open, what's on someone else's card makes no difference to any reply or refusal from the calls that read cards, even for a cook. How many cards are in isn't secret, and a cook sees whose they are.
 - The function that describes a batch leaves out what's different about it, unless it's closed or a cook is asking.
 
-The proofs take the word of Stet's store and its sign-in.
+## Where the proofs stop
+- They take the word of Stet's store and its sign-in, and say nothing of how long a reply takes.
+- They cover calls that finish. The sums would overflow, which stops the request, at some 300,000 cards for one batch.
+- They end at what the server sends, and cover none of the page.
+- src/privacy.stet names each call that it covers, so a new one has to be added there. It compares a write's reply, and not what that write saves.
+- Rows that another release saved are checked at the start, for their numbers and for having a batch and a recipe.
+
+Three rules are checked on every call: a mark is from 1 to 9, a text is within its limit, and no two recipes have the same name.
 
 ## What's only tested
-- That the results are worked out from just that batch's cards, that each of a card's answers is read for the right question, and the order of the suggestions after the first.
-- That no reply gives away an open batch's cards or the cook's note, or says whose card was whose. Each is tested by playing a scene twice with a different secret, and comparing every reply.
-- That newcomers, visitors and people who have been disabled are refused, and who may give roles.
+- That each query sends the right batches in the right order, each with its own results, and picks the right earlier batch to compare with. src/model.tests compares those with plain lists, over generated actions.
+- That no reply gives away the cook's note, or says whose card was whose or which mark a comment came with. Each is tested by playing a scene twice with a different secret, and comparing every reply. An open batch's cards are tested that way too, which takes in calls that the proof doesn't name.
+- That newcomers, visitors and people who have been disabled are refused, whose account a cook may change, and that withdrawing an invitation ends its link.
+- That fair changes are accepted, other than a first card and a close.
 - Everything on the page: its figures, rounding, wording and drawings, which are compared with sums done by hand.
 - Stale screens, people acting at once, lost replies, crashes and restarts.
 
