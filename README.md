@@ -29,7 +29,7 @@ For every change that the server can make (src/state.stet):
 For particular calls (src/cards.stet, src/batches.stet and src/people.stet):
 - A taster's first card for an open batch is accepted and saved as it was sent, and nothing else changes. Changing a card or taking it back touches only that card.
 - An open batch is closed exactly when it has as many cards as the cook was told.
-- Only a head cook can set a role, or invite anyone but a taster.
+- Choosing someone's role, or inviting anyone but a taster, is refused to all but a head cook. That letting someone in only makes a newcomer a taster is just tested.
 
 About who sees what (src/access.stet and src/privacy.stet):
 - Only two functions can look inside a saved card. One gives a card to nobody but its own taster. The other gives results only for a closed batch, and from all of that batch's cards and no others.
@@ -40,7 +40,7 @@ About who sees what (src/access.stet and src/privacy.stet):
 - They take the word of Stet's store and its sign-in, and say nothing of how long a reply takes.
 - They cover calls that finish. The sums would overflow, which stops the request, at some 300,000 cards for one batch.
 - They end at what the server sends, and cover none of the page.
-- src/privacy.stet names each call that it covers, so a new one has to be added there. It compares a write's reply, and not what that write saves.
+- src/privacy.stet names each call that it covers, so a new one has to be added there. It compares a write's reply, and not what that write saves. For the cook's list of who has handed in a card, it starts from the list of accounts, and leaves out the line that fetches those.
 - Rows that another release saved are checked at the start, for their numbers and for having a batch and a recipe.
 
 Three rules are checked on every call: a mark is from 1 to 9, a text is within its limit, and no two recipes have the same name.
