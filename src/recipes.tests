@@ -103,3 +103,24 @@ test "a cook whose screen is out of date can't rename or delete a recipe" with s
     expect cook.send(Server.recipes.list()).map(recipe => recipe.name) == ["Żurek"]
   })
 }
+
+test "a name that only looks like another recipe's is taken too" with scenarios {
+  play(() => {
+    cook = signed_in("admin")
+    (_, other) = (add_soup(cook), cook.send(Server.recipes.add("Żurek", :soup)))
+    name: Text = each(
+      "Mushroom  soup",
+      "Mushroom\u{a0}soup",
+      "Mushroom\tsoup",
+      "Mush\u{ad}room soup",
+      "\u{200e} mushroom soup",
+    )
+    taken = "There's already a recipe with that name."
+    expect cook.send(Server.recipes.add(name, :soup)) fails e and e.message == taken
+    expect cook.send(Server.recipes.rename(other, Edit.of("Żurek", name))) fails e
+      and e.message == taken
+
+    // These can be told apart.
+    for free in ["Mushroomsoup", "Zurek"] { _ = cook.send(Server.recipes.add(free, :soup)) }
+  })
+}
