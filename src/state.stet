@@ -18,11 +18,25 @@ pub type RecipeName = Text
 
 pub data Recipe { name: RecipeName, dish: Dish }
 
-pub data RecipeIndexes { name: store.Index<Text> }
+// Two names are the same if they read alike. A page runs spaces together, and some characters don't
+// show at all.
+pub fn name_as_read(name: Str) -> Text {
+  var visible = ""
+  for char in name.chars {
+    if not unicode.is_default_ignorable(char) { visible.push_char(char) }
+  }
+
+  unicode.name_key(unicode.words(visible).join(" "))
+}
+
+pub data RecipeIndexes { name: store.Index<Text>, name_as_read: store.Index<Text> }
 
 pub RecipeIndexes is store.Indexes<Text, Recipe> {
   fn add_keys(edit self, _id: Text, recipe: Recipe) {
     @name.add_unique(unicode.name_key(recipe.name))
+
+    // This isn't unique, so that the server still starts if an earlier release saved two alike.
+    @name_as_read.add(name_as_read(recipe.name))
   }
 }
 
@@ -113,6 +127,16 @@ pub State is saved_state.Stored {
     kept_recipes =
       tx.keeps_rule("only a cook can add, change or delete a recipe", cooks_keep_recipes)
     proved require kept_recipes
+
+    has_own_name = recipes.all_new_values(
+      before.recipes,
+      recipe => name_as_read(recipe.name),
+      name => recipes.count_by(it => it.name_as_read, name) <= 1,
+    )
+
+    kept_own_name =
+      tx.keeps_rule("a recipe never takes a name that reads like another's", has_own_name)
+    proved require kept_own_name
 
     // The dish decides what "too little texture" meant on the cards that are already in.
     same_dish = recipes.all_changes(before.recipes, (_, old_recipe, new_recipe) => {

@@ -61,6 +61,13 @@ test "only a cook can add, change or delete a recipe" {
   expect refusal("ola", role, db => db.recipes.remove("pickles")) == expected
 }
 
+test "a recipe never takes a name that reads like another's" {
+  (id, name) = (each("new", "pickles"), "mushroom  soup")
+  expect cooks_refusal(db => db.recipes.put(id, Recipe { name, dish: :pickles }))
+    == "a recipe never takes a name that reads like another's"
+  expect cooks_refusal(db => db.recipes.put("soup", Recipe { ..soup, name })) is none
+}
+
 test "a recipe's dish never changes" {
   expect cooks_refusal(db => db.recipes.put("soup", Recipe { ..soup, dish: :pickles }))
     == "a recipe's dish never changes"
