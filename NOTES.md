@@ -13,7 +13,7 @@ Who may do what:
 - The **head cook** is a cook who also gives out roles.
 
 Recipes and batches:
-- A recipe is a soup or a pickle, which decides the words for its texture, so that never changes. No two recipes have the same name.
+- A recipe is a soup or a pickle, which decides the words for its texture, so that never changes. A recipe can't take a name that reads like another's, whatever their case, spacing or invisible characters.
 - A batch keeps its recipe and its number, and no other batch of that recipe has the same number.
 
 Cards:

@@ -24,6 +24,7 @@ For every change that the server can make (src/state.stet):
 - A card is saved under its batch and its taster, so nobody has two. Only that taster can write, change or take it back, and only while the batch is open.
 - Only a cook can change a recipe, a batch or someone else's name, and a closed batch is never reopened, changed or deleted.
 - A recipe's dish never changes, and nor does a batch's recipe, number or opening time. No two batches of a recipe have the same number.
+- A recipe never takes a name that reads like another's. Which names read alike is only tested.
 - Every card has a batch, and every batch a recipe.
 
 For particular calls (src/cards.stet, src/batches.stet and src/people.stet):
@@ -43,7 +44,7 @@ About who sees what (src/access.stet and src/privacy.stet):
 - src/privacy.stet names each call that it covers, so a new one has to be added there. It compares a write's reply, and not what that write saves. For the cook's list of who has handed in a card, it starts from the list of accounts, and leaves out the line that fetches those.
 - Rows that another release saved are checked at the start, for their numbers and for having a batch and a recipe.
 
-Three rules are checked on every call: a mark is from 1 to 9, a text is within its limit, and no two recipes have the same name.
+Two rules are checked on every call: a mark is from 1 to 9, and a text is within its limit.
 
 ## What's only tested
 - That each query sends the right batches in the right order, each with its own results, and picks the right earlier batch to compare with. src/model.tests compares those with plain lists, over generated actions.

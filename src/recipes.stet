@@ -1,10 +1,9 @@
 // The recipes that the kitchen is testing.
 import calls { Edit, Seen }
-import unicode
 import server/backend { Staff, Tx, User }
 import ../share/dishes { Dish }
 import ./access { ShownRecipe }
-import ./state { Recipe, State }
+import ./state { name_as_read, Recipe, State }
 
 pub type RecipeName = state.RecipeName
 
@@ -44,8 +43,9 @@ export mutation delete(cook: Staff, edit db: State, seen: Seen<ShownRecipe>) {
 }
 
 fn check_name_is_free(db: State, id: Str, name: Str) {
-  (holder_id, _) = db.recipes.find(it => it.name, unicode.name_key(name)) else return
-  if holder_id != id {
+  wanted = name_as_read(name)
+  is_its_own = db.recipes.get(id) is some(recipe) and name_as_read(recipe.name) == wanted
+  if db.recipes.count_by(it => it.name_as_read, wanted) > Int(is_its_own) {
     fail calls.invalid("There's already a recipe with that name.", field: "name")
   }
 }

@@ -124,3 +124,11 @@ test "a name that only looks like another recipe's is taken too" with scenarios 
     for free in ["Mushroomsoup", "Zurek"] { _ = cook.send(Server.recipes.add(free, :soup)) }
   })
 }
+
+test "of two recipes that an earlier release let read alike, one can only take a new name" {
+  var db = State {}
+  db.recipes.insert("first", Recipe { name: "Mushroom soup", dish: :soup })
+  db.recipes.insert("second", Recipe { name: "Mushroom  soup", dish: :soup })
+  expect check_name_is_free(db, "second", "Mushroom soup") fails _
+  check_name_is_free(db, "second", "Wild mushroom soup")
+}

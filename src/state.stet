@@ -29,12 +29,10 @@ pub fn name_as_read(name: Str) -> Text {
   unicode.name_key(unicode.words(visible).join(" "))
 }
 
-pub data RecipeIndexes { name: store.Index<Text>, name_as_read: store.Index<Text> }
+pub data RecipeIndexes { name_as_read: store.Index<Text> }
 
 pub RecipeIndexes is store.Indexes<Text, Recipe> {
   fn add_keys(edit self, _id: Text, recipe: Recipe) {
-    @name.add_unique(unicode.name_key(recipe.name))
-
     // This isn't unique, so that the server still starts if an earlier release saved two alike.
     @name_as_read.add(name_as_read(recipe.name))
   }
