@@ -223,3 +223,20 @@ test "a comment can have 500 characters, however many bytes they take, and no mo
     expect reply.status() == if length == 500 { 200 } else { 400 }
   })
 }
+
+// The server holds each change's reply in memory for a day, in case the call is sent again.
+test "one account can save 2,000 changes in a day and no more, which stops nobody else" {
+  set_time_limit(5m)
+  play(() => {
+    (cook, ola, id) = set_table()
+    ola.send(Server.cards.hand_in(id, card(5)))
+    again = Server.cards.revise(id, Edit.of(card(5), card(5)))
+    for _ in 1..2_000 { _ = ola.send(again) }
+    expect ola.post_call(again).status() == 429
+
+    cook.send(Server.cards.hand_in(id, card(7)))
+    expect ola.send(Server.batches.one(id)).batch.card_count == 2
+    wait(25h)
+    _ = ola.send(again)
+  })
+}
