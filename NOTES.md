@@ -42,3 +42,4 @@ Suggestions:
 - A new batch is numbered one above its recipe's highest, so deleting an earlier batch leaves a gap.
 - Comments are listed in the order of their text, and blank ones are left out.
 - Withdrawing an invitation ends its link and frees its address, and is refused once it's been accepted. Inviting someone again ends their earlier link.
+- An account can save 2,000 changes in a day. Past that it can still read, and nobody else is affected.

@@ -104,6 +104,10 @@ pub const store_options: saved_state.Options = saved_state.Options {
     // So that a head cook who leaves can be removed by another.
     top_role: Role.head_cook.rank,
   },
+
+  // Each change's reply is held in memory for a day. At the default of 100,000 for each account, a
+  // couple of tasters could fill a small server.
+  max_idempotency_keys_per_caller: 2_000,
 }
 
 pub State is saved_state.Stored {
