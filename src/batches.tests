@@ -1,6 +1,6 @@
 import tasks
 import test_tabs { css }
-import server/scenarios { becomes_true }
+import server/scenarios { becomes_true, wait }
 import ./account { signed_in }
 import ./kitchen { add_soup, no_plan, open_batch }
 import ./main { play }
@@ -94,5 +94,28 @@ test "a batch that's deleted from the middle leaves a gap in the numbers" {
     cook.send(Server.batches.delete(first))
     _ = open_batch(cook, soup)
     expect cook.send(Server.batches.open_ones()).map(batch => batch.number) == [3, 2]
+  })
+}
+
+test "a batch isn't deleted if another cook writes its note while the first is being asked"
+    with test_tabs {
+  play(() => {
+    (cook, (halina, _)) = (signed_in("admin"), invited("Halina", :cook))
+    id = open_batch(cook, add_soup(cook))
+    tab = cook.open_tab("/batches/{id}")
+    tab.click("Delete this batch")
+    noted = Plan { ..no_plan, note: "Twelve jars, 3% brine" }
+    _ = halina.send(Server.batches.change_plan(id, Edit.of(no_plan, noted)))
+
+    // The note may or may not have reached the screen behind the question.
+    wait(each(0s, 5s))
+    tab.click("Delete")
+    expect cook.send(Server.batches.open_ones()).map(batch => batch.plan) == [some(noted)]
+
+    wait(5s)
+    expect tab.is_visible("Twelve jars, 3% brine")
+    tab.click("Delete this batch")
+    tab.click("Delete")
+    expect cook.send(Server.batches.open_ones()).is_empty()
   })
 }
