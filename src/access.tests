@@ -78,6 +78,7 @@ test "nobody else can tell whose card was whose once the batch is closed" with s
     )
 
     close_batch(cook, id)
+    delete_a_spare_batch(cook)
   })
 }
 
@@ -100,7 +101,14 @@ test "nobody else can tell which mark a comment came with" with scenarios {
     )
 
     close_batch(cook, id)
+    delete_a_spare_batch(cook)
   })
+}
+
+// Until this call has worked once, two_worlds can't make up its arguments.
+fn delete_a_spare_batch(cook: TestClient) {
+  recipe_id = copy cook.send(Server.recipes.list())[0].id
+  cook.send(Server.batches.delete(open_batch(cook, recipe_id), Seen.of(no_plan)))
 }
 
 test "a taster can't tell what's different about an open batch" with scenarios {
@@ -175,7 +183,7 @@ fn manage_people(name: Str, admin: TestClient) {
 fn cook_and_taste(name: Str, cook: TestClient, taster: TestClient) {
   spare_id = cook.send(Server.recipes.add("Pickles of {name}", :pickles))
   _ = cook.send(Server.recipes.rename(spare_id, Edit.of("Pickles of {name}", "Jar of {name}")))
-  cook.send(Server.batches.delete(open_batch(cook, spare_id)))
+  cook.send(Server.batches.delete(open_batch(cook, spare_id), Seen.of(no_plan)))
   cook.send(Server.recipes.delete(Seen.of(cook.send(Server.batches.next(spare_id)).recipe)))
 
   recipe_id = cook.send(Server.recipes.add("Soup of {name}", :soup))

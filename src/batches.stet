@@ -118,11 +118,16 @@ export mutation close(cook: Staff, edit db: State, edit tx: Tx, id: Text, seen_c
 }
 
 // For a batch that was opened by mistake.
-export mutation delete(cook: Staff, edit db: State, id: Text) {
-  _ = access.batch_to_change(db, cook, id)
+export mutation delete(cook: Staff, edit db: State, id: Text, seen_plan: Seen<Plan>) {
+  batch = access.batch_to_change(db, cook, id)
   if db.cards.count_under(id) > 0 {
     fail calls.invalid("Someone has handed in a card for this batch, so it can't be deleted.")
   }
+
+  seen_plan.check_unchanged(
+    batch.plan,
+    message: "Another cook has just changed what's different about this batch, so it hasn't been deleted.",
+  )
 
   db.batches.remove(id)
 }

@@ -70,7 +70,7 @@ test "a taster can't open, change or delete a batch" {
     expect ola.send(Server.batches.open(soup, Seen.of(2), no_plan)) fails e and e.kind is :forbidden
     expect ola.send(Server.batches.change_plan(id, Edit.of(no_plan, no_plan))) fails e
       and e.kind is :forbidden
-    expect ola.send(Server.batches.delete(id)) fails e and e.kind is :forbidden
+    expect ola.send(Server.batches.delete(id, Seen.of(no_plan))) fails e and e.kind is :forbidden
   })
 }
 
@@ -91,7 +91,7 @@ test "a batch that's deleted from the middle leaves a gap in the numbers" {
     cook = signed_in("admin")
     soup = add_soup(cook)
     (first, _) = (open_batch(cook, soup), open_batch(cook, soup))
-    cook.send(Server.batches.delete(first))
+    cook.send(Server.batches.delete(first, Seen.of(no_plan)))
     _ = open_batch(cook, soup)
     expect cook.send(Server.batches.open_ones()).map(batch => batch.number) == [3, 2]
   })
@@ -117,5 +117,18 @@ test "a batch isn't deleted if another cook writes its note while the first is b
     tab.click("Delete this batch")
     tab.click("Delete")
     expect cook.send(Server.batches.open_ones()).is_empty()
+  })
+}
+
+test "a cook's own change to the note doesn't stop them from deleting the batch" with test_tabs {
+  play(() => {
+    cook = signed_in("admin")
+    tab = cook.open_tab("/batches/{open_batch(cook, add_soup(cook))}")
+    tab.click("Edit what's different")
+    tab.type("Kitchen note", "Opened by mistake")
+    tab.click("Save")
+    tab.click("Delete this batch")
+    tab.click("Delete")
+    expect tab.is_visible("Nothing to taste just now")
   })
 }

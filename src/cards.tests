@@ -4,7 +4,7 @@ import server/scenarios { TestClient, becomes_true, kill, start, wait }
 import ../share/results { card }
 import ./account { joined, signed_in }
 import ./batches
-import ./kitchen { open_batch, set_table }
+import ./kitchen { no_plan, open_batch, set_table }
 import ./main { play }
 import ./people { invited }
 import ./recipes
@@ -123,7 +123,8 @@ test "the cook sees whose cards are in, and can't delete a batch that has any" w
     expect tab.texts(css(".waited-for li")) == ["Head cook", "Jan"]
 
     expect not tab.is_visible("Delete this batch")
-    expect cook.send(Server.batches.delete(id)) fails e and e.message.contains("handed in a card")
+    expect cook.send(Server.batches.delete(id, Seen.of(no_plan))) fails e
+      and e.message.contains("handed in a card")
     expect ola.send(Server.cards.roster(id)) fails e and e.kind is :forbidden
     expect newcomer.send(Server.cards.hand_in(id, card(1))) fails e and e.kind is :forbidden
   })
@@ -173,7 +174,7 @@ test "a taster is told if the batch that they're tasting is deleted" with test_t
   play(() => {
     (cook, ola, id) = set_table()
     tab = ola.open_tab("/batches/{id}")
-    cook.send(Server.batches.delete(id))
+    cook.send(Server.batches.delete(id, Seen.of(no_plan)))
     expect becomes_true(
       10s,
       () => tab.is_visible("There's no such batch. It may have been deleted."),

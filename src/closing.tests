@@ -52,7 +52,7 @@ test "nothing about a closed batch can be changed, even after a restart" {
       and e.message.contains("already been closed")
     expect cook.send(Server.batches.change_plan(id, Edit.of(no_plan, no_plan))) fails e
       and e.message.contains("already been closed")
-    expect cook.send(Server.batches.delete(id)) fails e
+    expect cook.send(Server.batches.delete(id, Seen.of(no_plan))) fails e
       and e.message.contains("already been closed")
     expect ola.send(Server.batches.one(id)).results?.everyone.marks == [7]
   })

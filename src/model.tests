@@ -143,7 +143,7 @@ fn Kitchen.act(edit self, action: Action) {
     }
     :delete(at) => {
       batch = copy (@batches.get(at) else return)
-      reply = cook.post_call(Server.batches.delete(batch.id))
+      reply = cook.post_call(Server.batches.delete(batch.id, Seen.of(batch.plan)))
       if is_accepted(reply, not batch.is_closed and batch.handed_in().is_empty()) {
         _ = @batches.remove(at)
       }

@@ -145,7 +145,7 @@ pub fn card_changes_agree(
 }
 
 // This compares the reply to a close, and not the results that it then reveals.
-pub type CooksCall = next_batch | change_plan(Edit<Plan>) | close(Seen<Int>) | delete
+pub type CooksCall = next_batch | change_plan(Edit<Plan>) | close(Seen<Int>) | delete(Seen<Plan>)
 
 pub fn cooks_calls_agree(
   a: State,
@@ -162,7 +162,7 @@ pub fn cooks_calls_agree(
     :next_batch => agree(a, b, db => batches.next(cook, db, id))
     :change_plan(plan) => agree(a, b, db => batches.change_plan(cook, edit db, id, plan))
     :close(seen) => agree(a, b, db => batches.close(cook, edit db, edit tx, id, seen))
-    :delete => agree(a, b, db => batches.delete(cook, edit db, id))
+    :delete(seen) => agree(a, b, db => batches.delete(cook, edit db, id, seen))
   }
 }
 

@@ -39,7 +39,7 @@ pub view CookPanel(batch: ShownBatch, plan: Plan) {
       <PlanText plan={plan} dish={batch.recipe.dish}/>
       <small class="muted">"Only cooks see this until the batch is closed."</small>
     </div>
-    if batch.card_count == 0 { <DeleteButton batch={batch}/> }
+    if batch.card_count == 0 { <DeleteButton batch={batch} plan={plan}/> }
   </aside>
   if @is_editing {
     <PlanDialog batch={batch} plan={plan} on.close={@is_editing = false}/>
@@ -106,7 +106,9 @@ fn closing_warning(count: Int) -> Text {
   "It takes at least {fewest_complainers + 1} cards to suggest an adjustment. {final}"
 }
 
-view DeleteButton(batch: ShownBatch) {
+view DeleteButton(batch: ShownBatch, plan: Plan) {
+  live decision = calls.deciding_on(plan)
+
   <button
     class="ghost"
     on.click={
@@ -115,7 +117,7 @@ view DeleteButton(batch: ShownBatch) {
         accept: "Delete",
         is_destructive: true,
       ) {
-        await Server.batches.delete(batch.id)
+        await Server.batches.delete(batch.id, @decision.seen)
         router.replace("/")
       }
     }
