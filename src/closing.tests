@@ -135,3 +135,18 @@ test "the cook is warned before closing on too few cards for any suggestion" wit
     expect tab.screen().contains("It takes at least 4 cards") == (count == 3)
   })
 }
+
+test "a taster who is changing their card at the close is told which card counts" with test_tabs {
+  play(() => {
+    (cook, ola, id) = set_table()
+    ola.send(Server.cards.hand_in(id, card(7)))
+    tab = ola.open_tab("/batches/{id}")
+    tab.click("Change my card")
+    tab.click("Mark 2")
+    close_batch(cook, id)
+    wait(10s)
+    expect tab.is_visible("7 out of 9. Like it.") and tab.is_visible(closed_while_changing)
+  })
+}
+
+const closed_while_changing = "The cook closed this batch while you were changing your card. The one that counts is at the foot of this page."
