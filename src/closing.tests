@@ -4,6 +4,7 @@ import tasks
 import test_tabs
 import server/scenarios { becomes_true, kill, start, wait }
 import ../share/results { card }
+import ../share/roles { Role }
 import ./account { signed_in }
 import ./batches
 import ./cards { fill_in }
@@ -150,3 +151,35 @@ test "a taster who is changing their card at the close is told which card counts
 }
 
 const closed_while_changing = "The cook closed this batch while you were changing your card. The one that counts is at the foot of this page."
+
+type Ending = left_unsent | sent | undone
+
+test "whoever has unsent answers at the close is told, and nobody who had sent theirs"
+    with test_tabs {
+  play(() => {
+    (cook, _, id) = set_table()
+    (role, had_card) = (each(Role.taster, Role.cook), each(false, true))
+    (jan, _) = invited("Jan", role)
+    if had_card { jan.send(Server.cards.hand_in(id, card(7))) }
+    tab = jan.open_tab("/batches/{id}")
+    if had_card { tab.click("Change my card") } else { fill_in(tab) }
+    tab.click(each("Mark 2", "Dill: Too much"))
+    ending: Ending = each(:left_unsent, :sent, :undone)
+    if ending is not :left_unsent and not had_card { tab.click("Hand in my card") }
+    if ending is :sent and had_card { tab.click("Save my card") }
+    if ending is :undone and had_card { tab.click("Cancel") }
+    if ending is :undone and not had_card {
+      tab.click("Take back my card")
+      tab.click("Take it back")
+    }
+
+    close_batch(cook, id)
+    wait(10s)
+    was_cut_off = ending is :left_unsent
+    expect tab.is_visible(closed_while_changing) == (was_cut_off and had_card)
+
+    // A taster who has no card is told even if they hadn't begun one, since they may be tasting.
+    is_missed = not had_card and (was_cut_off or (ending is :undone and role is :taster))
+    expect tab.is_visible("The cook closed this batch before your card was in.") == is_missed
+  })
+}
