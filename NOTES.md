@@ -33,7 +33,7 @@ Suggestions:
 ## Other rules that a user would notice
 - Of two complaints that cost the same, the one that more people made comes first, and then the one that's earlier on the card.
 - Figures are compared exactly, and only rounded to be shown.
-- A taster can change or take back their card until the batch is closed.
+- A taster can change or take back their card until the batch is closed. Anyone who has unsent answers on their screen at the close is told.
 - A batch can be deleted only while it's open and has no cards, and a recipe only while it has no batches. A batch isn't deleted if another cook has just changed what's different about it.
 - A batch isn't closed if its number of cards has changed since the cook was asked to confirm.
 - A card still counts if its taster is disabled later.

@@ -241,3 +241,22 @@ test "one account can save 2,000 changes in a day and no more, which stops nobod
     _ = ola.send(again)
   })
 }
+
+test "a half-filled card comes back after a reload, or a look at another screen" with test_tabs {
+  play(() => {
+    (_, ola, id) = set_table()
+    tab = ola.open_tab("/batches/{id}")
+    fill_in(tab)
+    tab.type("Anything else?", "Sharp!")
+    if each(true, false) {
+      tab.reload()
+    } else {
+      tab.click("Tasting")
+      tab.click("Mushroom soup, batch 1")
+    }
+
+    tab.click("Hand in my card")
+    expect ola.send(Server.batches.one(id)).own_card
+      == card(4, salt: :too_little, sourness: :too_much, texture: :too_much, comment: "Sharp!")
+  })
+}

@@ -4,7 +4,7 @@ import ../../share/results { Results }
 import ../../src/account
 import ../../src/batches { BatchPage }
 import ./card_fields { CardSummary }
-import ./card_form { OwnCard }
+import ./card_form { has_unsent_answers, OwnCard }
 import ./cook_panel { CookPanel }
 import ./dish_mark { DishMark }
 import ./follow_up { FollowUp }
@@ -16,6 +16,15 @@ view BatchScreen(id: Text) at "/batches/{id}" in Shell {
   live me = await Server.account.me()
   live batch = @page.batch
   var was_open = @page.results is none
+  var was_filling_in = false
+
+  // The form goes when the batch is closed, so this keeps what it last said.
+  task watch_card {
+    run while @page.results is none
+    restart on has_unsent_answers()
+
+    @was_filling_in = has_unsent_answers()
+  }
 
   <title>"{@batch.recipe.name}, batch {@batch.number}"</title>
   <header>
@@ -35,10 +44,14 @@ view BatchScreen(id: Text) at "/batches/{id}" in Shell {
     </div>
   </header>
   if @page.results is some(results) {
-    // A taster's half-filled card has just gone from the screen, so say why.
-    if @was_open and @page.own_card is none and not @me.role.is_cook() {
+    // A half-filled card has just gone from the screen, so say why.
+    if @page.own_card is none and (@was_filling_in or (@was_open and not @me.role.is_cook())) {
       <p class="alert warning" role="status">
         "The cook closed this batch before your card was in."
+      </p>
+    } else if @was_filling_in {
+      <p class="alert warning" role="status">
+        "The cook closed this batch while you were changing your card. The one that counts is at the foot of this page."
       </p>
     }
     <ClosedBatch page={@page} results={results} is_cook={@me.role.is_cook()}/>

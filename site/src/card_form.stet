@@ -1,6 +1,7 @@
 // A taster's card for an open batch: blank, handed in, or being changed.
 import calls
 import editing { Draft }
+import form_state
 import icons { Icon }
 import widgets/dialog
 import widgets/toasts
@@ -8,6 +9,9 @@ import ../../share/tasting { Card }
 import ../../src/access { ShownBatch }
 import ../../src/cards
 import ./card_fields { CardFields, CardSummary }
+
+// Only one of the two forms below is ever on the screen.
+pub fn has_unsent_answers() -> Bool { form_state.is_dirty("own-card") }
 
 pub view OwnCard(batch: ShownBatch, card: Card?) {
   if card is some(saved) {
@@ -21,6 +25,7 @@ view BlankCard(batch: ShownBatch) {
   var draft = Draft<Card>.blank()
 
   <form
+    id="own-card"
     class="card tasting-card"
     edits={edit @draft}
     key={batch.id}
@@ -74,6 +79,7 @@ view CardEditor(batch: ShownBatch, card: Card, on.close) {
   var draft = Draft.of(card)
 
   <form
+    id="own-card"
     class="card tasting-card"
     edits={edit @draft}
     key={batch.id}
