@@ -1,6 +1,7 @@
 import test_tabs { BrowserTab, css }
 import server/scenarios { TestClient, wait }
 import ../share/results { card }
+import ../share/tasting { Card }
 import ./account { signed_in }
 import ./batches { Plan }
 import ./cards
@@ -146,5 +147,25 @@ test "a taster sees their own cards beside the averages, and which way they lean
     expect rows(panel[0].open_tab("/my-cards"), 4)[0]
       == "Mushroom soup, batch 4 | All just right | 1 | Still open"
     expect cook.open_tab("/my-cards").is_visible("No cards yet")
+  })
+}
+
+// Returns what a soup's second batch, which tries less salt, says of that beside the first.
+fn salt_compared(first: [Card], second: [Card]) -> List<Text> {
+  (cook, panel) = (signed_in("admin"), tasters(4))
+  soup = add_soup(cook)
+  _ = taste_batch(cook, soup, panel, first)
+  id = taste_batch(cook, soup, panel, second, plan: Plan { aim: :too_much_salt, note: "" })
+  cook.open_tab("/batches/{id}").texts(css(".comparison div:nth-of-type(2) dd"))
+}
+
+// Of four tasters, these many find it too salty and give this mark. The others give it 8.
+fn salty(count: Int, mark: Int) -> List<Card> {
+  List.filled(count, card(mark, salt: :too_much)) + List.filled(4 - count, card(8))
+}
+
+test "a complaint that's new isn't said to be still worth fixing" {
+  play(() => {
+    expect salt_compared(salty(0, 2), salty(3, 2)) == ["0 of 4 → 3 of 4", "It's worth fixing"]
   })
 }
