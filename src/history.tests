@@ -169,3 +169,18 @@ test "a complaint that's new isn't said to be still worth fixing" {
     expect salt_compared(salty(0, 2), salty(3, 2)) == ["0 of 4 → 3 of 4", "It's worth fixing"]
   })
 }
+
+test "what's said of the complaint that was tried follows its verdict in both batches" {
+  play(() => {
+    // Nobody, too few, harmless, suggested, and nobody satisfied.
+    panels = [(0, 2), (2, 2), (3, 8), (3, 2), (4, 2)]
+    (first, second) = (panels[each(0..5)], panels[each(0..5)])
+    said = salt_compared(salty(first.0, first.1), salty(second.0, second.1))
+    expect said[0] == "{first.0} of 4 → {second.0} of 4"
+    expect said[1..].join("") == match (first == (3, 2), second == (3, 2)) {
+      (true, true) => "It's still worth fixing"
+      (false, true) => "It's worth fixing"
+      (_, false) => ""
+    }
+  })
+}
