@@ -54,7 +54,10 @@ view ComplaintChange(complaint: Complaint, before: Results, after: Results, dish
     <dt>"Said “{wording.complaint(complaint, dish).lower_ascii()}”"</dt>
     <dd>"{share(before, complaint)} → {share(after, complaint)}"</dd>
     if after.finding(complaint).verdict is :suggested {
-      <dd class="danger">"It's still worth fixing"</dd>
+      was_suggested = before.finding(complaint).verdict is :suggested
+      <dd class="danger">
+        if was_suggested { "It's still worth fixing" } else { "It's worth fixing" }
+      </dd>
     }
   </div>
 }
