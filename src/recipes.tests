@@ -132,3 +132,11 @@ test "of two recipes that an earlier release let read alike, one can only take a
   expect check_name_is_free(db, "second", "Mushroom soup") fails _
   check_name_is_free(db, "second", "Wild mushroom soup")
 }
+
+test "a taster who follows a cook's link to add a recipe just gets the list"
+    with scenarios, test_tabs {
+  play(() => {
+    tab = invited("Ola").0.open_tab("/recipes?is_adding=true")
+    expect tab.is_visible("No recipes yet") and not tab.is_visible("Add recipe")
+  })
+}
