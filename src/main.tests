@@ -2,6 +2,8 @@
 import test_tabs { css }
 import server/scenarios
 import ./account { signed_in }
+import ./kitchen { set_table }
+import ./recipes
 
 // Starts the server and runs a scene. Put any settings that the server needs here, as in "LIMIT=5".
 pub fn play(scene: fn()) {
@@ -26,6 +28,32 @@ test "each link in the bar opens its screen, and is marked as current" with scen
       tab.click(link)
       expect tab.texts(css("h1")) == [heading]
         and tab.texts(css("header nav [aria-current=page]")) == [link]
+    }
+  })
+}
+
+test "a taster has no form at any address, but for their card and their account"
+    with scenarios, test_tabs {
+  play(() => {
+    (cook, ola, id) = set_table()
+    recipe_id = copy cook.send(Server.recipes.list())[0].id
+    tab = ola.open_tab("/")
+
+    // Add each new screen here, with any query string that opens a form.
+    for (address, forms) in [
+      ("/", 0),
+      ("/recipes", 0),
+      ("/recipes?is_adding=true", 0),
+      ("/recipes/{recipe_id}", 0),
+      ("/recipes/{recipe_id}/new-batch?aim=too_much_salt", 0),
+      ("/batches/{id}", 1),
+      ("/my-cards", 0),
+      ("/people", 0),
+      ("/how-it-works", 0),
+      ("/account", 2),
+    ] {
+      tab.visit(address)
+      expect (address, tab.count(css("form"))) == (address, forms)
     }
   })
 }
