@@ -32,7 +32,7 @@ view RecipesScreen(edit is_adding: Bool = false) at "/recipes" in Shell {
   <ul class="tiles">
     for summary in by_name(@listed) key summary.recipe.id { <RecipeTile summary={summary}/> }
   </ul>
-  if @is_adding { <NewRecipeDialog on.close={@is_adding = false}/> }
+  if @is_adding and @me.role.is_cook() { <NewRecipeDialog on.close={@is_adding = false}/> }
 }
 
 fn by_name(take summaries: List<RecipeSummary>) -> List<RecipeSummary> {
