@@ -41,7 +41,7 @@ About who sees what (src/access.stet and src/privacy.stet):
 - They take the word of Stet's store and its sign-in, and say nothing of how long a reply takes.
 - They cover calls that finish. The sums would overflow, which stops the request, at some 300,000 cards for one batch.
 - They end at what the server sends, and cover none of the page.
-- src/privacy.stet names each call that it covers, so a new one has to be added there. It compares a write's reply, and not what that write saves. For the cook's list of who has handed in a card, it starts from the list of accounts, and leaves out the line that fetches those.
+- src/privacy.stet names each call that it covers. A new one that asks for results won't compile until it's listed in src/main.stet, but nothing makes its author add the proof, and any code can call an export that's listed. The proof compares a write's reply, and not what that write saves. For the cook's list of who has handed in a card, it starts from the list of accounts, and leaves out the line that fetches those.
 - Rows that another release saved are checked at the start, for their numbers and for having a batch and a recipe.
 
 Two rules are checked on every call: a mark is from 1 to 9, and a text is within its limit.

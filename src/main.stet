@@ -13,6 +13,8 @@ import server/http
 import server/private_rows
 import server/saved_state
 import ./access
+import ./batches
+import ./history
 import ./people
 import ./privacy  // only so that it's proved
 import ./routes
@@ -22,6 +24,16 @@ import ./state { database }
 // when.
 claim never uses private_rows.read_as except [access.own_card, access.results]
 claim never uses private_rows.Private.read_for_index
+
+// `results` believes whatever State it's given, even a copy in which an open batch has been closed.
+// So only list an export here once privacy.stet has a proof for it.
+claim never uses access.results except [
+  batches.one,
+  history.latest,
+  history.of_every_recipe,
+  history.of_recipe,
+  history.own_cards,
+]
 
 fn main() {
   system.private_file_modes()  // so that this machine's other users can't read what it saves

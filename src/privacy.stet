@@ -39,6 +39,13 @@ pub fn rewrite_hidden_card(
 ) {
   claim look_alike(old db, db, user_id)
 
+  // Without this, `look_alike` could ask for identical kitchens, and the proofs would say nothing.
+  claim if taster_id != user_id
+      and db.batches.row(batch_id)?.closed_at is none
+      and (old db).cards.row((batch_id, taster_id)) is not none {
+    identical(db.cards.row((batch_id, taster_id)).map(access.card_in), some(card))
+  }
+
   stored = db.cards.get((batch_id, taster_id)) else return
   if taster_id == user_id or db.batches.get(batch_id)?.closed_at is not none { return }
   spec was = db
