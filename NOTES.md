@@ -9,8 +9,8 @@
 Who may do what:
 - A **newcomer** has joined, and sees nothing of the kitchen until a cook lets them in.
 - A **taster** sees the recipes and batches, fills in their own cards, and sees the results of closed batches.
-- A **cook** does all that, and is the only one who can add or change a recipe, or open, change or close a batch. Cooks also invite tasters, let newcomers in, and see who has handed in a card.
-- The **head cook** is a cook who also gives out roles.
+- A **cook** does all that, and is the only one who can add or change a recipe, or open, change or close a batch. Cooks also invite tasters, let newcomers in, disable or enable either, and see who has handed in a card.
+- The **head cook** is a cook who also gives out roles. Nobody can change their own role or disable themselves, so one is always left.
 
 Recipes and batches:
 - A recipe is a soup or a pickle, which decides the words for its texture, so that never changes. A recipe can't take a name that reads like another's, whatever their case, spacing or invisible characters.

@@ -30,7 +30,7 @@ For every change that the server can make (src/state.stet):
 For particular calls (src/cards.stet, src/batches.stet and src/people.stet):
 - A taster's first card for an open batch is accepted and saved as it was sent, and nothing else changes. Changing a card or taking it back touches only that card.
 - An open batch is closed exactly when it has as many cards as the cook was told.
-- Choosing someone's role, or inviting anyone but a taster, is refused to all but a head cook. That letting someone in only makes a newcomer a taster is just tested.
+- Choosing someone's role, or inviting anyone but a taster, is refused to all but a head cook. Those calls set no role but the one that was asked for, and letting someone in sets none but a taster's. That it leaves anyone but a newcomer alone is just tested.
 
 About who sees what (src/access.stet and src/privacy.stet):
 - Only two functions can look inside a saved card. One gives a card to nobody but its own taster. The other gives results only for a closed batch, and from all of that batch's cards and no others.
@@ -44,7 +44,7 @@ About who sees what (src/access.stet and src/privacy.stet):
 - src/privacy.stet names each call that it covers. A new one that asks for results won't compile until it's listed in src/main.stet, but nothing makes its author add the proof, and any code can call an export that's listed. The proof compares a write's reply, and not what that write saves. For the cook's list of who has handed in a card, it starts from the list of accounts, and leaves out the line that fetches those.
 - Rows that another release saved are checked at the start, for their numbers and for having a batch and a recipe.
 
-Two rules are checked on every call: a mark is from 1 to 9, and a text is within its limit.
+Three rules are checked on every call: a mark is from 1 to 9, a text is within its limit, and only a head cook gives any role but a taster's.
 
 ## What's only tested
 - That each query sends the right batches in the right order, each with its own results, and picks the right earlier batch to compare with. src/model.tests compares those with plain lists, over generated actions.

@@ -66,6 +66,7 @@ data Invitation { name: UserName, email: Text, role: Role }
 Invitation is backend.Change {
   fn save(self, staff: Staff, edit db: State, edit tx: Tx) {
     claim if succeeds { @role is :taster or staff.role >= Role.head_cook.rank }
+    claim before members.set_role(_, _, rank, _, _) { rank == @role.rank }
 
     if @role is not :taster { access.check_head_cook(staff) }
     member = password_reset.invite(edit tx, @email, members.as_staff(staff), database)
@@ -76,6 +77,10 @@ Invitation is backend.Change {
 
 // Makes a newcomer a taster. Anyone else keeps their role, since the screen may be out of date.
 export mutation let_in(staff: Staff, edit _db: State, edit tx: Tx, id: Text) {
+  claim before members.set_role(_, changed_id, rank, _, _) {
+    changed_id == id and rank == Role.taster.rank
+  }
+
   member = tx.members.get(id) else fail calls.not_found("That account no longer exists.")
   if roles.with_rank(member.role) is :newcomer {
     members.set_role(edit tx, id, Role.taster.rank, members.as_staff(staff), database)
@@ -92,6 +97,9 @@ export mutation withdraw(staff: Staff, edit db: State, edit tx: Tx, id: Text) {
 
 export mutation set_role(staff: Staff, edit _db: State, edit tx: Tx, id: Text, role: Role) {
   claim if succeeds { staff.role >= Role.head_cook.rank }
+  claim before members.set_role(_, changed_id, rank, _, _) {
+    changed_id == id and rank == role.rank
+  }
 
   access.check_head_cook(staff)
   members.set_role(edit tx, id, role.rank, members.as_staff(staff), database)

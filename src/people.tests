@@ -186,3 +186,22 @@ test "someone who is disabled can't sign in until they're enabled" with scenario
     expect signed_in("Ola").send(Server.account.me()).role is :taster
   })
 }
+
+test "when two head cooks remove each other at once, one of them is left" with scenarios {
+  play(() => {
+    ((ewa, ewa_id), admin) = (invited("Ewa", :head_cook), signed_in("admin"))
+    (heads, others) = ([admin, ewa], [ewa_id, id_of(ewa, "admin")])
+    is_disabling = each(true, false)
+    simulate(only: [], () => {
+      _ = tasks.map_index(2, i => {
+        if is_disabling {
+          return heads[i].post_call(Server.people.set_disabled(others[i], true))
+        }
+
+        heads[i].post_call(Server.people.set_role(others[i], :taster))
+      })
+
+      expect heads.count(head => head.post_call(Server.people.list()).status() == 200) == 1
+    })
+  })
+}

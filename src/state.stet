@@ -125,6 +125,11 @@ pub State is saved_state.Stored {
     kept_names = tx.keeps_rule("only a cook can set someone else's name", only_own_name or is_cook)
     proved require kept_names
 
+    // A cook can make someone a taster, by inviting them or letting them in.
+    head_gives_roles = tx.role >= Role.head_cook.rank
+      or tx.members.new_roles().all(given => is_cook and given.role == Role.taster.rank)
+    tx.guard_rule("only a head cook can give any role but a taster's", head_gives_roles)
+
     cooks_keep_recipes = recipes.all_changes(before.recipes, (_, _, _) => is_cook)
     kept_recipes =
       tx.keeps_rule("only a cook can add, change or delete a recipe", cooks_keep_recipes)

@@ -48,6 +48,17 @@ test "only a cook can set someone else's name" {
   expect refusal("jan", :cook, db => db.names.put("ola", "Ola")) is none
 }
 
+test "only a head cook can give any role but a taster's" {
+  (giver, given) = (Role.all[each(0..4)], Role.all[each(0..4)])
+  var tx = saved_state.fake_tx("halina", Moment.epoch(), giver.rank)
+  member = members.add_account(edit tx, "ola", members.no_password(), database)
+  members.set_role(edit tx, member.id, given.rank, members.allowed_by_app(), database)
+  saved_state.run_rules(State {}, State {}, edit tx)
+  may_give = giver is :head_cook or (giver is :cook and given is :taster)
+  expect (tx.broken_rule.map(broken => "{broken.text()}") else "")
+    == if may_give { "" } else { "only a head cook can give any role but a taster's" }
+}
+
 test "only a cook can add, change or delete a recipe" {
   role: Role = each(:taster, :cook)
   expected: Text? = if role is :taster {
