@@ -21,15 +21,15 @@ For any cards at all (share/results.stet and share/brief.stet):
 - Nothing is suggested on three cards or fewer, or when everyone gave the same mark.
 
 For every change that the server can make (src/state.stet):
-- A card is saved under its batch and its taster, so nobody has two. Only that taster can write, change or take it back, and only while the batch is open.
+- A card is saved under its batch and its taster, so nobody has two. Only that taster can write, change or take it back, and only while the batch is open. The change that closes a batch can't touch its cards.
 - Only a cook can change a recipe, a batch or someone else's name, and a closed batch is never reopened, changed or deleted.
 - A recipe's dish never changes, and nor does a batch's recipe, number or opening time. No two batches of a recipe have the same number.
 - A recipe never takes a name that reads like another's. Which names read alike is only tested.
 - Every card has a batch, and every batch a recipe.
 
 For particular calls (src/cards.stet, src/batches.stet and src/people.stet):
-- A taster's first card for an open batch is accepted and saved as it was sent, and nothing else changes. Changing a card or taking it back touches only that card.
-- An open batch is closed exactly when it has as many cards as the cook was told.
+- A taster's first card for an open batch is accepted and saved as it was sent, and nothing else changes. A changed card is saved as it was sent too, and changing one or taking it back touches only that card.
+- Closing an open batch works exactly when it has as many cards as the cook was told. Changing its note changes nothing else about any batch.
 - Choosing someone's role, or inviting anyone but a taster, is refused to all but a head cook. Those calls set no role but the one that was asked for, and letting someone in sets none but a taster's. That it leaves anyone but a newcomer alone is just tested.
 
 About who sees what (src/access.stet and src/privacy.stet):

@@ -90,6 +90,11 @@ export mutation open(
 }
 
 export mutation change_plan(cook: Staff, edit db: State, id: Text, change: Edit<Plan>) -> Plan {
+  claim if succeeds and (old db).batches.row(id) is some(was) {
+    db.batches.row(id) == Batch { ..was, plan: result }
+      and db.batches.differs_only_at((old db).batches, id)
+  }
+
   var batch = access.batch_to_change(db, cook, id)
   batch.plan = change.over(batch.plan)
   db.batches.put(id, batch)

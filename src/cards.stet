@@ -38,6 +38,9 @@ export mutation hand_in(user: User, edit db: State, batch_id: Text, card: Card) 
 
 export mutation revise(user: User, edit db: State, batch_id: Text, change: Edit<Card>) -> Card {
   claim if succeeds { saves_just(old db, db, user, batch_id, result) }
+  claim if succeeds and (old db).cards.row((batch_id, user.id)) is some(was) {
+    change.over(access.card_in(was)) returns typed and typed == result
+  }
 
   taster = access.viewer(user)
   saved = access.own_card_to_change(db, taster, batch_id)
@@ -52,6 +55,8 @@ export mutation take_back(user: User, edit db: State, batch_id: Text, seen: Seen
   claim if succeeds and (old db).cards.row((batch_id, user.id))?.owner == user.id {
     saves_just(old db, db, user, batch_id, none)
   }
+
+  claim if (old db).cards.row((batch_id, user.id))?.owner != user.id { identical(db, old db) }
 
   taster = access.viewer(user)
   saved = access.own_card_to_change(db, taster, batch_id) else return

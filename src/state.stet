@@ -182,8 +182,12 @@ pub State is saved_state.Stored {
       tx.keeps_rule("a closed batch is never reopened, changed or deleted", closed_is_final)
     proved require kept_closed
 
+    // That takes in the change that closes it, so the results are of the cards that the cook
+    // counted.
     only_while_open = cards.all_changes(before.cards, ((batch_id, _), _, _) => {
-      before.batches.get(batch_id) is some(batch) and batch.closed_at is none
+      before.batches.get(batch_id) is some(batch)
+        and batch.closed_at is none
+        and batches.get(batch_id)?.closed_at is none
     })
 
     kept_while_open = tx.keeps_rule("a batch's cards only change while it's open", only_while_open)

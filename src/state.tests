@@ -168,4 +168,8 @@ test "a batch's cards only change while it's open" {
   expect refusal(taster, :taster, db => db.cards.put(("closed", taster), card_of(taster, 9)))
     == rule
   expect refusal("ola", :taster, db => db.cards.remove(("closed", "ola"))) == rule
+  expect refusal("ola", :cook, db => {
+    db.cards.remove(("open", "ola"))
+    db.batches.put("open", Batch { ..open_batch, closed_at: Moment.epoch() })
+  }) == rule
 }
