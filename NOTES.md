@@ -4,6 +4,11 @@
 - **What if nobody said "just right"?** Then there's no average to compare with, so by the brief's rule nothing is suggested, even if every taster found the batch too sour. The app keeps that rule, and tells the cook plainly about such a complaint. Should it be suggested anyway?
 - **May the cook see results early?** The brief only keeps them from tasters. Here nobody sees them until the batch is closed, since a cook can hand in a card too, and since watching the figures move would give away each taster's card.
 - **What if opposite complaints both qualify,** such as too salty and not salty enough? Both are suggested, in order of cost, with a warning that the tasters are split.
+- **Should a batch with very few cards show its results?** Today it does. A cook sees whose cards are in, so by closing a batch with one card, or one beside their own, they learn that person's mark, answers and comment. The card warns of that. The alternative is to show nothing under four cards, on which nothing can be suggested anyway.
+- **Should a cook's own card count?** Today it does, though cooks know what was changed, which is kept from tasters so as not to sway them. So a cook can be one of the three who make a suggestion. The alternative is that cooks get no card.
+- **Should strangers be able to join?** Today anyone with an email address can, and waits as a newcomer. Their accounts can be disabled but not removed, and someone with about 50 addresses can fill a 128 MB server for a day without being let in. If the cook can invite every taster, set `anyone_may_join` to false in share/joining.stet.
+- **Should any head cook be able to remove the others?** Today they can, so that one who leaves can be removed. The invitations that a disabled cook had sent still work, even one to be a head cook, until someone withdraws them. The alternatives are an owner whom nobody can remove, and ending those invitations.
+- **May two people have the same name?** Today they may, and anyone can change theirs. The cook's list of who has handed in a card has only names, so it can show "Ola" twice. The alternative is to refuse a name that's taken.
 
 ## Rules that must always hold
 Who may do what:
@@ -23,7 +28,7 @@ Cards:
 - Nobody sees a batch's results, or anything that's on someone else's card, until a cook closes it.
 - Once a batch is closed it stays closed, and neither it nor its cards ever change.
 - Tasters can't see what the cook changed in a batch until it's closed.
-- Results never say who wrote a card, and a comment is shown without its mark.
+- Results have no names, and a comment isn't set beside its mark. With very few cards both can be worked out, as asked above.
 
 Suggestions:
 - A complaint's cost is how much lower its tasters marked the batch, on average, than those who said "just right" about the same thing, times the share of all the cards that made it.

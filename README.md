@@ -39,7 +39,7 @@ About who sees what (src/access.stet and src/privacy.stet):
 
 ## Where the proofs stop
 - They take the word of Stet's store and its sign-in, and say nothing of how long a reply takes.
-- They cover calls that finish. The sums would overflow, which stops the request, at some 300,000 cards for one batch.
+- They cover calls that finish. With some 300,000 cards for one batch, showing a cost would overflow, and with 2 million so would the server's sums.
 - They end at what the server sends, and cover none of the page.
 - src/privacy.stet names each call that it covers. A new one that asks for results won't compile until it's listed in src/main.stet, but nothing makes its author add the proof, and any code can call an export that's listed. The proof compares a write's reply, and not what that write saves. For the cook's list of who has handed in a card, it starts from the list of accounts, and leaves out the line that fetches those.
 - Rows that another release saved are checked at the start, for their numbers and for having a batch and a recipe.
@@ -52,9 +52,10 @@ Three rules are checked on every call: a mark is from 1 to 9, a text is within i
 - That newcomers, visitors and people who have been disabled are refused, whose account a cook may change, and that withdrawing an invitation ends its link.
 - That fair changes are accepted, other than a first card and a close.
 - Everything on the page: its figures, rounding, wording and drawings, which are compared with sums done by hand.
+- The limit on an account's changes in a day.
 - Stale screens, people acting at once, lost replies, crashes and restarts.
 
-Results have no names, but they aren't anonymous. With only a few cards it's easy to guess whose is whose, and whoever runs the server can read its files. Any head cook can demote or disable any other.
+Results have no names, but they aren't anonymous. With only a few cards it's easy to guess whose is whose, and with one a cook knows. Whoever runs the server can read its files. Any head cook can demote or disable any other.
 
 ## Finding your way
 - share/ has the card and the sums, src/ is the server, and site/ is the page. Start with share/penalty.stet and src/state.stet.
