@@ -6,7 +6,7 @@
 - **What if opposite complaints both qualify,** such as too salty and not salty enough? Both are suggested, in order of cost, with a warning that the tasters are split.
 - **Should a batch with very few cards show its results?** Today it does. A cook sees whose cards are in, so by closing a batch with one card, or one beside their own, they learn that person's mark, answers and comment. The card warns of that. The alternative is to show nothing under four cards, on which nothing can be suggested anyway.
 - **Should a cook's own card count?** Today it does, though cooks know what was changed, which is kept from tasters so as not to sway them. So a cook can be one of the three who make a suggestion. The alternative is that cooks get no card.
-- **Should strangers be able to join?** Today anyone with an email address can, and waits as a newcomer. Their accounts can be disabled but not removed, and someone with about 50 addresses can fill a 128 MB server for a day without being let in. If the cook can invite every taster, set `anyone_may_join` to false in share/joining.stet.
+- **Should strangers be able to join?** Today anyone with an email address can, and waits as a newcomer. Their accounts can be disabled but not removed, and each can take up memory without being let in. About 50 that kept saving were enough for a 128 MB server to refuse a new password. If the cook can invite every taster, set `anyone_may_join` to false in share/joining.stet.
 - **Should any head cook be able to remove the others?** Today they can, so that one who leaves can be removed. The invitations that a disabled cook had sent still work, even one to be a head cook, until someone withdraws them. The alternatives are an owner whom nobody can remove, and ending those invitations.
 - **May two people have the same name?** Today they may, and anyone can change theirs. The cook's list of who has handed in a card has only names, so it can show "Ola" twice. The alternative is to refuse a name that's taken.
 

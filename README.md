@@ -29,7 +29,7 @@ For every change that the server can make (src/state.stet):
 
 For particular calls (src/cards.stet, src/batches.stet and src/people.stet):
 - A taster's first card for an open batch is accepted and saved as it was sent, and nothing else changes. A changed card is saved as it was sent too, and changing one or taking it back touches only that card.
-- Closing an open batch works exactly when it has as many cards as the cook was told. Changing its note changes nothing else about any batch.
+- Closing an open batch works exactly when it has as many cards as the cook was told. Editing what's different about it changes nothing else in any batch.
 - Choosing someone's role, or inviting anyone but a taster, is refused to all but a head cook. Those calls set no role but the one that was asked for, and letting someone in sets none but a taster's. That it leaves anyone but a newcomer alone is just tested.
 
 About who sees what (src/access.stet and src/privacy.stet):
