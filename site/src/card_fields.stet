@@ -37,7 +37,9 @@ pub view CardFields(edit card: Draft<Card>, dish: Dish) {
   <label>
     "Anything else?"
     <textarea aria-label="Anything else?" rows="2" value={edit @card.comment}></textarea>
-    <small>"Optional. Everyone can read it once the batch is closed, without your name. If there are only a few cards, they may be able to tell which is yours."</small>
+    <small>
+      "Optional. Everyone can read it once the batch is closed, without your name. If there are only a few cards, they may be able to tell which is yours."
+    </small>
   </label>
 }
 
