@@ -1,0 +1,69 @@
+import server/scenarios { TestClient, anonymous, checkpoint, consistently, kill, start }
+import ./account { email_of, signed_in }
+import ./main { play }
+import ./people { accept, invited, send_invitation }
+import ./reset
+
+with scenarios
+
+// The names of those who haven't accepted yet, in the order that they were first invited.
+fn still_invited(staff: TestClient) -> List<Text> {
+  staff.send(Server.people.list()).filter(it => it.is_invited).map(it => it.name)
+}
+
+test "a head cook who is disabled can't come back by an invitation that she sent" {
+  play(() => {
+    (admin, (halina, halina_id)) = (signed_in("admin"), invited("Halina", :head_cook))
+    (_, spares_code) = send_invitation(halina, "Spare", role: :head_cook)
+    accept(send_invitation(halina, "Ola").1)
+    (_, jans_code) = send_invitation(admin, "Jan")
+    admin.send(Server.people.set_disabled(halina_id, true))
+
+    expect accept(spares_code) fails e and e.kind is :invalid
+    expect admin.send(Server.people.list()).map(it => it.name)
+      == ["Head cook", "Halina", "Ola", "Jan"]
+    since = checkpoint()
+    anonymous().send(Server.reset.send_link(email_of("Spare")))
+    expect consistently(20s, () => since.outgoing_calls("MAIL").is_empty())
+    expect signed_in("Ola").send(Server.account.me()).role is :taster
+    accept(jans_code)
+
+    admin.send(Server.people.set_disabled(halina_id, false))
+    expect accept(spares_code) fails e and e.kind is :invalid
+    accept(send_invitation(admin, "Spare").1)
+    expect signed_in("Spare").send(Server.account.me()).role is :taster
+  })
+}
+
+test "each demotion ends the invitations that the new role couldn't send, even after a restart" {
+  play(() => {
+    (admin, (halina, halina_id)) = (signed_in("admin"), invited("Halina", :head_cook))
+    (_, adas_code) = send_invitation(halina, "Ada", role: :cook)
+    (_, barteks_code) = send_invitation(halina, "Bartek")
+    (celina_id, celinas_code) = send_invitation(halina, "Celina")
+    halina.send(Server.people.set_role(celina_id, :head_cook))
+    kill()
+    start([])
+
+    admin.send(Server.people.set_role(halina_id, :cook))
+    expect still_invited(admin) == ["Bartek"]
+    admin.send(Server.people.set_role(halina_id, :taster))
+    expect still_invited(admin) == []
+
+    admin.send(Server.people.set_role(halina_id, :head_cook))
+    for code in [adas_code, barteks_code, celinas_code] {
+      expect accept(code) fails e and e.kind is :invalid
+    }
+  })
+}
+
+test "an invitation that someone else has sent again outlasts its first sender" {
+  play(() => {
+    (admin, (marek, marek_id)) = (signed_in("admin"), invited("Marek", :cook))
+    _ = send_invitation(marek, "Jan")
+    (_, code) = send_invitation(admin, "Jan")
+    admin.send(Server.people.set_disabled(marek_id, true))
+    accept(code)
+    expect signed_in("Jan").send(Server.account.me()).role is :taster
+  })
+}
