@@ -15,5 +15,9 @@ pub fn with_rank(rank: Int) -> Role {
 
 pub fn Role.is_cook(self) -> Bool { @rank >= Role.cook.rank }
 
+pub fn Role.may_invite(self, role: Role) -> Bool {
+  self is :head_cook or (self is :cook and role is :taster)
+}
+
 // The code of the refusal that a newcomer gets, by which the page knows to show the waiting room.
 pub const waiting_code = "waiting_to_be_let_in"

@@ -1,3 +1,4 @@
+import tasks
 import server/scenarios { TestClient, anonymous, checkpoint, consistently, kill, start }
 import ./account { email_of, signed_in }
 import ./main { play }
@@ -65,5 +66,48 @@ test "an invitation that someone else has sent again outlasts its first sender" 
     admin.send(Server.people.set_disabled(marek_id, true))
     accept(code)
     expect signed_in("Jan").send(Server.account.me()).role is :taster
+  })
+}
+
+test "when a head cook is disabled as her invitation is accepted, just one of those wins" {
+  play(() => {
+    (admin, (halina, halina_id)) = (signed_in("admin"), invited("Halina", :head_cook))
+    (_, code) = send_invitation(halina, "Spare", role: :head_cook)
+    simulate(only: [], () => {
+      replies = tasks.map_index(2, i => {
+        if i == 0 {
+          return anonymous().post_call(Server.reset.set_password(code, "a-password"))
+        }
+
+        admin.post_call(Server.people.set_disabled(halina_id, true))
+      })
+
+      expect replies[0].status() < 500 and replies[1].status() == 200
+      spares = admin.send(Server.people.list()).filter(it => it.name == "Spare")
+      expect spares.map(it => it.is_invited) == if replies[0].status() < 300 { [false] } else { [] }
+    })
+  })
+}
+
+test "an invitation that's sent just as its sender is removed doesn't outlast her" {
+  play(() => {
+    (admin, (halina, halina_id)) = (signed_in("admin"), invited("Halina", :head_cook))
+    is_disabling = each(true, false)
+    simulate(only: [], () => {
+      replies = tasks.map_index(2, i => {
+        if i == 0 {
+          return halina.post_call(Server.people.invite("Spare", email_of("Spare"), :head_cook))
+        }
+
+        if is_disabling {
+          return admin.post_call(Server.people.set_disabled(halina_id, true))
+        }
+
+        admin.post_call(Server.people.set_role(halina_id, :cook))
+      })
+
+      expect replies[0].status() < 500 and replies[1].status() == 200
+      expect still_invited(admin) == []
+    })
   })
 }

@@ -12,7 +12,7 @@ import ../share/roles { Role }
 import ./access
 import ./account { UserName }
 import ./account_mail
-import ./state { database, State }
+import ./state { database, SavedInvitation, State }
 
 // If the role went to whoever joined first, a stranger could take over a new server. If no head
 // cook can sign in, a new ADMIN_EMAIL adds another, who can then disable the old ones.
@@ -70,45 +70,90 @@ Invitation is backend.Change {
 
     if @role is not :taster { access.check_head_cook(staff) }
     member = password_reset.invite(edit tx, @email, members.as_staff(staff), database)
-    members.set_role(edit tx, member.id, @role.rank, members.as_staff(staff), database)
+    give_role(staff, edit db, edit tx, member.id, @role)
     db.names.put(member.id, @name)
   }
 }
 
+// Whoever chooses the role of someone who hasn't accepted yet takes over their invitation.
+fn give_role(staff: Staff, edit db: State, edit tx: Tx, id: Str, role: Role) {
+  members.set_role(edit tx, id, role.rank, members.as_staff(staff), database)
+  if tx.members.get(id)?.invited == true {
+    db.invitations.put(id, SavedInvitation { owner_id: tx.user_id })
+  }
+}
+
 // Makes a newcomer a taster. Anyone else keeps their role, since the screen may be out of date.
-export mutation let_in(staff: Staff, edit _db: State, edit tx: Tx, id: Text) {
+export mutation let_in(staff: Staff, edit db: State, edit tx: Tx, id: Text) {
   claim before members.set_role(_, changed_id, rank, _, _) {
     changed_id == id and rank == Role.taster.rank
   }
 
   member = tx.members.get(id) else fail calls.not_found("That account no longer exists.")
-  if roles.with_rank(member.role) is :newcomer {
-    members.set_role(edit tx, id, Role.taster.rank, members.as_staff(staff), database)
-  }
+  if roles.with_rank(member.role) is :newcomer { give_role(staff, edit db, edit tx, id, :taster) }
 }
 
 // Removes someone who hasn't accepted, which ends their link and frees their address.
 export mutation withdraw(staff: Staff, edit db: State, edit tx: Tx, id: Text) {
   claim if succeeds { db.names.row(id) is none }
 
-  members.withdraw_invitation(edit tx, id, members.as_staff(staff), database)
-  db.names.remove(id)
+  end_invitation(staff, edit db, edit tx, id)
 }
 
-export mutation set_role(staff: Staff, edit _db: State, edit tx: Tx, id: Text, role: Role) {
+fn end_invitation(staff: Staff, edit db: State, edit tx: Tx, id: Str) {
+  members.withdraw_invitation(edit tx, id, members.as_staff(staff), database)
+  db.names.remove(id)
+  db.invitations.remove(id)
+}
+
+// Ends the invitations that their owners could no longer send.
+fn end_lapsed_invitations(staff: Staff, edit db: State, edit tx: Tx) {
+  claim if succeeds {
+    every id: Text {
+      if (old db).invitations.row(id) is some(was) and not was.stands(id, (old tx).members) {
+        db.invitations.row(id) is none
+      } else {
+        db.invitations.row(id) == (old db).invitations.row(id)
+      }
+    }
+  }
+
+  claim before members.withdraw_invitation(_, id, _, _) {
+    (old db).invitations.row(id) is some(was) and not was.stands(id, (old tx).members)
+  }
+
+  lapsed = db.invitations.all()
+    .to_list()
+    .filter(((id, invitation)) => not invitation.stands(id, tx.members))
+  for at, (id, _) in lapsed {
+    invariant every other: Text {
+      db.invitations.row(other)
+        == if lapsed[..at].any(it => it.0 == other) {
+          none
+        } else {
+          (old db).invitations.row(other)
+        }
+    }
+
+    end_invitation(staff, edit db, edit tx, id)
+  }
+}
+
+export mutation set_role(staff: Staff, edit db: State, edit tx: Tx, id: Text, role: Role) {
   claim if succeeds { staff.role >= Role.head_cook.rank }
   claim before members.set_role(_, changed_id, rank, _, _) {
     changed_id == id and rank == role.rank
   }
 
   access.check_head_cook(staff)
-  members.set_role(edit tx, id, role.rank, members.as_staff(staff), database)
+  give_role(staff, edit db, edit tx, id, role)
+  end_lapsed_invitations(staff, edit db, edit tx)
 }
 
 // For someone who has left. They're signed out and can't sign in, and their rows stay.
 export mutation set_disabled(
   staff: Staff,
-  edit _db: State,
+  edit db: State,
   edit tx: Tx,
   id: Text,
   is_disabled: Bool,
@@ -118,4 +163,6 @@ export mutation set_disabled(
   } else {
     members.enable(edit tx, id, members.as_staff(staff), database)
   }
+
+  end_lapsed_invitations(staff, edit db, edit tx)
 }

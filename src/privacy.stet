@@ -16,8 +16,10 @@ import ./state { SavedCard, State }
 
 // The two agree on all but what's written on other people's cards for open batches.
 spec fn look_alike(a: State, b: State, user_id: Str) -> Bool {
-  State { names, recipes: saved_recipes, batches: saved_batches, cards: saved_cards } = a
+  State { names, recipes: saved_recipes, batches: saved_batches, cards: saved_cards, invitations } =
+    a
   identical(names, b.names)
+    and identical(invitations, b.invitations)
     and identical(saved_recipes, b.recipes)
     and identical(saved_batches, b.batches)
     and identical(keys_of(a, user_id), keys_of(b, user_id))

@@ -1,7 +1,7 @@
 // What the server saves, and the rules that it follows. Rows are held in memory, and each change is
 // synced to a log on disk before the reply is sent.
 import unicode
-import server/members
+import server/members { Members }
 import server/private_rows { Private }
 import server/saved_state
 import server/store
@@ -81,6 +81,18 @@ pub CardIndexes is store.Indexes<(Text, Text), Private<SavedCard>> {
   }
 }
 
+// An invitation that hasn't been accepted belongs to whoever last sent it or chose its role.
+pub data SavedInvitation { owner_id: Text }
+
+// It's still waiting to be accepted, and whoever it belongs to could send it today.
+pub fn SavedInvitation.stands(self, invitee_id: Str, accounts: Members) -> Bool {
+  (some(owner), some(invitee)) =
+    (accounts.get(@owner_id), accounts.get(invitee_id)) else return false
+  invitee.invited
+    and not owner.disabled
+    and roles.with_rank(owner.role).may_invite(roles.with_rank(invitee.role))
+}
+
 pub type State {
   // By user id. Show these to others, and not email addresses.
   pub names: store.Table<Text, UserName> = store.Table(),
@@ -90,6 +102,9 @@ pub type State {
   // By batch and taster, which leaves no room for a second card. Only access.stet can look inside.
   pub cards: store.Table<(Text, Text), Private<SavedCard>, store.InMemory, CardIndexes> =
     store.Table(),
+
+  // By the invitee's user id. An invitation from before these were saved has no row.
+  pub invitations: store.Table<Text, SavedInvitation> = store.Table(),
 }
 
 pub State is store.Tables
@@ -118,7 +133,7 @@ pub State is saved_state.Stored {
   // This runs after every change, whichever mutation, job or sign-up made it. If a rule is broken,
   // nothing is saved. `stet prove` shows that no change breaks one that has a `proved require`.
   fn rules(before: State, after: State, edit tx: saved_state.Tx) {
-    State { names, recipes, batches, cards } = after
+    State { names, recipes, batches, cards, invitations } = after
     is_cook = tx.role >= Role.cook.rank
 
     only_own_name = names.all_changes(before.names, (member_id, _, _) => member_id == tx.user_id)
@@ -129,6 +144,29 @@ pub State is saved_state.Stored {
     head_gives_roles = tx.role >= Role.head_cook.rank
       or tx.members.new_roles().all(given => is_cook and given.role == Role.taster.rank)
     tx.guard_rule("only a head cook can give any role but a taster's", head_gives_roles)
+
+    // Sending an invitation sets its role too.
+    owned_by_chooser = tx.members.new_roles().all(given => {
+      tx.members.get(given.id)?.invited != true or invitations.get(given.id)?.owner_id == tx.user_id
+    })
+
+    tx.guard_rule("an invitation belongs to whoever chose its role", owned_by_chooser)
+
+    // Without its row, it would pass for an old one, which nothing ends.
+    keeps_owner = invitations.all_changes(before.invitations, (id, _, invitation) => {
+      match invitation {
+        some(it) => is_cook and it.owner_id == tx.user_id
+        none => tx.members.get(id)?.invited != true
+      }
+    })
+
+    tx.guard_rule("an invitation keeps its owner until a cook takes it over", keeps_owner)
+
+    // A change doesn't list whom it disabled, so this reads every invitation. It's skipped for a
+    // taster, who can't change anyone's standing.
+    all_stand = not is_cook
+      or invitations.all().to_list().all(((id, invitation)) => invitation.stands(id, tx.members))
+    tx.guard_rule("an invitation lasts only while its owner could send it", all_stand)
 
     cooks_keep_recipes = recipes.all_changes(before.recipes, (_, _, _) => is_cook)
     kept_recipes =

@@ -1,5 +1,6 @@
 // These tests break each rule in `State.rules` on purpose. The mutations never do, so nothing else
 // would notice if a rule were weakened or removed.
+import system
 import ../share/results { card }
 
 const soup = Recipe { name: "Mushroom soup", dish: :soup }
@@ -35,8 +36,7 @@ fn refusal(user_id: Str, role: Role, make_edit: fn(edit State)) -> Text? {
   before = sample_kitchen()
   var after = copy before, tx = saved_state.fake_tx(user_id, Moment.epoch(), role.rank)
   make_edit(edit after)
-  saved_state.run_rules(before, after, edit tx)
-  tx.broken_rule.map(broken => "{broken.text()}")
+  broken_rule(before, after, edit tx)
 }
 
 fn cooks_refusal(make_edit: fn(edit State)) -> Text? { refusal("halina", :head_cook, make_edit) }
@@ -48,15 +48,68 @@ test "only a cook can set someone else's name" {
   expect refusal("jan", :cook, db => db.names.put("ola", "Ola")) is none
 }
 
+// Adds an account that has a password, as one does once its invitation has been accepted.
+fn add_member(edit tx: saved_state.Tx, name: Str) -> Text {
+  with Fs, Disk, FileInfo, FileControl = system.FakeDisk.new() {
+    with saved_state.Store = database.open(store_options) {
+      password = members.hash_password("a-password", database)
+      members.add_account(edit tx, "{name}@example.com", password, database).id
+    }
+  }
+}
+
+fn broken_rule(before: State, after: State, edit tx: saved_state.Tx) -> Text? {
+  saved_state.run_rules(before, after, edit tx)
+  tx.broken_rule.map(broken => "{broken.text()}")
+}
+
 test "only a head cook can give any role but a taster's" {
   (giver, given) = (Role.all[each(0..4)], Role.all[each(0..4)])
   var tx = saved_state.fake_tx("halina", Moment.epoch(), giver.rank)
-  member = members.add_account(edit tx, "ola", members.no_password(), database)
-  members.set_role(edit tx, member.id, given.rank, members.allowed_by_app(), database)
-  saved_state.run_rules(State {}, State {}, edit tx)
+  id = add_member(edit tx, "ola")
+  members.set_role(edit tx, id, given.rank, members.allowed_by_app(), database)
   may_give = giver is :head_cook or (giver is :cook and given is :taster)
-  expect (tx.broken_rule.map(broken => "{broken.text()}") else "")
+  expect (broken_rule(State {}, State {}, edit tx) else "")
     == if may_give { "" } else { "only a head cook can give any role but a taster's" }
+}
+
+// Returns a change of the head cook's, and a kitchen in which Halina, who is a head cook too, has
+// invited Ola. Then come Halina's id and Ola's.
+fn pending_invitation() -> (saved_state.Tx, State, Text, Text) {
+  var tx = saved_state.fake_tx("admin", Moment.epoch(), Role.head_cook.rank), db = State {}
+  halina = add_member(edit tx, "halina")
+  members.set_role(edit tx, halina, Role.head_cook.rank, members.allowed_by_app(), database)
+  ola = members.add_account(edit tx, "ola@example.com", members.no_password(), database).id
+  db.invitations.insert(ola, SavedInvitation { owner_id: halina })
+  (tx, db, halina, ola)
+}
+
+test "an invitation belongs to whoever chose its role" {
+  var (tx, db, _, ola) = pending_invitation()
+  members.set_role(edit tx, ola, Role.cook.rank, members.allowed_by_app(), database)
+  expect broken_rule(db, db, edit tx) == "an invitation belongs to whoever chose its role"
+}
+
+test "an invitation keeps its owner until a cook takes it over" {
+  var (tx, db, _, _) = pending_invitation()
+  (before, after) = each((db, State {}), (State {}, db))
+  expect broken_rule(before, after, edit tx)
+    == "an invitation keeps its owner until a cook takes it over"
+  expect refusal("jan", :taster, it => it.invitations.put("ola", SavedInvitation {
+    owner_id: "jan",
+  })) == "an invitation keeps its owner until a cook takes it over"
+}
+
+test "an invitation lasts only while its owner could send it" {
+  var (tx, db, halina, _) = pending_invitation()
+  expect broken_rule(db, db, edit tx) is none
+  if each(true, false) {
+    members.disable(edit tx, halina, members.allowed_by_app(), database)
+  } else {
+    members.set_role(edit tx, halina, Role.cook.rank, members.allowed_by_app(), database)
+  }
+
+  expect broken_rule(db, db, edit tx) == "an invitation lasts only while its owner could send it"
 }
 
 test "only a cook can add, change or delete a recipe" {
