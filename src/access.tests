@@ -175,8 +175,8 @@ fn set_up_users(name: Str) -> Customer {
 fn manage_people(name: Str, admin: TestClient) {
   admin.send(Server.people.withdraw(send_invitation(admin, "gone-{name}").0))
   (id, _) = send_invitation(admin, "asked-{name}")
-  for role in [Role.cook, :taster] { admin.send(Server.people.set_role(id, role)) }
-  for is_disabled in [true, false] { admin.send(Server.people.set_disabled(id, is_disabled)) }
+  for role in [Role.cook, :taster] { _ = admin.send(Server.people.set_role(id, role)) }
+  for is_disabled in [true, false] { _ = admin.send(Server.people.set_disabled(id, is_disabled)) }
 }
 
 // Passes through each state of a recipe, a batch and a card, so that the tests can reach them all.

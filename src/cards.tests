@@ -114,7 +114,7 @@ test "the cook sees whose cards are in, and can't delete a batch that has any" w
   play(() => {
     (cook, ola, id) = set_table()
     (_, newcomer) = (invited("Jan"), joined("Mal"))
-    cook.send(Server.people.set_disabled(invited("Ewa").1, true))
+    _ = cook.send(Server.people.set_disabled(invited("Ewa").1, true))
     tab = cook.open_tab("/batches/{id}")
     ola.send(Server.cards.hand_in(id, card(5)))
     expect becomes_true(10s, () => tab.is_visible("1 card is in"))

@@ -112,9 +112,9 @@ test "a card still counts if its taster is disabled or shut out before the close
     (jan, jan_id) = invited("Jan")
     jan.send(Server.cards.hand_in(id, card(3)))
     if each(true, false) {
-      cook.send(Server.people.set_disabled(jan_id, true))
+      _ = cook.send(Server.people.set_disabled(jan_id, true))
     } else {
-      cook.send(Server.people.set_role(jan_id, :newcomer))
+      _ = cook.send(Server.people.set_role(jan_id, :newcomer))
     }
 
     expect jan.send(Server.cards.take_back(id, Seen.of(card(3)))) fails _

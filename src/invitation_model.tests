@@ -87,6 +87,7 @@ fn run_on_both(actions: [Action]) {
 
 // Asks the server, expects it to accept just what the rules allow, and keeps the model in step.
 fn Kitchen.act(edit self, action: Action) {
+  var said_to_end = "0"
   match action {
     :invite(by, whom, role) => {
       (actor, since) = (@client(by) else return, checkpoint())
@@ -103,6 +104,7 @@ fn Kitchen.act(edit self, action: Action) {
       reply = (@client(by) else return).post_call(Server.people.set_role(@ids[whom], role))
       if is_accepted(reply, @serves_as(by) is :head_cook and @may_change(by, whom)) {
         @choose_role(by, whom, role)
+        said_to_end = reply.body
       }
     }
     :let_in(by, whom) => {
@@ -118,6 +120,7 @@ fn Kitchen.act(edit self, action: Action) {
       if not is_accepted(reply, @may_change(by, whom)) { return }
       @accounts[whom] = @accounts[whom].map(it => Account { ..it, is_disabled })
       if is_disabled { @is_link_live[whom] = false }
+      said_to_end = reply.body
     }
     :withdraw(by, whom) => {
       reply = (@client(by) else return).post_call(Server.people.withdraw(@ids[whom]))
@@ -136,12 +139,16 @@ fn Kitchen.act(edit self, action: Action) {
   }
 
   // This is the rule, whatever the action was.
+  var ended = 0
   for person in 0..6 {
     invitee = copy (@accounts[person] else continue)
     if invitee.owner is some(owner) and not @could_send(owner, invitee.role) {
       @accounts[person] = none
+      ended += 1
     }
   }
+
+  expect said_to_end == "{ended}"
 }
 
 fn is_accepted(reply: Reply, is_allowed: Bool) -> Bool {

@@ -1,5 +1,7 @@
 import tasks
-import server/scenarios { TestClient, anonymous, checkpoint, consistently, kill, start }
+import test_tabs
+import server/scenarios { TestClient, anonymous, checkpoint, consistently, kill, start, wait }
+import ../share/roles { Role }
 import ./account { email_of, signed_in }
 import ./main { play }
 import ./people { accept, invited, send_invitation }
@@ -18,7 +20,7 @@ test "a head cook who is disabled can't come back by an invitation that she sent
     (_, spares_code) = send_invitation(halina, "Spare", role: :head_cook)
     accept(send_invitation(halina, "Ola").1)
     (_, jans_code) = send_invitation(admin, "Jan")
-    admin.send(Server.people.set_disabled(halina_id, true))
+    expect admin.send(Server.people.set_disabled(halina_id, true)) == 1
 
     expect accept(spares_code) fails e and e.kind is :invalid
     expect admin.send(Server.people.list()).map(it => it.name)
@@ -29,7 +31,7 @@ test "a head cook who is disabled can't come back by an invitation that she sent
     expect signed_in("Ola").send(Server.account.me()).role is :taster
     accept(jans_code)
 
-    admin.send(Server.people.set_disabled(halina_id, false))
+    expect admin.send(Server.people.set_disabled(halina_id, false)) == 0
     expect accept(spares_code) fails e and e.kind is :invalid
     accept(send_invitation(admin, "Spare").1)
     expect signed_in("Spare").send(Server.account.me()).role is :taster
@@ -42,16 +44,16 @@ test "each demotion ends the invitations that the new role couldn't send, even a
     (_, adas_code) = send_invitation(halina, "Ada", role: :cook)
     (_, barteks_code) = send_invitation(halina, "Bartek")
     (celina_id, celinas_code) = send_invitation(halina, "Celina")
-    halina.send(Server.people.set_role(celina_id, :head_cook))
+    _ = halina.send(Server.people.set_role(celina_id, :head_cook))
     kill()
     start([])
 
-    admin.send(Server.people.set_role(halina_id, :cook))
+    expect admin.send(Server.people.set_role(halina_id, :cook)) == 2
     expect still_invited(admin) == ["Bartek"]
-    admin.send(Server.people.set_role(halina_id, :taster))
+    expect admin.send(Server.people.set_role(halina_id, :taster)) == 1
     expect still_invited(admin) == []
 
-    admin.send(Server.people.set_role(halina_id, :head_cook))
+    _ = admin.send(Server.people.set_role(halina_id, :head_cook))
     for code in [adas_code, barteks_code, celinas_code] {
       expect accept(code) fails e and e.kind is :invalid
     }
@@ -63,9 +65,37 @@ test "an invitation that someone else has sent again outlasts its first sender" 
     (admin, (marek, marek_id)) = (signed_in("admin"), invited("Marek", :cook))
     _ = send_invitation(marek, "Jan")
     (_, code) = send_invitation(admin, "Jan")
-    admin.send(Server.people.set_disabled(marek_id, true))
+    expect admin.send(Server.people.set_disabled(marek_id, true)) == 0
     accept(code)
     expect signed_in("Jan").send(Server.account.me()).role is :taster
+  })
+}
+
+test "the head cook is told how many invitations ended, if any did" with test_tabs {
+  play(() => {
+    (halina, _) = invited("Halina", :head_cook)
+    for (name, role) in [("Ada", Role.cook), ("Bartek", :taster), ("Celina", :head_cook)] {
+      _ = send_invitation(halina, name, role: role)
+    }
+
+    _ = invited("Marek", :cook)
+    office = signed_in("admin").open_tab("/people")
+    office.click("Change marek@example.com")
+    office.click("Disable")
+    expect office.is_visible("Disabled") and not office.screen().contains("ended")
+
+    office.click("Change halina@example.com")
+    office.click("Make cook")
+    wait(1m)
+    expect office.is_visible("2 invitations ended. Send them again if you need to.")
+    expect not office.screen().contains("ada@") and office.screen().contains("bartek@")
+
+    // The count survives a reply that's lost and asked for again.
+    office.click("Change halina@example.com")
+    office.set_network(:lost_reply(1))
+    office.click("Disable")
+    wait(1m)
+    expect office.is_visible("1 invitation ended. Send it again if you need to.")
   })
 }
 

@@ -106,8 +106,8 @@ fn end_invitation(staff: Staff, edit db: State, edit tx: Tx, id: Str) {
   db.invitations.remove(id)
 }
 
-// Ends the invitations that their owners could no longer send.
-fn end_lapsed_invitations(staff: Staff, edit db: State, edit tx: Tx) {
+// Ends the invitations that their owners could no longer send, and returns how many there were.
+fn end_lapsed_invitations(staff: Staff, edit db: State, edit tx: Tx) -> Int {
   claim if succeeds {
     every id: Text {
       if (old db).invitations.row(id) is some(was) and not was.stands(id, (old tx).members) {
@@ -137,9 +137,12 @@ fn end_lapsed_invitations(staff: Staff, edit db: State, edit tx: Tx) {
 
     end_invitation(staff, edit db, edit tx, id)
   }
+
+  lapsed.size
 }
 
-export mutation set_role(staff: Staff, edit db: State, edit tx: Tx, id: Text, role: Role) {
+// This and the next return how many invitations they ended.
+export mutation set_role(staff: Staff, edit db: State, edit tx: Tx, id: Text, role: Role) -> Int {
   claim if succeeds { staff.role >= Role.head_cook.rank }
   claim before members.set_role(_, changed_id, rank, _, _) {
     changed_id == id and rank == role.rank
@@ -157,7 +160,7 @@ export mutation set_disabled(
   edit tx: Tx,
   id: Text,
   is_disabled: Bool,
-) {
+) -> Int {
   if is_disabled {
     members.disable(edit tx, id, members.as_staff(staff), database)
   } else {

@@ -68,7 +68,7 @@ test "a cook can't give a role, or change their equals or the head cook" with sc
 test "a head cook can disable another, even the first, but not themselves" with scenarios {
   play(() => {
     ((ann, ann_id), first) = (invited("ann", :head_cook), signed_in("admin"))
-    ann.send(Server.people.set_disabled(id_of(ann, "admin"), true))
+    _ = ann.send(Server.people.set_disabled(id_of(ann, "admin"), true))
     expect first.send(Server.people.list()) fails e and e.kind is :signed_out
     expect ann.send(Server.people.set_disabled(ann_id, true)) fails e and e.kind is :forbidden
   })
@@ -179,10 +179,10 @@ test "each person is offered just the accounts that they may change" with scenar
 test "someone who is disabled can't sign in until they're enabled" with scenarios {
   play(() => {
     (admin, (_, id)) = (signed_in("admin"), invited("Ola"))
-    admin.send(Server.people.set_disabled(id, true))
+    _ = admin.send(Server.people.set_disabled(id, true))
     expect anonymous().send(Server.account.sign_in(email_of("Ola"), "a-password")) fails e
       and e.kind is :forbidden
-    admin.send(Server.people.set_disabled(id, false))
+    _ = admin.send(Server.people.set_disabled(id, false))
     expect signed_in("Ola").send(Server.account.me()).role is :taster
   })
 }

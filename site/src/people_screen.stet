@@ -71,12 +71,12 @@ view Actions(person: Person, gives_roles: Bool) {
     <menus.Menu class="ghost icon small" aria-label="Change {person.email}">
       view label() { <Icon name={icons.ellipsis}/> }
       for role in offered_roles(gives_roles) if gives_roles and role != person.role key role {
-        <menus.MenuItem on.click={await Server.people.set_role(person.id, role)}>
+        <menus.MenuItem on.click={report_ended(await Server.people.set_role(person.id, role))}>
           "Make {role.label.lower_ascii()}"
         </menus.MenuItem>
       }
       <menus.MenuItem
-        on.click={await Server.people.set_disabled(person.id, not person.is_disabled)}
+        on.click={report_ended(await Server.people.set_disabled(person.id, not person.is_disabled))}
       >
         if person.is_disabled { "Enable" } else { "Disable" }
       </menus.MenuItem>
@@ -87,6 +87,17 @@ view Actions(person: Person, gives_roles: Bool) {
       }
     </menus.Menu>
   </div>
+}
+
+// The notice stays until it's dismissed, since those people have gone from the list.
+fn report_ended(count: Int) {
+  if count == 0 { return }
+  advice = "Send {if count == 1 { "it" } else { "them" }} again if you need to."
+  toasts.show(
+    "{count.with_noun("invitation", "invitations")} ended. {advice}",
+    kind: :warning,
+    duration: 0s,
+  )
 }
 
 fn offered_roles(gives_roles: Bool) -> List<Role> {
