@@ -3,19 +3,31 @@ import test_tabs { css }
 import server/scenarios
 import ./account { signed_in }
 import ./kitchen { set_table }
+import ./old_data { save_old_data }
 import ./recipes
 
-// Starts the server and runs a scene. Put any settings that the server needs here, as in "LIMIT=5".
-pub fn play(scene: fn()) {
-  settings: [Str] = [
+// Put any settings that the server needs here, as in "LIMIT=5".
+fn server_settings() -> List<Text> {
+  [
     "ADMIN_EMAIL=admin@example.com",
     "ADMIN_PASSWORD=a-password",
     "SMTP={scenarios.mail_relay_address("smtp")}",
     "MAIL_FROM=app@example.com",
     "SITE_URL=https://app.example",
   ]
+}
 
-  scenarios.run(main, settings: settings, scene)
+// Starts the server and runs a scene.
+pub fn play(scene: fn()) { scenarios.run(main, settings: server_settings().map(it => it[..]), scene) }
+
+// The same, on the data that src/old_data.tests saves.
+pub fn play_on_old_data(scene: fn()) {
+  scenarios.run(main_on_old_data, settings: server_settings().map(it => it[..]), scene)
+}
+
+fn main_on_old_data() -> u8 {
+  save_old_data() catch e { panic("the old data wasn't saved: {e}") }
+  main()
 }
 
 test "each link in the bar opens its screen, and is marked as current" with scenarios, test_tabs {
