@@ -8,7 +8,7 @@ The cook opens a batch of soup or pickles. Each taster gives it a mark from 1 to
 
     ADMIN_EMAIL=you@example.com ADMIN_PASSWORD=choose-a-password stet run --watch
 
-Open http://127.0.0.1:8081 and sign in with those, as the head cook. Add a recipe, and open a batch. Tasters are invited from People, or join by themselves and wait there to be let in. With no mail settings, their codes and links are printed. The server also starts with no settings at all, but then has no cook to let anyone in.
+Open http://127.0.0.1:8081 and sign in with those, as the head cook. Add a recipe, and open a batch. Invite your tasters from People, since nobody can create their own account. With no mail settings, their links are printed. The server also starts with no settings at all, but then has no cook to invite anyone.
 
 `stet test` runs the tests, which need Node 22.15 or later, and `stet prove` checks the proofs.
 

@@ -3,7 +3,7 @@
 
 // The gaps are for roles that are added later, since a saved rank can't change its meaning.
 pub table Role | rank: Int | label: Str {
-  newcomer     | 0         | "Newcomer"  // Everyone who joins starts here, until a cook lets them in.
+  newcomer     | 0         | "Newcomer"  // They made their own account while anyone could, and wait to be let in.
   taster       | 2         | "Taster"
   cook         | 4         | "Cook"
   head_cook    | 6         | "Head cook"

@@ -4,7 +4,7 @@ import server/request_search
 import server/scenarios { TestClient, anonymous }
 import server/two_worlds
 import ../share/results { card }
-import ./account { joined, signed_in }
+import ./account { signed_in }
 import ./batches { Plan }
 import ./kitchen { add_soup, close_batch, no_plan, open_batch, set_table, taste_batch }
 import ./main { play }
@@ -153,7 +153,8 @@ const not_for_newcomers = """
 // prints a line to add here, and a release waits for that.
 fn set_up_users(name: Str) -> Customer {
   ((taster, _), (cook, _)) = (invited(name), invited("cook-{name}", :cook))
-  (newcomer, signed_out, admin) = (joined("new-{name}"), joined("old-{name}"), signed_in("admin"))
+  ((newcomer, _), (signed_out, _)) = (invited("new-{name}", :newcomer), invited("old-{name}"))
+  admin = signed_in("admin")
   expect signed_out.post("/_calls/sign_out", "").status() == 204
   (leaver, leaver_id) = invited("left-{name}", :cook)
   cook_and_taste(name, cook, taster)

@@ -1,9 +1,7 @@
-// Joining, signing in, and a user's own account.
+// Signing in, and a user's own account.
 import calls { Edit }
 import server/backend { Password, Session, User }
-import ../share/joining { anyone_may_join }
 import ../share/roles { Role }
-import ./account_mail
 import ./state { database, State }
 
 pub type UserName = state.UserName
@@ -22,24 +20,10 @@ export mutation rename(user: User, edit db: State, name: Edit<UserName>) -> User
   new_name
 }
 
-// The page calls this twice: the first call mails a code, and the second brings it. Without that, a
-// stranger could take someone's address, and be let in by a cook who goes by it. The
-// function that's passed last runs in the transaction that adds the user. It can refuse them or
-// save rows.
-export mutation join(
-  edit session: Session,
-  name: UserName,
-  email: Text,
-  password: Password,
-  code: Text?,
-) by anyone {
-  safe to repeat
-
-  if not anyone_may_join { fail calls.forbidden("You need an invitation to join.") }
-  account_mail.check_can_send()
-  backend.sign_up_with_code(edit session, email, password, code, database, (draft, user) => {
-    draft.state.names.insert(user.id, name)
-  })
+// Nobody can create their own account. A page that was loaded while they could still calls this.
+// allow(unread): These are the fields that such a page sends.
+export mutation join(name: UserName, email: Text, password: Password, code: Text?) by anyone {
+  fail calls.forbidden("You need an invitation to join. Ask the cook for one.")
 }
 
 export mutation sign_in(edit session: Session, email: Text, password: Password) by anyone {

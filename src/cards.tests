@@ -2,7 +2,6 @@ import tasks
 import test_tabs { BrowserTab, css }
 import server/scenarios { TestClient, becomes_true, kill, start, wait }
 import ../share/results { card }
-import ./account { joined, signed_in }
 import ./batches
 import ./kitchen { no_plan, open_batch, set_table }
 import ./main { play }
@@ -113,7 +112,7 @@ test "a screen that's out of date can't overwrite or take back a newer card" {
 test "the cook sees whose cards are in, and can't delete a batch that has any" with test_tabs {
   play(() => {
     (cook, ola, id) = set_table()
-    (_, newcomer) = (invited("Jan"), joined("Mal"))
+    (_, newcomer) = (invited("Jan"), invited("Mal", :newcomer).0)
     _ = cook.send(Server.people.set_disabled(invited("Ewa").1, true))
     tab = cook.open_tab("/batches/{id}")
     ola.send(Server.cards.hand_in(id, card(5)))

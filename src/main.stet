@@ -10,6 +10,8 @@ import server/compression
 import server/config
 import server/earlier_pages
 import server/http
+import server/members
+import server/password_reset
 import server/private_rows
 import server/saved_state
 import ./access
@@ -34,6 +36,16 @@ claim never uses access.results except [
   history.of_recipe,
   history.own_cards,
 ]
+
+// An account comes from a cook's invitation or from the server's settings, and in no other way.
+claim never uses password_reset.invite except [people.Invitation.save]
+claim never uses members.add_admin_from_env_with except [people.add_first_admin]
+claim never uses members.add_account except [people.Invitation.save, people.add_first_admin]
+claim never uses members.sign_up
+claim never uses members.sign_up_and_log_in
+claim never uses members.sign_up_with_identity
+claim never uses members.sign_up_as_guest
+claim never uses backend.sign_up_with_code
 
 fn main() {
   system.private_file_modes()  // so that this machine's other users can't read what it saves

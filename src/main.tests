@@ -18,7 +18,9 @@ fn server_settings() -> List<Text> {
 }
 
 // Starts the server and runs a scene.
-pub fn play(scene: fn()) { scenarios.run(main, settings: server_settings().map(it => it[..]), scene) }
+pub fn play(scene: fn()) {
+  scenarios.run(main, settings: server_settings().map(it => it[..]), scene)
+}
 
 // The same, on the data that src/old_data.tests saves.
 pub fn play_on_old_data(scene: fn()) {

@@ -1,7 +1,7 @@
 import tasks
 import test_tabs { css, in_row }
 import server/scenarios { TestClient, anonymous, becomes_true, checkpoint }
-import ./account { email_of, joined, mailed_code, signed_in }
+import ./account { email_of, mailed_code, signed_in }
 import ./main { play }
 import ./people
 import ./reset
@@ -76,7 +76,7 @@ test "a head cook can disable another, even the first, but not themselves" with 
 
 test "a newcomer waits outside until a cook lets them in" with scenarios, test_tabs {
   play(() => {
-    ((cook, _), ola) = (invited("Halina", :cook), joined("Ola"))
+    ((cook, _), (ola, _)) = (invited("Halina", :cook), invited("Ola", :newcomer))
     tab = ola.open_tab("/")
     expect tab.is_visible("You're nearly in")
     expect ola.send(Server.recipes.list()) fails e and e.kind is :forbidden
@@ -109,7 +109,7 @@ test "withdrawing an invitation ends its link, and frees its address" with scena
     expect not office.screen().contains("ola@example.com")
     expect accept(code) fails e and e.kind is :invalid
     expect anonymous().send(Server.account.sign_in("ola@example.com", "a-password")) fails _
-    expect joined("Ola").send(Server.account.me()).role is :newcomer
+    expect invited("Ola").0.send(Server.account.me()).role is :taster
   })
 }
 
@@ -167,7 +167,12 @@ test "a cook can't withdraw or replace the invitation of another cook" with scen
 
 test "each person is offered just the accounts that they may change" with scenarios {
   play(() => {
-    _ = (joined("Mal"), invited("Ola"), invited("Jan", :cook), invited("Ewa", :head_cook))
+    _ = (
+      invited("Mal", :newcomer),
+      invited("Ola"),
+      invited("Jan", :cook),
+      invited("Ewa", :head_cook),
+    )
     (cook, _) = invited("Halina", :cook)
     for (staff, names) in [(cook, "Mal Ola"), (signed_in("admin"), "Ewa Halina Jan Mal Ola")] {
       offered = staff.send(Server.people.list()).filter(it => it.may_change)

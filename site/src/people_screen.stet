@@ -27,7 +27,7 @@ view PeopleScreen() at "/people" in Shell {
   <header>
     <hgroup>
       <h1>"People"</h1>
-      <p>"Invite your tasters, or send them this site's address and let them in when they join."</p>
+      <p>"Invite your tasters, and each gets a link to choose a password."</p>
     </hgroup>
     <button class="primary" on.click={@is_inviting = true}>
       <Icon name={icons.mail}/>"Invite someone"

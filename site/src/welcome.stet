@@ -10,7 +10,7 @@ pub view WaitingRoom() {
   <Doorway>
     <div class="card stack sign-in">
       <h1>"You're nearly in"</h1>
-      <p>"Tell the cook that you've joined. This page will open as soon as they let you in."</p>
+      <p>"Tell the cook that you're waiting. This page will open as soon as they let you in."</p>
       <button on.click={Server.sign_out("/")}>"Sign out"</button>
     </div>
   </Doorway>
