@@ -7,7 +7,7 @@ import ../share/roles { Role }
 import ../share/tasting { Card }
 import ./access
 import ./account
-import ./state { database, SavedCard, State }
+import ./state { database, name_as_read, SavedCard, State }
 
 spec fn may_fill_in(user: User, db: State, batch_id: Str) -> Bool {
   user.role >= Role.taster.rank
@@ -64,7 +64,8 @@ export mutation take_back(user: User, edit db: State, batch_id: Text, seen: Seen
   db.cards.remove((batch_id, taster.id))
 }
 
-pub data Seat { key id: Text, name: Text, has_card: Bool }
+// `email` is none unless it's needed to tell two people on the list apart.
+pub data Seat { key id: Text, name: Text, email: Text?, has_card: Bool }
 
 // Everyone who has handed in a card for this batch, or still could. It says nothing of what's on
 // it.
@@ -77,9 +78,35 @@ pub fn seats(cook: Staff, db: State, batch_id: Str, everyone: [Member]) -> List<
   _ = access.batch(db, access.cook(cook), batch_id)
   candidates = everyone.map(member => {
     has_card = db.cards.has((batch_id, member.id))
-    may_taste = roles.with_rank(member.role) is not :newcomer and not member.disabled
-    (Seat { id: member.id, name: account.name_of(db, member.id), has_card }, may_taste)
+    may_taste =
+      roles.with_rank(member.role) is not :newcomer and not member.disabled and not member.invited
+    name = account.name_of(db, member.id)
+    (Seat { id: member.id, name, email: member.name, has_card }, may_taste)
   })
 
-  candidates.filter(((seat, may_taste)) => seat.has_card or may_taste).map(((seat, _)) => seat)
+  listed =
+    candidates.filter(((seat, may_taste)) => seat.has_card or may_taste).map(((seat, _)) => seat)
+  without_needless_emails(listed)
+}
+
+fn without_needless_emails(listed: [Seat]) -> List<Seat> {
+  claim result.size == listed.size
+  claim every i, seat in listed {
+    alike = listed.count(other => name_as_read(other.name) == name_as_read(seat.name))
+    result[i] == Seat { ..seat, email: if alike > 1 { seat.email } else { none } }
+  }
+
+  var counts = Map<Text, Int>()
+  for at, seat in listed {
+    invariant every name: Text {
+      (counts.get(name) else 0) == listed[..at].count(other => name_as_read(other.name) == name)
+    }
+
+    counts.get_or_insert(name_as_read(seat.name), 0) += 1
+  }
+
+  listed.map(seat => {
+    has_namesake = (counts.get(name_as_read(seat.name)) else 0) > 1
+    Seat { ..seat, email: if has_namesake { seat.email } else { none } }
+  })
 }

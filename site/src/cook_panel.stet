@@ -64,7 +64,12 @@ view Names(title: Str, seats: List<Seat>, ...ul) {
     <div class="names">
       <small class="muted">{title}</small>
       <ul aria-label={title} ...>
-        for seat in seats { <li>{seat.name}</li> }
+        for seat in seats {
+          <li>
+            <bdi>{seat.name}</bdi>
+            if seat.email is some(email) { " " <small>"({email})"</small> }
+          </li>
+        }
       </ul>
     </div>
   }
