@@ -53,6 +53,26 @@ pub spec fn deserves_adjustment(cards: [Card], complaint: Complaint) -> Bool {
     and gap(cards, complaint) > 0
 }
 
+// Enough people made it, but there's nobody to compare them with.
+pub spec fn has_unknown_cost(cards: [Card], complaint: Complaint) -> Bool {
+  complainers(cards, complaint) >= 3 and satisfied(cards, complaint) == 0
+}
+
+// What the lists name if there's no suggestion: of the complaints whose cost is unknown, the one
+// that most people made, and then the earliest on the card.
+pub spec fn is_the_one_to_name(cards: [Card], named: Complaint?) -> Bool {
+  has_suggestion = any complaint: Complaint { deserves_adjustment(cards, complaint) }
+  match named {
+    none => has_suggestion or every complaint: Complaint { not has_unknown_cost(cards, complaint) }
+    some(it) => not has_suggestion and has_unknown_cost(cards, it) and every other: Complaint {
+      (made, others_made) = (complainers(cards, it), complainers(cards, other))
+      not has_unknown_cost(cards, other)
+        or made > others_made
+        or (made == others_made and Int(it) <= Int(other))
+    }
+  }
+}
+
 pub spec fn is_the_drop(cards: [Card], complaint: Complaint, drop: Fraction?) -> Bool {
   can_compare = complainers(cards, complaint) > 0 and satisfied(cards, complaint) > 0
   match drop {

@@ -64,6 +64,27 @@ pub fn Results.finding(self, complaint: Complaint) -> Finding {
   @findings[Int(complaint)]
 }
 
+// If there's no suggestion, this is the complaint that the lists name in its place.
+pub fn Results.cost_unknown(self) -> Complaint? {
+  if not @suggestions.is_empty() { return none }
+  unmeasured = @findings.filter(finding => finding.verdict is :nobody_satisfied)
+  unmeasured.max_by(finding => (finding.complainers.count(), -Int(finding.complaint)))?.complaint
+}
+
+pub proof fn names_the_right_complaint(cards: [Card], found: Results) {
+  require Results.of(cards) returns _ and identical(found, Results.of(cards))
+  claim brief.is_the_one_to_name(cards, found.cost_unknown())
+
+  prove every finding in found.findings {
+    finding.complainers.count() == brief.complainers(cards, finding.complaint)
+      and (finding.verdict is :nobody_satisfied) == brief.has_unknown_cost(cards, finding.complaint)
+  }
+
+  prove every complaint: Complaint {
+    any finding in found.findings { finding.complaint == complaint }
+  }
+}
+
 // A full tie stays in the order that it came in.
 fn ranked(take findings: List<Finding>) -> List<Finding> {
   proved require are_in_card_order(findings)

@@ -55,6 +55,19 @@ test "a tie goes to the complaint that more people made, and then to the order o
     == [:too_little_salt, :too_much_sourness, :too_much_salt, :too_little_sourness]
 }
 
+test "of the complaints whose cost is unknown, the commonest is named, and then the earliest" {
+  expect Results.of([]).cost_unknown() is none
+  expect Results.of(too_sour([1, 1, 1])).cost_unknown() == :too_much_sourness
+  expect Results.of(too_sour([5, 5, 5]) + content([5])).cost_unknown() is none
+
+  // Nobody found the salt just right, but neither side has three.
+  bland = card(4, salt: :too_little)
+  expect Results.of([bland, bland] + too_salty([4, 4])).cost_unknown() is none
+  expect Results.of([bland, bland, bland] + too_salty([4, 4, 4])).cost_unknown() == :too_little_salt
+  expect Results.of([bland, bland, bland] + too_salty([4, 4, 4, 4])).cost_unknown()
+    == :too_much_salt
+}
+
 // This works in floating point, straight from the brief's words.
 fn plain_cost(cards: [Card], complaint: Complaint) -> F64? {
   var low = 0.0, complainers = 0.0, high = 0.0, satisfied = 0.0

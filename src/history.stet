@@ -6,7 +6,12 @@ import ./access { ShownBatch, ShownRecipe, Viewer }
 import ./state { State }
 
 // A batch with the gist of its results, which are none while it's open.
-pub data Outcome { batch: ShownBatch, average: Fraction?, try_first: Complaint? }
+pub data Outcome {
+  batch: ShownBatch,
+  average: Fraction?,
+  try_first: Complaint?,
+  cost_unknown: Complaint?,
+}
 
 fn outcome(db: State, viewer: Viewer, batch: ShownBatch) -> Outcome {
   results = access.results(db, viewer, batch.id)
@@ -14,6 +19,7 @@ fn outcome(db: State, viewer: Viewer, batch: ShownBatch) -> Outcome {
     batch,
     average: results?.everyone.average(),
     try_first: results?.suggestions.first()?.complaint,
+    cost_unknown: results?.cost_unknown(),
   }
 }
 

@@ -1,11 +1,11 @@
 import test_tabs { BrowserTab, css }
 import server/scenarios { TestClient, wait }
 import ../share/results { card }
-import ../share/tasting { Card }
+import ../share/tasting { Answer, Card }
 import ./account { signed_in }
 import ./batches { Plan }
 import ./cards
-import ./kitchen { add_soup, open_batch, sour_soup_cards, taste_batch, tasters }
+import ./kitchen { add_soup, close_batch, open_batch, sour_soup_cards, taste_batch, tasters }
 import ./main { play }
 import ./recipes
 
@@ -73,6 +73,77 @@ test "the first screen has the latest results, newest first" {
     expect tab.texts(css("section .score b")) == ["7.00", "7.75", "6.00"]
     expect tab.texts(css("section .badge"))
       == ["Make it thicker", "Nothing to suggest", "Make it less sour"]
+  })
+}
+
+// Returns what's said of a recipe's only batch on the first screen, in the list of recipes, in its
+// table of batches and in its "After batch 1" box.
+fn said_in_lists(client: TestClient, recipe_id: Str, selector: Str = "") -> List<Text> {
+  places = [
+    ("/", "section .badge"),
+    ("/recipes", ".tile .badge"),
+    ("/recipes/{recipe_id}", "tbody .badge"),
+    ("/recipes/{recipe_id}", ".next-step h2"),
+  ]
+  places.flat_map(((address, target)) => client.open_tab(address).texts(css("{target}{selector}")))
+}
+
+test "a batch that everyone found too sour says so in the lists, once it's closed" {
+  play(() => {
+    (cook, panel) = (signed_in("admin"), tasters(6))
+    soup = add_soup(cook)
+    id = open_batch(cook, soup)
+    for i, mark in [2, 3, 2, 3, 2, 3] {
+      panel[i].send(Server.cards.hand_in(id, card(mark, sourness: :too_much)))
+    }
+
+    expect said_in_lists(cook, soup) == ["Still being tasted"]
+    close_batch(cook, id)
+    for person in [cook, panel[0]] {
+      expect said_in_lists(person, soup) == List.filled(4, "Too sour: cost unknown")
+    }
+
+    expect said_in_lists(cook, soup, selector: ".suggested") == []
+    expect said_in_lists(cook, soup, selector: ".costly") == []
+    tab = cook.open_tab("/batches/{id}")
+    expect tab.is_visible("No adjustment to suggest")
+    expect tab.screen().contains("6 tasters said “too sour” and nobody said “just right”")
+  })
+}
+
+test "the lists name the commonest complaint whose cost is unknown, in the dish's words" {
+  play(() => {
+    (cook, panel) = (signed_in("admin"), tasters(6))
+    pickles = cook.send(Server.recipes.add("Dill pickles", :pickles))
+    (texture, expected) = each(
+      (Answer.just_right, "Not salty enough: cost unknown"),
+      (Answer.too_little, "Too soft: cost unknown"),
+    )
+    split = List.filled(3, card(4, salt: :too_much, texture: texture))
+      + List.filled(3, card(4, salt: :too_little, texture: texture))
+    _ = taste_batch(cook, pickles, panel, split)
+    expect said_in_lists(cook, pickles) == List.filled(4, Text(expected))
+  })
+}
+
+test "a suggestion goes ahead of a complaint whose cost is unknown" {
+  play(() => {
+    (cook, panel) = (signed_in("admin"), tasters(5))
+    soup = add_soup(cook)
+    all_sour = List.filled(3, card(2, salt: :too_much, sourness: :too_much))
+      + List.filled(2, card(5, sourness: :too_much))
+    _ = taste_batch(cook, soup, panel, all_sour)
+    expect said_in_lists(cook, soup) == List.filled(4, "Use less salt")
+  })
+}
+
+test "a complaint that only two made isn't named in the lists" {
+  play(() => {
+    (cook, panel) = (signed_in("admin"), tasters(2))
+    soup = add_soup(cook)
+    _ = taste_batch(cook, soup, panel, List.filled(2, card(2, sourness: :too_much)))
+    expect said_in_lists(cook, soup)
+      == List<Text>.filled(3, "Nothing to suggest") + ["No adjustment to suggest"]
   })
 }
 

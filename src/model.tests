@@ -3,7 +3,7 @@
 import calls { Edit, Seen }
 import server/scenarios { TestClient, kill, start, wait }
 import ../share/results { card, Results }
-import ../share/tasting { Card, Mark }
+import ../share/tasting { Card, Complaint, Mark }
 import ./access
 import ./account { signed_in }
 import ./batches { Plan }
@@ -23,6 +23,7 @@ type Action =
   | change_plan(BatchAt, Plan)
   | hand_in(BatchAt, Person, Card)
   | everyone_tastes(BatchAt, Mark)
+  | everyone_agrees(BatchAt, Card)
   | revise(BatchAt, Person, Card)
   | take_back(BatchAt, Person)
   | close(BatchAt)
@@ -53,7 +54,7 @@ test "the server agrees with plain lists" (actions: Actions) with scenarios {
   run_on_both(actions)
 }
 
-// A quick run of the test above has few inputs, so this one takes every kind of action.
+// A quick run of the test above has few inputs, so these two take every kind of action.
 test "the server agrees with plain lists over a busy day" with scenarios {
   run_on_both([
     :delete(3),
@@ -75,6 +76,15 @@ test "the server agrees with plain lists over a busy day" with scenarios {
     :revise(1, 2, card(1)),
     :close(3),
     :hand_in(3, 2, card(8)),
+  ])
+}
+
+test "the server agrees with plain lists when nobody is satisfied" with scenarios {
+  run_on_both([
+    :hand_in(0, 1, card(6, salt: :too_little, dill: :too_much)),
+    :everyone_agrees(0, card(2, salt: :too_much, dill: :too_much)),
+    :everyone_agrees(2, card(2, sourness: :too_much)),
+    :close(0),
   ])
 }
 
@@ -119,6 +129,7 @@ fn Kitchen.act(edit self, action: Action) {
       filled_in = if person < 3 { card(mark, salt: :too_much, dill: :too_much) } else { card(7) }
       @act(:hand_in(at, person, filled_in))
     }
+    :everyone_agrees(at, filled_in) => for person in 0..5 { @act(:hand_in(at, person, filled_in)) }
     :revise(at, person, filled_in) => {
       batch = copy (@batches.get(at) else return)
       change = Edit.of(batch.cards[person] else card(5), filled_in)
@@ -164,6 +175,18 @@ fn ModelBatch.handed_in(self) -> List<Card> { @cards.filter_map(it => it) }
 
 fn ModelBatch.results(self) -> Results? {
   if @is_closed { Results.of(@handed_in()) } else { none }
+}
+
+fn ModelBatch.cost_unknown(self) -> Complaint? {
+  if not (try @results()).suggestions.is_empty() { return none }
+  var named: Complaint? = none, most = 2
+  for complaint in Complaint.all {
+    answers = @handed_in().map(it => it.answer(complaint.aspect))
+    count = answers.count(answer => answer == complaint.answer)
+    if count > most and not answers.has(:just_right) { (named, most) = (complaint, count) }
+  }
+
+  named
 }
 
 fn Kitchen.tasted_batches(self, recipe: RecipeAt) -> List<ModelBatch> {
@@ -223,5 +246,6 @@ fn Kitchen.compare_outcome(self, person: Person, outcome: Outcome) -> Text {
   expected = @batch(outcome.batch.id).results()
   expect outcome.average == expected?.everyone.average()
   expect outcome.try_first == expected?.suggestions.first()?.complaint
+  expect outcome.cost_unknown == @batch(outcome.batch.id).cost_unknown()
   @compare_batch(person, outcome.batch)
 }

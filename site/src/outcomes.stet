@@ -36,6 +36,8 @@ pub view Gist(outcome: Outcome) {
 view NextStep(outcome: Outcome) {
   if outcome.try_first is some(complaint) {
     <span class="badge suggested">{wording.adjustment(complaint, outcome.batch.recipe.dish)}</span>
+  } else if outcome.cost_unknown is some(complaint) {
+    <span class="badge warning">{wording.cost_unknown(complaint, outcome.batch.recipe.dish)}</span>
   } else if outcome.batch.closed_at is none {
     <span class="badge warning">"Still being tasted"</span>
   } else {

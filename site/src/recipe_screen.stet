@@ -61,6 +61,8 @@ view Standing(latest: Outcome, points: List<Point>) {
       <p class="eyebrow">"After batch {latest.batch.number}"</p>
       if latest.try_first is some(complaint) {
         <h2 class="costly">{wording.adjustment(complaint, latest.batch.recipe.dish)}</h2>
+      } else if latest.cost_unknown is some(complaint) {
+        <h2 class="warning">{wording.cost_unknown(complaint, latest.batch.recipe.dish)}</h2>
       } else {
         <h2>"No adjustment to suggest"</h2>
       }

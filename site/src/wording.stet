@@ -42,6 +42,8 @@ pub table complaint(made: Complaint, dish: Dish) -> Str {
   :too_much_texture    | :pickles => "Too hard"
 }
 
+pub fn cost_unknown(made: Complaint, dish: Dish) -> Text { "{complaint(made, dish)}: cost unknown" }
+
 pub table adjustment(answered: Complaint, dish: Dish) -> Str {
   :too_little_salt     | _        => "Use more salt"
   :too_much_salt       | _        => "Use less salt"
