@@ -10,6 +10,8 @@ The cook opens a batch of soup or pickles. Each taster gives it a mark from 1 to
 
 Open http://127.0.0.1:8081 and sign in with those, as the head cook. Add a recipe, and open a batch. Invite your tasters from People, since nobody can create their own account. With no mail settings, their links are printed. The server also starts with no settings at all, but then has no cook to invite anyone.
 
+An invitation ends if whoever last sent it or chose its role is disabled, or is given a role that couldn't send it. **Invitations from before senders were recorded stay as they are,** whatever happens to whoever sent them. So after upgrading, look through People for anyone who is still invited, and withdraw each invitation or send it again.
+
 `stet test` runs the tests, which need Node 22.15 or later, and `stet prove` checks the proofs.
 
 ## What's proved
@@ -18,6 +20,7 @@ For any cards at all (share/results.stet and share/brief.stet):
 - Each complaint's cost is that difference times their share of the cards. The suggestions are in order of cost, and ties are broken as NOTES.md says.
 - Each complaint has the right two groups of marks, averages, drop and verdict, and is where the page looks for it. The batch's own average is of every card's mark.
 - The marks are listed from the lowest, and the comments by their text alone, so neither order says whose card it was, or which mark a comment came with.
+- The complaint that the lists call "cost unknown" is picked as NOTES.md says, and there's none if the batch has a suggestion.
 - Nothing is suggested on three cards or fewer, or when everyone gave the same mark.
 
 For every change that the server can make (src/state.stet):
@@ -31,6 +34,10 @@ For particular calls (src/cards.stet, src/batches.stet and src/people.stet):
 - A taster's first card for an open batch is accepted and saved as it was sent, and nothing else changes. A changed card is saved as it was sent too, and changing one or taking it back touches only that card.
 - Closing an open batch works exactly when it has as many cards as the cook was told. Editing what's different about it changes nothing else in any batch.
 - Choosing someone's role, or inviting anyone but a taster, is refused to all but a head cook. Those calls set no role but the one that was asked for, and letting someone in sets none but a taster's. That it leaves anyone but a newcomer alone is just tested.
+- The step that ends lapsed invitations removes the record of each one that its owner couldn't now send, and withdraws no other. The test of who could send what is shared with the code, so that's only tested, and so is the count that the head cook is told.
+- On the cook's list of who has tasted, a person keeps their address exactly when another name on it reads like theirs. Who is on the list is only tested.
+
+The compiler checks that the server never calls Stet's sign-up, and only adds an account as it sends an invitation or adds the head cook from its settings (src/main.stet).
 
 About who sees what (src/access.stet and src/privacy.stet):
 - Only two functions can look inside a saved card. One gives a card to nobody but its own taster. The other gives results only for a closed batch, and from all of that batch's cards and no others.
@@ -44,12 +51,13 @@ About who sees what (src/access.stet and src/privacy.stet):
 - src/privacy.stet names each call that it covers. A new one that asks for results won't compile until it's listed in src/main.stet, but nothing makes its author add the proof, and any code can call an export that's listed. The proof compares a write's reply, and not what that write saves. For the cook's list of who has handed in a card, it starts from the list of accounts, and leaves out the line that fetches those.
 - Rows that another release saved are checked at the start, for their numbers and for having a batch and a recipe.
 
-Three rules are checked on every call: a mark is from 1 to 9, a text is within its limit, and only a head cook gives any role but a taster's.
+These rules are checked on every call: a mark is from 1 to 9, a text is within its limit, only a head cook gives any role but a taster's, and an invitation belongs to whoever last sent it or chose its role. Every change by a cook is also checked to leave no invitation that its owner couldn't send.
 
 ## What's only tested
 - That each query sends the right batches in the right order, each with its own results, and picks the right earlier batch to compare with. src/model.tests compares those with plain lists, over generated actions.
 - That no reply gives away the cook's note, or says whose card was whose or which mark a comment came with. Each is tested by playing a scene twice with a different secret, and comparing every reply. An open batch's cards are tested that way too, which takes in calls that the proof doesn't name.
 - That newcomers, visitors and people who have been disabled are refused, whose account a cook may change, and that withdrawing an invitation ends its link.
+- That disabling or demoting someone ends just the right links, and that joining is refused. src/invitation_model.tests compares accounts and links with a plain list, over generated actions, and src/old_data.tests starts on an earlier release's newcomers and invitations.
 - That fair changes are accepted, other than a first card and a close.
 - Everything on the page: its figures, rounding, wording and drawings, which are compared with sums done by hand.
 - The limit on an account's changes in a day.
@@ -69,4 +77,6 @@ For a hosting service, run `stet release --verify --target x86_64-linux-gnu` and
 - STET_BEHIND_PROXY=https says that a proxy in front of it handles TLS. With no proxy, as on a local network, set it to `none`. Passwords and cookies then travel unencrypted.
 - DATA is the folder that it saves in, which has to be on a disk that lasts. After the first start, set DATA_THERE=1, so that it won't start empty if that disk is missing. Back it up with `out/backup --from FOLDER --to NEW_FOLDER`, and never with cp.
 - ADMIN_EMAIL and ADMIN_PASSWORD add the head cook. Use an address that's yours, since its mail can reset the password. If no head cook can sign in, a new address adds another.
-- SMTP is the mail relay's HOST:PORT, and SMTP_LOGIN is user:password@HOST if it needs a login. MAIL_FROM is the sender's address, and SITE_URL is where a mail's links lead.
+- SMTP is the mail relay's HOST:PORT, and SMTP_LOGIN is user:password@HOST if it needs a login. MAIL_FROM is the sender's address, and SITE_URL is where a mail's links lead. Without these, nobody can be invited.
+
+A release from before senders were recorded won't start on data that has such a record, unless you let it drop them (`stet doc STORE-MIGRATIONS.back`).
