@@ -27,7 +27,7 @@ Cards:
 - Nobody can write, change or take back someone else's card.
 - Nobody sees a batch's results, or anything that's on someone else's card, until a cook closes it. That goes for cooks too.
 - Once a batch is closed it stays closed, and neither it nor its cards ever change.
-- Tasters can't see what the cook changed in a batch until it's closed.
+- Tasters can't see what the cook changed in a batch, or tell that it's a repeat, until it's closed.
 - Results have no names, and a comment isn't set beside its mark. With very few cards both can be worked out.
 
 Suggestions:
@@ -35,10 +35,30 @@ Suggestions:
 - An adjustment is suggested exactly when at least three people made the complaint, and their average mark is below that of the people who said "just right". So if nobody said "just right", it isn't suggested.
 - The adjustment to try first is the suggested one that costs the most.
 
+Luck:
+- Take the cards that made a suggested complaint, and those that said "just right" about the same thing. Of all the ways to pick as many of them as complained, the suggestion's **luck** is the share whose marks total no more than the complainers' did.
+- At most 1% is "Strong evidence", else at most 5% is "Some evidence", and more is "Could be chance". With over 120 cards in the two groups, it's "Not checked". A suggestion has that label wherever it's shown.
+- Luck never changes what's suggested, or the order.
+
+Repeats:
+- A **repeat** names one lower-numbered, closed batch of its recipe that has cards. It may have a kitchen note, but no adjustment. A cook can set, change or clear that while it's open.
+- A batch, its repeats and their repeats form a **series**.
+- A closed repeat with cards has a **Together**, which counts it and each batch of its series that has cards and was already closed when it closed. That goes by the order of closing, whatever the clock said.
+- Together counts every card of the batches that it names exactly once, and no other, and never changes.
+- It has the results that one batch with all those cards would have, but no comments, and "at least three people" means three different people, also for "cost unknown". Beyond that, nothing shows which cards came from the same person.
+- Being in a series never changes a batch's own costs or suggestions.
+
 ## Other rules that a user would notice
 - Of two complaints that cost the same, the one that more people made comes first, and then the one that's earlier on the card.
 - Opposite complaints can both be suggested, with a warning that the tasters are split.
 - If a closed batch has no suggestion, but three or more made a complaint about something that nobody found just right, the first screen, the list of recipes and the recipe's page name it, as in "Too sour: cost unknown". Of several, it's the one that most people made, and then the earliest on the card. It doesn't look like a suggestion.
+- A batch's page gives each suggestion's luck in a sentence, to one decimal place with a half rounded up, or as "under 0.1%" if it's any less than that. "Worth fixing", in the cost table and beside an earlier batch, counts as showing a suggestion, and has the label.
+- If the first suggestion on a batch's page could be chance, the page advises tasting it again before changing the recipe.
+- "Make it again unchanged" leads to the form for a new batch, with the repeat filled in. Wherever an adjustment tried would show, a repeat says "Repeat of batch 1".
+- Together leads its repeat's page, and only it says "Try this first" or offers "Try it in a new batch". Its figures count cards, and so do its tie-breaks and its warning that few said "just right".
+- A list gives a repeat's advice from its Together, and says how many batches that counts. Averages, card counts, the chart and "Beside batch N" are each batch's own.
+- The "After batch N" box and the list of recipes take the highest-numbered closed batch that has cards, and advise from all the closed batches of its series that have cards. "See why" leads to the one that closed last, whose Together counts them all.
+- A recipe with 400 batches of 20 cards, in series of three, opens within a second.
 - A closed batch shows its results however few cards it has, and the card warns of that.
 - A cook's own card counts.
 - Figures are compared exactly, and only rounded to be shown.
