@@ -64,6 +64,7 @@ header > .titled { flex: 1 1 20rem }
 
 .eyebrow { color: var(--muted-foreground); font-size: 0.78rem; font-weight: 600; letter-spacing: 0.08em; text-transform: uppercase }
 .badge.suggested { background: var(--beetroot-soft); color: var(--beetroot) }
+.labeled { display: inline-flex; flex-wrap: wrap; align-items: center; gap: 0.25rem 0.6rem }
 .score { color: var(--muted-foreground); font-size: 0.85rem }
 .score b { color: var(--foreground); font-family: var(--font-heading); font-size: 1.5rem }
 

@@ -190,8 +190,13 @@ test "the comparison skips batches that are open, empty or of another recipe" {
 
     tab = cook.open_tab("/batches/{id}")
     expect tab.is_visible("Beside batch 1")
-    expect tab.texts(css(".comparison dd"))
-      == ["6.00 → 6.00", "No change", "4 of 10 → 4 of 10", "It's still worth fixing"]
+    expect tab.texts(css(".comparison dd")) == [
+      "6.00 → 6.00",
+      "No change",
+      "4 of 10 → 4 of 10",
+      "It's still worth fixing",
+      "Strong evidence",
+    ]
   })
 }
 
@@ -237,7 +242,8 @@ fn salty(count: Int, mark: Int) -> List<Card> {
 
 test "a complaint that's new isn't said to be still worth fixing" {
   play(() => {
-    expect salt_compared(salty(0, 2), salty(3, 2)) == ["0 of 4 → 3 of 4", "It's worth fixing"]
+    expect salt_compared(salty(0, 2), salty(3, 2))
+      == ["0 of 4 → 3 of 4", "It's worth fixing", "Could be chance"]
   })
 }
 
@@ -248,9 +254,9 @@ test "what's said of the complaint that was tried follows its verdict in both ba
     (first, second) = (panels[each(0..5)], panels[each(0..5)])
     said = salt_compared(salty(first.0, first.1), salty(second.0, second.1))
     expect said[0] == "{first.0} of 4 → {second.0} of 4"
-    expect said[1..].join("") == match (first == (3, 2), second == (3, 2)) {
-      (true, true) => "It's still worth fixing"
-      (false, true) => "It's worth fixing"
+    expect said[1..].join(". ") == match (first == (3, 2), second == (3, 2)) {
+      (true, true) => "It's still worth fixing. Could be chance"
+      (false, true) => "It's worth fixing. Could be chance"
       (_, false) => ""
     }
   })

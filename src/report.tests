@@ -25,13 +25,13 @@ test "the cook is told what to try first, and can check every figure" {
     expect tab.texts(css(".reason")) == [
       "4 of 10 tasters said “too sour”. They marked it 4.00 on average, against 7.60 from the 5 who said “just right”. That cost the batch 1.44 points.",
     ]
-    expect tab.texts(css(".runners-up li")) == ["Use more salt, worth 0.33 points"]
+    expect tab.texts(css(".runner-up")) == ["Use more salt, worth 0.33 points"]
     expect tab.count(css(".advice .alert")) == 0
     expect tab.is_visible("6.00 out of 9") and tab.is_visible("From 10 cards")
 
     expect tab.texts(css("tbody td")).chunks(7).map(cells => cells.join(" | ")) == [
-      "Too sour | 4 of 10 | 4.00 | 7.60 | 3.60 | 1.44 | Worth fixing",
-      "Not salty enough | 4 of 10 | 5.50 | 6.33 | 0.83 | 0.33 | Worth fixing",
+      "Too sour | 4 of 10 | 4.00 | 7.60 | 3.60 | 1.44 | Worth fixing Strong evidence",
+      "Not salty enough | 4 of 10 | 5.50 | 6.33 | 0.83 | 0.33 | Worth fixing Could be chance",
       "Not enough dill | 5 of 10 | 6.20 | 5.80 | −0.40 | −0.20 | Cost no liking",
       "Too thick | 2 of 10 | 6.00 | 6.00 | 0.00 | 0.00 | Fewer than 3 said so",
       "Not sour enough | 1 of 10 | 6.00 | 7.60 | 1.60 | 0.16 | Fewer than 3 said so",
@@ -148,8 +148,8 @@ test "a visitor can read the worked example, whose figures bear out its words" {
     tab.click("See how it works")
     expect tab.texts(css(".advice h2")) == ["Make it less sour"]
     expect tab.texts(css("tbody td")).chunks(7).map(cells => cells.join(" | "))[..3] == [
-      "Too sour | 4 of 12 | 4.00 | 7.43 | 3.43 | 1.14 | Worth fixing",
-      "Too soft | 3 of 12 | 4.67 | 6.78 | 2.11 | 0.53 | Worth fixing",
+      "Too sour | 4 of 12 | 4.00 | 7.43 | 3.43 | 1.14 | Worth fixing Strong evidence",
+      "Too soft | 3 of 12 | 4.67 | 6.78 | 2.11 | 0.53 | Worth fixing Could be chance",
       "Not enough dill | 6 of 12 | 6.50 | 6.00 | −0.50 | −0.25 | Cost no liking",
     ]
   })
@@ -171,5 +171,34 @@ test "complaints that fall short of the rule aren't reported as no complaints" {
     expect tab.texts(css(".reason")) == [
       "A suggestion takes 3 or more tasters with the same complaint, whose average mark is below that of the people who said “just right”. No complaint here had both.",
     ]
+  })
+}
+
+// What the page says of a suggestion's luck.
+pub fn luck_said(label: Str, share: Str) -> Text {
+  "{label} If this complaint had nothing to do with the marks, luck alone would give at least this drop {share} of the time."
+}
+
+pub const taste_again = "Taste it again before you change the recipe."
+
+test "each suggestion says how sure it is, and a doubtful runner-up calls for no second tasting" {
+  play(() => {
+    tab = report_on(sour_soup_cards())
+    expect tab.texts(css(".luck"))
+      == [luck_said("Strong evidence", "0.8%"), luck_said("Could be chance", "32.4%")]
+    expect not tab.is_visible(taste_again)
+  })
+}
+
+test "the page advises tasting again only if the first suggestion could be chance" {
+  play(() => {
+    (third, is_doubtful, said) = each(
+      (4, false, luck_said("Some evidence", "5.0%")),
+      (6, true, luck_said("Could be chance", "10.0%")),
+    )
+    too_sour = [2, 3, third].map(mark => card(mark, sourness: :too_much))
+    tab = report_on(too_sour + [card(6), card(7), card(8)])
+    expect tab.texts(css(".advice hgroup > *")) == ["Try this first", "Make it less sour"]
+    expect tab.texts(css(".luck")) == [said] and tab.is_visible(taste_again) == is_doubtful
   })
 }

@@ -1,10 +1,12 @@
 // The top of a batch's results, which says what to try first and why.
 import icons { Icon }
 import ../../share/dishes { Dish }
+import ../../share/luck { Luck, most_cards_checked, Sureness }
 import ../../share/penalty { fewest_complainers, Finding }
 import ../../share/results { is_tie, Results }
 import ../../share/tasting { Aspect, Complaint }
 import ./figures { figure }
+import ./sureness { SurenessLabel }
 import ./wording
 
 // `children` goes under the first suggestion, for a button that acts on it.
@@ -15,6 +17,11 @@ pub view Advice(results: Results, dish: Dish, children: view()) {
         <p class="eyebrow">"Try this first"</p><h2>{wording.adjustment(first.complaint, dish)}</h2>
       </hgroup>
       <Reason finding={first} card_count={results.everyone.count()} dish={dish}/>
+      luck = Luck.of(first)
+      <HowSure luck={luck}/>
+      if Sureness.of(luck) is :could_be_chance {
+        <p class="taste-again"><b>"Taste it again before you change the recipe."</b></p>
+      }
       <p class="tip">
         <Icon name={icons.lightbulb}/><span>{wording.tip(first.complaint, dish)}</span>
       </p>
@@ -43,15 +50,30 @@ view Reason(finding: Finding, card_count: Int, dish: Dish) {
   </p>
 }
 
+view HowSure(luck: Luck?) {
+  <p class="luck">
+    <SurenessLabel sureness={Sureness.of(luck)}/>
+    " "
+    <span>
+      match luck {
+        some(it) => "If this complaint had nothing to do with the marks, luck alone would give at least this drop {it.text()} of the time."
+        none => "Luck isn't worked out when over {most_cards_checked} cards are compared."
+      }
+    </span>
+  </p>
+}
+
 view RunnersUp(findings: [Finding], dish: Dish) {
   <div class="runners-up">
     <p class="eyebrow">"After that"</p>
     <ol start="2">
       for finding in findings {
         <li>
-          {wording.adjustment(finding.complaint, dish)} <span class="muted">
-            ", worth {figure(finding.cost)} points"
-          </span>
+          <p class="runner-up">
+            {wording.adjustment(finding.complaint, dish)}
+            <span class="muted">", worth {figure(finding.cost)} points"</span>
+          </p>
+          <HowSure luck={Luck.of(finding)}/>
         </li>
       }
     </ol>

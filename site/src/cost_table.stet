@@ -2,9 +2,11 @@
 import fields
 import extra/data_table
 import ../../share/dishes { Dish }
+import ../../share/luck { Luck, Sureness }
 import ../../share/penalty { fewest_complainers, Finding, Verdict }
 import ../../share/results { Results }
 import ./figures { figure }
+import ./sureness { SurenessLabel }
 import ./wording
 
 data CostRow {
@@ -16,6 +18,7 @@ data CostRow {
   cost: Text,
   cost_in_points: F64,
   verdict: Verdict,
+  sureness: Sureness?,
 }
 
 CostRow is fields.Fields
@@ -41,8 +44,11 @@ pub view CostTable(results: Results, dish: Dish) {
       match field {
         "complaint" => <strong>{row.complaint}</strong>
         "cost" => <CostBar row={row} full={@full_bar}/>
-        "verdict" => <span class="badge" class.suggested={row.verdict is :suggested}>
-          {verdict_label(row.verdict)}
+        "verdict" => <span class="labeled">
+          <span class="badge" class.suggested={row.verdict is :suggested}>
+            {verdict_label(row.verdict)}
+          </span>
+          if row.sureness is some(sureness) { " " <SurenessLabel sureness={sureness}/> }
         </span>
         else => "{@table.cell_text(row, field)}"
       }
@@ -80,6 +86,7 @@ fn row_for(finding: Finding, card_count: Int, dish: Dish) -> CostRow {
     cost: figure(finding.cost),
     cost_in_points: finding.cost?.to_float() else 0.0,
     verdict: finding.verdict,
+    sureness: if finding.verdict is :suggested { Sureness.of(Luck.of(finding)) } else { none },
   }
 }
 

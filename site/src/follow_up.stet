@@ -1,10 +1,12 @@
 // What was different about a closed batch, and how it did beside the one before.
 import ../../share/dishes { Dish }
+import ../../share/luck { Luck, Sureness }
 import ../../share/results { Results }
 import ../../share/tasting { Complaint }
 import ../../src/access { ShownBatch }
 import ../../src/batches { EarlierBatch }
 import ./cook_panel { PlanText }
+import ./sureness { SurenessLabel }
 import ./wording
 
 pub view FollowUp(batch: ShownBatch, results: Results, earlier: EarlierBatch?) {
@@ -58,6 +60,7 @@ view ComplaintChange(complaint: Complaint, before: Results, after: Results, dish
       <dd class="danger">
         if was_suggested { "It's still worth fixing" } else { "It's worth fixing" }
       </dd>
+      <dd><SurenessLabel sureness={Sureness.of(Luck.of(after.finding(complaint)))}/></dd>
     }
   </div>
 }
