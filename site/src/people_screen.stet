@@ -52,9 +52,11 @@ view PeopleScreen() at "/people" in Shell {
 }
 
 view Standing(person: Person) {
-  {person.role.label}
-  if person.is_disabled { " " <span class="badge danger">"Disabled"</span> }
-  if person.is_invited { " " <span class="badge">"Invited"</span> }
+  <span class="labeled">
+    <span>{person.role.label}</span>
+    if person.is_disabled { " " <span class="badge danger">"Disabled"</span> }
+    if person.is_invited { " " <span class="badge">"Invited"</span> }
+  </span>
 }
 
 view Actions(person: Person, gives_roles: Bool) {
