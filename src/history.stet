@@ -1,25 +1,36 @@
 // How the batches have turned out, for the lists that look back over them.
 import server/backend { User }
 import ../share/fraction { Fraction }
+import ../share/luck { Luck, Sureness }
+import ../share/results { Results }
 import ../share/tasting { Card, Complaint }
 import ./access { ShownBatch, ShownRecipe, Viewer }
 import ./state { State }
 
-// A batch with the gist of its results, which are none while it's open.
-pub data Outcome {
-  batch: ShownBatch,
-  average: Fraction?,
-  try_first: Complaint?,
-  cost_unknown: Complaint?,
+pub data Suggestion { complaint: Complaint, sureness: Sureness }
+
+// What a list says to do next.
+pub data Advice { try_first: Suggestion?, cost_unknown: Complaint? }
+
+fn Advice.of(results: Results) -> Advice {
+  Advice {
+    try_first: results.suggestions.first().map(first => Suggestion {
+      complaint: first.complaint,
+      sureness: Sureness.of(Luck.of(first)),
+    }),
+    cost_unknown: results.cost_unknown(),
+  }
 }
+
+// A batch with the gist of its results, which are none while it's open.
+pub data Outcome { batch: ShownBatch, average: Fraction?, advice: Advice? }
 
 fn outcome(db: State, viewer: Viewer, batch: ShownBatch) -> Outcome {
   results = access.results(db, viewer, batch.id)
   Outcome {
     batch,
     average: results?.everyone.average(),
-    try_first: results?.suggestions.first()?.complaint,
-    cost_unknown: results?.cost_unknown(),
+    advice: results.map(found => Advice.of(found)),
   }
 }
 
@@ -55,12 +66,13 @@ export query of_recipe(user: User, db: State, id: Text) -> RecipeHistory {
   }
 }
 
-pub data OwnCard { card: Card, outcome: Outcome }
+pub data OwnCard { card: Card, batch: ShownBatch, average: Fraction? }
 
 export query own_cards(user: User, db: State) -> List<OwnCard> {
   viewer = access.viewer(user)
   access.batches_tasted(db, viewer).map(batch => OwnCard {
     card: access.own_card(db, viewer, batch.id) else panic("a card is saved under its taster"),
-    outcome: outcome(db, viewer, batch),
+    average: access.results(db, viewer, batch.id)?.everyone.average(),
+    batch,
   })
 }

@@ -43,9 +43,9 @@ test "a recipe shows how its batches have gone, and nothing of the one that's op
     tab.click("Mushroom soup")
     expect rows(tab, 6) == [
       "Batch 4 | Mar 3, 2027 | – | 1 | – | Still being tasted",
-      "Batch 3 | Mar 3, 2027 | – | 4 | 7.00 | Make it thicker",
+      "Batch 3 | Mar 3, 2027 | – | 4 | 7.00 | Make it thicker Could be chance",
       "Batch 2 | Mar 2, 2027 | Make it less sour | 4 | 7.75 | Nothing to suggest",
-      "Batch 1 | Mar 1, 2027 | – | 10 | 6.00 | Make it less sour",
+      "Batch 1 | Mar 1, 2027 | – | 10 | 6.00 | Make it less sour Strong evidence",
     ]
 
     expect tab.texts(css(".standing h2")) == ["Make it thicker", "Batch 2, at 7.75"]
@@ -86,6 +86,19 @@ fn said_in_lists(client: TestClient, recipe_id: Str, selector: Str = "") -> List
     ("/recipes/{recipe_id}", ".next-step h2"),
   ]
   places.flat_map(((address, target)) => client.open_tab(address).texts(css("{target}{selector}")))
+}
+
+test "each list says how sure its suggestion is" {
+  play(() => {
+    (cook, panel) = (signed_in("admin"), tasters(10))
+    soup = add_soup(cook)
+    _ = taste_batch(cook, soup, panel, sour_soup_cards())
+    expect said_in_lists(panel[0], soup) == List.filled(4, "Make it less sour")
+    for (address, count) in [("/", 1), ("/recipes", 1), ("/recipes/{soup}", 2)] {
+      expect panel[0].open_tab(address).texts(css(".sureness"))
+        == List.filled(count, "Strong evidence")
+    }
+  })
 }
 
 test "a batch that everyone found too sour says so in the lists, once it's closed" {

@@ -1,7 +1,8 @@
 // Runs generated actions on the server and on plain lists, and compares all that a person is then
-// sent. The model follows NOTES.md, and shares only the proved `Results.of` with the server.
+// sent. The model follows NOTES.md, and shares only the proved sums in share/ with the server.
 import calls { Edit, Seen }
 import server/scenarios { TestClient, kill, start, wait }
+import ../share/luck { Luck, Sureness }
 import ../share/results { card, Results }
 import ../share/tasting { Card, Complaint, Mark }
 import ./access
@@ -210,8 +211,9 @@ fn Kitchen.compare(self, person: Person) {
   expect client.send(Server.history.latest()).map(it => @compare_outcome(person, it))
     == @closed_ids.reversed()[..min(6, @closed_ids.size)]
   expect client.send(Server.history.own_cards())
-      .map(it => (@compare_outcome(person, it.outcome), it.card))
-    == @batches.reversed().filter_map(it => it.cards[person].map(own => (it.id, own)))
+      .map(it => (@compare_batch(person, it.batch), it.card, it.average))
+    == @batches.reversed()
+      .filter_map(it => it.cards[person].map(own => (it.id, own, it.results()?.everyone.average())))
 
   summaries = client.send(Server.history.of_every_recipe())
   for recipe, id in @recipe_ids {
@@ -245,7 +247,8 @@ fn Kitchen.compare_batch(self, person: Person, shown: access.ShownBatch) -> Text
 fn Kitchen.compare_outcome(self, person: Person, outcome: Outcome) -> Text {
   expected = @batch(outcome.batch.id).results()
   expect outcome.average == expected?.everyone.average()
-  expect outcome.try_first == expected?.suggestions.first()?.complaint
-  expect outcome.cost_unknown == @batch(outcome.batch.id).cost_unknown()
+  expect outcome.advice?.try_first.map(it => (it.complaint, it.sureness))
+    == expected?.suggestions.first().map(it => (it.complaint, Sureness.of(Luck.of(it))))
+  expect outcome.advice?.cost_unknown == @batch(outcome.batch.id).cost_unknown()
   @compare_batch(person, outcome.batch)
 }

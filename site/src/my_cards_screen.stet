@@ -86,7 +86,7 @@ view CardTable(handed_in: List<OwnCard>) {
 }
 
 fn row_for(own: OwnCard) -> CardRow {
-  (batch, average) = (own.outcome.batch, own.outcome.average)
+  (batch, average) = (own.batch, own.average)
   made =
     own.card.complaints().map(complaint => Text(wording.complaint(complaint, batch.recipe.dish)))
   CardRow {

@@ -5,6 +5,7 @@ import extra/data_table
 import ../../src/history { Outcome }
 import ./dish_mark { DishMark }
 import ./figures { figure }
+import ./sureness { SurenessLabel }
 import ./wording
 
 pub view OutcomeTile(outcome: Outcome) {
@@ -34,15 +35,21 @@ pub view Gist(outcome: Outcome) {
 }
 
 view NextStep(outcome: Outcome) {
-  if outcome.try_first is some(complaint) {
-    <span class="badge suggested">{wording.adjustment(complaint, outcome.batch.recipe.dish)}</span>
-  } else if outcome.cost_unknown is some(complaint) {
-    <span class="badge warning">{wording.cost_unknown(complaint, outcome.batch.recipe.dish)}</span>
-  } else if outcome.batch.closed_at is none {
-    <span class="badge warning">"Still being tasted"</span>
-  } else {
-    <span class="badge">"Nothing to suggest"</span>
-  }
+  dish = outcome.batch.recipe.dish
+
+  <span class="labeled advised">
+    if outcome.advice?.try_first is some(first) {
+      <span class="badge suggested">{wording.adjustment(first.complaint, dish)}</span>
+      " "
+      <SurenessLabel sureness={first.sureness}/>
+    } else if outcome.advice?.cost_unknown is some(complaint) {
+      <span class="badge warning">{wording.cost_unknown(complaint, dish)}</span>
+    } else if outcome.batch.closed_at is none {
+      <span class="badge warning">"Still being tasted"</span>
+    } else {
+      <span class="badge">"Nothing to suggest"</span>
+    }
+  </span>
 }
 
 // What the table can be sorted by. `position` is the batch's place among the outcomes.

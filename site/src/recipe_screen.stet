@@ -7,6 +7,7 @@ import ./layout { Shell }
 import ./outcomes { BatchTable }
 import ./progress_chart { Point, ProgressChart }
 import ./recipe_menu { RecipeMenu }
+import ./sureness { SurenessLabel }
 import ./wording
 
 view RecipeScreen(id: Text) at "/recipes/{id}" in Shell {
@@ -59,9 +60,10 @@ view Standing(latest: Outcome, points: List<Point>) {
   <aside class="card stack standing" aria-label="Where it stands">
     <div class="next-step">
       <p class="eyebrow">"After batch {latest.batch.number}"</p>
-      if latest.try_first is some(complaint) {
-        <h2 class="costly">{wording.adjustment(complaint, latest.batch.recipe.dish)}</h2>
-      } else if latest.cost_unknown is some(complaint) {
+      if latest.advice?.try_first is some(first) {
+        <h2 class="costly">{wording.adjustment(first.complaint, latest.batch.recipe.dish)}</h2>
+        <p><SurenessLabel sureness={first.sureness}/></p>
+      } else if latest.advice?.cost_unknown is some(complaint) {
         <h2 class="warning">{wording.cost_unknown(complaint, latest.batch.recipe.dish)}</h2>
       } else {
         <h2>"No adjustment to suggest"</h2>
