@@ -6,7 +6,7 @@ import server/two_worlds
 import ../share/results { card }
 import ./account { signed_in }
 import ./batches { Plan }
-import ./kitchen { add_soup, close_batch, no_plan, open_batch, set_table, taste_batch }
+import ./kitchen { add_soup, close_batch, no_plan, open_batch, repeat_of, set_table, taste_batch }
 import ./main { play }
 import ./people { invited, send_invitation }
 import ./recipes
@@ -26,7 +26,7 @@ test "each route keeps users apart" with scenarios {
   ])
 }
 
-// The test above lets a `:shared` route send anything. Each of the next five plays a scene twice,
+// The test above lets a `:shared` route send anything. Each of the next six plays a scene twice,
 // changing only a secret, and fails if any route then sends an outsider something different.
 test "only a cook can tell what a member's email address is" with scenarios {
   set_time_limit(5m)
@@ -127,6 +127,26 @@ test "a taster can't tell what's different about an open batch" with scenarios {
   })
 }
 
+test "a taster can't tell that an open batch is a repeat" with scenarios {
+  set_time_limit(5m)
+  two_worlds.run(play, worlds => {
+    (cook, (ola, _)) = (signed_in("admin"), invited("Ola"))
+    soup = add_soup(cook)
+    _ = taste_batch(cook, soup, [ola], [card(7)])
+    delete_a_spare_batch(cook)
+    _ = worlds.secretly_either(
+      owner: cook,
+      outsiders: [ola],
+      () => cook.post_call(Server.batches.open(soup, Seen.of(2), no_plan)),
+      () => cook.post_call(Server.batches.open(soup, Seen.of(2), repeat_of(1))),
+    )
+
+    id = copy ola.send(Server.batches.open_ones())[0].id
+    ola.send(Server.cards.hand_in(id, card(5)))
+    _ = ola.send(Server.cards.revise(id, Edit.of(card(5), card(6))))
+  })
+}
+
 test "no request breaks a rule or panics" (seed: request_search.Seed) with scenarios {
   set_time_limit(5m)
   request_search.run(play, seed, set_up_users, requests: 300)
@@ -157,8 +177,8 @@ fn set_up_users(name: Str) -> Customer {
   admin = signed_in("admin")
   expect signed_out.post("/_calls/sign_out", "").status() == 204
   (leaver, leaver_id) = invited("left-{name}", :cook)
-  cook_and_taste(name, cook, taster)
   manage_people(name, admin)
+  cook_and_taste(name, cook, taster)
   Customer {
     people: [taster],
     staff: [copy admin, copy cook],
@@ -189,7 +209,10 @@ fn cook_and_taste(name: Str, cook: TestClient, taster: TestClient) {
 
   recipe_id = cook.send(Server.recipes.add("Soup of {name}", :soup))
   _ = taste_batch(cook, recipe_id, [taster], [card(7)])
+  _ = taste_batch(cook, recipe_id, [taster], [card(6)], plan: repeat_of(1))
   id = open_batch(cook, recipe_id)
+  _ = cook.send(Server.batches.change_plan(id, Edit.of(no_plan, repeat_of(1))))
+  _ = cook.send(Server.batches.change_plan(id, Edit.of(repeat_of(1), no_plan)))
   taster.send(Server.cards.hand_in(id, card(4)))
   taster.send(Server.cards.take_back(id, Seen.of(card(4))))
   taster.send(Server.cards.hand_in(id, card(2)))

@@ -84,9 +84,22 @@ export mutation open(
     number,
     message: "Another cook has just opened or deleted a batch of this recipe.",
   )
+  batch = Batch { recipe_id, number, plan, opened_at: tx.now }
+  check_repeat(db, batch)
   id = tx.new_id()
-  db.batches.insert(id, Batch { recipe_id, number, plan, opened_at: tx.now })
+  db.batches.insert(id, batch)
   id
+}
+
+fn check_repeat(db: State, batch: Batch) {
+  original = batch.plan.repeat_of else return
+  if batch.plan.aim is not none {
+    fail calls.invalid("A repeat is made unchanged, so it can't try an adjustment.")
+  }
+
+  if original >= batch.number or not db.can_be_repeated(batch.recipe_id, original) {
+    fail calls.invalid("A repeat has to be of an earlier batch of this recipe that's closed and has cards.")
+  }
 }
 
 export mutation change_plan(cook: Staff, edit db: State, id: Text, change: Edit<Plan>) -> Plan {
@@ -97,6 +110,7 @@ export mutation change_plan(cook: Staff, edit db: State, id: Text, change: Edit<
 
   var batch = access.batch_to_change(db, cook, id)
   batch.plan = change.over(batch.plan)
+  check_repeat(db, batch)
   db.batches.put(id, batch)
   batch.plan
 }

@@ -11,6 +11,8 @@ import ./cards
 
 pub const no_plan = Plan { aim: none, note: "" }
 
+pub fn repeat_of(number: Int) -> Plan { Plan { ..no_plan, repeat_of: number } }
+
 // Opens the next batch of a recipe, and returns its id.
 pub fn open_batch(cook: TestClient, recipe_id: Str, plan: Plan = no_plan) -> Text {
   number = cook.send(Server.batches.next(recipe_id)).number

@@ -40,8 +40,9 @@ pub RecipeIndexes is store.Indexes<Text, Recipe> {
 
 pub type KitchenNote = Text where it.char_count() <= 2_000, "Keep the note to 2,000 characters."
 
-// What's different about a batch. `aim` is the complaint that it sets out to answer.
-pub data Plan { aim: Complaint?, note: KitchenNote }
+// What's different about a batch. `aim` is the complaint that it sets out to answer, and
+// `repeat_of` is the number of the batch that it makes again unchanged.
+pub data Plan { aim: Complaint?, note: KitchenNote, repeat_of: Int? = none }
 
 // Each recipe's batches are numbered from 1.
 pub data Batch {
@@ -108,6 +109,12 @@ pub type State {
 }
 
 pub State is store.Tables
+
+// Whether that batch of the recipe is closed and has cards.
+pub fn State.can_be_repeated(self, recipe_id: Str, number: Int) -> Bool {
+  rows = @batches.all_with_key(it => it.number, (recipe_id, number)).to_list()
+  rows.any(((id, batch)) => batch.closed_at is not none and @cards.count_under(id) > 0)
+}
 
 pub const database = saved_state.Database<State>.new()
 
@@ -204,6 +211,17 @@ pub State is saved_state.Stored {
 
     kept_same_batch = tx.keeps_rule("a batch keeps its recipe, number and opening time", same_batch)
     proved require kept_same_batch
+
+    fair_repeats = batches.all_new_values(
+      before.batches,
+      batch => (batch.recipe_id, batch.number, batch.plan),
+      ((recipe_id, number, plan)) => {
+        original = plan.repeat_of else return true
+        plan.aim is none and original < number and after.can_be_repeated(recipe_id, original)
+      },
+    )
+
+    tx.guard_rule("a repeat is of an earlier batch with results, and adjusts nothing", fair_repeats)
 
     only_own_cards = cards.all_changes(before.cards, ((_, taster_id), _, card) => {
       taster_id == tx.user_id

@@ -163,6 +163,24 @@ test "a batch keeps its recipe, number and opening time" {
     == "a batch keeps its recipe, number and opening time"
 }
 
+test "a repeat is of an earlier batch with results, and adjusts nothing" {
+  rule = "a repeat is of an earlier batch with results, and adjusts nothing"
+  plan = Plan { aim: none, note: "", repeat_of: 2 }
+  repeat = Batch { ..open_batch, number: 3, plan }
+  expect cooks_refusal(db => db.batches.put("new", repeat)) is none
+  (id, unfair) = each(
+    ("new", Batch { ..repeat, plan: Plan { ..plan, aim: :too_much_salt } }),
+    ("new", Batch { ..repeat, plan: Plan { ..plan, repeat_of: 1 } }),
+    ("new", Batch { ..repeat, recipe_id: "pickles" }),
+    ("open", Batch { ..open_batch, plan }),
+  )
+  expect cooks_refusal(db => db.batches.put(id, unfair)) == rule
+  expect cooks_refusal(db => {
+    db.batches.put("empty", Batch { ..closed_batch, number: 3 })
+    db.batches.put("new", Batch { ..repeat, number: 4, plan: Plan { ..plan, repeat_of: 3 } })
+  }) == rule
+}
+
 test "each batch of a recipe has a number of its own, from 1" {
   rule = "each batch of a recipe has a number of its own, from 1"
   number = each(0, 1, 2)
