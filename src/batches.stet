@@ -41,12 +41,16 @@ fn batch_to_compare(db: State, viewer: Viewer, batch: ShownBatch) -> EarlierBatc
   }
 }
 
-pub data NextBatch { recipe: access.ShownRecipe, number: Int }
+// `repeatable` has the numbers of the batches that are closed and have cards, from the highest.
+pub data NextBatch { recipe: access.ShownRecipe, number: Int, repeatable: List<Int> }
 
 export query next(cook: Staff, db: State, recipe_id: Text) -> NextBatch {
+  viewer = access.cook(cook)
+  tasted = access.batches_of(db, viewer, recipe_id).filter(batch => batch.has_results())
   NextBatch {
-    recipe: access.recipe(db, access.cook(cook), recipe_id),
+    recipe: access.recipe(db, viewer, recipe_id),
     number: next_number(db, recipe_id),
+    repeatable: tasted.map(batch => batch.number).reversed(),
   }
 }
 
@@ -98,7 +102,9 @@ fn check_repeat(db: State, batch: Batch) {
   }
 
   if original >= batch.number or not db.can_be_repeated(batch.recipe_id, original) {
-    fail calls.invalid("A repeat has to be of an earlier batch of this recipe that's closed and has cards.")
+    fail calls.invalid(
+      "A repeat has to be of an earlier batch of this recipe that's closed and has cards."
+    )
   }
 }
 

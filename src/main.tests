@@ -60,6 +60,7 @@ test "a taster has no form at any address, but for their card and their account"
       ("/recipes?is_adding=true", 0),
       ("/recipes/{recipe_id}", 0),
       ("/recipes/{recipe_id}/new-batch?aim=too_much_salt", 0),
+      ("/recipes/{recipe_id}/new-batch?repeat_of=1", 0),
       ("/batches/{id}", 1),
       ("/my-cards", 0),
       ("/people", 0),

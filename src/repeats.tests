@@ -1,12 +1,13 @@
 // Making a batch again unchanged.
 import calls { Edit, Seen }
+import test_tabs { css }
 import server/scenarios
 import ../share/results { card }
 import ./account { signed_in }
 import ./batches { Plan }
 import ./cards
-import ./history
-import ./kitchen { add_soup, no_plan, open_batch, repeat_of, taste_batch, tasters }
+import ./history { rows }
+import ./kitchen { add_soup, close_batch, no_plan, open_batch, repeat_of, taste_batch, tasters }
 import ./main { play }
 import ./recipes
 
@@ -48,5 +49,87 @@ test "a repeat that breaks a rule is refused, and changes nothing" {
 
     noted = Plan { ..repeat_of(3), note: "Same pot" }
     expect cook.send(Server.batches.change_plan(fifth, Edit.of(no_plan, noted))) == noted
+  })
+}
+
+test "a cook makes a batch again unchanged, which tasters learn at the close" with test_tabs {
+  play(() => {
+    (cook, panel) = (signed_in("admin"), tasters(1))
+    soup = add_soup(cook)
+    first = taste_batch(cook, soup, panel, [card(5)])
+    (tab, ola) = (cook.open_tab("/batches/{first}"), panel[0].open_tab("/batches/{first}"))
+    expect not ola.is_visible("Make it again unchanged")
+    tab.click("Make it again unchanged")
+    tab.type("Kitchen note", "Same pot")
+    tab.click("Open batch 2 for tasting")
+    expect tab.is_visible("Repeat of batch 1") and tab.is_visible("Same pot")
+    expect not tab.is_visible("Make it again unchanged")
+    tab.click("All batches")
+    expect rows(tab, 6)[0].contains("| Repeat of batch 1 |")
+
+    second = copy cook.send(Server.batches.open_ones())[0].id
+    for address in ["/", "/recipes", "/recipes/{soup}", "/batches/{first}", "/batches/{second}"] {
+      ola.visit(address)
+      expect not ola.screen().lower_ascii().contains("repeat")
+    }
+
+    // It gets no cards, so there's nothing to make again.
+    close_batch(cook, second)
+    for person in [tab, ola] {
+      person.visit("/batches/{second}")
+      expect person.is_visible("Repeat of batch 1")
+      expect not person.is_visible("Make it again unchanged")
+    }
+  })
+}
+
+test "a cook sets, changes and clears a repeat while the batch is open" with test_tabs {
+  play(() => {
+    (cook, panel) = (signed_in("admin"), tasters(1))
+    soup = add_soup(cook)
+    for count in [1, 0, 1] {
+      _ = taste_batch(cook, soup, panel, List.filled(count, card(5)))
+    }
+
+    id = open_batch(cook, soup)
+    _ = taste_batch(cook, soup, panel, [card(5)])
+    tab = cook.open_tab("/batches/{id}")
+    for (choice, shown) in [
+      ("Batch 1", "Repeat of batch 1"),
+      ("Batch 3", "Repeat of batch 3"),
+      ("Not a repeat", "Nothing was noted."),
+    ] {
+      tab.click("Edit what's different")
+      expect tab.texts(css("dialog label:first-of-type option"))
+        == ["Not a repeat", "Batch 3", "Batch 1"]
+      tab.type("Repeat of", choice)
+      tab.click("Save")
+      expect tab.texts(css("aside .card > p")) == [shown]
+    }
+
+    tab.click("Edit what's different")
+    tab.type("Repeat of", "Batch 1")
+    tab.type("Adjustment you're trying", "Use more salt")
+    tab.click("Save")
+    expect tab.is_visible("A repeat is made unchanged, so it can't try an adjustment.")
+    expect cook.send(Server.batches.one(id)).batch.plan == no_plan
+  })
+}
+
+test "a form that was left half filled in doesn't undo a repeat, or make one" with test_tabs {
+  play(() => {
+    (cook, panel) = (signed_in("admin"), tasters(4))
+    cards = List.filled(3, card(2, salt: :too_much)) + [card(8)]
+    tab = cook.open_tab("/batches/{taste_batch(cook, add_soup(cook), panel, cards)}")
+    (first, second, shown) = each(
+      ("Try it in a new batch", "Make it again unchanged", "Repeat of batch 1"),
+      ("Make it again unchanged", "Try it in a new batch", "Trying: Use less salt"),
+    )
+    tab.click(first)
+    tab.type("Kitchen note", "On second thoughts")
+    tab.back()
+    tab.click(second)
+    tab.click("Open batch 2 for tasting")
+    expect tab.texts(css("aside strong")) == [shown]
   })
 }

@@ -1,6 +1,7 @@
 // One batch, which has the card while it's open, and then the results.
 import locale
 import ../../share/results { Results }
+import ../../src/access { ShownBatch }
 import ../../src/account
 import ../../src/batches { BatchPage }
 import ./card_fields { CardSummary }
@@ -67,13 +68,7 @@ view ClosedBatch(page: BatchPage, results: Results, is_cook: Bool) {
   live recipe = page.batch.recipe
 
   <Summary results={results} dish={@recipe.dish}>
-    if is_cook and results.suggestions.first() is some(first) {
-      <div class="row">
-        <a class="button primary" href="/recipes/{@recipe.id}/new-batch?aim={first.complaint.name}">
-          "Try it in a new batch"
-        </a>
-      </div>
-    }
+    if is_cook and page.batch.card_count > 0 { <NextBatchLinks batch={page.batch} results={results}/> }
   </Summary>
   <FollowUp batch={page.batch} results={results} earlier={page.earlier}/>
   <Evidence results={results} dish={@recipe.dish}/>
@@ -85,4 +80,17 @@ view ClosedBatch(page: BatchPage, results: Results, is_cook: Bool) {
       <p class="muted">"This batch was closed without a card from you."</p>
     }
   </section>
+}
+
+view NextBatchLinks(batch: ShownBatch, results: Results) {
+  <div class="row">
+    if results.suggestions.first() is some(first) {
+      <a class="button primary" href="/recipes/{batch.recipe.id}/new-batch?aim={first.complaint.name}">
+        "Try it in a new batch"
+      </a>
+    }
+    <a class="button" href="/recipes/{batch.recipe.id}/new-batch?repeat_of={batch.number}">
+      "Make it again unchanged"
+    </a>
+  </div>
 }

@@ -79,9 +79,10 @@ pub view PlanText(plan: Plan, dish: Dish) {
   if plan.aim is some(aim) {
     <p><strong>"Trying: {wording.adjustment(aim, dish)}"</strong></p>
   }
+  if plan.repeat_of is some(number) { <p><strong>{wording.repeat_of(number)}</strong></p> }
   if not plan.note.is_blank() {
     <p class="written">{plan.note}</p>
-  } else if plan.aim is none {
+  } else if plan.aim is none and plan.repeat_of is none {
     <p class="muted">"Nothing was noted."</p>
   }
 }

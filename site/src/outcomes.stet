@@ -2,6 +2,7 @@
 import fields
 import locale
 import extra/data_table
+import ../../src/access { ShownBatch }
 import ../../src/history { Outcome }
 import ./dish_mark { DishMark }
 import ./figures { figure }
@@ -76,7 +77,7 @@ pub view BatchTable(outcomes: List<Outcome>) {
       match field {
         "number" => <a class="row-link" href="/batches/{batch.id}">"Batch {batch.number}"</a>
         "opened" => "{locale.moment_date(batch.opened_at)}"
-        "tried" => "{batch.plan?.aim.map(aim => wording.adjustment(aim, batch.recipe.dish)) else "–"}"
+        "tried" => "{tried(batch)}"
         "cards" => "{batch.card_count}"
         "average" => "{figure(outcome.average)}"
         else => <NextStep outcome={outcome}/>
@@ -84,6 +85,11 @@ pub view BatchTable(outcomes: List<Outcome>) {
     }
   </data_table.Table>
   if @table.page_count > 1 { <data_table.Footer table={@table}/> }
+}
+
+fn tried(batch: ShownBatch) -> Text {
+  if batch.plan?.repeat_of is some(number) { return wording.repeat_of(number) }
+  wording.adjustment(batch.plan?.aim else return "–", batch.recipe.dish)
 }
 
 fn row_for(position: Int, outcome: Outcome) -> BatchRow {

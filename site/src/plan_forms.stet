@@ -11,14 +11,18 @@ import ./dish_mark { DishMark }
 import ./layout { Shell }
 import ./wording
 
-// A link from a suggestion passes it as `aim`.
+// A link from a suggestion passes it as `aim`, and one from a batch to make again passes its number.
 view NewBatchScreen(
   recipe_id: Text,
   aim: Complaint? = none,
+  repeat_of: Int? = none,
 ) at "/recipes/{recipe_id}/new-batch" in Shell {
   live next = await Server.batches.next(recipe_id)
   live decision = calls.deciding_on(@next.number)
-  var draft = Draft<Plan>.blank().preset((edit plan) => plan.aim.set(aim))
+  var draft = Draft<Plan>.blank().preset((edit plan) => {
+    plan.aim.set(aim)
+    plan.repeat_of.set(repeat_of)
+  })
 
   <title>"New batch of {@next.recipe.name}"</title>
   <header>
@@ -37,7 +41,7 @@ view NewBatchScreen(
       router.replace("/batches/{id}")
     }
   >
-    <PlanFields plan={edit @draft} dish={@next.recipe.dish}/>
+    <PlanFields plan={edit @draft} dish={@next.recipe.dish} repeatable={@next.repeatable}/>
     <footer>
       <button class="primary">"Open batch {@next.number} for tasting"</button>
       <button type="button" on.click={router.return_to("/")}>"Cancel"</button>
@@ -46,6 +50,8 @@ view NewBatchScreen(
 }
 
 pub view PlanDialog(batch: ShownBatch, plan: Plan, on.close) {
+  live next = Server.batches.next(batch.recipe.id)
+  live repeatable = (@next?.repeatable else []).filter(number => number < batch.number)
   var draft = Draft.of(plan)
 
   <dialog.Dialog aria-label="What's different" on.close={on.close()}>
@@ -58,7 +64,7 @@ pub view PlanDialog(batch: ShownBatch, plan: Plan, on.close) {
       }
     >
       <h2>"What's different in batch {batch.number}"</h2>
-      <PlanFields plan={edit @draft} dish={batch.recipe.dish}/>
+      <PlanFields plan={edit @draft} dish={batch.recipe.dish} repeatable={@repeatable}/>
       <footer>
         <button class="primary">"Save"</button>
         <button type="button" on.click={on.close()}>"Cancel"</button>
@@ -67,7 +73,16 @@ pub view PlanDialog(batch: ShownBatch, plan: Plan, on.close) {
   </dialog.Dialog>
 }
 
-view PlanFields(edit plan: Draft<Plan>, dish: Dish) {
+view PlanFields(edit plan: Draft<Plan>, dish: Dish, repeatable: List<Int>) {
+  if not repeatable.is_empty() {
+    <label>
+      "Repeat of"
+      <select value={edit @plan.repeat_of}>
+        <option value="">"Not a repeat"</option>
+        for number in repeatable key number { <option value={number}>"Batch {number}"</option> }
+      </select>
+    </label>
+  }
   <label>
     "Adjustment you're trying"
     <select value={edit @plan.aim}>
@@ -86,6 +101,6 @@ view PlanFields(edit plan: Draft<Plan>, dish: Dish) {
     ></textarea>
   </label>
   <p class="muted">
-    "Tasters won't see either of these until you close the batch, so they can't be swayed."
+    "Tasters won't see any of this until you close the batch, so they can't be swayed."
   </p>
 }

@@ -44,6 +44,8 @@ pub table complaint(made: Complaint, dish: Dish) -> Str {
 
 pub fn cost_unknown(made: Complaint, dish: Dish) -> Text { "{complaint(made, dish)}: cost unknown" }
 
+pub fn repeat_of(number: Int) -> Text { "Repeat of batch {number}" }
+
 pub table adjustment(answered: Complaint, dish: Dish) -> Str {
   :too_little_salt     | _        => "Use more salt"
   :too_much_salt       | _        => "Use less salt"
