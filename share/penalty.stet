@@ -1,7 +1,7 @@
 // What one complaint cost a batch. Sensory scientists call this penalty analysis.
 import ./brief
 import ./fraction { Fraction }
-import ./tasting { Answer, Aspect, Card, Complaint, Mark }
+import ./tasting { Answer, Aspect, Card, Complaint, Mark, SignedCard }
 
 pub const fewest_complainers = 3
 
@@ -74,6 +74,24 @@ pub fn Finding.of(cards: [Card], complaint: Complaint) -> Finding {
     complainers,
     satisfied,
   }
+}
+
+// Someone who complains about several batches has a card in the figures each time, but is still
+// just one of the three people that it takes.
+pub fn Finding.among(take self, signed: [SignedCard]) -> Finding {
+  if @verdict is :not_made or enough_people_made(signed, @complaint) { return self }
+  Finding { ..self, verdict: :too_few }
+}
+
+fn enough_people_made(signed: [SignedCard], complaint: Complaint) -> Bool {
+  var people = List<Text>()
+  for it in signed {
+    if it.card.answer(complaint.aspect) != complaint.answer or people.has(it.taster_id) { continue }
+    people.push(it.taster_id)
+    if people.size == fewest_complainers { return true }
+  }
+
+  false
 }
 
 fn drop_between(satisfied: Group, complainers: Group) -> Fraction? {

@@ -2,7 +2,7 @@
 import ./brief { goes_before, is_at_most }
 import ./fraction
 import ./penalty { Finding, Group }
-import ./tasting { Card, Complaint }
+import ./tasting { Card, Complaint, SignedCard }
 
 // There's a finding for every complaint, in the order of the card. `suggestions` has those that are
 // worth acting on, starting with the one to try first.
@@ -45,6 +45,19 @@ pub fn Results.of(cards: [Card]) -> Results {
     suggestions: ranked(findings.filter(finding => finding.verdict is :suggested)),
     findings,
     comments: comments_on(cards),
+  }
+}
+
+// The results of several batches' cards as one. They say nothing of who signed which, beyond
+// whether a complaint came from three different people.
+pub fn Results.together(signed: [SignedCard]) -> Results {
+  cards = signed.map(it => it.card)
+  findings = Complaint.all.map(complaint => Finding.of(cards, complaint).among(signed))
+  Results {
+    everyone: Group.of(cards),
+    suggestions: ranked(findings.filter(finding => finding.verdict is :suggested)),
+    findings,
+    comments: [],
   }
 }
 

@@ -130,3 +130,47 @@ test "a batch with thousands of cards is still ranked exactly" {
       .map(finding => (finding.complaint, finding.cost?.text() else ""))
     == [(:too_much_sourness, "1.07"), (:too_much_salt, "0.40")]
 }
+
+// Each letter stands for whoever signed the card at that position.
+fn signed_by(letters: Str, cards: [Card]) -> List<SignedCard> {
+  List.filled_by(cards.size, i => SignedCard { taster_id: letters[i..i + 1], card: cards[i] })
+}
+
+test "together, a suggestion takes three different people, however many cards they fill in" {
+  cards = too_sour([3, 4, 3, 4]) + content([7, 8])
+  expect Results.together(signed_by("OJOJPZ", cards)).suggestions.is_empty()
+  expect Results.together(signed_by("OJOJPZ", cards)).finding(:too_much_sourness).verdict
+    is :too_few
+  expect Results.together(signed_by("OJJEOO", cards)) == Results.of(cards)
+}
+
+test "together, so does a cost that's unknown, and the one with the most cards is named" {
+  expect Results.together(signed_by("OJOJ", too_sour([3, 3, 3, 3]))).cost_unknown() is none
+  expect Results.together(signed_by("OJOE", too_sour([3, 3, 3, 3]))).cost_unknown()
+    == :too_much_sourness
+
+  bland = List.filled(4, card(4, salt: :too_little))
+  expect Results.together(signed_by("OJEPOJEOJ", bland + too_salty([4, 4, 4, 4, 4]))).cost_unknown()
+    == :too_much_salt
+}
+
+type Taster = Int where 0 <= it < 4
+
+test "together is one batch with no comments, less what under three people said" (
+  tasted: List<(Taster, Card)>,
+) {
+  alone = Results.of(tasted.map(((_, it)) => it))
+  judged = alone.findings.map(finding => {
+    made = tasted.filter(((_, it)) => it.complaints().has(finding.complaint))
+    people = Set.of(made.map(((taster, _)) => taster)).size
+    Finding { ..finding, verdict: if 0 < people < 3 { :too_few } else { finding.verdict } }
+  })
+
+  signed = tasted.map(((taster, it)) => SignedCard { taster_id: "{taster}", card: it })
+  expect Results.together(signed) == Results {
+    everyone: alone.everyone,
+    findings: judged,
+    suggestions: alone.suggestions.filter(finding => judged.has(finding)),
+    comments: [],
+  }
+}

@@ -19,6 +19,9 @@ pub data Card {
   comment: Comment = "",
 }
 
+// Across several batches, one taster may have several cards. This never leaves the server.
+pub data SignedCard { taster_id: Text, card: Card }
+
 pub fn Card.answer(self, aspect: Aspect) -> Answer {
   // The sums and their claims both call this, so only this claim would notice a mistake in it.
   claim if aspect is :salt { result == @salt }
