@@ -6,7 +6,7 @@ import server/private_rows { Private }
 import ../share/dishes { Dish }
 import ../share/results { Results }
 import ../share/roles { Role }
-import ../share/tasting { Card }
+import ../share/tasting { Card, SignedCard }
 import ./card_rows
 import ./state { Batch, Plan, Recipe, RecipeName, SavedCard, State }
 
@@ -151,7 +151,7 @@ pub fn own_card_to_change(db: State, asker: Viewer, batch_id: Str) -> Card? {
   own_card(db, asker, batch_id)
 }
 
-// This is the only way to learn anything from other people's cards, even for a cook.
+// This and `together` are the only ways to learn anything from other people's cards, even for a cook.
 pub fn results(db: State, _asker: Viewer, batch_id: Str) -> Results? {
   claim (result is not none) == (db.batches.row(batch_id)?.closed_at is not none)
 
@@ -169,6 +169,29 @@ fn all_cards(db: State, batch_id: Str) -> List<Card> {
   card_rows.of_batch(db, batch_id).map(((_, stored)) => {
     saved = stored.read(private_rows.read_as(stored.owner)) else panic("it's read as its owner")
     saved.card
+  })
+}
+
+// A closed repeat's results, added up with those of the batches that have these numbers. Its own is
+// one of them.
+pub data Together { numbers: List<Int>, results: Results }
+
+pub fn together(db: State, _asker: Viewer, batch_id: Str) -> Together? {
+  ids = (try db.batches.get(batch_id)).together
+  if ids.is_empty() { return none }
+  counted = ids.map(id => db.batches.get(id) else panic("a closed batch is never deleted"))
+  if counted.any(batch => batch.closed_at is none) { panic("only closed batches are counted") }
+  Together {
+    numbers: counted.map(batch => batch.number),
+    results: Results.together(ids.flat_map(id => signed_cards(db, id))),
+  }
+}
+
+// Like `all_cards`, this doesn't ask whether the batch is closed.
+fn signed_cards(db: State, batch_id: Str) -> List<SignedCard> {
+  card_rows.of_batch(db, batch_id).map((((_, taster_id), stored)) => {
+    saved = stored.read(private_rows.read_as(stored.owner)) else panic("it's read as its owner")
+    SignedCard { taster_id, card: saved.card }
   })
 }
 

@@ -3,7 +3,8 @@ import calls { Edit, Seen }
 import server/backend { Staff, Tx, User }
 import ../share/results { Results }
 import ../share/tasting { Card }
-import ./access { ShownBatch, Viewer }
+import ./access { ShownBatch, Together, Viewer }
+import ./series
 import ./state { Batch, State }
 
 pub type Plan = state.Plan
@@ -13,8 +14,8 @@ export query open_ones(user: User, db: State) -> List<ShownBatch> {
   access.open_batches(db, access.viewer(user))
 }
 
-// `results` is none until the batch is closed.
-pub data BatchPage { batch: ShownBatch, own_card: Card?, results: Results?, earlier: EarlierBatch? }
+// `results` is none until the batch is closed, and `together` unless it's then a repeat with cards.
+pub data BatchPage { batch: ShownBatch, own_card: Card?, results: Results?, together: Together?, earlier: EarlierBatch? }
 
 pub data EarlierBatch { id: Text, number: Int, results: Results }
 
@@ -24,6 +25,7 @@ export query one(user: User, db: State, id: Text) -> BatchPage {
   BatchPage {
     own_card: access.own_card(db, viewer, id),
     results: access.results(db, viewer, id),
+    together: access.together(db, viewer, id),
     earlier: batch_to_compare(db, viewer, batch),
     batch,
   }
@@ -128,7 +130,8 @@ export mutation close(cook: Staff, edit db: State, edit tx: Tx, id: Text, seen_c
       and was.closed_at is none
       and (old db).cards.count_under(id) == seen_cards.value)
   claim if succeeds and (old db).batches.row(id) is some(was) {
-    db.batches.row(id) == Batch { ..was, closed_at: tx.now }
+    db.batches.row(id) is some(now)
+      and now == Batch { ..was, closed_at: tx.now, together: now.together }
       and db.batches.differs_only_at((old db).batches, id)
   }
 
@@ -139,6 +142,7 @@ export mutation close(cook: Staff, edit db: State, edit tx: Tx, id: Text, seen_c
   )
 
   batch.closed_at = tx.now
+  batch.together = series.counted_at_close(db, id, batch)
   db.batches.put(id, batch)
 }
 

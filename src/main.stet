@@ -24,10 +24,10 @@ import ./state { database }
 
 // Only these functions can look inside a saved card, and each claims whose cards it gives, and
 // when.
-claim never uses private_rows.read_as except [access.own_card, access.results]
+claim never uses private_rows.read_as except [access.own_card, access.results, access.together]
 claim never uses private_rows.Private.read_for_index
 
-// `results` believes whatever State it's given, even a copy in which an open batch has been closed.
+// These two believe whatever State they're given, even a copy in which an open batch has been closed.
 // So only list an export here once privacy.stet has a proof for it.
 claim never uses access.results except [
   batches.one,
@@ -36,6 +36,8 @@ claim never uses access.results except [
   history.of_recipe,
   history.own_cards,
 ]
+
+claim never uses access.together except [batches.one]
 
 // An account comes from a cook's invitation or from the server's settings, and in no other way.
 claim never uses password_reset.invite except [people.Invitation.save]

@@ -4,13 +4,13 @@ import calls { Edit, Seen }
 import server/scenarios { TestClient, kill, start, wait }
 import ../share/luck { Luck, Sureness }
 import ../share/results { card, Results }
-import ../share/tasting { Card, Complaint, Mark }
+import ../share/tasting { Card, Complaint, Mark, SignedCard }
 import ./access
 import ./account { signed_in }
 import ./batches { Plan }
 import ./cards
 import ./history { Outcome }
-import ./kitchen { add_soup, no_plan, open_batch, tasters }
+import ./kitchen { add_soup, no_plan, open_batch, repeat_of, tasters }
 import ./main { play }
 import ./recipes
 
@@ -18,10 +18,13 @@ import ./recipes
 type Person = Int where 0 <= it < 5
 type RecipeAt = Int where 0 <= it < 2
 type BatchAt = Int where 0 <= it < 4
+type Number = Int where 1 <= it <= 3
 
 type Action =
   | open(RecipeAt)
   | change_plan(BatchAt, Plan)
+  | repeat(BatchAt, Number)
+  | remake(Number, Card)
   | hand_in(BatchAt, Person, Card)
   | everyone_tastes(BatchAt, Mark)
   | everyone_agrees(BatchAt, Card)
@@ -55,7 +58,7 @@ test "the server agrees with plain lists" (actions: Actions) with scenarios {
   run_on_both(actions)
 }
 
-// A quick run of the test above has few inputs, so these two take every kind of action.
+// A quick run of the test above has few inputs, so these three take every kind of action.
 test "the server agrees with plain lists over a busy day" with scenarios {
   run_on_both([
     :delete(3),
@@ -89,6 +92,23 @@ test "the server agrees with plain lists when nobody is satisfied" with scenario
   ])
 }
 
+test "the server agrees with plain lists over two series that close out of order" with scenarios {
+  sour = card(2, sourness: :too_much)
+  run_on_both([
+    :repeat(1, 1),
+    :remake(1, sour),
+    :repeat(1, 1),
+    :repeat(2, 1),
+    :remake(3, sour),
+    :repeat(1, 3),
+    :hand_in(1, 3, sour),
+    :hand_in(1, 1, sour),
+    :remake(2, card(3, sourness: :too_much, dill: :too_much)),
+    :remake(1, card(9)),
+    :crash,
+  ])
+}
+
 // The cook has opened four batches before the first action.
 fn run_on_both(actions: [Action]) {
   play(() => {
@@ -100,7 +120,8 @@ fn run_on_both(actions: [Action]) {
     for person in 0..5 { model.compare(person) }
 
     // This reveals what the cards really hold. The batches aren't closed in the order of opening.
-    for at in [2, 0, 3, 1] { model.act(:close(at)) }
+    for at in [2, 0, 3, 1] { model.close(at) }
+    for at in reverse 4..model.batches.size { model.close(at) }
     model.compare(1)
   })
 }
@@ -113,18 +134,19 @@ fn Kitchen.act(edit self, action: Action) {
       number = (@batches.filter(it => it.recipe == recipe).last()?.number else 0) + 1
       @batches.push(ModelBatch { id: open_batch(cook, @recipe_ids[recipe]), recipe, number })
     }
-    :change_plan(at, plan) => {
-      batch = copy (@batches.get(at) else return)
-      reply = cook.post_call(Server.batches.change_plan(batch.id, Edit.of(batch.plan, plan)))
-      if is_accepted(reply, not batch.is_closed) { @batches[at].plan = plan }
+    :change_plan(at, plan) => @change_plan(at, plan)
+    :repeat(at, number) => @change_plan(at, repeat_of(number))
+    :remake(number, filled_in) => {
+      // Single actions seldom add up to a series. This one repeats a batch of the soup.
+      original = @batches.find_where(it => it.recipe == 0 and it.number == number) else return
+      @hand_in(original, 4, card(8))
+      @close(original)
+      @act(:open(0))
+      at = @batches.size - 1
+      @change_plan(at, repeat_of(number))
+      for person in [number, number + 1] { @hand_in(at, person, filled_in) }
     }
-    :hand_in(at, person, filled_in) => {
-      batch = copy (@batches.get(at) else return)
-      reply = @people[person].post_call(Server.cards.hand_in(batch.id, filled_in))
-      if is_accepted(reply, not batch.is_closed and batch.cards[person] is none) {
-        @batches[at].cards[person] = filled_in
-      }
-    }
+    :hand_in(at, person, filled_in) => @hand_in(at, person, filled_in)
     :everyone_tastes(at, mark) => for person in 0..5 {
       // Single cards seldom add up to a suggestion.
       filled_in = if person < 3 { card(mark, salt: :too_much, dill: :too_much) } else { card(7) }
@@ -145,14 +167,7 @@ fn Kitchen.act(edit self, action: Action) {
       reply = @people[person].post_call(Server.cards.take_back(batch.id, seen))
       if is_accepted(reply, not batch.is_closed) { @batches[at].cards[person] = none }
     }
-    :close(at) => {
-      batch = copy (@batches.get(at) else return)
-      reply = cook.post_call(Server.batches.close(batch.id, Seen.of(batch.handed_in().size)))
-      if is_accepted(reply, not batch.is_closed) {
-        @batches[at].is_closed = true
-        @closed_ids.push(batch.id)
-      }
-    }
+    :close(at) => @close(at)
     :delete(at) => {
       batch = copy (@batches.get(at) else return)
       reply = cook.post_call(Server.batches.delete(batch.id, Seen.of(batch.plan)))
@@ -167,6 +182,29 @@ fn Kitchen.act(edit self, action: Action) {
   }
 }
 
+fn Kitchen.change_plan(edit self, at: Int, plan: Plan) {
+  batch = copy (@batches.get(at) else return)
+  reply = @people[0].post_call(Server.batches.change_plan(batch.id, Edit.of(batch.plan, plan)))
+  if is_accepted(reply, not batch.is_closed and @is_fair(batch, plan)) { @batches[at].plan = plan }
+}
+
+fn Kitchen.hand_in(edit self, at: Int, person: Person, filled_in: Card) {
+  batch = copy (@batches.get(at) else return)
+  reply = @people[person].post_call(Server.cards.hand_in(batch.id, filled_in))
+  if is_accepted(reply, not batch.is_closed and batch.cards[person] is none) {
+    @batches[at].cards[person] = filled_in
+  }
+}
+
+fn Kitchen.close(edit self, at: Int) {
+  batch = copy (@batches.get(at) else return)
+  reply = @people[0].post_call(Server.batches.close(batch.id, Seen.of(batch.handed_in().size)))
+  if is_accepted(reply, not batch.is_closed) {
+    @batches[at].is_closed = true
+    @closed_ids.push(batch.id)
+  }
+}
+
 fn is_accepted(reply: scenarios.Reply, is_allowed: Bool) -> Bool {
   expect reply.status() == if is_allowed { 200 } else { 400 }
   is_allowed
@@ -176,6 +214,45 @@ fn ModelBatch.handed_in(self) -> List<Card> { @cards.filter_map(it => it) }
 
 fn ModelBatch.results(self) -> Results? {
   if @is_closed { Results.of(@handed_in()) } else { none }
+}
+
+fn Kitchen.is_fair(self, batch: ModelBatch, plan: Plan) -> Bool {
+  number = plan.repeat_of else return true
+  plan.aim is none
+    and number < batch.number
+    and @tasted_batches(batch.recipe).any(it => it.number == number)
+}
+
+// The number of the batch that its series began with.
+fn Kitchen.origin(self, batch: ModelBatch) -> Int {
+  number = batch.plan.repeat_of else return batch.number
+  @origin(
+    @batches.first_where(it => it.recipe == batch.recipe and it.number == number)
+      else panic("it's closed")
+  )
+}
+
+// The closed batches of its series that have cards.
+fn Kitchen.series(self, batch: ModelBatch) -> List<ModelBatch> {
+  @tasted_batches(batch.recipe).filter(it => @origin(it) == @origin(batch))
+}
+
+// The batches that its Together counts, if it has one.
+fn Kitchen.counted_with(self, batch: ModelBatch) -> List<ModelBatch>? {
+  if batch.plan.repeat_of is none or batch.handed_in().is_empty() { return none }
+  closed_by_then = @closed_ids[..(try @closed_ids.find(batch.id)) + 1]
+  @series(batch).filter(it => closed_by_then.has(it.id))
+}
+
+fn signed_cards(counted: [ModelBatch]) -> List<SignedCard> {
+  var signed = List<SignedCard>()
+  for batch in counted {
+    for person, handed_in in batch.cards {
+      if handed_in is some(it) { signed.push(SignedCard { taster_id: "{person}", card: it }) }
+    }
+  }
+
+  signed
 }
 
 fn ModelBatch.cost_unknown(self) -> Complaint? {
@@ -200,6 +277,11 @@ fn Kitchen.compare(self, person: Person) {
     page = client.send(Server.batches.one(batch.id))
     expect @compare_batch(person, page.batch) == batch.id
     expect page.own_card == batch.cards[person] and page.results == batch.results()
+    expect page.together == @counted_with(batch).map(counted => access.Together {
+      numbers: counted.map(it => it.number),
+      results: Results.together(signed_cards(counted)),
+    })
+
     tasted = @tasted_batches(batch.recipe)
     earlier = tasted.find(batch).map(at => tasted[..at].last()) else none
     expect page.earlier.map(it => (it.id, it.number, some(it.results)))

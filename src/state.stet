@@ -51,6 +51,10 @@ pub data Batch {
   plan: Plan,
   opened_at: Moment,
   closed_at: Moment? = none,
+
+  // The ids of the batches that a closed repeat with cards counts, in order and with its own.
+  // They're saved at the close, since closing times can tie, or follow a clock that was set back.
+  together: List<Text> = [],
 }
 
 pub data BatchIndexes {
@@ -112,8 +116,18 @@ pub State is store.Tables
 
 // Whether that batch of the recipe is closed and has cards.
 pub fn State.can_be_repeated(self, recipe_id: Str, number: Int) -> Bool {
-  rows = @batches.all_with_key(it => it.number, (recipe_id, number)).to_list()
-  rows.any(((id, batch)) => batch.closed_at is not none and @cards.count_under(id) > 0)
+  @batches.all_with_key(it => it.number, (recipe_id, number)).keys().any(id => @has_results(id))
+}
+
+pub fn State.has_results(self, batch_id: Str) -> Bool {
+  @batches.get(batch_id)?.closed_at is not none and @cards.count_under(batch_id) > 0
+}
+
+fn State.can_go_together(self, repeat: Batch) -> Bool {
+  Set.of(repeat.together).size == repeat.together.size
+    and repeat.together.all(
+      id => @has_results(id) and @batches.get(id)?.recipe_id == repeat.recipe_id
+    )
 }
 
 pub const database = saved_state.Database<State>.new()
@@ -222,6 +236,21 @@ pub State is saved_state.Stored {
     )
 
     tx.guard_rule("a repeat is of an earlier batch with results, and adjusts nothing", fair_repeats)
+
+    fair_togethers = batches.all_changes(before.batches, (id, _, new_batch) => {
+      batch = new_batch else return true
+      is_due = batch.plan.repeat_of is not none and after.has_results(id)
+      if is_due {
+        batch.together.has(id) and after.can_go_together(batch)
+      } else {
+        batch.together.is_empty()
+      }
+    })
+
+    tx.guard_rule(
+      "a closed repeat with cards counts its recipe's closed batches, once each",
+      fair_togethers,
+    )
 
     only_own_cards = cards.all_changes(before.cards, ((_, taster_id), _, card) => {
       taster_id == tx.user_id

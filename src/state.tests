@@ -181,6 +181,30 @@ test "a repeat is of an earlier batch with results, and adjusts nothing" {
   }) == rule
 }
 
+test "a closed repeat with cards counts its recipe's closed batches, once each" {
+  rule = "a closed repeat with cards counts its recipe's closed batches, once each"
+  repeat = Batch { ..open_batch, number: 3, plan: Plan { aim: none, note: "", repeat_of: 2 } }
+  var before = sample_kitchen()
+  before.batches.insert("repeat", repeat)
+  before.batches.insert("empty", Batch { ..closed_batch, number: 4 })
+  before.batches.insert("jar", Batch { ..closed_batch, recipe_id: "pickles" })
+  for id in ["repeat", "jar"] { before.cards.insert((id, "ola"), card_of("ola", 5)) }
+  (together, is_closed, is_fair): (List<Text>, Bool, Bool) = each(
+    (["closed", "repeat"], true, true),
+    (["closed", "repeat"], false, false),
+    ([], true, false),
+    (["closed"], true, false),
+    (["closed", "closed", "repeat"], true, false),
+    (["open", "closed", "repeat"], true, false),
+    (["closed", "repeat", "empty"], true, false),
+    (["jar", "closed", "repeat"], true, false),
+  )
+  var after = copy before, tx = saved_state.fake_tx("halina", Moment.epoch(), Role.cook.rank)
+  closed_at = if is_closed { some(Moment.epoch()) } else { none }
+  after.batches.put("repeat", Batch { ..repeat, closed_at, together })
+  expect (broken_rule(before, after, edit tx) else "") == if is_fair { "" } else { rule }
+}
+
 test "each batch of a recipe has a number of its own, from 1" {
   rule = "each batch of a recipe has a number of its own, from 1"
   number = each(0, 1, 2)

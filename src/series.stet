@@ -1,0 +1,30 @@
+// A batch, its repeats and their repeats form a series.
+import ./state { Batch, State }
+
+// The batches that this one's Together counts if it's closed now, in order. There are none unless
+// it's a repeat with cards.
+pub fn counted_at_close(db: State, id: Str, closing: Batch) -> List<Text> {
+  if closing.plan.repeat_of is none or db.cards.count_under(id) == 0 { return [] }
+  siblings = db.batches.all_with_key(it => it.recipe, closing.recipe_id).to_list()
+  tasted = siblings
+    .filter(((other_id, _)) => other_id == id or db.has_results(other_id))
+    .sorted_by(((_, batch)) => batch.number)
+
+  origins = origins_of(tasted.map(((_, batch)) => batch))
+  tasted
+    .filter(((_, batch)) => origins.get(batch.number) == origins.get(closing.number))
+    .map(((other_id, _)) => other_id)
+}
+
+// For each batch's number, gives that of the first in its series. They have to be in order.
+fn origins_of(batches: [Batch]) -> Map<Int, Int> {
+  var origins = Map<Int, Int>()
+  for batch in batches {
+    origins[batch.number] = match batch.plan.repeat_of {
+      none => batch.number
+      some(original) => origins.get(original) else panic("a repeat is of an earlier batch with results")
+    }
+  }
+
+  origins
+}
