@@ -7,19 +7,21 @@ import ../../share/results { is_tie, Results }
 import ../../share/tasting { Aspect, Complaint }
 import ./figures { figure }
 import ./sureness { SurenessLabel }
-import ./wording
+import ./wording { Unit }
 
-// `children` goes under the first suggestion, for a button that acts on it.
-pub view Advice(results: Results, dish: Dish, children: view()) {
+// `children` goes under the first suggestion, for a button that acts on it. `above` is the
+// Together that leads the page, if these are a repeat's own results.
+pub view Advice(results: Results, dish: Dish, unit: Unit, above: Results?, children: view()) {
   <div class="card advice stack" class.has-suggestion={not results.suggestions.is_empty()}>
     if results.suggestions.first() is some(first) {
       <hgroup>
-        <p class="eyebrow">"Try this first"</p><h2>{wording.adjustment(first.complaint, dish)}</h2>
+        <p class="eyebrow">if above is none { "Try this first" } else { "This batch alone suggests" }</p>
+        <h2>{wording.adjustment(first.complaint, dish)}</h2>
       </hgroup>
-      <Reason finding={first} card_count={results.everyone.count()} dish={dish}/>
+      <Reason finding={first} card_count={results.everyone.count()} dish={dish} unit={unit}/>
       luck = Luck.of(first)
       <HowSure luck={luck}/>
-      if Sureness.of(luck) is :could_be_chance {
+      if Sureness.of(luck) is :could_be_chance and above?.suggestions.first() is none {
         <p class="taste-again"><b>"Taste it again before you change the recipe."</b></p>
       }
       <p class="tip">
@@ -27,9 +29,9 @@ pub view Advice(results: Results, dish: Dish, children: view()) {
       </p>
     } else {
       <hgroup><p class="eyebrow">"The verdict"</p><h2>"No adjustment to suggest"</h2></hgroup>
-      <p class="reason">{why_nothing(results)}</p>
+      <p class="reason">{why_nothing(results, unit)}</p>
     }
-    for caution in cautions(results, dish) key caution { <p class="alert warning">{caution}</p> }
+    for caution in cautions(results, dish, unit) key caution { <p class="alert warning">{caution}</p> }
     children()
     if results.suggestions.size > 1 {
       <RunnersUp findings={results.suggestions[1..]} dish={dish}/>
@@ -37,14 +39,14 @@ pub view Advice(results: Results, dish: Dish, children: view()) {
   </div>
 }
 
-view Reason(finding: Finding, card_count: Int, dish: Dish) {
+view Reason(finding: Finding, card_count: Int, dish: Dish, unit: Unit) {
   <p class="reason">
     <b>"{finding.complainers.count()} of {card_count}"</b>
-    " tasters said {quoted(finding.complaint, dish)}. They marked it "
+    " {unit.many} said {quoted(finding.complaint, dish)}. They marked it "
     <b>{figure(finding.complainers.average())}</b>
     " on average, against "
     <b>{figure(finding.satisfied.average())}</b>
-    " from the {finding.satisfied.count()} who said “just right”. That cost the batch "
+    " from the {finding.satisfied.count()} {unit.who} said “just right”. That cost the {unit.batch} "
     <b>{figure(finding.cost)}</b>
     " points."
   </p>
@@ -80,23 +82,27 @@ view RunnersUp(findings: [Finding], dish: Dish) {
   </div>
 }
 
-fn why_nothing(results: Results) -> Text {
+fn why_nothing(results: Results, unit: Unit) -> Text {
   if results.everyone.count() == 0 {
     return "The batch was closed before anyone handed in a card."
   }
 
   if results.findings.all(finding => finding.verdict is :not_made) {
-    return "Every taster found everything just right."
+    return "Every {unit.one} found everything just right."
+  }
+
+  if unit is :cards {
+    return "A suggestion takes {fewest_complainers} or more different people with the same complaint, on cards whose average mark is below that of the cards that said “just right”. No complaint here had both."
   }
 
   "A suggestion takes {fewest_complainers} or more tasters with the same complaint, whose average mark is below that of the people who said “just right”. No complaint here had both."
 }
 
 // What a cook should know before acting on the figures.
-fn cautions(results: Results, dish: Dish) -> List<Text> {
-  [tie(results, dish), thin_comparison(results)].filter_map(note => note)
-    + Aspect.all.filter_map(aspect => split(results, aspect, dish))
-    + results.findings.filter_map(finding => unmeasured(finding, dish))
+fn cautions(results: Results, dish: Dish, unit: Unit) -> List<Text> {
+  [tie(results, dish), thin_comparison(results, unit)].filter_map(note => note)
+    + Aspect.all.filter_map(aspect => split(results, aspect, dish, unit))
+    + results.findings.filter_map(finding => unmeasured(finding, dish, unit))
 }
 
 fn tie(results: Results, dish: Dish) -> Text? {
@@ -105,21 +111,21 @@ fn tie(results: Results, dish: Dish) -> Text? {
   "It's a tie: {quoted(second.complaint, dish)} cost just as much."
 }
 
-fn thin_comparison(results: Results) -> Text? {
+fn thin_comparison(results: Results, unit: Unit) -> Text? {
   count = (try results.suggestions.first()).satisfied.count()
   if count >= fewest_complainers { return none }
-  "Only {count.with_noun("taster", "tasters")} said “just right”, so the comparison rests on little."
+  "Only {unit.count(count)} said “just right”, so the comparison rests on little."
 }
 
-fn split(results: Results, aspect: Aspect, dish: Dish) -> Text? {
+fn split(results: Results, aspect: Aspect, dish: Dish, unit: Unit) -> Text? {
   (less, more) = aspect.complaints()
   if [less, more].any(side => results.finding(side).verdict is not :suggested) { return none }
-  "The tasters are split: {quoted(less, dish)} and {quoted(more, dish)} both cost marks, so pleasing one side may lose the other."
+  "The {unit.many} are split: {quoted(less, dish)} and {quoted(more, dish)} both cost marks, so pleasing one side may lose the other."
 }
 
-fn unmeasured(finding: Finding, dish: Dish) -> Text? {
+fn unmeasured(finding: Finding, dish: Dish, unit: Unit) -> Text? {
   if finding.verdict is not :nobody_satisfied { return none }
-  "{finding.complainers.count()} tasters said {quoted(finding.complaint, dish)} and nobody said “just right”, so its cost can't be measured. It may well matter."
+  "{finding.complainers.count()} {unit.many} said {quoted(finding.complaint, dish)} and nobody said “just right”, so its cost can't be measured. It may well matter."
 }
 
 fn quoted(complaint: Complaint, dish: Dish) -> Text {

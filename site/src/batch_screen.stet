@@ -11,6 +11,7 @@ import ./dish_mark { DishMark }
 import ./follow_up { FollowUp }
 import ./layout { Shell }
 import ./report { Evidence, Summary }
+import ./wording
 
 view BatchScreen(id: Text) at "/batches/{id}" in Shell {
   live page = await Server.batches.one(id)
@@ -67,8 +68,23 @@ view BatchScreen(id: Text) at "/batches/{id}" in Shell {
 view ClosedBatch(page: BatchPage, results: Results, is_cook: Bool) {
   live recipe = page.batch.recipe
 
-  <Summary results={results} dish={@recipe.dish}>
-    if is_cook and page.batch.card_count > 0 { <NextBatchLinks batch={page.batch} results={results}/> }
+  if page.together is some(together) {
+    <section class="together stack">
+      <hgroup class="part">
+        <h2>{wording.together(together.numbers)}</h2>
+        <p>"They were made the same way, so their cards are added up."</p>
+      </hgroup>
+      <Summary results={together.results} dish={@recipe.dish} unit={:cards}>
+        if is_cook { <NextBatchLinks batch={page.batch} results={together.results}/> }
+      </Summary>
+      <Evidence results={together.results} dish={@recipe.dish} unit={:cards}/>
+    </section>
+    <section class="part"><h2>"Batch {page.batch.number} on its own"</h2></section>
+  }
+  <Summary results={results} dish={@recipe.dish} above={page.together?.results}>
+    if is_cook and page.batch.card_count > 0 and page.together is none {
+      <NextBatchLinks batch={page.batch} results={results}/>
+    }
   </Summary>
   <FollowUp batch={page.batch} results={results} earlier={page.earlier}/>
   <Evidence results={results} dish={@recipe.dish}/>

@@ -7,7 +7,7 @@ import ../../share/penalty { fewest_complainers, Finding, Verdict }
 import ../../share/results { Results }
 import ./figures { figure }
 import ./sureness { SurenessLabel }
-import ./wording
+import ./wording { Unit }
 
 data CostRow {
   complaint: Text,
@@ -23,7 +23,7 @@ data CostRow {
 
 CostRow is fields.Fields
 
-pub view CostTable(results: Results, dish: Dish) {
+pub view CostTable(results: Results, dish: Dish, unit: Unit) {
   live rows = in_order(results).map(finding => row_for(finding, results.everyone.count(), dish))
   live columns = [
     data_table.column("complaint", "Complaint", sortable: false),
@@ -46,7 +46,7 @@ pub view CostTable(results: Results, dish: Dish) {
         "cost" => <CostBar row={row} full={@full_bar}/>
         "verdict" => <span class="labeled">
           <span class="badge" class.suggested={row.verdict is :suggested}>
-            {verdict_label(row.verdict)}
+            {verdict_label(row.verdict, unit)}
           </span>
           if row.sureness is some(sureness) { " " <SurenessLabel sureness={sureness}/> }
         </span>
@@ -90,10 +90,11 @@ fn row_for(finding: Finding, card_count: Int, dish: Dish) -> CostRow {
   }
 }
 
-fn verdict_label(verdict: Verdict) -> Text {
+fn verdict_label(verdict: Verdict, unit: Unit) -> Text {
   match verdict {
     :suggested => "Worth fixing"
     :harmless => "Cost no liking"
+    :too_few if unit is :cards => "Fewer than {fewest_complainers} people said so"
     :too_few | :not_made => "Fewer than {fewest_complainers} said so"
     :nobody_satisfied => "Nobody to compare with"
   }

@@ -5,7 +5,7 @@ import ../../share/penalty { Finding, Group }
 import ../../share/results { Results }
 import ../../share/tasting { Answer, Aspect, highest_mark, lowest_mark }
 import ./figures { figure }
-import ./wording
+import ./wording { Unit }
 
 // How many tasters gave each mark.
 pub view Histogram(group: Group) {
@@ -27,15 +27,15 @@ pub view Histogram(group: Group) {
 }
 
 // A row of dots for each answer to one question, with a dot for each taster at the mark they gave.
-pub view AspectPlot(results: Results, aspect: Aspect, dish: Dish) {
+pub view AspectPlot(results: Results, aspect: Aspect, dish: Dish, unit: Unit) {
   live too_little = results.finding(aspect.complaints().0)
   live too_much = results.finding(aspect.complaints().1)
 
   <div class="card plot plot-{aspect.name}">
     <h3>{wording.aspect(aspect, dish)}</h3>
-    <Strip answer={:too_little} group={@too_little.complainers} gap={costly_gap(@too_little)}/>
-    <Strip answer={:just_right} group={@too_little.satisfied} gap={none}/>
-    <Strip answer={:too_much} group={@too_much.complainers} gap={costly_gap(@too_much)}/>
+    <Strip answer={:too_little} group={@too_little.complainers} gap={costly_gap(@too_little)} unit={unit}/>
+    <Strip answer={:just_right} group={@too_little.satisfied} gap={none} unit={unit}/>
+    <Strip answer={:too_much} group={@too_much.complainers} gap={costly_gap(@too_much)} unit={unit}/>
     <div class="strip axis" aria-hidden="true">
       <span></span>
       <div class="lane">
@@ -46,10 +46,10 @@ pub view AspectPlot(results: Results, aspect: Aspect, dish: Dish) {
   </div>
 }
 
-view Strip(answer: Answer, group: Group, gap: (Fraction, Fraction)?) {
+view Strip(answer: Answer, group: Group, gap: (Fraction, Fraction)?, unit: Unit) {
   <div class="strip {answer.name}">
     <span class="answer">
-      {wording.answer(answer)} <small>{group.count().with_noun("taster", "tasters")}</small>
+      {wording.answer(answer)} <small>{unit.count(group.count())}</small>
     </span>
     <div class="lane" role="img" aria-label={describe(group)}>
       if gap is some((low, high)) {

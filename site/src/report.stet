@@ -6,36 +6,37 @@ import ./advice { Advice }
 import ./cost_table { CostTable }
 import ./figures { figure }
 import ./mark_plots { AspectPlot, Histogram }
+import ./wording { Unit }
 
-// `children` goes with the advice.
-pub view Summary(results: Results, dish: Dish, children: view()) {
+// `above` and `children` go to the advice.
+pub view Summary(results: Results, dish: Dish, unit: Unit = :tasters, above: Results? = none, children: view()) {
   <div class="beside level">
-    <Advice results={results} dish={dish}>children()</Advice>
+    <Advice results={results} dish={dish} unit={unit} above={above}>children()</Advice>
     if results.everyone.count() > 0 { <Liking results={results}/> }
   </div>
 }
 
-pub view Evidence(results: Results, dish: Dish) {
+pub view Evidence(results: Results, dish: Dish, unit: Unit = :tasters) {
   if results.everyone.count() > 0 {
     <section>
       <hgroup>
         <h2>"What each complaint cost"</h2>
         <p>
-          "The drop is how much lower its tasters marked the batch. The cost is that drop, times their share of the cards."
+          "The drop is how much lower its {unit.many} marked the {unit.batch}. The cost is that drop, times their share of the cards."
         </p>
       </hgroup>
-      <CostTable results={results} dish={dish}/>
+      <CostTable results={results} dish={dish} unit={unit}/>
     </section>
     <section>
       <hgroup>
         <h2>"Where the marks fell"</h2>
         <p>
-          "Each dot is a taster's overall mark, and each line is an average. A shaded drop is worth fixing."
+          "Each dot is a {unit.one}'s overall mark, and each line is an average. A shaded drop is worth fixing."
         </p>
       </hgroup>
       <div class="plots">
         for aspect in Aspect.all key aspect {
-          <AspectPlot results={results} aspect={aspect} dish={dish}/>
+          <AspectPlot results={results} aspect={aspect} dish={dish} unit={unit}/>
         }
       </div>
     </section>

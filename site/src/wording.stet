@@ -3,6 +3,14 @@
 import ../../share/dishes { Dish }
 import ../../share/tasting { Answer, Aspect, Complaint, Mark }
 
+// What a page's figures count. Over several batches that's cards, since a taster may have several.
+pub table Unit | one: Str | many: Str | who: Str | batch: Str {
+  tasters | "taster" | "tasters" | "who" | "batch"
+  cards | "card" | "cards" | "that" | "batches"
+}
+
+pub fn Unit.count(self, count: Int) -> Text { count.with_noun(@one, @many) }
+
 pub table mark(given: Mark) -> Str {
   1    => "Can't stand it"
   2    => "Dislike it a lot"
@@ -45,6 +53,12 @@ pub table complaint(made: Complaint, dish: Dish) -> Str {
 pub fn cost_unknown(made: Complaint, dish: Dish) -> Text { "{complaint(made, dish)}: cost unknown" }
 
 pub fn repeat_of(number: Int) -> Text { "Repeat of batch {number}" }
+
+// A Together has two or more numbers.
+pub fn together(numbers: [Int]) -> Text {
+  listed = numbers.map(number => "{number}")
+  "Batches {listed[..listed.size - 1].join(", ")} and {listed[listed.size - 1]} together"
+}
 
 pub table adjustment(answered: Complaint, dish: Dish) -> Str {
   :too_little_salt     | _        => "Use more salt"

@@ -1,0 +1,209 @@
+// A repeat's results, added up with the rest of its series. The figures are the ticket's.
+import calls { Edit, Seen }
+import tasks
+import test_tabs { BrowserTab, css }
+import server/scenarios { TestClient, kill, start }
+import ../share/results { card }
+import ../share/tasting { Card, Mark }
+import ./account { signed_in }
+import ./batches
+import ./cards
+import ./kitchen { add_soup, close_batch, no_plan, open_batch, repeat_of, taste_batch, tasters }
+import ./main { play }
+import ./report { luck_said, taste_again }
+
+with scenarios
+
+// The tasters whose positions are listed say "too sour".
+fn marked(marks: [Mark], too_sour: [Int]) -> List<Card> {
+  List.filled_by(
+    marks.size,
+    i => card(marks[i], sourness: if too_sour.has(i) { :too_much } else { :just_right }),
+  )
+}
+
+fn first_cards() -> List<Card> { marked([3, 4, 7, 7, 6, 8], [0, 1]) }
+fn second_cards() -> List<Card> { marked([6, 4, 3, 7, 8, 7], [1, 2]) }
+fn third_cards() -> List<Card> { marked([5, 5, 6, 6, 5, 7], [0, 1, 2]) }
+
+// Ola, Jan, Ewa, Piotr, Zofia and Marek, and a soup.
+data Table { cook: TestClient, panel: List<TestClient>, soup: Text }
+
+fn Table.new() -> Table {
+  cook = signed_in("admin")
+  Table { soup: add_soup(cook), cook, panel: tasters(6) }
+}
+
+// Returns the id of the closed batch.
+fn Table.taste(self, cards: [Card], repeating: Int? = none) -> Text {
+  taste_batch(@cook, @soup, @panel, cards, plan: repeating.map(repeat_of) else no_plan)
+}
+
+// Returns the id of a repeat that has these cards, and is still open.
+fn Table.serve(self, cards: [Card], repeating: Int) -> Text {
+  id = open_batch(@cook, @soup, plan: repeat_of(repeating))
+  for i, filled_in in cards { @panel[i].send(Server.cards.hand_in(id, filled_in)) }
+  id
+}
+
+fn Table.page(self, id: Str) -> BrowserTab { @cook.open_tab("/batches/{id}") }
+
+fn Table.counted(self, id: Str) -> List<Int>? {
+  @cook.send(Server.batches.one(id)).together?.numbers
+}
+
+fn said_together(tab: BrowserTab, selector: Str) -> List<Text> {
+  tab.texts(css(".together {selector}"))
+}
+
+test "two batches that suggest nothing alone make a suggestion together" with test_tabs {
+  play(() => {
+    table = Table()
+    first = table.taste(first_cards())
+    before = table.page(first).screen()
+    var cards = second_cards()
+    cards[0].comment = "Much the same"
+    tab = table.page(table.taste(cards, repeating: 1))
+    expect tab.texts(css("main h2")) == [
+      "Batches 1 and 2 together",
+      "Make it less sour",
+      "What each complaint cost",
+      "Where the marks fell",
+      "Batch 2 on its own",
+      "No adjustment to suggest",
+      "What was different",
+      "Beside batch 1",
+      "What each complaint cost",
+      "Where the marks fell",
+      "In their own words",
+      "Your card",
+    ]
+
+    expect said_together(tab, ".reason") == [
+      "4 of 12 cards said “too sour”. They marked it 3.50 on average, against 7.00 from the 8 that said “just right”. That cost the batches 1.17 points.",
+    ]
+    expect tab.texts(css(".luck")) == [luck_said("Strong evidence", "0.2%")]
+    expect tab.texts(css("tbody td")).chunks(7).map(cells => cells.join(" | ")) == [
+      "Too sour | 4 of 12 | 3.50 | 7.00 | 3.50 | 1.17 | Worth fixing Strong evidence",
+      "Too sour | 2 of 6 | 3.50 | 7.00 | 3.50 | 1.17 | Fewer than 3 said so",
+    ]
+
+    expect said_together(tab, ".plot-sourness .answer small") == ["0 cards", "8 cards", "4 cards"]
+    expect said_together(tab, ".histogram i") == ["2", "2", "2", "4", "2"]
+    expect not tab.texts(css(".together"))[0].contains("taster")
+    expect tab.texts(css(".comparison dd")) == ["5.83 → 5.83", "No change"]
+    expect table.page(first).screen() == before
+
+    tab.click("Try it in a new batch")
+    tab.click("Open batch 3 for tasting")
+    expect tab.is_visible("Trying: Make it less sour")
+  })
+}
+
+test "two people who complain twice aren't three people" with test_tabs {
+  play(() => {
+    table = Table()
+    _ = table.taste(first_cards())
+    tab = table.page(table.taste(first_cards(), repeating: 1))
+    expect said_together(tab, ".advice h2") == ["No adjustment to suggest"]
+    expect said_together(tab, ".reason")[0].contains("3 or more different people")
+    expect said_together(tab, "tbody td").join(" | ")
+      == "Too sour | 4 of 12 | 3.50 | 7.00 | 3.50 | 1.17 | Fewer than 3 people said so"
+  })
+}
+
+test "Together gives its warnings in cards" with test_tabs {
+  play(() => {
+    table = Table()
+    sides = [card(4, salt: :too_little, dill: :too_much), card(4, salt: :too_much, dill: :too_much)]
+    _ = table.taste(sides[..] + sides)
+    tab = table.page(table.taste(sides.reversed() + [card(8, dill: :too_much)], repeating: 1))
+    expect said_together(tab, ".alert") == [
+      "It's a tie: “too salty” cost just as much.",
+      "Only 1 card said “just right”, so the comparison rests on little.",
+      "The cards are split: “not salty enough” and “too salty” both cost marks, so pleasing one side may lose the other.",
+      "7 cards said “too much dill” and nobody said “just right”, so its cost can't be measured. It may well matter.",
+    ]
+    expect tab.is_visible(taste_again)
+  })
+}
+
+test "each repeat counts the batches that were closed before it, for good" with test_tabs {
+  play(() => {
+    table = Table()
+    _ = table.taste(first_cards())
+    second = table.serve(second_cards(), 1)
+    third = table.taste(third_cards(), repeating: 1)
+    tab = table.page(third)
+    expect said_together(tab, ".part h2") == ["Batches 1 and 3 together"]
+    expect said_together(tab, ".cost") == ["0.82"]
+    expect tab.texts(css(".advice hgroup .eyebrow"))
+      == ["Try this first", "This batch alone suggests"]
+    expect tab.texts(css(".luck"))
+      == [luck_said("Some evidence", "1.3%"), luck_said("Could be chance", "35.0%")]
+    expect not tab.is_visible(taste_again)
+    before = tab.texts(css(".together"))
+
+    close_batch(table.cook, second)
+    kill()
+    start([])
+    tab.visit("/batches/{second}")
+    expect said_together(tab, ".part h2") == ["Batches 1, 2 and 3 together"]
+    expect said_together(tab, ".reason b") == ["7 of 18", "4.29", "6.73", "0.95"]
+    expect said_together(tab, ".luck") == [luck_said("Strong evidence", "under 0.1%")]
+    tab.visit("/batches/{third}")
+    expect tab.texts(css(".together")) == before
+  })
+}
+
+test "a repeat's own doubtful suggestion calls for another tasting, if Together has none"
+    with test_tabs {
+  play(() => {
+    table = Table()
+    _ = table.taste(marked([9, 9, 9, 1, 1, 1], [0, 1, 2]))
+    tab = table.page(table.taste(third_cards(), repeating: 1))
+    expect tab.texts(css(".advice hgroup > *")) == [
+      "The verdict",
+      "No adjustment to suggest",
+      "This batch alone suggests",
+      "Make it less sour",
+    ]
+    expect tab.is_visible(taste_again) and not tab.is_visible("Try it in a new batch")
+  })
+}
+
+test "a repeat that's cleared before the close begins a series of its own" {
+  play(() => {
+    table = Table()
+    _ = table.taste(first_cards())
+    second = table.serve(second_cards(), 1)
+    expect table.counted(second) is none
+    _ = table.cook.send(Server.batches.change_plan(second, Edit.of(repeat_of(1), no_plan)))
+    close_batch(table.cook, second)
+    expect table.counted(second) is none
+    expect table.counted(table.taste(third_cards(), repeating: 2)) == [2, 3]
+  })
+}
+
+test "a repeat with no cards has no Together, and no later one names it" {
+  play(() => {
+    table = Table()
+    _ = table.taste(first_cards())
+    expect table.counted(table.taste([], repeating: 1)) is none
+    expect table.counted(table.taste(second_cards(), repeating: 1)) == [1, 3]
+    expect table.counted(table.taste(third_cards(), repeating: 3)) == [1, 3, 4]
+  })
+}
+
+test "of two repeats that are closed at the same moment, just one counts the other" {
+  play(() => {
+    table = Table()
+    _ = table.taste([card(5)])
+    ids = [table.serve([card(6)], 1), table.serve([card(7)], 1)]
+    simulate(only: [], () => {
+      _ = tasks.map_index(2, i => table.cook.post_call(Server.batches.close(ids[i], Seen.of(1))))
+      counted = ids.map(id => table.counted(id) else [])
+      expect counted == [[1, 2], [1, 2, 3]] or counted == [[1, 2, 3], [1, 3]]
+    })
+  })
+}
