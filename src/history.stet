@@ -5,20 +5,29 @@ import ../share/luck { Luck, Sureness }
 import ../share/results { Results }
 import ../share/tasting { Card, Complaint }
 import ./access { ShownBatch, ShownRecipe, Viewer }
+import ./series
 import ./state { State }
 
 pub data Suggestion { complaint: Complaint, sureness: Sureness }
 
-// What a list says to do next.
-pub data Advice { try_first: Suggestion?, cost_unknown: Complaint? }
+// What a list says to do next, from the cards of that many batches. The page of `batch_id` says
+// why.
+pub data Advice {
+  try_first: Suggestion?,
+  cost_unknown: Complaint?,
+  batch_id: Text,
+  batch_count: Int,
+}
 
-fn Advice.of(results: Results) -> Advice {
+fn Advice.of(results: Results, batch_id: Str, batch_count: Int) -> Advice {
   Advice {
     try_first: results.suggestions.first().map(first => Suggestion {
       complaint: first.complaint,
       sureness: Sureness.of(Luck.of(first)),
     }),
     cost_unknown: results.cost_unknown(),
+    batch_id,
+    batch_count,
   }
 }
 
@@ -26,12 +35,25 @@ fn Advice.of(results: Results) -> Advice {
 pub data Outcome { batch: ShownBatch, average: Fraction?, advice: Advice? }
 
 fn outcome(db: State, viewer: Viewer, batch: ShownBatch) -> Outcome {
+  outcome_advised_by(db, viewer, batch, batch.id)
+}
+
+// The advice is from that batch's Together. If it has none, it's from this batch's own results.
+fn outcome_advised_by(db: State, viewer: Viewer, batch: ShownBatch, repeat_id: Str) -> Outcome {
   results = access.results(db, viewer, batch.id)
-  Outcome {
-    batch,
-    average: results?.everyone.average(),
-    advice: results.map(found => Advice.of(found)),
+  advice = match access.together(db, viewer, repeat_id) {
+    some(together) => some(Advice.of(together.results, repeat_id, together.numbers.size))
+    none => results.map(found => Advice.of(found, batch.id, 1))
   }
+
+  Outcome { batch, average: results?.everyone.average(), advice }
+}
+
+// Where a recipe stands, given its batches in order. That's the last to have any results, with the
+// advice of its whole series.
+fn standing(db: State, viewer: Viewer, batches: [ShownBatch]) -> Outcome? {
+  batch = try batches.last_where(it => it.has_results())
+  outcome_advised_by(db, viewer, batch, series.last_closed(db, batch.recipe.id, batch.id))
 }
 
 const latest_count = 6
@@ -42,27 +64,27 @@ export query latest(user: User, db: State) -> List<Outcome> {
   access.last_closed_batches(db, viewer, latest_count).map(batch => outcome(db, viewer, batch))
 }
 
-// `latest` is the highest-numbered batch that has any results.
+// `latest` is where the recipe stands.
 pub data RecipeSummary { recipe: ShownRecipe, batch_count: Int, latest: Outcome? }
 
 export query of_every_recipe(user: User, db: State) -> List<RecipeSummary> {
   viewer = access.viewer(user)
   access.recipes(db, viewer).map(recipe => {
     batches = access.batches_of(db, viewer, recipe.id)
-    latest =
-      batches.last_where(batch => batch.has_results()).map(batch => outcome(db, viewer, batch))
-    RecipeSummary { recipe, batch_count: batches.size, latest }
+    RecipeSummary { recipe, batch_count: batches.size, latest: standing(db, viewer, batches) }
   })
 }
 
-// The outcomes are in order, from batch 1.
-pub data RecipeHistory { recipe: ShownRecipe, outcomes: List<Outcome> }
+// The outcomes are in order, from batch 1, and `latest` is where the recipe stands.
+pub data RecipeHistory { recipe: ShownRecipe, outcomes: List<Outcome>, latest: Outcome? }
 
 export query of_recipe(user: User, db: State, id: Text) -> RecipeHistory {
   viewer = access.viewer(user)
+  batches = access.batches_of(db, viewer, id)
   RecipeHistory {
     recipe: access.recipe(db, viewer, id),
-    outcomes: access.batches_of(db, viewer, id).map(batch => outcome(db, viewer, batch)),
+    outcomes: batches.map(batch => outcome(db, viewer, batch)),
+    latest: standing(db, viewer, batches),
   }
 }
 

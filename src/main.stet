@@ -37,7 +37,7 @@ claim never uses access.results except [
   history.own_cards,
 ]
 
-claim never uses access.together except [batches.one]
+claim never uses access.together except [batches.one, history.latest, history.of_every_recipe, history.of_recipe]
 
 // An account comes from a cook's invitation or from the server's settings, and in no other way.
 claim never uses password_reset.invite except [people.Invitation.save]

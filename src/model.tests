@@ -9,7 +9,7 @@ import ./access
 import ./account { signed_in }
 import ./batches { Plan }
 import ./cards
-import ./history { Outcome }
+import ./history { Advice, Outcome, Suggestion }
 import ./kitchen { add_soup, no_plan, open_batch, repeat_of, tasters }
 import ./main { play }
 import ./recipes
@@ -255,13 +255,34 @@ fn signed_cards(counted: [ModelBatch]) -> List<SignedCard> {
   signed
 }
 
-fn ModelBatch.cost_unknown(self) -> Complaint? {
-  if not (try @results()).suggestions.is_empty() { return none }
-  var named: Complaint? = none, most = 2
+// What a list says of these batches together, or of just one.
+fn Kitchen.advice(self, counted: [ModelBatch]) -> Advice {
+  signed = signed_cards(counted)
+  results = if counted.size == 1 {
+    Results.of(counted[0].handed_in())
+  } else {
+    Results.together(signed)
+  }
+
+  first = results.suggestions.first()
+  Advice {
+    try_first: first.map(it => Suggestion {
+      complaint: it.complaint,
+      sureness: Sureness.of(Luck.of(it)),
+    }),
+    cost_unknown: if first is none { cost_unknown(signed) } else { none },
+    batch_id: @closed_ids.last_where(id => ids(counted).has(id)) else panic("they're closed"),
+    batch_count: counted.size,
+  }
+}
+
+fn cost_unknown(signed: [SignedCard]) -> Complaint? {
+  var named: Complaint? = none, most = 0
   for complaint in Complaint.all {
-    answers = @handed_in().map(it => it.answer(complaint.aspect))
-    count = answers.count(answer => answer == complaint.answer)
-    if count > most and not answers.has(:just_right) { (named, most) = (complaint, count) }
+    made = signed.filter(it => it.card.answer(complaint.aspect) == complaint.answer)
+    is_unknown = Set.of(made.map(it => it.taster_id)).size >= 3
+      and not signed.any(it => it.card.answer(complaint.aspect) is :just_right)
+    if is_unknown and made.size > most { (named, most) = (complaint, made.size) }
   }
 
   named
@@ -300,11 +321,11 @@ fn Kitchen.compare(self, person: Person) {
   summaries = client.send(Server.history.of_every_recipe())
   for recipe, id in @recipe_ids {
     expected = ids(@batches.filter(it => it.recipe == recipe))
-    outcomes = client.send(Server.history.of_recipe(id)).outcomes
-    expect outcomes.map(it => @compare_outcome(person, it)) == expected
+    past = client.send(Server.history.of_recipe(id))
+    expect past.outcomes.map(it => @compare_outcome(person, it)) == expected
     summary = summaries.first_where(it => it.recipe.id == id) else panic("it isn't listed")
-    expect summary.batch_count == expected.size
-    expect summary.latest.map(it => @compare_outcome(person, it))
+    expect summary.batch_count == expected.size and summary.latest == past.latest
+    expect summary.latest.map(it => @compare_outcome(person, it, is_of_whole_series: true))
       == ids(@tasted_batches(recipe)).last()
   }
 }
@@ -326,11 +347,15 @@ fn Kitchen.compare_batch(self, person: Person, shown: access.ShownBatch) -> Text
   batch.id
 }
 
-fn Kitchen.compare_outcome(self, person: Person, outcome: Outcome) -> Text {
-  expected = @batch(outcome.batch.id).results()
-  expect outcome.average == expected?.everyone.average()
-  expect outcome.advice?.try_first.map(it => (it.complaint, it.sureness))
-    == expected?.suggestions.first().map(it => (it.complaint, Sureness.of(Luck.of(it))))
-  expect outcome.advice?.cost_unknown == @batch(outcome.batch.id).cost_unknown()
+fn Kitchen.compare_outcome(
+  self,
+  person: Person,
+  outcome: Outcome,
+  is_of_whole_series: Bool = false,
+) -> Text {
+  batch = @batch(outcome.batch.id)
+  counted = if is_of_whole_series { @series(batch) } else { @counted_with(batch) else [copy batch] }
+  expect outcome.average == batch.results()?.everyone.average()
+  expect outcome.advice == if batch.is_closed { some(@advice(counted)) } else { none }
   @compare_batch(person, outcome.batch)
 }

@@ -28,3 +28,12 @@ fn origins_of(batches: [Batch]) -> Map<Int, Int> {
 
   origins
 }
+
+// Of the batches with results in this one's series, returns the id of the last to be closed. Its
+// Together counts them all, unless there's just the one.
+pub fn last_closed(db: State, recipe_id: Str, id: Str) -> Text {
+  siblings = db.batches.all_with_key(it => it.recipe, recipe_id).to_list()
+  counting_it = siblings.filter(((_, batch)) => batch.together.has(Text(id)))
+  (last_id, _) = counting_it.max_by(((_, batch)) => batch.together.size) else return id
+  last_id
+}

@@ -8,6 +8,7 @@ import ../share/tasting { Card, Mark }
 import ./account { signed_in }
 import ./batches
 import ./cards
+import ./history { rows }
 import ./kitchen { add_soup, close_batch, no_plan, open_batch, repeat_of, taste_batch, tasters }
 import ./main { play }
 import ./report { luck_said, taste_again }
@@ -205,5 +206,88 @@ test "of two repeats that are closed at the same moment, just one counts the oth
       counted = ids.map(id => table.counted(id) else [])
       expect counted == [[1, 2], [1, 2, 3]] or counted == [[1, 2, 3], [1, 3]]
     })
+  })
+}
+
+// What the first screen, the list of recipes and the recipe's table advise, and then its box.
+fn Table.lists(self) -> List<List<Text>> {
+  [
+    ("/", "section .labeled"),
+    ("/recipes", ".labeled"),
+    ("/recipes/{@soup}", "tbody .labeled"),
+    ("/recipes/{@soup}", ".next-step > *"),
+  ].map(((address, target)) => @panel[0].open_tab(address).texts(css(target)))
+}
+
+test "the lists give a repeat's advice from its Together" with test_tabs {
+  play(() => {
+    table = Table()
+    _ = table.taste(first_cards())
+    _ = table.taste(second_cards(), repeating: 1)
+    together = "Make it less sour Strong evidence From 2 batches together"
+    expect table.lists() == [
+      [together, "Nothing to suggest"],
+      [together],
+      [together, "Nothing to suggest"],
+      [
+        "After batch 2",
+        "Make it less sour",
+        "Strong evidence",
+        "From 2 batches together",
+        "See why",
+      ],
+    ]
+  })
+}
+
+test "the lists only say that a cost is unknown if three different people complained"
+    with test_tabs {
+  play(() => {
+    table = Table()
+    (companion, said) = each((1, "Nothing to suggest"), (2, "Too sour: cost unknown"))
+    sour = card(3, sourness: :too_much)
+    _ = table.taste([sour, sour])
+    second = table.serve([sour], 1)
+    table.panel[companion].send(Server.cards.hand_in(second, sour))
+    close_batch(table.cook, second)
+    lists = table.lists()
+    expect lists[..3].map(list => list[0]) == List.filled(3, "{said} From 2 batches together")
+    expect lists[3][1..3]
+      == [if companion == 1 { "No adjustment to suggest" } else { said }, "From 2 batches together"]
+  })
+}
+
+test "a recipe stands on its whole series, even if its highest batch didn't close last"
+    with test_tabs {
+  play(() => {
+    table = Table()
+    _ = table.taste(first_cards())
+    second = table.serve(second_cards(), 1)
+    _ = table.taste(third_cards(), repeating: 1)
+    of_two = "Make it less sour Some evidence From 2 batches together"
+    expect table.lists()[1..3] == [[of_two], [of_two, "Still being tasted", "Nothing to suggest"]]
+
+    close_batch(table.cook, second)
+    of_three = "Make it less sour Strong evidence From 3 batches together"
+    expect table.lists() == [
+      [of_three, of_two, "Nothing to suggest"],
+      [of_three],
+      [of_two, of_three, "Nothing to suggest"],
+      [
+        "After batch 3",
+        "Make it less sour",
+        "Strong evidence",
+        "From 3 batches together",
+        "See why",
+      ],
+    ]
+
+    tab = table.cook.open_tab("/recipes")
+    expect tab.texts(css(".score b")) == ["5.67"]
+    tab.click("Mushroom soup")
+    expect tab.texts(css(".progress .value")) == ["5.83", "5.83", "5.67"]
+    expect rows(tab, 6)[0].contains("| Repeat of batch 1 | 6 | 5.67 |")
+    tab.click("See why")
+    expect tab.is_visible("Batches 1, 2 and 3 together")
   })
 }

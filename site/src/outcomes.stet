@@ -38,7 +38,7 @@ pub view Gist(outcome: Outcome) {
 view NextStep(outcome: Outcome) {
   dish = outcome.batch.recipe.dish
 
-  <span class="labeled advised">
+  <span class="labeled">
     if outcome.advice?.try_first is some(first) {
       <span class="badge suggested">{wording.adjustment(first.complaint, dish)}</span>
       " "
@@ -49,6 +49,9 @@ view NextStep(outcome: Outcome) {
       <span class="badge warning">"Still being tasted"</span>
     } else {
       <span class="badge">"Nothing to suggest"</span>
+    }
+    if outcome.advice is some(advice) and advice.batch_count > 1 {
+      " " <small class="muted batch-count">{wording.counting(advice.batch_count)}</small>
     }
   </span>
 }

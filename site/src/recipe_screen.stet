@@ -15,9 +15,6 @@ view RecipeScreen(id: Text) at "/recipes/{id}" in Shell {
   live past = await Server.history.of_recipe(id)
   live points = @past.outcomes.filter_map(point_for)
 
-  // This is the highest-numbered batch that has any results.
-  live latest = @past.outcomes.last_where(outcome => outcome.average is not none)
-
   <title>{@past.recipe.name}</title>
   <header>
     <div class="titled">
@@ -35,7 +32,7 @@ view RecipeScreen(id: Text) at "/recipes/{id}" in Shell {
       </div>
     }
   </header>
-  if @latest is some(latest) {
+  if @past.latest is some(latest) {
     <div class="beside level">
       <div class="card stack">
         <h2>"Average mark, batch by batch"</h2><ProgressChart points={@points}/>
@@ -57,18 +54,21 @@ fn point_for(outcome: Outcome) -> Point? {
 }
 
 view Standing(latest: Outcome, points: List<Point>) {
+  advice = latest.advice else return
+
   <aside class="card stack standing" aria-label="Where it stands">
     <div class="next-step">
       <p class="eyebrow">"After batch {latest.batch.number}"</p>
-      if latest.advice?.try_first is some(first) {
+      if advice.try_first is some(first) {
         <h2 class="costly">{wording.adjustment(first.complaint, latest.batch.recipe.dish)}</h2>
         <p><SurenessLabel sureness={first.sureness}/></p>
-      } else if latest.advice?.cost_unknown is some(complaint) {
+      } else if advice.cost_unknown is some(complaint) {
         <h2 class="warning">{wording.cost_unknown(complaint, latest.batch.recipe.dish)}</h2>
       } else {
         <h2>"No adjustment to suggest"</h2>
       }
-      <a href="/batches/{latest.batch.id}">"See why"</a>
+      if advice.batch_count > 1 { <p class="muted batch-count">{wording.counting(advice.batch_count)}</p> }
+      <a href="/batches/{advice.batch_id}">"See why"</a>
     </div>
     if points.max_by(point => (point.average.to_float(), point.batch_number)) is some(best) {
       <div class="best">

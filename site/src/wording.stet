@@ -60,6 +60,8 @@ pub fn together(numbers: [Int]) -> Text {
   "Batches {listed[..listed.size - 1].join(", ")} and {listed[listed.size - 1]} together"
 }
 
+pub fn counting(batch_count: Int) -> Text { "From {batch_count} batches together" }
+
 pub table adjustment(answered: Complaint, dish: Dish) -> Str {
   :too_little_salt     | _        => "Use more salt"
   :too_much_salt       | _        => "Use less salt"
