@@ -155,6 +155,17 @@ test "a visitor can read the worked example, whose figures bear out its words" {
   })
 }
 
+test "a visitor is told how luck and repeats work, and that luck can still pass" {
+  play(() => {
+    tab = open_tab("/how-it-works")
+    expect tab.texts(css(".luck"))
+      == [luck_said("Strong evidence", "0.3%"), luck_said("Could be chance", "7.3%")]
+    warning = copy tab.texts(css(".how-sure .alert"))[0]
+    expect warning.contains("eight complaints") and warning.contains("same tasters")
+    expect tab.texts(css(".repeats"))[0].contains("3 different people")
+  })
+}
+
 test "the cook is warned when fewer than three said just right, and only then" {
   play(() => {
     count = each(2, 3)

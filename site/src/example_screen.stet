@@ -1,4 +1,5 @@
 // A worked example that anyone may read. Its cards are made up, and never reach the server.
+import ../../share/luck { most_cards_checked }
 import ../../share/penalty { fewest_complainers }
 import ../../share/results { Results }
 import ../../share/tasting { Answer, Card, Mark }
@@ -36,6 +37,29 @@ view ExampleScreen() at "/how-it-works" in Layout {
         </p>
       </li>
     </ol>
+    <div class="columns">
+      <section class="stack how-sure">
+        <h2>"How sure is it?"</h2>
+        <p>
+          "A few people may mark a batch low and share a complaint by coincidence. So we take their cards, with those that said “just right” about the same thing, and count every way to pick as many as complained. A suggestion's luck is the share of those ways whose marks total no more than the complainers' did."
+        </p>
+        <p>
+          "At most 1% is “Strong evidence”, at most 5% is “Some evidence”, and more is “Could be chance”. With over {most_cards_checked} cards in the two groups, it's “Not checked”. Luck never changes what's suggested, or the order."
+        </p>
+        <p class="alert warning">
+          "Luck still passes for evidence sometimes. There are eight complaints, and each gets its own chance. The same tasters also return, so their cards for a repeat aren't wholly fresh evidence."
+        </p>
+      </section>
+      <section class="stack repeats">
+        <h2>"To be surer, make it again"</h2>
+        <p>
+          "The cook can make a closed batch again unchanged. Tasters aren't told that it's a repeat until it's closed. A batch, its repeats and their repeats form a series."
+        </p>
+        <p>
+          "A repeat's page begins with its cards added to those of each batch in the series that closed before it. A suggestion there still takes {fewest_complainers} different people, so someone who complains twice is only one of them."
+        </p>
+      </section>
+    </div>
     <section>
       <hgroup>
         <h2>"An example: twelve people taste a jar of pickles"</h2>
