@@ -151,7 +151,8 @@ pub fn own_card_to_change(db: State, asker: Viewer, batch_id: Str) -> Card? {
   own_card(db, asker, batch_id)
 }
 
-// This and `together` are the only ways to learn anything from other people's cards, even for a cook.
+// This and `together` are the only ways to learn anything from other people's cards, even for a
+// cook.
 pub fn results(db: State, _asker: Viewer, batch_id: Str) -> Results? {
   claim (result is not none) == (db.batches.row(batch_id)?.closed_at is not none)
 

@@ -6,7 +6,9 @@ import server/two_worlds
 import ../share/results { card }
 import ./account { signed_in }
 import ./batches { Plan }
-import ./kitchen { add_soup, close_batch, no_plan, open_batch, repeat_of, set_table, taste_batch }
+import ./kitchen {
+  add_soup, close_batch, no_plan, open_batch, repeat_of, set_table, taste_batch, tasters,
+}
 import ./main { play }
 import ./people { invited, send_invitation }
 import ./recipes
@@ -26,7 +28,7 @@ test "each route keeps users apart" with scenarios {
   ])
 }
 
-// The test above lets a `:shared` route send anything. Each of the next six plays a scene twice,
+// The test above lets a `:shared` route send anything. Each of the next eight plays a scene twice,
 // changing only a secret, and fails if any route then sends an outsider something different.
 test "only a cook can tell what a member's email address is" with scenarios {
   set_time_limit(5m)
@@ -144,6 +146,55 @@ test "a taster can't tell that an open batch is a repeat" with scenarios {
     id = copy ola.send(Server.batches.open_ones())[0].id
     ola.send(Server.cards.hand_in(id, card(5)))
     _ = ola.send(Server.cards.revise(id, Edit.of(card(5), card(6))))
+  })
+}
+
+test "nobody else can tell what's on a card for an open repeat" with scenarios {
+  set_time_limit(5m)
+  two_worlds.run(play, except: ["POST /_calls/batches/close"], worlds => {
+    (cook, (ola, _), (jan, _)) = (signed_in("admin"), invited("Ola"), invited("Jan"))
+    soup = add_soup(cook)
+    _ = taste_batch(cook, soup, [jan], [card(7)])
+    id = open_batch(cook, soup, plan: repeat_of(1))
+    jan.send(Server.cards.hand_in(id, card(5)))
+    _ = worlds.secretly_either(
+      owner: ola,
+      outsiders: [copy cook, copy jan],
+      () => ola.post_call(Server.cards.hand_in(id, card(9))),
+      () => ola.post_call(Server.cards.hand_in(id, card(1, salt: :too_much))),
+    )
+
+    // Another of its series closes meanwhile.
+    _ = taste_batch(cook, soup, [jan], [card(6)], plan: repeat_of(1))
+    delete_a_spare_batch(cook)
+  })
+}
+
+test "nobody else can tell which cards of a series came from the same person" with scenarios {
+  set_time_limit(5m)
+  two_worlds.run(play, worlds => {
+    (cook, panel) = (signed_in("admin"), tasters(4))
+    soup = add_soup(cook)
+    (sour, content) = (card(2, sourness: :too_much), card(8))
+    _ = taste_batch(cook, soup, panel, [sour, sour, sour, content])
+
+    // Three people have said "too sour" in one world, and four in the other.
+    id = open_batch(cook, soup, plan: repeat_of(1))
+    _ = worlds.secretly_either(
+      owner: panel[0],
+      outsiders: [copy cook],
+      () => {
+        panel[3].send(Server.cards.hand_in(id, content))
+        panel[0].post_call(Server.cards.hand_in(id, sour))
+      },
+      () => {
+        panel[3].send(Server.cards.hand_in(id, sour))
+        panel[0].post_call(Server.cards.hand_in(id, content))
+      },
+    )
+
+    close_batch(cook, id)
+    delete_a_spare_batch(cook)
   })
 }
 

@@ -291,3 +291,24 @@ test "a recipe stands on its whole series, even if its highest batch didn't clos
     expect tab.is_visible("Batches 1, 2 and 3 together")
   })
 }
+
+test "a suggestion from over 120 cards still stands, but isn't checked" with test_tabs {
+  set_time_limit(2m)
+  play(() => {
+    table = Table()
+    too_sour = List.filled_by(60, i => card(if i < 31 { 5 } else { 6 }, sourness: :too_much))
+    content = List.filled_by(60, i => card(if i < 29 { 5 } else { 6 }))
+    var id = ""
+    for i, cards in (too_sour + content).chunks(6) {
+      id = table.taste(cards, repeating: if i > 0 { some(i) } else { none })
+    }
+
+    expect said_together(table.page(id), ".luck") == [luck_said("Could be chance", "42.8%")]
+    tab = table.page(table.taste([card(6)], repeating: 20))
+    expect said_together(tab, ".advice h2") == ["Make it less sour"]
+    expect said_together(tab, ".luck")
+      == ["Not checked Luck isn't worked out when over 120 cards are compared."]
+    expect not tab.is_visible(taste_again)
+    expect table.lists()[1] == ["Make it less sour Not checked From 21 batches together"]
+  })
+}
