@@ -37,6 +37,7 @@ h2 { font-size: 1.35rem }
 /* A tile's title is a link that covers the whole tile. */
 .tile { position: relative; display: flex; flex-direction: column; gap: 1rem }
 .tile > .row:last-child { margin-top: auto }
+.tile .labeled { flex: 1 }
 .tile:hover { border-color: var(--primary) }
 .tile :is(h2, h3) { font-size: 1.2rem }
 .tile :is(h2, h3) a { color: inherit; text-decoration: none }

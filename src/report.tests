@@ -187,7 +187,7 @@ test "complaints that fall short of the rule aren't reported as no complaints" {
 
 // What the page says of a suggestion's luck.
 pub fn luck_said(label: Str, share: Str) -> Text {
-  "{label} If this complaint had nothing to do with the marks, luck alone would give at least this drop {share} of the time."
+  "{label} By luck alone, the chance of a drop at least this large is {share}."
 }
 
 pub const taste_again = "Taste it again before you change the recipe."

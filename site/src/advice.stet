@@ -58,7 +58,7 @@ view HowSure(luck: Luck?) {
     " "
     <span>
       match luck {
-        some(it) => "If this complaint had nothing to do with the marks, luck alone would give at least this drop {it.text()} of the time."
+        some(it) => "By luck alone, the chance of a drop at least this large is {it.text()}."
         none => "Luck isn't worked out when over {most_cards_checked} cards are compared."
       }
     </span>
