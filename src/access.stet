@@ -188,11 +188,12 @@ pub fn together(db: State, _asker: Viewer, batch_id: Str) -> Together? {
   }
 }
 
-// Like `all_cards`, this doesn't ask whether the batch is closed.
+// Like `all_cards`, this doesn't ask whether the batch is closed. It leaves out the comments, which
+// Together doesn't show, and which would be most of the copying for a long series.
 fn signed_cards(db: State, batch_id: Str) -> List<SignedCard> {
   card_rows.of_batch(db, batch_id).map((((_, taster_id), stored)) => {
     saved = stored.read(private_rows.read_as(stored.owner)) else panic("it's read as its owner")
-    SignedCard { taster_id, card: saved.card }
+    SignedCard { taster_id, card: Card { ..saved.card, comment: "" } }
   })
 }
 
