@@ -1,8 +1,9 @@
-// The brief's arithmetic, written out again from its words, for the claims in penalty.stet and
-// results.stet. Nothing here runs. Keep it apart from that code, or one slip would change both.
+// The brief's arithmetic, written out again from its words, for the claims in penalty.stet,
+// results.stet and luck.stet. Nothing here runs. Keep it apart from that code, or one slip would
+// change both.
 import ./fraction { Fraction }
 import ./penalty { Finding, Verdict }
-import ./tasting { Answer, Aspect, Card, Complaint, Mark }
+import ./tasting { Answer, Aspect, Card, Complaint, Mark, SignedCard }
 
 pub spec fn cards_saying(cards: [Card], aspect: Aspect, answer: Answer) -> [Card] {
   cards.filter(card => card.answer(aspect) == answer)
@@ -104,14 +105,17 @@ pub spec fn is_the_verdict(cards: [Card], complaint: Complaint, verdict: Verdict
   }
 }
 
-// This names every field, so one that's added to Finding won't compile until it's described here.
 pub spec fn is_the_finding(cards: [Card], finding: Finding) -> Bool {
-  Finding { complaint, complainers: unhappy, satisfied: content, drop, cost, verdict } = finding
+  has_the_figures(cards, finding) and is_the_verdict(cards, finding.complaint, finding.verdict)
+}
+
+// This names every field, so one that's added to Finding won't compile until it's described here.
+pub spec fn has_the_figures(cards: [Card], finding: Finding) -> Bool {
+  Finding { complaint, complainers: unhappy, satisfied: content, drop, cost, verdict: _ } = finding
   are_the_marks(cards_saying(cards, complaint.aspect, complaint.answer), unhappy.marks)
     and are_the_marks(cards_saying(cards, complaint.aspect, :just_right), content.marks)
     and is_the_drop(cards, complaint, drop)
     and is_the_cost(cards, complaint, cost)
-    and is_the_verdict(cards, complaint, verdict)
 }
 
 pub spec fn is_at_most(cost: Fraction?, other: Fraction?) -> Bool {
@@ -125,6 +129,62 @@ pub spec fn goes_before(a: Finding, b: Finding) -> Bool {
   (made_a, made_b) = (a.complainers.marks.size, b.complainers.marks.size)
   wins_a_tie = made_a > made_b or (made_a == made_b and Int(a.complaint) < Int(b.complaint))
   not is_at_most(a.cost, b.cost) or (is_at_most(b.cost, a.cost) and wins_a_tie)
+}
+
+// ## Luck
+
+// The total of each way to pick `count` of the marks. A way either leaves the last one, or takes
+// it.
+pub spec fn totals(marks: [Mark], count: Int) -> [Int] {
+  claim every total in result { total >= 0 }
+  claim if count > marks.size { result.is_empty() }
+
+  if count <= 0 { return [0] }
+  last = marks.last() else return []
+  others = marks[..marks.size - 1]
+  totals(others, count) + totals(others, count - 1).map(total => total + last)
+}
+
+pub spec fn picks_within(marks: [Mark], count: Int, most: Int) -> Int {
+  totals(marks, count).count(total => total <= most)
+}
+
+// ## Several batches together
+
+pub spec fn unsigned(signed: [SignedCard]) -> [Card] { signed.map(it => it.card) }
+
+pub spec fn makes(it: SignedCard, complaint: Complaint) -> Bool {
+  it.card.answer(complaint.aspect) == complaint.answer
+}
+
+pub spec fn three_people_made(signed: [SignedCard], complaint: Complaint) -> Bool {
+  any a in signed {
+    any b in signed {
+      any c in signed {
+        makes(a, complaint)
+          and makes(b, complaint)
+          and makes(c, complaint)
+          and a.taster_id != b.taster_id
+          and a.taster_id != c.taster_id
+          and b.taster_id != c.taster_id
+      }
+    }
+  }
+}
+
+pub spec fn deserves_adjustment_together(signed: [SignedCard], complaint: Complaint) -> Bool {
+  deserves_adjustment(unsigned(signed), complaint) and three_people_made(signed, complaint)
+}
+
+// It's what one batch with all the cards would have, unless under three people made the complaint.
+pub spec fn is_the_finding_together(signed: [SignedCard], finding: Finding) -> Bool {
+  (cards, complaint) = (unsigned(signed), finding.complaint)
+  has_the_figures(cards, finding)
+    and if complainers(cards, complaint) == 0 or three_people_made(signed, complaint) {
+      is_the_verdict(cards, complaint, finding.verdict)
+    } else {
+      finding.verdict is :too_few
+    }
 }
 
 // ## What the rule mustn't do
@@ -143,6 +203,20 @@ pub proof fn equal_marks_change_nothing(cards: [Card], complaint: Complaint, mar
 
   total_of_equal_marks(cards, complaint.aspect, complaint.answer, mark)
   total_of_equal_marks(cards, complaint.aspect, :just_right, mark)
+}
+
+// Nor can two people get a recipe changed, however often they taste it and complain.
+pub proof fn two_people_change_nothing(
+  signed: [SignedCard],
+  complaint: Complaint,
+  one: Text,
+  other: Text,
+) {
+  require every it in signed {
+    not makes(it, complaint) or it.taster_id == one or it.taster_id == other
+  }
+
+  claim not deserves_adjustment_together(signed, complaint)
 }
 
 proof fn total_of_equal_marks(cards: [Card], aspect: Aspect, answer: Answer, mark: Int) {

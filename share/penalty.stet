@@ -79,13 +79,31 @@ pub fn Finding.of(cards: [Card], complaint: Complaint) -> Finding {
 // Someone who complains about several batches has a card in the figures each time, but is still
 // just one of the three people that it takes.
 pub fn Finding.among(take self, signed: [SignedCard]) -> Finding {
+  proved require brief.is_the_finding(brief.unsigned(signed), self)
+  claim result.complaint == (old self).complaint and brief.is_the_finding_together(signed, result)
+  claim (result.verdict is :suggested)
+    == brief.deserves_adjustment_together(signed, result.complaint)
+
   if @verdict is :not_made or enough_people_made(signed, @complaint) { return self }
   Finding { ..self, verdict: :too_few }
 }
 
 fn enough_people_made(signed: [SignedCard], complaint: Complaint) -> Bool {
+  claim result == brief.three_people_made(signed, complaint)
+
   var people = List<Text>()
-  for it in signed {
+  for at, it in signed {
+    invariant people.size < 3 and (people.size < 2 or people[0] != people[1])
+    invariant every earlier in signed[..at] {
+      not brief.makes(earlier, complaint) or people.has(earlier.taster_id)
+    }
+
+    invariant every person in people {
+      any theirs in signed {
+        brief.makes(theirs, complaint) and theirs.taster_id == person
+      }
+    }
+
     if it.card.answer(complaint.aspect) != complaint.answer or people.has(it.taster_id) { continue }
     people.push(it.taster_id)
     if people.size == fewest_complainers { return true }

@@ -51,8 +51,31 @@ pub fn Results.of(cards: [Card]) -> Results {
 // The results of several batches' cards as one. They say nothing of who signed which, beyond
 // whether a complaint came from three different people.
 pub fn Results.together(signed: [SignedCard]) -> Results {
+  // These are the claims of `Results.of`, with three different people in place of three cards.
+  claim every finding in result.suggestions {
+    brief.deserves_adjustment_together(signed, finding.complaint)
+  }
+
+  claim every complaint: Complaint {
+    if brief.deserves_adjustment_together(signed, complaint) {
+      any finding in result.suggestions { finding.complaint == complaint }
+    }
+  }
+
+  claim result.findings.size == 8
+  claim every complaint: Complaint { result.findings[Int(complaint)].complaint == complaint }
+  claim every finding in result.findings { brief.is_the_finding_together(signed, finding) }
+  claim every finding in result.suggestions { brief.is_the_finding_together(signed, finding) }
+  claim every i in 0..result.suggestions.size {
+    every j in 0..i { goes_before(result.suggestions[j], result.suggestions[i]) }
+  }
+
+  claim brief.are_the_marks(brief.unsigned(signed), result.everyone.marks)
+  claim result.comments.is_empty()
+
   cards = signed.map(it => it.card)
   findings = Complaint.all.map(complaint => Finding.of(cards, complaint).among(signed))
+  prove every complaint: Complaint { findings[Int(complaint)].complaint == complaint }
   Results {
     everyone: Group.of(cards),
     suggestions: ranked(findings.filter(finding => finding.verdict is :suggested)),

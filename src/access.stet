@@ -178,6 +178,19 @@ fn all_cards(db: State, batch_id: Str) -> List<Card> {
 pub data Together { numbers: List<Int>, results: Results }
 
 pub fn together(db: State, _asker: Viewer, batch_id: Str) -> Together? {
+  spec counted_ids = db.batches.row(batch_id)?.together else []
+  claim (result is none) == counted_ids.is_empty()
+  claim every id in counted_ids { db.batches.row(id)?.closed_at is not none }
+
+  // It has every card of the batches that it names, and no other. A rule lets none be named twice.
+  claim if result is some(found) {
+    identical(found.numbers, counted_ids.map(id => db.batches.row(id)?.number else 0))
+      and identical(
+        found.results,
+        Results.together(counted_ids.flat_map(id => signed_cards_of(db, id))),
+      )
+  }
+
   ids = (try db.batches.get(batch_id)).together
   if ids.is_empty() { return none }
   counted = ids.map(id => db.batches.get(id) else panic("a closed batch is never deleted"))
@@ -191,9 +204,18 @@ pub fn together(db: State, _asker: Viewer, batch_id: Str) -> Together? {
 // Like `all_cards`, this doesn't ask whether the batch is closed. It leaves out the comments, which
 // Together doesn't show, and which would be most of the copying for a long series.
 fn signed_cards(db: State, batch_id: Str) -> List<SignedCard> {
+  claim identical(result, signed_cards_of(db, batch_id))
+
   card_rows.of_batch(db, batch_id).map((((_, taster_id), stored)) => {
     saved = stored.read(private_rows.read_as(stored.owner)) else panic("it's read as its owner")
     SignedCard { taster_id, card: Card { ..saved.card, comment: "" } }
+  })
+}
+
+pub spec fn signed_cards_of(db: State, batch_id: Str) -> [SignedCard] {
+  card_rows.rows_of(db, batch_id).map(((key, stored)) => SignedCard {
+    taster_id: key.1,
+    card: Card { ..card_in(stored), comment: "" },
   })
 }
 

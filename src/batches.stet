@@ -15,7 +15,13 @@ export query open_ones(user: User, db: State) -> List<ShownBatch> {
 }
 
 // `results` is none until the batch is closed, and `together` unless it's then a repeat with cards.
-pub data BatchPage { batch: ShownBatch, own_card: Card?, results: Results?, together: Together?, earlier: EarlierBatch? }
+pub data BatchPage {
+  batch: ShownBatch,
+  own_card: Card?,
+  results: Results?,
+  together: Together?,
+  earlier: EarlierBatch?,
+}
 
 pub data EarlierBatch { id: Text, number: Int, results: Results }
 

@@ -27,8 +27,8 @@ import ./state { database }
 claim never uses private_rows.read_as except [access.own_card, access.results, access.together]
 claim never uses private_rows.Private.read_for_index
 
-// These two believe whatever State they're given, even a copy in which an open batch has been closed.
-// So only list an export here once privacy.stet has a proof for it.
+// These two believe whatever State they're given, even a copy in which an open batch has been
+// closed. So only list an export here once privacy.stet has a proof for it.
 claim never uses access.results except [
   batches.one,
   history.latest,
@@ -37,7 +37,12 @@ claim never uses access.results except [
   history.own_cards,
 ]
 
-claim never uses access.together except [batches.one, history.latest, history.of_every_recipe, history.of_recipe]
+claim never uses access.together except [
+  batches.one,
+  history.latest,
+  history.of_every_recipe,
+  history.of_recipe,
+]
 
 // An account comes from a cook's invitation or from the server's settings, and in no other way.
 claim never uses password_reset.invite except [people.Invitation.save]

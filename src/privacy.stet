@@ -81,6 +81,7 @@ pub fn batch_pages_agree(a: State, b: State, user: User, id: Text) -> ProofOnly<
 
   proof same_batches(a, b, user.id)
   proof same_results(a, b, user.id)
+  proof same_togethers(a, b, user.id)
   agree(a, b, db => batches.one(user, db, id))
 }
 
@@ -90,6 +91,7 @@ pub fn latest_results_agree(a: State, b: State, user: User) -> ProofOnly<Bool> f
 
   proof same_batches(a, b, user.id)
   proof same_results(a, b, user.id)
+  proof same_togethers(a, b, user.id)
   proof same_closed_batches(a, b, user.id)
   agree(a, b, db => history.latest(user, db))
 }
@@ -100,6 +102,7 @@ pub fn recipe_lists_agree(a: State, b: State, user: User) -> ProofOnly<Bool> fai
 
   proof same_batches(a, b, user.id)
   proof same_results(a, b, user.id)
+  proof same_togethers(a, b, user.id)
   agree(a, b, db => history.of_every_recipe(user, db))
 }
 
@@ -110,6 +113,7 @@ pub fn recipe_pages_agree(a: State, b: State, user: User, id: Text) -> ProofOnly
 
   proof same_batches(a, b, user.id)
   proof same_results(a, b, user.id)
+  proof same_togethers(a, b, user.id)
   agree(a, b, db => history.of_recipe(user, db, id))
 }
 
@@ -242,6 +246,17 @@ proof fn same_results(a: State, b: State, user_id: Str) {
     if viewer.id == user_id
         and access.results(a, viewer, id) returns x
         and access.results(b, viewer, id) returns y {
+      identical(x, y)
+    }
+  }
+}
+
+proof fn same_togethers(a: State, b: State, user_id: Str) {
+  require look_alike(a, b, user_id)
+  claim every viewer: Viewer, id: Text {
+    if viewer.id == user_id
+        and access.together(a, viewer, id) returns x
+        and access.together(b, viewer, id) returns y {
       identical(x, y)
     }
   }

@@ -22,7 +22,8 @@ fn origins_of(batches: [Batch]) -> Map<Int, Int> {
   for batch in batches {
     origins[batch.number] = match batch.plan.repeat_of {
       none => batch.number
-      some(original) => origins.get(original) else panic("a repeat is of an earlier batch with results")
+      some(original) =>
+        origins.get(original) else panic("a repeat is of an earlier batch with results")
     }
   }
 

@@ -11,11 +11,13 @@ import ./wording { Unit }
 
 // `children` goes under the first suggestion, for a button that acts on it. `above` is the
 // Together that leads the page, if these are a repeat's own results.
-pub view Advice(results: Results, dish: Dish, unit: Unit, above: Results?, children: view()) {
+pub view Advice(results: Results, dish: Dish, unit: Unit, above: read Results?, children: view()) {
   <div class="card advice stack" class.has-suggestion={not results.suggestions.is_empty()}>
     if results.suggestions.first() is some(first) {
       <hgroup>
-        <p class="eyebrow">if above is none { "Try this first" } else { "This batch alone suggests" }</p>
+        <p class="eyebrow">
+          if above is none { "Try this first" } else { "This batch alone suggests" }
+        </p>
         <h2>{wording.adjustment(first.complaint, dish)}</h2>
       </hgroup>
       <Reason finding={first} card_count={results.everyone.count()} dish={dish} unit={unit}/>
@@ -31,7 +33,9 @@ pub view Advice(results: Results, dish: Dish, unit: Unit, above: Results?, child
       <hgroup><p class="eyebrow">"The verdict"</p><h2>"No adjustment to suggest"</h2></hgroup>
       <p class="reason">{why_nothing(results, unit)}</p>
     }
-    for caution in cautions(results, dish, unit) key caution { <p class="alert warning">{caution}</p> }
+    for caution in cautions(results, dish, unit) key caution {
+      <p class="alert warning">{caution}</p>
+    }
     children()
     if results.suggestions.size > 1 {
       <RunnersUp findings={results.suggestions[1..]} dish={dish}/>

@@ -75,7 +75,9 @@ view ClosedBatch(page: BatchPage, results: Results, is_cook: Bool) {
         <p>"They were made the same way, so their cards are added up."</p>
       </hgroup>
       <Summary results={together.results} dish={@recipe.dish} unit={:cards}>
-        if is_cook { <NextBatchLinks batch={page.batch} results={together.results}/> }
+        if is_cook {
+          <NextBatchLinks batch={page.batch} results={together.results}/>
+        }
       </Summary>
       <Evidence results={together.results} dish={@recipe.dish} unit={:cards}/>
     </section>
@@ -101,7 +103,10 @@ view ClosedBatch(page: BatchPage, results: Results, is_cook: Bool) {
 view NextBatchLinks(batch: ShownBatch, results: Results) {
   <div class="row">
     if results.suggestions.first() is some(first) {
-      <a class="button primary" href="/recipes/{batch.recipe.id}/new-batch?aim={first.complaint.name}">
+      <a
+        class="button primary"
+        href="/recipes/{batch.recipe.id}/new-batch?aim={first.complaint.name}"
+      >
         "Try it in a new batch"
       </a>
     }

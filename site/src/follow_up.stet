@@ -12,7 +12,9 @@ import ./wording
 pub view FollowUp(batch: ShownBatch, results: Results, earlier: EarlierBatch?) {
   plan = batch.plan else return
 
-  if earlier is none and plan.aim is none and plan.repeat_of is none and plan.note.is_blank() { return }
+  if earlier is none and plan.aim is none and plan.repeat_of is none and plan.note.is_blank() {
+    return
+  }
 
   <div class="columns">
     <section><h2>"What was different"</h2><PlanText plan={plan} dish={batch.recipe.dish}/></section>

@@ -33,9 +33,19 @@ pub view AspectPlot(results: Results, aspect: Aspect, dish: Dish, unit: Unit) {
 
   <div class="card plot plot-{aspect.name}">
     <h3>{wording.aspect(aspect, dish)}</h3>
-    <Strip answer={:too_little} group={@too_little.complainers} gap={costly_gap(@too_little)} unit={unit}/>
+    <Strip
+      answer={:too_little}
+      group={@too_little.complainers}
+      gap={costly_gap(@too_little)}
+      unit={unit}
+    />
     <Strip answer={:just_right} group={@too_little.satisfied} gap={none} unit={unit}/>
-    <Strip answer={:too_much} group={@too_much.complainers} gap={costly_gap(@too_much)} unit={unit}/>
+    <Strip
+      answer={:too_much}
+      group={@too_much.complainers}
+      gap={costly_gap(@too_much)}
+      unit={unit}
+    />
     <div class="strip axis" aria-hidden="true">
       <span></span>
       <div class="lane">

@@ -11,7 +11,8 @@ import ./dish_mark { DishMark }
 import ./layout { Shell }
 import ./wording
 
-// A link from a suggestion passes it as `aim`, and one from a batch to make again passes its number.
+// A link from a suggestion passes it as `aim`, and one from a batch to make again passes its
+// number.
 view NewBatchScreen(
   recipe_id: Text,
   aim: Complaint? = none,

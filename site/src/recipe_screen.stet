@@ -67,7 +67,9 @@ view Standing(latest: Outcome, points: List<Point>) {
       } else {
         <h2>"No adjustment to suggest"</h2>
       }
-      if advice.batch_count > 1 { <p class="muted batch-count">{wording.counting(advice.batch_count)}</p> }
+      if advice.batch_count > 1 {
+        <p class="muted batch-count">{wording.counting(advice.batch_count)}</p>
+      }
       <a href="/batches/{advice.batch_id}">"See why"</a>
     </div>
     if points.max_by(point => (point.average.to_float(), point.batch_number)) is some(best) {

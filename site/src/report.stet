@@ -9,7 +9,13 @@ import ./mark_plots { AspectPlot, Histogram }
 import ./wording { Unit }
 
 // `above` and `children` go to the advice.
-pub view Summary(results: Results, dish: Dish, unit: Unit = :tasters, above: Results? = none, children: view()) {
+pub view Summary(
+  results: Results,
+  dish: Dish,
+  unit: Unit = :tasters,
+  above: read Results? = none,
+  children: view(),
+) {
   <div class="beside level">
     <Advice results={results} dish={dish} unit={unit} above={above}>children()</Advice>
     if results.everyone.count() > 0 { <Liking results={results}/> }

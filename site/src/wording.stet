@@ -5,8 +5,8 @@ import ../../share/tasting { Answer, Aspect, Complaint, Mark }
 
 // What a page's figures count. Over several batches that's cards, since a taster may have several.
 pub table Unit | one: Str | many: Str | who: Str | batch: Str {
-  tasters | "taster" | "tasters" | "who" | "batch"
-  cards | "card" | "cards" | "that" | "batches"
+  tasters      | "taster" | "tasters" | "who"    | "batch"
+  cards        | "card"   | "cards"   | "that"   | "batches"
 }
 
 pub fn Unit.count(self, count: Int) -> Text { count.with_noun(@one, @many) }
