@@ -121,6 +121,13 @@ pub proof fn names_the_right_complaint(cards: [Card], found: Results) {
   }
 }
 
+pub proof fn together_names_what_three_people_said(signed: [SignedCard], found: Results) {
+  require Results.together(signed) returns _ and identical(found, Results.together(signed))
+  claim if found.cost_unknown() is some(named) {
+    brief.three_people_made(signed, named) and brief.has_unknown_cost(brief.unsigned(signed), named)
+  }
+}
+
 // A full tie stays in the order that it came in.
 fn ranked(take findings: List<Finding>) -> List<Finding> {
   proved require are_in_card_order(findings)

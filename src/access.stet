@@ -201,6 +201,22 @@ pub fn together(db: State, _asker: Viewer, batch_id: Str) -> Together? {
   }
 }
 
+// Nothing that happens after a repeat's close changes its Together, so long as closed batches and
+// their cards stay as they are, which `State.rules` sees to.
+pub proof fn together_never_changes(before: State, after: State, asker: Viewer, batch_id: Text) {
+  require before.batches.row(batch_id)?.closed_at is not none
+  require every id: Text {
+    before.batches.row(id)?.closed_at is none
+      or (identical(before.batches.row(id), after.batches.row(id))
+        and identical(card_rows.rows_of(before, id), card_rows.rows_of(after, id)))
+  }
+
+  claim if together(before, asker, batch_id) returns was
+      and together(after, asker, batch_id) returns now {
+    identical(was, now)
+  }
+}
+
 // Like `all_cards`, this doesn't ask whether the batch is closed. It leaves out the comments, which
 // Together doesn't show, and which would be most of the copying for a long series.
 fn signed_cards(db: State, batch_id: Str) -> List<SignedCard> {
@@ -212,7 +228,7 @@ fn signed_cards(db: State, batch_id: Str) -> List<SignedCard> {
   })
 }
 
-pub spec fn signed_cards_of(db: State, batch_id: Str) -> [SignedCard] {
+spec fn signed_cards_of(db: State, batch_id: Str) -> [SignedCard] {
   card_rows.rows_of(db, batch_id).map(((key, stored)) => SignedCard {
     taster_id: key.1,
     card: Card { ..card_in(stored), comment: "" },

@@ -116,6 +116,14 @@ pub State is store.Tables
 
 // Whether that batch of the recipe is closed and has cards.
 pub fn State.can_be_repeated(self, recipe_id: Str, number: Int) -> Bool {
+  claim result == any id: Text {
+    @batches.row(id) is some(batch)
+      and batch.recipe_id == recipe_id
+      and batch.number == number
+      and batch.closed_at is not none
+      and @cards.count_under(id) > 0
+  }
+
   @batches.all_with_key(it => it.number, (recipe_id, number)).keys().any(id => @has_results(id))
 }
 
@@ -235,7 +243,11 @@ pub State is saved_state.Stored {
       },
     )
 
-    tx.guard_rule("a repeat is of an earlier batch with results, and adjusts nothing", fair_repeats)
+    kept_repeats = tx.keeps_rule(
+      "a repeat is of an earlier batch with results, and adjusts nothing",
+      fair_repeats,
+    )
+    proved require kept_repeats
 
     fair_togethers = batches.all_changes(before.batches, (id, _, new_batch) => {
       batch = new_batch else return true
