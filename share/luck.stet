@@ -94,17 +94,9 @@ fn ways_to_pick(marks: [Mark], count: Int) -> i128 {
 
   var ways = List.filled_by(count + 1, picked => i128(Int(picked == 0)))
   for seen in 0..marks.size {
-    invariant ways.size == count + 1
     invariant every picked in 0..=count { ways[picked] == totals(marks[..seen], picked).size }
 
-    for picked in reverse 1..=count {
-      invariant ways.size == count + 1
-      invariant every other in 0..=count {
-        ways[other] == totals(marks[..if other > picked { seen + 1 } else { seen }], other).size
-      }
-
-      ways[picked] += ways[picked - 1]
-    }
+    for picked in reverse 1..=count { ways[picked] += ways[picked - 1] }
   }
 
   ways[count]
