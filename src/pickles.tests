@@ -36,7 +36,8 @@ test "every screen speaks of a pickle's crunch, even once it's renamed" {
     tab.visit("/recipes/{id}")
     expect_words(tab, ["make it crunchier"])
     tab.visit("/recipes/{id}/new-batch")
-    expect tab.texts(css("option"))[7..] == ["Make it crunchier", "Make it more tender"]
+    expect tab.texts(css("label:nth-of-type(2) option"))[7..]
+      == ["Make it crunchier", "Make it more tender"]
     tab.visit("/my-cards")
     expect_words(tab, ["too soft"])
     tab.visit("/batches/{closed_id}")
@@ -50,6 +51,7 @@ test "every screen speaks of a pickle's crunch, even once it's renamed" {
     tab.click("Change my card")
     expect_words(tab, ["save my card", "texture (crunch)"])
     tab.click("Edit what's different")
-    expect tab.texts(css("option"))[7..] == ["Make it crunchier", "Make it more tender"]
+    expect tab.texts(css("label:nth-of-type(2) option"))[7..]
+      == ["Make it crunchier", "Make it more tender"]
   })
 }
