@@ -138,6 +138,7 @@ export mutation close(cook: Staff, edit db: State, edit tx: Tx, id: Text, seen_c
   claim if succeeds and (old db).batches.row(id) is some(was) {
     db.batches.row(id) is some(now)
       and now == Batch { ..was, closed_at: tx.now, together: now.together }
+      and (now.together.is_empty() or (was.plan.repeat_of is not none and seen_cards.value > 0))
       and db.batches.differs_only_at((old db).batches, id)
   }
 
