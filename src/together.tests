@@ -30,9 +30,9 @@ fn third_cards() -> List<Card> { marked([5, 5, 6, 6, 5, 7], [0, 1, 2]) }
 // Ola, Jan, Ewa, Piotr, Zofia and Marek, and a soup.
 data Table { cook: TestClient, panel: List<TestClient>, soup: Text }
 
-fn Table.new() -> Table {
+fn Table.new(taster_count: Int = 6) -> Table {
   cook = signed_in("admin")
-  Table { soup: add_soup(cook), cook, panel: tasters(6) }
+  Table { soup: add_soup(cook), cook, panel: tasters(taster_count) }
 }
 
 // Returns the id of the closed batch.
@@ -198,7 +198,7 @@ test "a repeat with no cards has no Together, and no later one names it" {
 
 test "of two repeats that are closed at the same moment, just one counts the other" {
   play(() => {
-    table = Table()
+    table = Table(taster_count: 1)
     _ = table.taste([card(5)])
     ids = [table.serve([card(6)], 1), table.serve([card(7)], 1)]
     simulate(only: [], () => {
