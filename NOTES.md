@@ -1,7 +1,7 @@
 # Notes
 
 ## Open questions about the spec
-None.
+- Should tasters see "Made again as batch 3" while batch 3 is still open? The ticket has the line appear as soon as a cook opens the repeat, but tasters mustn't be able to tell that an open batch is one. That rule was kept, so until the close only cooks see it named, and a taster's page goes on advising another tasting.
 
 ## Rules that must always hold
 Who may do what:
@@ -47,13 +47,17 @@ Repeats:
 - Together counts every card of the batches that it names exactly once, and no other, and never changes.
 - It has the results that one batch with all those cards would have, but no comments, and "at least three people" means three different people, also for "cost unknown". Beyond that, nothing shows which cards came from the same person.
 - Being in a series never changes a batch's own costs or suggestions.
+- A batch is only ever said to be made again as a batch that repeats it.
+- "Newer advice" leads to the Together that counts every closed batch of its series that has cards.
 
 ## Other rules that a user would notice
 - Of two complaints that cost the same, the one that more people made comes first, and then the one that's earlier on the card.
 - Opposite complaints can both be suggested, with a warning that the tasters are split.
 - If a closed batch has no suggestion, but three or more made a complaint about something that nobody found just right, the first screen, the list of recipes and the recipe's page name it, as in "Too sour: cost unknown". Of several, it's the one that most people made, and then the earliest on the card. It doesn't look like a suggestion.
 - A batch's page gives each suggestion's luck in a sentence, to one decimal place with a half rounded up, or as "under 0.1%" if it's any less than that. "Worth fixing", in the cost table and beside an earlier batch, counts as showing a suggestion, and has the label.
-- If the first suggestion on a batch's page could be chance, the page advises tasting it again before changing the recipe.
+- If the first suggestion on a batch's page could be chance, the page advises tasting it again before changing the recipe, unless it says "Made again" or "Newer advice".
+- Under its heading, and in its row of the recipe's table, a batch names its own repeats, lowest first, as in "Made again as batches 2, 4 and 5". Each number is a link. That leaves out their repeats, any that was closed with no cards, and for a taster any that's still open.
+- Of a series' closed batches that have cards, all but the last to close say "Newer advice: batches 1, 2 and 4 together" above their results. That names the last one's Together, and links to its page. No list has this line.
 - "Make it again unchanged" leads to the form for a new batch, with the repeat filled in. Wherever an adjustment tried would show, a repeat says "Repeat of batch 1".
 - Together leads its repeat's page, and only it says "Try this first" or offers "Try it in a new batch". Its figures count cards, and so do its tie-breaks and its warning that few said "just right".
 - A list gives a repeat's advice from its Together, and says how many batches that counts. Averages, card counts, the chart and "Beside batch N" are each batch's own.
