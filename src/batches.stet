@@ -4,7 +4,7 @@ import server/backend { Staff, Tx, User }
 import ../share/results { Results }
 import ../share/tasting { Card }
 import ./access { ShownBatch, Together, Viewer }
-import ./series
+import ./series { BatchLink }
 import ./state { Batch, State }
 
 pub type Plan = state.Plan
@@ -21,6 +21,7 @@ pub data BatchPage {
   results: Results?,
   together: Together?,
   earlier: EarlierBatch?,
+  repeats: List<BatchLink>,
 }
 
 pub data EarlierBatch { id: Text, number: Int, results: Results }
@@ -28,19 +29,21 @@ pub data EarlierBatch { id: Text, number: Int, results: Results }
 export query one(user: User, db: State, id: Text) -> BatchPage {
   viewer = access.viewer(user)
   batch = access.batch(db, viewer, id)
+
+  // A batch without results is neither compared nor repeated.
+  siblings = if batch.has_results() { access.batches_of(db, viewer, batch.recipe.id) } else { [] }
   BatchPage {
     own_card: access.own_card(db, viewer, id),
     results: access.results(db, viewer, id),
     together: access.together(db, viewer, id),
-    earlier: batch_to_compare(db, viewer, batch),
+    earlier: batch_to_compare(db, viewer, batch, siblings),
+    repeats: series.repeats_among(siblings).get(batch.number) else [],
     batch,
   }
 }
 
-// The nearest earlier batch of the same recipe, if both have results.
-fn batch_to_compare(db: State, viewer: Viewer, batch: ShownBatch) -> EarlierBatch? {
-  if not batch.has_results() { return none }
-  siblings = access.batches_of(db, viewer, batch.recipe.id)
+// The nearest earlier batch that has results.
+fn batch_to_compare(db: State, viewer: Viewer, batch: ShownBatch, siblings: [ShownBatch]) -> EarlierBatch? {
   earlier = try siblings.last_where(other => other.number < batch.number and other.has_results())
   EarlierBatch {
     id: earlier.id,

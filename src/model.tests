@@ -244,6 +244,14 @@ fn Kitchen.counted_with(self, batch: ModelBatch) -> List<ModelBatch>? {
   @series(batch).filter(it => closed_by_then.has(it.id))
 }
 
+// The id and number of each batch that this person is told it was made again as.
+fn Kitchen.repeats(self, person: Person, batch: ModelBatch) -> List<(Text, Int)> {
+  @batches
+    .filter(it => it.recipe == batch.recipe and it.plan.repeat_of == batch.number)
+    .filter(it => if it.is_closed { not it.handed_in().is_empty() } else { person == 0 })
+    .map(it => (it.id, it.number))
+}
+
 fn signed_cards(counted: [ModelBatch]) -> List<SignedCard> {
   var signed = List<SignedCard>()
   for batch in counted {
@@ -302,6 +310,8 @@ fn Kitchen.compare(self, person: Person) {
       numbers: counted.map(it => it.number),
       results: Results.together(signed_cards(counted)),
     })
+
+    expect page.repeats.map(it => (it.id, it.number)) == @repeats(person, batch)
 
     tasted = @tasted_batches(batch.recipe)
     earlier = tasted.find(batch).map(at => tasted[..at].last()) else none

@@ -1,4 +1,5 @@
 // A batch, its repeats and their repeats form a series.
+import ./access { ShownBatch }
 import ./state { Batch, State }
 
 // The batches that this one's Together counts if it's closed now, in order. There are none unless
@@ -37,4 +38,20 @@ pub fn last_closed(db: State, recipe_id: Str, id: Str) -> Text {
   counting_it = siblings.filter(((_, batch)) => batch.together.has(Text(id)))
   (last_id, _) = counting_it.max_by(((_, batch)) => batch.together.size) else return id
   last_id
+}
+
+pub data BatchLink { key id: Text, number: Int }
+
+// For the number of each of a recipe's batches that was made again, gives its own repeats. This
+// reads the plans as the viewer is shown them, so a taster learns of a repeat only at its close.
+pub fn repeats_among(batches: [ShownBatch]) -> Map<Int, List<BatchLink>> {
+  var repeats = Map<Int, List<BatchLink>>()
+  for batch in batches {
+    original = batch.plan?.repeat_of else continue
+    if batch.closed_at is none or batch.card_count > 0 {
+      repeats.get_or_insert(original, []).push(BatchLink { id: batch.id, number: batch.number })
+    }
+  }
+
+  repeats
 }

@@ -16,7 +16,7 @@ import ./report { luck_said, taste_again }
 with scenarios
 
 // The tasters whose positions are listed say "too sour".
-fn marked(marks: [Mark], too_sour: [Int]) -> List<Card> {
+pub fn marked(marks: [Mark], too_sour: [Int]) -> List<Card> {
   List.filled_by(
     marks.size,
     i => card(marks[i], sourness: if too_sour.has(i) { :too_much } else { :just_right }),
@@ -28,26 +28,26 @@ fn second_cards() -> List<Card> { marked([6, 4, 3, 7, 8, 7], [1, 2]) }
 fn third_cards() -> List<Card> { marked([5, 5, 6, 6, 5, 7], [0, 1, 2]) }
 
 // Ola, Jan, Ewa, Piotr, Zofia and Marek, and a soup.
-data Table { cook: TestClient, panel: List<TestClient>, soup: Text }
+pub data Table { cook: TestClient, panel: List<TestClient>, soup: Text }
 
-fn Table.new(taster_count: Int = 6) -> Table {
+pub fn Table.new(taster_count: Int = 6) -> Table {
   cook = signed_in("admin")
   Table { soup: add_soup(cook), cook, panel: tasters(taster_count) }
 }
 
 // Returns the id of the closed batch.
-fn Table.taste(self, cards: [Card], repeating: Int? = none) -> Text {
+pub fn Table.taste(self, cards: [Card], repeating: Int? = none) -> Text {
   taste_batch(@cook, @soup, @panel, cards, plan: repeating.map(repeat_of) else no_plan)
 }
 
 // Returns the id of a repeat that has these cards, and is still open.
-fn Table.serve(self, cards: [Card], repeating: Int) -> Text {
+pub fn Table.serve(self, cards: [Card], repeating: Int) -> Text {
   id = open_batch(@cook, @soup, plan: repeat_of(repeating))
   for i, filled_in in cards { @panel[i].send(Server.cards.hand_in(id, filled_in)) }
   id
 }
 
-fn Table.page(self, id: Str) -> BrowserTab { @cook.open_tab("/batches/{id}") }
+pub fn Table.page(self, id: Str) -> BrowserTab { @cook.open_tab("/batches/{id}") }
 
 fn Table.counted(self, id: Str) -> List<Int>? {
   @cook.send(Server.batches.one(id)).together?.numbers
@@ -93,7 +93,8 @@ test "two batches that suggest nothing alone make a suggestion together" with te
     expect said_together(tab, ".histogram i") == ["2", "2", "2", "4", "2"]
     expect not tab.texts(css(".together"))[0].contains("taster")
     expect tab.texts(css(".comparison dd")) == ["5.83 → 5.83", "No change"]
-    expect table.page(first).screen() == before
+    expect table.page(first).screen()
+      == before.replace("[All batches]", "[All batches] Made again as batch [2]")
 
     tab.click("Try it in a new batch")
     tab.click("Open batch 3 for tasting")

@@ -11,6 +11,7 @@ import ./dish_mark { DishMark }
 import ./follow_up { FollowUp }
 import ./layout { Shell }
 import ./report { Evidence, Summary }
+import ./series_lines { MadeAgain }
 import ./wording
 
 view BatchScreen(id: Text) at "/batches/{id}" in Shell {
@@ -42,6 +43,7 @@ view BatchScreen(id: Text) at "/batches/{id}" in Shell {
           " · "
           <a href="/recipes/{@batch.recipe.id}">"All batches"</a>
         </p>
+        <MadeAgain repeats={@page.repeats}/>
       </hgroup>
     </div>
   </header>
@@ -67,6 +69,7 @@ view BatchScreen(id: Text) at "/batches/{id}" in Shell {
 
 view ClosedBatch(page: BatchPage, results: Results, is_cook: Bool) {
   live recipe = page.batch.recipe
+  live is_followed_up = not page.repeats.is_empty()
 
   if page.together is some(together) {
     <section class="together stack">
@@ -74,7 +77,7 @@ view ClosedBatch(page: BatchPage, results: Results, is_cook: Bool) {
         <h2>{wording.together(together.numbers)}</h2>
         <p>"They were made the same way, so their cards are added up."</p>
       </hgroup>
-      <Summary results={together.results} dish={@recipe.dish} unit={:cards}>
+      <Summary results={together.results} dish={@recipe.dish} unit={:cards} is_followed_up={@is_followed_up}>
         if is_cook {
           <NextBatchLinks batch={page.batch} results={together.results}/>
         }
@@ -83,7 +86,7 @@ view ClosedBatch(page: BatchPage, results: Results, is_cook: Bool) {
     </section>
     <section class="part"><h2>"Batch {page.batch.number} on its own"</h2></section>
   }
-  <Summary results={results} dish={@recipe.dish} above={page.together?.results}>
+  <Summary results={results} dish={@recipe.dish} above={page.together?.results} is_followed_up={@is_followed_up}>
     if is_cook and page.batch.card_count > 0 and page.together is none {
       <NextBatchLinks batch={page.batch} results={results}/>
     }

@@ -8,16 +8,17 @@ import ./figures { figure }
 import ./mark_plots { AspectPlot, Histogram }
 import ./wording { Unit }
 
-// `above` and `children` go to the advice.
+// `above`, `is_followed_up` and `children` go to the advice.
 pub view Summary(
   results: Results,
   dish: Dish,
   unit: Unit = :tasters,
   above: read Results? = none,
+  is_followed_up: Bool = false,
   children: view(),
 ) {
   <div class="beside level">
-    <Advice results={results} dish={dish} unit={unit} above={above}>children()</Advice>
+    <Advice results={results} dish={dish} unit={unit} above={above} is_followed_up={is_followed_up}>children()</Advice>
     if results.everyone.count() > 0 { <Liking results={results}/> }
   </div>
 }

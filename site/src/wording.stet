@@ -54,6 +54,11 @@ pub fn cost_unknown(made: Complaint, dish: Dish) -> Text { "{complaint(made, dis
 
 pub fn repeat_of(number: Int) -> Text { "Repeat of batch {number}" }
 
+// What comes before the item at that position, in a list such as "2, 4 and 5".
+pub fn separator(position: Int, count: Int) -> Str {
+  if position == 0 { "" } else if position == count - 1 { " and " } else { ", " }
+}
+
 // A Together has two or more numbers.
 pub fn together(numbers: [Int]) -> Text {
   listed = numbers.map(number => "{number}")
