@@ -5,7 +5,7 @@ import ../share/luck { Luck, Sureness }
 import ../share/results { Results }
 import ../share/tasting { Card, Complaint }
 import ./access { ShownBatch, ShownRecipe, Viewer }
-import ./series
+import ./series { BatchLink }
 import ./state { State }
 
 pub data Suggestion { complaint: Complaint, sureness: Sureness }
@@ -75,8 +75,14 @@ export query of_every_recipe(user: User, db: State) -> List<RecipeSummary> {
   })
 }
 
-// The outcomes are in order, from batch 1, and `latest` is where the recipe stands.
-pub data RecipeHistory { recipe: ShownRecipe, outcomes: List<Outcome>, latest: Outcome? }
+// The outcomes are in order, from batch 1, and `latest` is where the recipe stands. `repeats` is
+// by the number of the batch that was made again.
+pub data RecipeHistory {
+  recipe: ShownRecipe,
+  outcomes: List<Outcome>,
+  latest: Outcome?,
+  repeats: Map<Int, List<BatchLink>>,
+}
 
 export query of_recipe(user: User, db: State, id: Text) -> RecipeHistory {
   viewer = access.viewer(user)
@@ -85,6 +91,7 @@ export query of_recipe(user: User, db: State, id: Text) -> RecipeHistory {
     recipe: access.recipe(db, viewer, id),
     outcomes: batches.map(batch => outcome(db, viewer, batch)),
     latest: standing(db, viewer, batches),
+    repeats: series.repeats_among(batches),
   }
 }
 

@@ -4,6 +4,7 @@ import test_tabs { becomes_true, BrowserTab, css }
 import server/scenarios { kill, start }
 import ../share/tasting { Card }
 import ./batches { Plan }
+import ./history { rows }
 import ./kitchen { close_batch, no_plan, repeat_of, taste_batch }
 import ./main { play }
 import ./recipes
@@ -153,5 +154,40 @@ test "a repeat that's made again stops advising another tasting, whichever part 
     _ = table.serve([], 2)
     tab.reload()
     expect lines(tab) == ["Made again as batch 3"] and not tab.is_visible(taste_again)
+  })
+}
+
+test "a batch's row in the recipe's table says the same, and no other list does" {
+  play(() => {
+    table = Table()
+    ids = [
+      table.taste(doubtful_cards()),
+      table.taste(repeat_cards(), repeating: 1),
+      table.taste([], repeating: 2),
+      table.serve([], 1),
+    ]
+
+    for (person, line) in [
+      (table.cook, "Made again as batches 2 and 4"),
+      (table.panel[0], "Made again as batch 2"),
+    ] {
+      tab = person.open_tab("/recipes/{table.soup}")
+      expect lines(tab) == [line]
+      expect rows(tab, 6)[3]
+        == "Batch 1 | Mar 1, 2027 | – | 6 | 5.67 | Make it less sour Could be chance {line}"
+      for address in ["/", "/recipes", "/my-cards"] {
+        tab.visit(address)
+        expect lines(tab) == []
+      }
+    }
+
+    tab = table.cook.open_tab("/recipes/{table.soup}")
+    _ = table.cook.send(Server.batches.change_plan(ids[3], Edit.of(repeat_of(1), repeat_of(2))))
+    expect becomes_true(5s, () => lines(tab) == ["Made again as batch 4", "Made again as batch 2"])
+    expect linked(tab, ".made-again") == [ids[3], ids[1]]
+
+    // The row's own link covers the row, so this click matters most with `--browser`.
+    tab.click(css(".made-again a", text: "2"))
+    expect tab.address() == "/batches/{ids[1]}"
   })
 }

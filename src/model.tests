@@ -333,6 +333,11 @@ fn Kitchen.compare(self, person: Person) {
     expected = ids(@batches.filter(it => it.recipe == recipe))
     past = client.send(Server.history.of_recipe(id))
     expect past.outcomes.map(it => @compare_outcome(person, it)) == expected
+    for batch in @batches.filter(it => it.recipe == recipe) {
+      expect (past.repeats.get(batch.number) else []).map(it => (it.id, it.number))
+        == @repeats(person, batch)
+    }
+
     summary = summaries.first_where(it => it.recipe.id == id) else panic("it isn't listed")
     expect summary.batch_count == expected.size and summary.latest == past.latest
     expect summary.latest.map(it => @compare_outcome(person, it, is_of_whole_series: true))

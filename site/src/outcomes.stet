@@ -4,8 +4,10 @@ import locale
 import extra/data_table
 import ../../src/access { ShownBatch }
 import ../../src/history { Outcome }
+import ../../src/series { BatchLink }
 import ./dish_mark { DishMark }
 import ./figures { figure }
+import ./series_lines { MadeAgain }
 import ./sureness { SurenessLabel }
 import ./wording
 
@@ -61,7 +63,7 @@ data BatchRow { position: Int, number: Int, opened: Moment, cards: Int, average:
 
 BatchRow is fields.Fields
 
-pub view BatchTable(outcomes: List<Outcome>) {
+pub view BatchTable(outcomes: List<Outcome>, repeats: Map<Int, List<BatchLink>>) {
   live rows = List.filled_by(outcomes.size, position => row_for(position, outcomes[position]))
   live columns = [
     data_table.column("number", "Batch"),
@@ -83,7 +85,10 @@ pub view BatchTable(outcomes: List<Outcome>) {
         "tried" => "{tried(batch)}"
         "cards" => "{batch.card_count}"
         "average" => "{figure(outcome.average)}"
-        else => <NextStep outcome={outcome}/>
+        else => <div>
+          <NextStep outcome={outcome}/>
+          <MadeAgain repeats={repeats.get(batch.number) else []}/>
+        </div>
       }
     }
   </data_table.Table>
