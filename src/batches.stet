@@ -4,7 +4,7 @@ import server/backend { Staff, Tx, User }
 import ../share/results { Results }
 import ../share/tasting { Card }
 import ./access { ShownBatch, Together, Viewer }
-import ./series { BatchLink }
+import ./series { BatchLink, NewerAdvice }
 import ./state { Batch, State }
 
 pub type Plan = state.Plan
@@ -22,6 +22,7 @@ pub data BatchPage {
   together: Together?,
   earlier: EarlierBatch?,
   repeats: List<BatchLink>,
+  newer_advice: NewerAdvice?,
 }
 
 pub data EarlierBatch { id: Text, number: Int, results: Results }
@@ -38,6 +39,7 @@ export query one(user: User, db: State, id: Text) -> BatchPage {
     together: access.together(db, viewer, id),
     earlier: batch_to_compare(db, viewer, batch, siblings),
     repeats: series.repeats_among(siblings).get(batch.number) else [],
+    newer_advice: series.newer_advice(db, batch, siblings),
     batch,
   }
 }

@@ -16,7 +16,7 @@ with scenarios, test_tabs
 fn doubtful_cards() -> List<Card> { marked([5, 5, 6, 6, 5, 7], [0, 1, 2]) }
 fn repeat_cards() -> List<Card> { marked([3, 4, 7, 7, 6, 8], [0, 1]) }
 
-fn lines(tab: BrowserTab) -> List<Text> { tab.texts(css(".made-again")) }
+fn lines(tab: BrowserTab) -> List<Text> { tab.texts(css(".made-again, .newer-advice")) }
 
 // The ids of the batches that the links there lead to.
 fn linked(tab: BrowserTab, selector: Str) -> List<Text> {
@@ -36,7 +36,8 @@ test "a batch that was made again says so, and keeps its figures" {
     second = table.taste(repeat_cards(), repeating: 1)
     for tab in tabs {
       tab.reload()
-      expect lines(tab) == ["Made again as batch 2"] and not tab.is_visible(taste_again)
+      expect lines(tab) == ["Made again as batch 2", "Newer advice: batches 1 and 2 together"]
+      expect linked(tab, ".made-again") == [second] and not tab.is_visible(taste_again)
       expect tab.texts(css(".advice h2")) == ["Make it less sour"]
       expect tab.texts(css(".cost")) == ["0.33"]
       expect tab.texts(css(".luck")) == [luck_said("Could be chance", "35.0%")]
@@ -45,7 +46,7 @@ test "a batch that was made again says so, and keeps its figures" {
     expect tabs[0].texts(css(".advice .button"))
       == ["Try it in a new batch", "Make it again unchanged"]
     for tab in tabs {
-      tab.click(css(".made-again a"))
+      tab.click("Newer advice: batches 1 and 2 together")
       expect tab.address() == "/batches/{second}" and lines(tab) == []
       expect tab.texts(css(".together .cost")) == ["0.82"]
       expect tab.texts(css(".together .luck")) == [luck_said("Some evidence", "1.3%")]
@@ -67,13 +68,22 @@ test "a batch names its own repeats, and not theirs or another recipe's" {
       taste_batch(table.cook, other_soup, table.panel, doubtful_cards()),
     ]
 
-    expect ids.map(id => lines(table.page(id)))
-      == [["Made again as batches 2 and 4"], ["Made again as batch 5"], [], [], [], []]
-    expect linked(table.page(ids[0]), ".made-again") == [ids[1], ids[3]]
+    tabs = ids.map(id => table.page(id))
+    newer = "Newer advice: batches 1, 2, 4 and 5 together"
+    expect tabs.map(lines) == [
+      ["Made again as batches 2 and 4", newer],
+      ["Made again as batch 5", newer],
+      [],
+      [newer],
+      [],
+      [],
+    ]
+    expect linked(tabs[0], ".made-again") == [ids[1], ids[3]]
+    expect tabs.flat_map(tab => linked(tab, ".newer-advice")) == List.filled(3, ids[4])
   })
 }
 
-test "repeats that close out of order are named lowest first" {
+test "repeats that close out of order are named lowest first, and the last to close advises" {
   play(() => {
     table = Table()
     ids = [table.taste(doubtful_cards())] + List.filled_by(3, _ => table.serve(repeat_cards(), 1))
@@ -81,7 +91,9 @@ test "repeats that close out of order are named lowest first" {
     kill()
     start([])
     tabs = ids.map(id => table.page(id))
-    expect tabs.map(lines) == [["Made again as batches 2, 3 and 4"], [], [], []]
+    newer = "Newer advice: batches 1, 2, 3 and 4 together"
+    expect tabs.map(lines) == [["Made again as batches 2, 3 and 4", newer], [newer], [], [newer]]
+    expect tabs.flat_map(tab => linked(tab, ".newer-advice")) == List.filled(3, ids[2])
     expect linked(tabs[0], ".made-again") == ids[1..]
     expect tabs[1..].flat_map(tab => tab.texts(css(".together .part h2"))) == [
       "Batches 1, 2 and 4 together",
@@ -126,7 +138,10 @@ test "a taster's page is just as before until the repeat is closed" {
     tab.reload()
     expect tab.screen() == before and tab.is_visible(taste_again)
     close_batch(table.cook, second)
-    expect becomes_true(5s, () => lines(tab) == ["Made again as batch 2"])
+    expect becomes_true(
+      5s,
+      () => lines(tab) == ["Made again as batch 2", "Newer advice: batches 1 and 2 together"],
+    )
   })
 }
 
@@ -137,11 +152,12 @@ test "a repeat that was closed with no cards is left out" {
     expect ids.map(id => lines(table.page(id))) == [[], []]
     expect table.page(ids[0]).is_visible(taste_again)
     _ = table.taste(repeat_cards(), repeating: 1)
-    expect ids.map(id => lines(table.page(id))) == [["Made again as batch 3"], []]
+    expect ids.map(id => lines(table.page(id)))
+      == [["Made again as batch 3", "Newer advice: batches 1 and 3 together"], []]
   })
 }
 
-test "a repeat that's made again stops advising another tasting, whichever part did" {
+test "either line stops a repeat's page from advising another tasting, whichever part did" {
   play(() => {
     table = Table()
     (cards, part) = each(
@@ -151,13 +167,19 @@ test "a repeat that's made again stops advising another tasting, whichever part 
     _ = table.taste(cards)
     tab = table.page(table.taste(doubtful_cards(), repeating: 1))
     expect tab.texts(css("{part} .beside .taste-again")) == [taste_again]
-    _ = table.serve([], 2)
+    third = table.serve(doubtful_cards(), 2)
     tab.reload()
     expect lines(tab) == ["Made again as batch 3"] and not tab.is_visible(taste_again)
+
+    _ = table.cook.send(Server.batches.change_plan(third, Edit.of(repeat_of(2), repeat_of(1))))
+    close_batch(table.cook, third)
+    tab.reload()
+    expect lines(tab) == ["Newer advice: batches 1, 2 and 3 together"]
+      and not tab.is_visible(taste_again)
   })
 }
 
-test "a batch's row in the recipe's table says the same, and no other list does" {
+test "a batch's row in the recipe's table says that it was made again, and no list says more" {
   play(() => {
     table = Table()
     ids = [

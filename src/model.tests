@@ -252,6 +252,14 @@ fn Kitchen.repeats(self, person: Person, batch: ModelBatch) -> List<(Text, Int)>
     .map(it => (it.id, it.number))
 }
 
+// The id of the last in its series to close, if that's another, and the whole series' numbers.
+fn Kitchen.newer_advice(self, batch: ModelBatch) -> (Text, List<Int>)? {
+  tasted = @series(batch)
+  if not tasted.has(batch) { return none }
+  last_id = try @closed_ids.last_where(id => ids(tasted).has(id))
+  if last_id == batch.id { none } else { (last_id, tasted.map(it => it.number)) }
+}
+
 fn signed_cards(counted: [ModelBatch]) -> List<SignedCard> {
   var signed = List<SignedCard>()
   for batch in counted {
@@ -312,6 +320,7 @@ fn Kitchen.compare(self, person: Person) {
     })
 
     expect page.repeats.map(it => (it.id, it.number)) == @repeats(person, batch)
+    expect page.newer_advice.map(it => (it.batch_id, it.numbers)) == @newer_advice(batch)
 
     tasted = @tasted_batches(batch.recipe)
     earlier = tasted.find(batch).map(at => tasted[..at].last()) else none

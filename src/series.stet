@@ -40,6 +40,30 @@ pub fn last_closed(db: State, recipe_id: Str, id: Str) -> Text {
   last_id
 }
 
+// The batch whose Together counts the whole series, and the numbers of the batches in that.
+pub data NewerAdvice { batch_id: Text, numbers: List<Int> }
+
+// This is none for a batch without results, and for the last of its series to close. `siblings`
+// are all of its recipe's batches.
+pub fn newer_advice(db: State, batch: ShownBatch, siblings: [ShownBatch]) -> NewerAdvice? {
+  if not batch.has_results() { return none }
+  last_id = last_closed(db, batch.recipe.id, batch.id)
+  if last_id == batch.id { return none }
+  last = db.batches.get(last_id) else panic("a closed batch is never deleted")
+  numbers = last.together.map(id => db.batches.get(id)?.number else panic("a closed batch is never deleted"))
+  if siblings.any(it => is_parted_from_original(it, numbers)) {
+    panic("the last batch to close counts its whole series")
+  }
+
+  NewerAdvice { batch_id: last_id, numbers }
+}
+
+// Whether it's a repeat with results, and the numbers have just one of it and the batch it repeats.
+fn is_parted_from_original(batch: ShownBatch, numbers: [Int]) -> Bool {
+  original = batch.plan?.repeat_of else return false
+  batch.has_results() and numbers.has(batch.number) != numbers.has(original)
+}
+
 pub data BatchLink { key id: Text, number: Int }
 
 // For the number of each of a recipe's batches that was made again, gives its own repeats. This

@@ -93,8 +93,10 @@ test "two batches that suggest nothing alone make a suggestion together" with te
     expect said_together(tab, ".histogram i") == ["2", "2", "2", "4", "2"]
     expect not tab.texts(css(".together"))[0].contains("taster")
     expect tab.texts(css(".comparison dd")) == ["5.83 → 5.83", "No change"]
-    expect table.page(first).screen()
-      == before.replace("[All batches]", "[All batches] Made again as batch [2]")
+    expect table.page(first).screen() == before.replace(
+      "[All batches]",
+      "[All batches] Made again as batch [2]\n[Newer advice: batches 1 and 2 together]",
+    )
 
     tab.click("Try it in a new batch")
     tab.click("Open batch 3 for tasting")
@@ -206,6 +208,11 @@ test "of two repeats that are closed at the same moment, just one counts the oth
       _ = tasks.map_index(2, i => table.cook.post_call(Server.batches.close(ids[i], Seen.of(1))))
       counted = ids.map(id => table.counted(id) else [])
       expect counted == [[1, 2], [1, 2, 3]] or counted == [[1, 2, 3], [1, 3]]
+
+      // The other one leads to it.
+      leads_to = ids.map(id => table.cook.send(Server.batches.one(id)).newer_advice?.batch_id)
+      expect leads_to
+        == if counted[0].size == 2 { [some(ids[1]), none] } else { [none, some(ids[0])] }
     })
   })
 }

@@ -11,7 +11,7 @@ import ./dish_mark { DishMark }
 import ./follow_up { FollowUp }
 import ./layout { Shell }
 import ./report { Evidence, Summary }
-import ./series_lines { MadeAgain }
+import ./series_lines { MadeAgain, NewerAdviceLink }
 import ./wording
 
 view BatchScreen(id: Text) at "/batches/{id}" in Shell {
@@ -69,8 +69,9 @@ view BatchScreen(id: Text) at "/batches/{id}" in Shell {
 
 view ClosedBatch(page: BatchPage, results: Results, is_cook: Bool) {
   live recipe = page.batch.recipe
-  live is_followed_up = not page.repeats.is_empty()
+  live is_followed_up = not page.repeats.is_empty() or page.newer_advice is not none
 
+  if page.newer_advice is some(advice) { <NewerAdviceLink advice={advice}/> }
   if page.together is some(together) {
     <section class="together stack">
       <hgroup class="part">

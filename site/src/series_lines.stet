@@ -1,5 +1,5 @@
 // The lines that lead from a batch to the later ones of its series.
-import ../../src/series { BatchLink }
+import ../../src/series { BatchLink, NewerAdvice }
 import ./wording
 
 pub view MadeAgain(repeats: List<BatchLink>) {
@@ -11,5 +11,11 @@ pub view MadeAgain(repeats: List<BatchLink>) {
       {wording.separator(i, repeats.size)}
       <a href="/batches/{repeat.id}">"{repeat.number}"</a>
     }
+  </p>
+}
+
+pub view NewerAdviceLink(advice: NewerAdvice) {
+  <p class="alert newer-advice">
+    <a href="/batches/{advice.batch_id}">{wording.newer_advice(advice.numbers)}</a>
   </p>
 }

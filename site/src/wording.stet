@@ -60,9 +60,12 @@ pub fn separator(position: Int, count: Int) -> Str {
 }
 
 // A Together has two or more numbers.
-pub fn together(numbers: [Int]) -> Text {
-  listed = numbers.map(number => "{number}")
-  "Batches {listed[..listed.size - 1].join(", ")} and {listed[listed.size - 1]} together"
+pub fn together(numbers: [Int]) -> Text { "Batches {listed(numbers)} together" }
+
+pub fn newer_advice(numbers: [Int]) -> Text { "Newer advice: batches {listed(numbers)} together" }
+
+fn listed(numbers: [Int]) -> Text {
+  List.filled_by(numbers.size, i => "{separator(i, numbers.size)}{numbers[i]}").join("")
 }
 
 pub fn counting(batch_count: Int) -> Text { "From {batch_count} batches together" }
