@@ -72,7 +72,12 @@ def run(log):
                           panel, [card(rng) for _ in panel]))
             cook.call("batches/close", id=batch, seen_cards=TASTERS)
 
-    outcomes = cook.call("history/of_recipe", id=soup)["outcomes"]
+    history = cook.call("history/of_recipe", id=soup)
+    outcomes = history["outcomes"]
+    assert len(history["repeats"]) == sum(1 for i in range(BATCHES) if i % SERIES)
+    first = cook.call("batches/one", id=outcomes[0]["batch"]["id"])
+    assert [it["number"] for it in first["repeats"]] == [2]
+    assert first["newer_advice"]["numbers"] == list(range(1, SERIES + 1))
     assert [it["advice"]["batch_count"] for it in outcomes] == [i % SERIES + 1 for i in range(BATCHES)]
     assert all(it["advice"]["try_first"] for it in outcomes)
     slowest = 0
@@ -82,6 +87,7 @@ def run(log):
         (panel[0], "history/latest", {}),
         (panel[0], "history/own_cards", {}),
         (panel[0], "batches/one", dict(id=outcomes[-2]["batch"]["id"])),
+        (panel[0], "batches/one", dict(id=outcomes[-3]["batch"]["id"])),
         (cook, "batches/next", dict(recipe_id=soup)),
     ]:
         # The best of three, since other scripts may be running.
