@@ -12,7 +12,14 @@ import ./wording { Unit }
 // `children` goes under the first suggestion, for a button that acts on it. `above` is the
 // Together that leads the page, if these are a repeat's own results. A batch `is_followed_up` if
 // its page leads to a later one of its series.
-pub view Advice(results: Results, dish: Dish, unit: Unit, above: read Results?, is_followed_up: Bool, children: view()) {
+pub view Advice(
+  results: Results,
+  dish: Dish,
+  unit: Unit,
+  above: read Results?,
+  is_followed_up: Bool,
+  children: view(),
+) {
   <div class="card advice stack" class.has-suggestion={not results.suggestions.is_empty()}>
     if results.suggestions.first() is some(first) {
       <hgroup>
@@ -24,7 +31,9 @@ pub view Advice(results: Results, dish: Dish, unit: Unit, above: read Results?, 
       <Reason finding={first} card_count={results.everyone.count()} dish={dish} unit={unit}/>
       luck = Luck.of(first)
       <HowSure luck={luck}/>
-      if Sureness.of(luck) is :could_be_chance and above?.suggestions.first() is none and not is_followed_up {
+      if Sureness.of(luck) is :could_be_chance
+          and above?.suggestions.first() is none
+          and not is_followed_up {
         <p class="taste-again"><b>"Taste it again before you change the recipe."</b></p>
       }
       <p class="tip">

@@ -78,7 +78,12 @@ view ClosedBatch(page: BatchPage, results: Results, is_cook: Bool) {
         <h2>{wording.together(together.numbers)}</h2>
         <p>"They were made the same way, so their cards are added up."</p>
       </hgroup>
-      <Summary results={together.results} dish={@recipe.dish} unit={:cards} is_followed_up={@is_followed_up}>
+      <Summary
+        results={together.results}
+        dish={@recipe.dish}
+        unit={:cards}
+        is_followed_up={@is_followed_up}
+      >
         if is_cook {
           <NextBatchLinks batch={page.batch} results={together.results}/>
         }
@@ -87,7 +92,12 @@ view ClosedBatch(page: BatchPage, results: Results, is_cook: Bool) {
     </section>
     <section class="part"><h2>"Batch {page.batch.number} on its own"</h2></section>
   }
-  <Summary results={results} dish={@recipe.dish} above={page.together?.results} is_followed_up={@is_followed_up}>
+  <Summary
+    results={results}
+    dish={@recipe.dish}
+    above={page.together?.results}
+    is_followed_up={@is_followed_up}
+  >
     if is_cook and page.batch.card_count > 0 and page.together is none {
       <NextBatchLinks batch={page.batch} results={results}/>
     }

@@ -45,7 +45,9 @@ view RecipeScreen(id: Text) at "/recipes/{id}" in Shell {
       <h2>"No batches yet"</h2><p>"Each one will be listed here, with how it was liked."</p>
     </div>
   } else {
-    <section><h2>"Every batch"</h2><BatchTable outcomes={@past.outcomes} repeats={@past.repeats}/></section>
+    <section>
+      <h2>"Every batch"</h2><BatchTable outcomes={@past.outcomes} repeats={@past.repeats}/>
+    </section>
   }
 }
 

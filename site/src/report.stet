@@ -18,7 +18,9 @@ pub view Summary(
   children: view(),
 ) {
   <div class="beside level">
-    <Advice results={results} dish={dish} unit={unit} above={above} is_followed_up={is_followed_up}>children()</Advice>
+    <Advice results={results} dish={dish} unit={unit} above={above} is_followed_up={is_followed_up}>
+      children()
+    </Advice>
     if results.everyone.count() > 0 { <Liking results={results}/> }
   </div>
 }
