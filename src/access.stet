@@ -108,6 +108,22 @@ pub fn last_closed_batches(db: State, asker: Viewer, count: Int) -> List<ShownBa
 
 // In order, from batch 1.
 pub fn batches_of(db: State, asker: Viewer, recipe_id: Str) -> List<ShownBatch> {
+  claim every shown in result {
+    db.batches.row(shown.id) is some(saved)
+      and saved.recipe_id == recipe_id
+      and saved.number == shown.number
+      and saved.closed_at == shown.closed_at
+      and db.cards.count_under(shown.id) == shown.card_count
+      and shown.plan
+        == if asker.is_cook or saved.closed_at is not none { some(saved.plan) } else { none }
+  }
+
+  claim every id: Text {
+    if db.batches.row(id)?.recipe_id == recipe_id {
+      any shown in result { shown.id == id }
+    }
+  }
+
   rows = db.batches.all_with_key(it => it.recipe, recipe_id).to_list()
   rows.map(((id, saved)) => show_batch(db, asker, id, saved)).sorted_by(shown => shown.number)
 }

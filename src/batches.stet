@@ -28,6 +28,14 @@ pub data BatchPage {
 pub data EarlierBatch { id: Text, number: Int, results: Results }
 
 export query one(user: User, db: State, id: Text) -> BatchPage {
+  claim if succeeds and db.batches.row(id) is some(saved) {
+    series.are_repeats_of(db, user, saved.recipe_id, saved.number, result.repeats)
+  }
+
+  claim if succeeds and result.newer_advice is some(advice) {
+    series.counts_whole_series(db, id, advice)
+  }
+
   viewer = access.viewer(user)
   batch = access.batch(db, viewer, id)
 
@@ -45,7 +53,12 @@ export query one(user: User, db: State, id: Text) -> BatchPage {
 }
 
 // The nearest earlier batch that has results.
-fn batch_to_compare(db: State, viewer: Viewer, batch: ShownBatch, siblings: [ShownBatch]) -> EarlierBatch? {
+fn batch_to_compare(
+  db: State,
+  viewer: Viewer,
+  batch: ShownBatch,
+  siblings: [ShownBatch],
+) -> EarlierBatch? {
   earlier = try siblings.last_where(other => other.number < batch.number and other.has_results())
   EarlierBatch {
     id: earlier.id,

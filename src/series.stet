@@ -1,4 +1,6 @@
 // A batch, its repeats and their repeats form a series.
+import server/backend { User }
+import ../share/roles { Role }
 import ./access { ShownBatch }
 import ./state { Batch, State }
 
@@ -50,7 +52,9 @@ pub fn newer_advice(db: State, batch: ShownBatch, siblings: [ShownBatch]) -> New
   last_id = last_closed(db, batch.recipe.id, batch.id)
   if last_id == batch.id { return none }
   last = db.batches.get(last_id) else panic("a closed batch is never deleted")
-  numbers = last.together.map(id => db.batches.get(id)?.number else panic("a closed batch is never deleted"))
+  numbers = last.together.map(
+    id => db.batches.get(id)?.number else panic("a closed batch is never deleted")
+  )
   if siblings.any(it => is_parted_from_original(it, numbers)) {
     panic("the last batch to close counts its whole series")
   }
@@ -69,6 +73,13 @@ pub data BatchLink { key id: Text, number: Int }
 // For the number of each of a recipe's batches that was made again, gives its own repeats. This
 // reads the plans as the viewer is shown them, so a taster learns of a repeat only at its close.
 pub fn repeats_among(batches: [ShownBatch]) -> Map<Int, List<BatchLink>> {
+  claim every number: Int {
+    (result.get(number) else [])
+      == batches
+        .filter(it => it.plan?.repeat_of == number and (it.closed_at is none or it.card_count > 0))
+        .map(it => BatchLink { id: it.id, number: it.number })
+  }
+
   var repeats = Map<Int, List<BatchLink>>()
   for batch in batches {
     original = batch.plan?.repeat_of else continue
@@ -78,4 +89,46 @@ pub fn repeats_among(batches: [ShownBatch]) -> Map<Int, List<BatchLink>> {
   }
 
   repeats
+}
+
+// What a reply may say that a batch was made again as. Each link is to a saved batch that repeats
+// it, and gives away no open repeat to a taster.
+pub spec fn are_repeats_of(
+  db: State,
+  user: User,
+  recipe_id: Str,
+  number: Int,
+  links: [BatchLink],
+) -> Bool {
+  every link in links {
+    db.batches.row(link.id) is some(repeat)
+      and repeat.recipe_id == recipe_id
+      and repeat.number == link.number
+      and repeat.plan.repeat_of == number
+      and if repeat.closed_at is none {
+        user.role >= Role.cook.rank
+      } else {
+        db.cards.count_under(link.id) > 0
+      }
+  }
+}
+
+// The newer advice is another batch's Together, which counts this one. Of each repeat with results
+// and the batch that it repeats, it counts both or neither, so it leaves out none of the series.
+pub spec fn counts_whole_series(db: State, id: Text, advice: NewerAdvice) -> Bool {
+  (some(batch), some(last)) =
+    (db.batches.row(id), db.batches.row(advice.batch_id)) else return false
+  advice.batch_id != id
+    and last.recipe_id == batch.recipe_id
+    and last.together.has(id)
+    and advice.numbers == last.together.map(counted => db.batches.row(counted)?.number else 0)
+    and every other_id: Text {
+      if db.batches.row(other_id) is some(other)
+          and other.recipe_id == batch.recipe_id
+          and other.closed_at is not none
+          and db.cards.count_under(other_id) > 0
+          and other.plan.repeat_of is some(original) {
+        advice.numbers.has(other.number) == advice.numbers.has(original)
+      }
+    }
 }
