@@ -108,6 +108,10 @@ pub fn last_closed_batches(db: State, asker: Viewer, count: Int) -> List<ShownBa
 
 // In order, from batch 1.
 pub fn batches_of(db: State, asker: Viewer, recipe_id: Str) -> List<ShownBatch> {
+  claim every j in 0..result.size {
+    every i in 0..j { result[i].number <= result[j].number }
+  }
+
   claim every shown in result {
     db.batches.row(shown.id) is some(saved)
       and saved.recipe_id == recipe_id

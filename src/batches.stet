@@ -32,6 +32,10 @@ export query one(user: User, db: State, id: Text) -> BatchPage {
     series.are_repeats_of(db, user, saved.recipe_id, saved.number, result.repeats)
   }
 
+  claim if succeeds and db.batches.row(id) is some(saved) and result.batch.has_results() {
+    series.are_all_repeats_of(db, user, saved.recipe_id, saved.number, result.repeats)
+  }
+
   claim if succeeds and result.newer_advice is some(advice) {
     series.counts_whole_series(db, id, advice)
   }

@@ -91,6 +91,12 @@ export query of_recipe(user: User, db: State, id: Text) -> RecipeHistory {
     }
   }
 
+  claim if succeeds {
+    every number: Int {
+      series.are_all_repeats_of(db, user, id, number, result.repeats.get(number) else [])
+    }
+  }
+
   viewer = access.viewer(user)
   batches = access.batches_of(db, viewer, id)
   RecipeHistory {

@@ -80,6 +80,12 @@ pub fn repeats_among(batches: [ShownBatch]) -> Map<Int, List<BatchLink>> {
         .map(it => BatchLink { id: it.id, number: it.number })
   }
 
+  claim if every j in 0..batches.size {
+    every i in 0..j { batches[i].number <= batches[j].number }
+  } {
+    every number: Int { are_lowest_first(result.get(number) else []) }
+  }
+
   var repeats = Map<Int, List<BatchLink>>()
   for batch in batches {
     original = batch.plan?.repeat_of else continue
@@ -110,6 +116,34 @@ pub spec fn are_repeats_of(
       } else {
         db.cards.count_under(link.id) > 0
       }
+  }
+}
+
+// None that this user should be told of is left out, and the lowest comes first.
+pub spec fn are_all_repeats_of(
+  db: State,
+  user: User,
+  recipe_id: Str,
+  number: Int,
+  links: [BatchLink],
+) -> Bool {
+  are_lowest_first(links) and every id: Text {
+    if db.batches.row(id) is some(repeat)
+        and repeat.recipe_id == recipe_id
+        and repeat.plan.repeat_of == number
+        and (if repeat.closed_at is none {
+          user.role >= Role.cook.rank
+        } else {
+          db.cards.count_under(id) > 0
+        }) {
+      any link in links { link.id == id }
+    }
+  }
+}
+
+spec fn are_lowest_first(links: [BatchLink]) -> Bool {
+  every j in 0..links.size {
+    every i in 0..j { links[i].number <= links[j].number }
   }
 }
 
