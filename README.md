@@ -2,7 +2,7 @@
 
 A tasting tool for a preserving kitchen, which works out which complaints about a recipe actually cost it any liking.
 
-The cook opens a batch of soup or pickles. Each taster gives it a mark from 1 to 9, and says whether the salt, sourness, dill and texture were too little, just right or too much. When the cook closes the batch, everyone sees what each complaint cost and which adjustment to try first, with how easily that could be luck. To be surer, the cook can make the batch again unchanged, and its cards are added to the first one's. The next batch is then set beside it, to show whether that worked. There's a worked example at /how-it-works, and [NOTES.md](NOTES.md) has the rules.
+The cook opens a batch of soup or pickles. Each taster gives it a mark from 1 to 9, and says whether the salt, sourness, dill and texture were too little, just right or too much. When the cook closes the batch, everyone sees what each complaint cost and which adjustment to try first, with how easily that could be luck. To be surer, the cook can make the batch again unchanged, and its cards are added to the first one's. The first one's page then links to its repeats, and to that newer advice. The next batch is then set beside it, to show whether that worked. There's a worked example at /how-it-works, and [NOTES.md](NOTES.md) has the rules.
 
 ## Starting it
 
@@ -33,9 +33,11 @@ For every change that the server can make (src/state.stet):
 - A recipe never takes a name that reads like another's. Which names read alike is only tested.
 - Every card has a batch, and every batch a recipe.
 
-For particular calls (src/cards.stet, src/batches.stet and src/people.stet):
+For particular calls (src/cards.stet, src/batches.stet, src/history.stet and src/people.stet):
 - A taster's first card for an open batch is accepted and saved as it was sent, and nothing else changes. A changed card is saved as it was sent too, and changing one or taking it back touches only that card.
 - Closing an open batch works exactly when it has as many cards as the cook was told. Editing what's different about it changes nothing else in any batch.
+- A batch is only ever said to be made again as a batch of its recipe that repeats it. A batch with results names all of those, lowest first, for its page and for its row. That leaves out just a repeat that was closed with no cards, and for a taster one that's still open.
+- "Newer advice" leads to another batch of the recipe, whose Together counts this one, and names the batches in that. That it counts every closed batch of the series that has cards is checked on every call. Which batches get the line is only tested.
 - Choosing someone's role, or inviting anyone but a taster, is refused to all but a head cook. Those calls set no role but the one that was asked for, and letting someone in sets none but a taster's. That it leaves anyone but a newcomer alone is just tested.
 - The step that ends lapsed invitations removes the record of each one that its owner couldn't now send, and withdraws no other. The test of who could send what is shared with the code, so that's only tested, and so is the count that the head cook is told.
 - On the cook's list of who has tasted, a person keeps their address exactly when another name on it reads like theirs. Who is on the list is only tested.
@@ -58,13 +60,13 @@ About who sees what (src/access.stet and src/privacy.stet):
 These rules are checked on every call: a mark is from 1 to 9, a text is within its limit, only a head cook gives any role but a taster's, an invitation belongs to whoever last sent it or chose its role, and just a closed repeat with cards has a Together, which names itself and closed batches of its recipe that have cards. Every change by a cook is also checked to leave no invitation that its owner couldn't send.
 
 ## What's only tested
-- That each query sends the right batches in the right order, each with its own results, and picks the right earlier batch to compare with. Also that a Together counts the right batches of its series, and that each list advises from the right ones. src/model.tests compares those with plain lists, over generated actions.
+- That each query sends the right batches in the right order, each with its own results, and picks the right earlier batch to compare with. Also that a Together counts the right batches of its series, that each list advises from the right ones, and that all but the last of a series to close have "Newer advice". src/model.tests compares those with plain lists, over generated actions.
 - That no reply gives away the cook's note or that an open batch is a repeat, or says whose card was whose, which cards of a series came from one person, or which mark a comment came with. Each is tested by playing a scene twice with a different secret, and comparing every reply. An open batch's cards are tested that way too, which takes in calls that the proof doesn't name.
 - That newcomers, visitors and people who have been disabled are refused, whose account a cook may change, and that withdrawing an invitation ends its link.
 - That disabling or demoting someone ends just the right links, and that joining is refused. src/invitation_model.tests compares accounts and links with a plain list, over generated actions, and src/old_data.tests starts on an earlier release's newcomers and invitations.
 - That fair changes are accepted, other than a first card and a close.
-- Everything on the page: its figures, rounding, wording and drawings, which are compared with sums done by hand.
-- That the server sends a recipe with 400 batches of 20 cards, in series of three, within a second (test/long_history.py). The work grows with the square of a series' length, and one series of all 400 took 0.6 s.
+- Everything on the page: its figures, rounding, wording and drawings, which are compared with sums done by hand, and when it advises tasting a batch again.
+- That the server sends a recipe with 400 batches of 20 cards, in series of three, within a second (test/long_history.py). The work grows with the square of a series' length, and one series of all 400 took from 0.6 s to 2 s.
 - The limit on an account's changes in a day.
 - Stale screens, people acting at once, lost replies, crashes and restarts.
 
