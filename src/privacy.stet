@@ -238,6 +238,16 @@ proof fn same_batches(a: State, b: State, user_id: Str) {
       identical(x, y)
     }
   }
+
+  prove every viewer: Viewer, id: Text {
+    if viewer.id == user_id
+        and access.batches_of(a, viewer, id) returns x
+        and access.batches_of(b, viewer, id) returns y {
+      identical(x, y)
+    }
+  } by {
+    if viewer.id == user_id { access.lists_batches_alike(a, b, viewer, id) }
+  }
 }
 
 proof fn same_results(a: State, b: State, user_id: Str) {
