@@ -15,56 +15,65 @@ An invitation ends if whoever last sent it or chose its role is disabled, or is 
 `stet test` runs the tests, which need Node 22.15 or later, and `stet prove` checks the proofs. With `--scripts`, the tests also need Python 3.
 
 ## What's proved
-For any cards at all (share/results.stet, share/luck.stet and share/brief.stet):
+These are about the server and the sums, and none covers the page. **That each screen gets the right batch's results, and that a list picks out the right advice, is only tested.** NOTES.md defines luck, a repeat, a series and its Together, which adds up the cards of several batches.
+
+The sums, for any cards at all (share/results.stet, share/luck.stet and share/brief.stet):
 - An adjustment is suggested exactly when at least three people made the complaint, and their average mark is below that of the people who said "just right".
 - Each complaint's cost is that difference times their share of the cards. The suggestions are in order of cost, and ties are broken as NOTES.md says.
-- Each complaint has the right two groups of marks, averages, drop and verdict, and is where the page looks for it. The batch's own average is of every card's mark.
-- The marks are listed from the lowest, and the comments by their text alone, so neither order says whose card it was, or which mark a comment came with.
-- The complaint that the lists call "cost unknown" is picked as NOTES.md says, and there's none if the batch has a suggestion.
+- Each complaint's marks, averages, drop and verdict are right. The batch's own average is of every card's mark.
 - Nothing is suggested on three cards or fewer, or when everyone gave the same mark.
-- A suggestion's luck is the exact share of picks that total no more than the complainers did, and is left out just when the two groups have over 120 cards. Its label follows the limits of 1% and 5%.
-- Several batches together have the figures and the order of one batch with all their cards, and no comments. A complaint is suggested exactly when it would be there and three different people made it. One that's called "cost unknown" has three different people too, but which is picked is only tested.
+- A suggestion's luck is exact, and is left out just when over 120 cards would be compared. Its label follows the limits of 1% and 5%.
+- A Together has the figures of one batch with all its cards, and no comments. It suggests what that batch would, in the same order, but only where three different people complained.
+- The complaint that's called "cost unknown" is picked as NOTES.md says, and there's none if the batch has a suggestion. For a Together, it's proved that three different people made it, and which one is picked is only tested.
+- The marks are listed from the lowest, and the comments by their text alone, so neither order says whose card it was, or which mark a comment came with.
 
-For every change that the server can make (src/state.stet):
-- A card is saved under its batch and its taster, so nobody has two. Only that taster can write, change or take it back, and only while the batch is open. The change that closes a batch can't touch its cards.
+Every change that the server saves (src/state.stet):
+- Nobody has two cards for a batch. Only its own taster can write, change or take back a card, and only while the batch is open. Closing a batch doesn't touch its cards.
 - Only a cook can change a recipe, a batch or someone else's name, and a closed batch is never reopened, changed or deleted.
 - A recipe's dish never changes, and nor does a batch's recipe, number or opening time. No two batches of a recipe have the same number.
-- A repeat names a lower-numbered, closed batch of its recipe that has cards, and has no adjustment.
-- A recipe never takes a name that reads like another's. Which names read alike is only tested.
+- A repeat is of a lower-numbered, closed batch of its recipe that has cards, and tries no adjustment.
+- A recipe never takes a name that reads like another's. Which names read alike is only tested, here and below.
 - Every card has a batch, and every batch a recipe.
 
-For particular calls (src/cards.stet, src/batches.stet, src/history.stet and src/people.stet):
-- A taster's first card for an open batch is accepted and saved as it was sent, and nothing else changes. A changed card is saved as it was sent too, and changing one or taking it back touches only that card.
-- Closing an open batch works exactly when it has as many cards as the cook was told. Editing what's different about it changes nothing else in any batch.
-- A batch is only ever said to be made again as a batch of its recipe that repeats it. A batch with results names all of those, lowest first, for its page and for its row. That leaves out just a repeat that was closed with no cards, and for a taster one that's still open.
+Cards and batches (src/cards.stet, src/batches.stet and src/history.stet):
+- A card that's handed in or changed is saved as it was sent. Handing it in, changing it or taking it back changes nothing else.
+- Closing a batch is refused unless it has as many cards as the cook was told. Editing what's different about it changes nothing else in any batch.
+- "Made again" names only a batch's own repeats, and all of them, lowest first. It leaves out just one that was closed with no cards, and for a taster one that's still open.
 - "Newer advice" leads to another batch of the recipe, whose Together counts this one, and names the batches in that. That it counts every closed batch of the series that has cards is checked on every call. Which batches get the line is only tested.
-- Choosing someone's role, or inviting anyone but a taster, is refused to all but a head cook. Those calls set no role but the one that was asked for, and letting someone in sets none but a taster's. That it leaves anyone but a newcomer alone is just tested.
-- The step that ends lapsed invitations removes the record of each one that its owner couldn't now send, and withdraws no other. The test of who could send what is shared with the code, so that's only tested, and so is the count that the head cook is told.
-- On the cook's list of who has tasted, a person keeps their address exactly when another name on it reads like theirs. Who is on the list is only tested.
+- The cook's list of who has tasted gives a person's email address exactly when another name on it reads like theirs. Who is on the list is only tested.
 
-The compiler checks that the server never calls Stet's sign-up, and only adds an account as it sends an invitation or adds the head cook from its settings (src/main.stet).
+People (src/people.stet and src/main.stet):
+- Nobody can sign themselves up. An account comes only from an invitation, or from the server's settings.
+- Choosing someone's role, or inviting anyone but a taster, is refused to all but a head cook. The role that's given is the one that was asked for.
+- Letting someone in gives no role but a taster's. That it leaves anyone but a newcomer alone is only tested.
+- The clean-up after someone is disabled or demoted withdraws only invitations that their owners could no longer send. That none of those is left is checked on every call. The rule for who could send what is only tested.
 
-About who sees what (src/access.stet and src/privacy.stet):
-- Only three functions can look inside a saved card. One gives a card to nobody but its own taster. Another gives results only for a closed batch, and from all of that batch's cards and no others.
-- The third gives a repeat's Together, from all the cards of the batches that it names and no others. That never changes, given the rules above on closed batches. That those batches are closed, and that none is named twice, is checked on every call. That they're the right ones is only tested.
-- While a batch is open, what's on someone else's card makes no difference to any reply or refusal from the calls that read cards, even for a cook. How many cards are in isn't secret, and a cook sees whose they are.
-- The function that describes a batch leaves out what's different about it, which includes being a repeat, unless it's closed or a cook is asking.
+Who sees what (src/access.stet and src/privacy.stet):
+- A saved card can be read in only three ways: by its own taster, in its batch's results, or in a Together.
+- A batch has results only once it's closed, and they come from all of its cards and no others.
+- A Together comes from all the cards of the batches that it names and no others, and never changes. That those are closed, and that none is named twice, is checked on every call. That they're the right ones is only tested.
+- While a batch is open, what's on someone else's card makes no difference to any reply or refusal from the calls that read cards, even for a cook. How many cards are in isn't secret, and a cook sees who has handed one in.
+- A taster's view of an open batch leaves out what's different about it, and whether it's a repeat. That nothing else gives those away is only tested.
 
 ## Where the proofs stop
-- They take the word of Stet's store and its sign-in, and say nothing of how long a reply takes.
+- They don't show that a fair change is always saved. Handing in a first card and closing a batch are proved to have no needless refusal of their own, but the checks below or the daily limit can still stop them.
 - They cover calls that finish. With some 300,000 cards for one batch or one Together, showing a cost would overflow, and with 2 million so would the server's sums.
-- They end at what the server sends, and cover none of the page.
-- src/privacy.stet names each call that it covers. A new one that asks for results won't compile until it's listed in src/main.stet, but nothing makes its author add the proof, and any code can call an export that's listed. The proof compares a write's reply, and not what that write saves. For the cook's list of who has handed in a card, it starts from the list of accounts, and leaves out the line that fetches those.
-- Rows that another release saved are checked at the start, for their numbers and for having a batch and a recipe.
+- They take the word of Stet's store and its sign-in, and say nothing of how long a reply takes.
+- The proof that an open batch's cards are secret covers the calls that src/privacy.stet names, and compares their replies, not what they save. It leaves out fetching the accounts for the cook's list of who has tasted. A new call that asks for results won't compile until it's listed in src/main.stet, but nothing makes its author add the proof, and any code can use a call that's listed.
+- Data that another release saved is checked at the start, but only that batches' numbers are sound, and that each card has a batch and each batch a recipe.
 
-These rules are checked on every call: a mark is from 1 to 9, a text is within its limit, only a head cook gives any role but a taster's, an invitation belongs to whoever last sent it or chose its role, and just a closed repeat with cards has a Together, which names itself and closed batches of its recipe that have cards. Every change by a cook is also checked to leave no invitation that its owner couldn't send.
+These rules aren't proved, but are checked on every call, and a change that breaks one isn't saved:
+- A mark is from 1 to 9, and a text is within its limit.
+- Whatever the call, only a head cook gives any role but a taster's.
+- An invitation belongs to whoever last sent it or chose its role, and no change by a cook leaves one that its owner couldn't send.
+- A batch has a Together just if it's a closed repeat with cards. That counts the repeat itself, and only closed batches of its recipe that have cards.
 
 ## What's only tested
-- That each query sends the right batches in the right order, each with its own results, and picks the right earlier batch to compare with. Also that a Together counts the right batches of its series, that each list advises from the right ones, and that all but the last of a series to close have "Newer advice". src/model.tests compares those with plain lists, over generated actions.
+- That each query sends the right batches in the right order, each with its own results, and picks the right earlier batch to compare with. Also that a Together counts the right batches of its series, that each list gives the first suggestion from the right ones, with its label, and that all but the last of a series to close have "Newer advice". src/model.tests compares those with plain lists, over generated actions.
 - That no reply gives away the cook's note or that an open batch is a repeat, or says whose card was whose, which cards of a series came from one person, or which mark a comment came with. Each is tested by playing a scene twice with a different secret, and comparing every reply. An open batch's cards are tested that way too, which takes in calls that the proof doesn't name.
 - That newcomers, visitors and people who have been disabled are refused, whose account a cook may change, and that withdrawing an invitation ends its link.
 - That disabling or demoting someone ends just the right links, and that joining is refused. src/invitation_model.tests compares accounts and links with a plain list, over generated actions, and src/old_data.tests starts on an earlier release's newcomers and invitations.
-- That fair changes are accepted, other than a first card and a close.
+- That fair changes are accepted, and that the head cook is told the right number of ended invitations.
 - Everything on the page: its figures, rounding, wording and drawings, which are compared with sums done by hand, and when it advises tasting a batch again.
 - That the server sends a recipe with 400 batches of 20 cards, in series of three, within a second (test/long_history.py). The work grows with the square of a series' length, and one series of all 400 took from 0.6 s to 2 s.
 - The limit on an account's changes in a day.
