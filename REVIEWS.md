@@ -31,3 +31,30 @@ No rule covers these, and an owner could want them either way.
 - **If the reply to a card is lost just before the close,** the taster is told that the batch was closed "while you were changing your card". The card did count.
 - **A half-filled card with no comment is blank again** after a look at another screen. With a comment, it all comes back.
 - **A store whose log was cut in half after a crash starts with what's left,** and says so only in its log. That's Stet's way of starting, and a reason to keep to README.md's advice on backups.
+
+## 2027-01-09, a second review, of 6b37c12
+The code is the same as above, so I looked where that review didn't. I found no new kind of bug, but its bug in names is wider than it says.
+
+### What I tried
+- **Mail,** through a small SMTP relay of my own that accepted, deferred, refused or hung. I withdrew and resent invitations meanwhile, and stopped or killed the server. Each mail that was still wanted went out, at worst five minutes after a kill. Also odd addresses, and several forms of SITE_URL.
+- **Upgrades** from builds of three earlier releases (bab694f, c3cdb05 and d35cbe3), with their pages still open in Chromium. Results, sessions, invitations and a half-filled card all lasted. An old page couldn't save over a repeat, and going back was refused with nothing lost.
+- **Settings:** HOSTS, a proxy's headers, DATA_THERE, two servers on one folder, and an ADMIN_EMAIL that's a taster's or an invitee's.
+- **A shared device:** Back after signing out, two tabs, and someone else signing in where a session had ended. Nobody saw another's card or a cook's note. Also a demotion while the note is being edited, and Back while a close or a delete is being confirmed.
+- **The page:** a card by keyboard alone, typing during a slow save, markup and control characters in comments, sorting and paging the tables, Polish names and another time zone, widths from 320 to 1,024 pixels, dark mode, high contrast, and printing to A4.
+- **Limits:** at the daily limit, a taster could still read, change their password and sign out. A stranger's 4,200 refused calls didn't stop an invitee from joining.
+- **Size:** in Chromium, a Together of 8,000 cards opened in 0.9 s, or 5.8 s with the processor slowed six times. A list of 101 recipes with 1,000 batches took 0.2 s.
+
+Not tried: backups, since `stet deploy` needs a tool that wasn't installed, a relay with TLS or a login, and any browser but Chromium.
+
+### Bugs
+**1. More invisible characters than U+2800 let a name read just like another's.** This widens the bug above, and is just as minor.
+- **Input:** add the recipe "Bigos", and then "Bigos" followed by U+FFFC. Likewise "Kapusta" with U+FFF9. Add "Żurek", and then U+202E followed by "keruŻ", which that character draws backwards. With Ola on the panel, have Jan rename himself U+202E followed by "alO".
+- **Right answer:** each second recipe is refused, and the cook's list gives both Olas' addresses, or else those names don't look the same. NOTES.md says that a recipe can't take a name that reads like another's, "whatever their case, spacing or invisible characters".
+- **What it did:** it saved them all. In Chromium, Recipes has two tiles each for "Bigos", "Kapusta" and "Żurek", and "Still to taste" has "Ola" twice, with no addresses.
+
+### For the owner to decide
+The points above still stand. No rule covers these, and an owner could want them either way.
+- **A cook can't tell that an invitation is dead.** When the relay refused an address for good, the invitation was accepted and People listed it as invited. Only the server's log said otherwise. One that has expired is also still listed as invited, after eight days.
+- **Sending an invitation again can lower its role.** README.md advises sending old ones again, but the only way is the blank form, which starts at Taster. Typing in just Ada's name and address changed her from an invited cook to an invited taster, without asking.
+- **A printout of the results has the card of whoever printed it,** with their mark beside their comment. On a page that's pinned up in the kitchen, that gives their card away.
+- **In high contrast mode the drawings are blank.** The dots and bars vanish, though the figures stay. On the card, only bold type shows which answer is chosen.
