@@ -151,12 +151,21 @@ export mutation change_plan(cook: Staff, edit db: State, id: Text, change: Edit<
   batch.plan
 }
 
-// Closing can't be undone, so it's refused unless the batch has as many cards as the cook was told.
-export mutation close(cook: Staff, edit db: State, edit tx: Tx, id: Text, seen_cards: Seen<Int>) {
+// Closing can't be undone, so it's refused unless the batch has the number of cards and the plan
+// that it had when the cook was asked.
+export mutation close(
+  cook: Staff,
+  edit db: State,
+  edit tx: Tx,
+  id: Text,
+  seen_cards: Seen<Int>,
+  seen_plan: Seen<Plan>,
+) {
   claim succeeds
     == ((old db).batches.row(id) is some(was)
       and was.closed_at is none
-      and (old db).cards.count_under(id) == seen_cards.value)
+      and (old db).cards.count_under(id) == seen_cards.value
+      and was.plan == seen_plan.value)
   claim if succeeds and (old db).batches.row(id) is some(was) {
     db.batches.row(id) is some(now)
       and now == Batch { ..was, closed_at: tx.now, together: now.together }

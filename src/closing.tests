@@ -24,7 +24,8 @@ test "the results appear for everyone when the cook closes the batch, and not be
 
     (kitchen_tab, tab) = (cook.open_tab("/batches/{id}"), ola.open_tab("/batches/{id}"))
     expect not tab.is_visible("Close the batch")
-    expect ola.send(Server.batches.close(id, Seen.of(1))) fails e and e.kind is :forbidden
+    expect ola.send(Server.batches.close(id, Seen.of(1), Seen.of(no_plan))) fails e
+      and e.kind is :forbidden
 
     kitchen_tab.click("Close the batch")
     expect kitchen_tab.is_visible("Close batch 1 with 1 card?")
@@ -49,7 +50,7 @@ test "nothing about a closed batch can be changed, even after a restart" {
       and e.message.contains("too late")
     expect ola.send(Server.cards.take_back(id, Seen.of(card(7)))) fails e
       and e.message.contains("too late")
-    expect cook.send(Server.batches.close(id, Seen.of(1))) fails e
+    expect cook.send(Server.batches.close(id, Seen.of(1), Seen.of(no_plan))) fails e
       and e.message.contains("already been closed")
     expect cook.send(Server.batches.change_plan(id, Edit.of(no_plan, no_plan))) fails e
       and e.message.contains("already been closed")
@@ -94,7 +95,10 @@ test "when cards race the close, the results have just those that were accepted"
     panel = [ola, invited("Jan").0, invited("Ewa").0]
     simulate(only: [], () => {
       replies = tasks.map_index(4, i => {
-        if i == 3 { return cook.post_call(Server.batches.close(id, Seen.of(1))) }
+        if i == 3 {
+          return cook.post_call(Server.batches.close(id, Seen.of(1), Seen.of(no_plan)))
+        }
+
         panel[i].post_call(Server.cards.hand_in(id, card(i + 1)))
       })
 

@@ -1,11 +1,12 @@
 // What happens if a batch changes while a cook is being asked to confirm its close.
 import calls { Edit, Seen }
+import tasks
 import test_tabs { BrowserTab, css }
 import server/scenarios { TestClient, wait }
 import ../share/results { card }
 import ./batches { Plan }
 import ./cards
-import ./kitchen { open_batch, repeat_of }
+import ./kitchen { no_plan, open_batch, repeat_of }
 import ./main { play }
 import ./people { invited }
 import ./report { luck_said }
@@ -91,5 +92,52 @@ test "a changed note stops a close unless it's changed back, and a changed count
     expect tab.is_visible(cards_changed) == (sequel is :card_taken_back)
     expect (table.cook.send(Server.batches.one(id)).results is not none)
       == (sequel is :note_put_back)
+  })
+}
+
+// Each of these differs from another in just its adjustment, its repeat or its note.
+fn plans() -> List<Plan> {
+  [less_sour, no_plan, repeat_of(1), Plan { ..less_sour, note: " " }]
+}
+
+// The claim on `close` takes the page's word for what the cook was asked about. This doesn't.
+test "whatever happens behind the question, a batch only closes as it was when the cook was asked" {
+  set_time_limit(5m)
+  play(() => {
+    table = Table(taster_count: 1)
+    _ = table.taste([card(5)])
+    (asked, later) = (plans()[each(0..4)], plans()[each(0..4)])
+    id = open_batch(table.cook, table.soup, plan: asked)
+    tab = table.page(id)
+    tab.click("Close the batch")
+
+    change_plan(invited("Halina", :cook).0, id, later)
+    has_new_card = each(false, true)
+    if has_new_card { table.panel[0].send(Server.cards.hand_in(id, card(7))) }
+    confirm(tab)
+    expect (table.cook.send(Server.batches.one(id)).results is not none)
+      == (later == asked and not has_new_card)
+  })
+}
+
+test "when a batch is closed and made a repeat at once, just one of those happens" {
+  play(() => {
+    (table, (halina, _)) = (Table(taster_count: 1), invited("Halina", :cook))
+    _ = table.taste([card(5)])
+    id = open_batch(table.cook, table.soup)
+    simulate(only: [], () => {
+      replies = tasks.map_index(2, i => {
+        if i == 0 {
+          return table.cook.post_call(Server.batches.close(id, Seen.of(0), Seen.of(no_plan)))
+        }
+
+        halina.post_call(Server.batches.change_plan(id, Edit.of(no_plan, repeat_of(1))))
+      })
+
+      batch = table.cook.send(Server.batches.one(id)).batch
+      is_open = batch.closed_at is none
+      expect replies.map(reply => reply.status()) == if is_open { [400, 200] } else { [200, 400] }
+      expect batch.plan == if is_open { repeat_of(1) } else { no_plan }
+    })
   })
 }

@@ -22,8 +22,9 @@ pub fn open_batch(cook: TestClient, recipe_id: Str, plan: Plan = no_plan) -> Tex
 pub fn add_soup(cook: TestClient) -> Text { cook.send(Server.recipes.add("Mushroom soup", :soup)) }
 
 pub fn close_batch(cook: TestClient, id: Str) {
-  count = cook.send(Server.batches.one(id)).batch.card_count
-  cook.send(Server.batches.close(id, Seen.of(count)))
+  batch = cook.send(Server.batches.one(id)).batch
+  plan = batch.plan else panic("a cook sees the plan")
+  cook.send(Server.batches.close(id, Seen.of(batch.card_count), Seen.of(plan)))
 }
 
 // Returns the cook, a taster called Ola, and the id of an open batch.

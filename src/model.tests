@@ -198,7 +198,8 @@ fn Kitchen.hand_in(edit self, at: Int, person: Person, filled_in: Card) {
 
 fn Kitchen.close(edit self, at: Int) {
   batch = copy (@batches.get(at) else return)
-  reply = @people[0].post_call(Server.batches.close(batch.id, Seen.of(batch.handed_in().size)))
+  closing = Server.batches.close(batch.id, Seen.of(batch.handed_in().size), Seen.of(batch.plan))
+  reply = @people[0].post_call(closing)
   if is_accepted(reply, not batch.is_closed) {
     @batches[at].is_closed = true
     @closed_ids.push(batch.id)

@@ -158,7 +158,11 @@ pub fn card_changes_agree(
 }
 
 // This compares the reply to a close, and not the results that it then reveals.
-pub type CooksCall = next_batch | change_plan(Edit<Plan>) | close(Seen<Int>) | delete(Seen<Plan>)
+pub type CooksCall =
+  | next_batch
+  | change_plan(Edit<Plan>)
+  | close(Seen<Int>, Seen<Plan>)
+  | delete(Seen<Plan>)
 
 pub fn cooks_calls_agree(
   a: State,
@@ -174,7 +178,7 @@ pub fn cooks_calls_agree(
   match call {
     :next_batch => agree(a, b, db => batches.next(cook, db, id))
     :change_plan(plan) => agree(a, b, db => batches.change_plan(cook, edit db, id, plan))
-    :close(seen) => agree(a, b, db => batches.close(cook, edit db, edit tx, id, seen))
+    :close(count, plan) => agree(a, b, db => batches.close(cook, edit db, edit tx, id, count, plan))
     :delete(seen) => agree(a, b, db => batches.delete(cook, edit db, id, seen))
   }
 }

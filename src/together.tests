@@ -205,7 +205,10 @@ test "of two repeats that are closed at the same moment, just one counts the oth
     _ = table.taste([card(5)])
     ids = [table.serve([card(6)], 1), table.serve([card(7)], 1)]
     simulate(only: [], () => {
-      _ = tasks.map_index(2, i => table.cook.post_call(Server.batches.close(ids[i], Seen.of(1))))
+      _ = tasks.map_index(2, i => {
+        table.cook.post_call(Server.batches.close(ids[i], Seen.of(1), Seen.of(repeat_of(1))))
+      })
+
       counted = ids.map(id => table.counted(id) else [])
       expect counted == [[1, 2], [1, 2, 3]] or counted == [[1, 2, 3], [1, 3]]
 

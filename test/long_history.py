@@ -70,7 +70,7 @@ def run(log):
             batch = cook.call("batches/open", recipe_id=soup, seen_number=i + 1, plan=plan)
             list(pool.map(lambda taster, it: taster.call("cards/hand_in", batch_id=batch, card=it),
                           panel, [card(rng) for _ in panel]))
-            cook.call("batches/close", id=batch, seen_cards=TASTERS)
+            cook.call("batches/close", id=batch, seen_cards=TASTERS, seen_plan=plan)
 
     history = cook.call("history/of_recipe", id=soup)
     outcomes = history["outcomes"]

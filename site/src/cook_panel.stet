@@ -23,7 +23,7 @@ pub view CookPanel(batch: ShownBatch, plan: Plan) {
         }
       </h2>
       <Roster batch_id={batch.id}/>
-      <CloseButton batch={batch}/>
+      <CloseButton batch={batch} plan={plan}/>
     </div>
     <div class="card stack">
       <div class="row">
@@ -87,8 +87,9 @@ pub view PlanText(plan: Plan, dish: Dish) {
   }
 }
 
-view CloseButton(batch: ShownBatch) {
-  action close(count: Int) {
+view CloseButton(batch: ShownBatch, plan: Plan) {
+  // The batch may change behind the question, so this is given what it had at the press.
+  action close(count: Int, plan_shown: Plan) {
     skip if running
 
     question = "Close batch {batch.number} with {count.with_noun("card", "cards")}?"
@@ -97,12 +98,12 @@ view CloseButton(batch: ShownBatch) {
       detail: closing_warning(count),
       accept: "Close and see results",
     ) {
-      // allow(unchecked-edit): The count changes as the cook watches, and this one was in the question.
-      await Server.batches.close(batch.id, Seen.of(count))
+      // allow(unchecked-edit): These are what the cook was asked about, and the server compares them.
+      await Server.batches.close(batch.id, Seen.of(count), Seen.of(plan_shown))
     }
   }
 
-  <button on.click={close(batch.card_count)}>"Close the batch"</button>
+  <button on.click={close(batch.card_count, plan)}>"Close the batch"</button>
   <small class="muted">"Nobody sees any results until then, not even you."</small>
 }
 
