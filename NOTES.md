@@ -20,6 +20,7 @@ Invitations:
 Recipes and batches:
 - A recipe is a soup or a pickle, which decides the words for its texture, so that never changes. A recipe can't take a name that reads like another's, whatever their case, spacing or invisible characters.
 - A batch keeps its recipe and its number, and no other batch of that recipe has the same number.
+- A batch only closes with the number of cards, the adjustment, the repeat and the note that it had when the cook was asked to confirm.
 
 Cards:
 - Nobody has more than one card for a batch.
@@ -68,7 +69,7 @@ Repeats:
 - Figures are compared exactly, and only rounded to be shown.
 - A taster can change or take back their card until the batch is closed. Anyone who has unsent answers on their screen at the close is told.
 - A batch can be deleted only while it's open and has no cards, and a recipe only while it has no batches. A batch isn't deleted if another cook has just changed what's different about it.
-- A batch isn't closed if its number of cards has changed since the cook was asked to confirm.
+- A close that's refused says whether the cards or what's different has changed, and names the cards if both have. A change that has been undone doesn't stop it.
 - A card still counts if its taster is disabled later.
 - The cook's list of who has tasted leaves out anyone who hasn't accepted their invitation. Two people may have the same name, so where names on that list read alike, by the rule for recipes' names, each has its email address beside it.
 - A closed batch is compared with the nearest earlier batch of its recipe that's closed and has any cards.

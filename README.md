@@ -37,7 +37,7 @@ Every change that the server saves (src/state.stet):
 
 Cards and batches (src/cards.stet, src/batches.stet and src/history.stet):
 - A card that's handed in or changed is saved as it was sent. Handing it in, changing it or taking it back changes nothing else.
-- Closing a batch is refused unless it has as many cards as the cook was told. Editing what's different about it changes nothing else in any batch.
+- Closing a batch is refused unless it has the number of cards, the adjustment, the repeat and the note that the cook's page says it asked about. That the page sends those is only tested. Editing what's different about it changes nothing else in any batch.
 - "Made again" names only a batch's own repeats, and all of them, lowest first. It leaves out just one that was closed with no cards, and for a taster one that's still open.
 - "Newer advice" leads to another batch of the recipe, whose Together counts this one, and names the batches in that. That it counts every closed batch of the series that has cards is checked on every call. Which batches get the line is only tested.
 - The cook's list of who has tasted gives a person's email address exactly when another name on it reads like theirs. Who is on the list is only tested.

@@ -179,6 +179,11 @@ export mutation close(
     message: "A card has just come in or been taken back, so the batch is still open. Look again before you close it.",
   )
 
+  seen_plan.check_unchanged(
+    batch.plan,
+    message: "Another cook has just changed what's different about this batch, so it's still open. Look again before you close it.",
+  )
+
   batch.closed_at = tx.now
   batch.together = series.counted_at_close(db, id, batch)
   db.batches.put(id, batch)
