@@ -30,6 +30,7 @@ Cards:
 - Once a batch is closed it stays closed, and neither it nor its cards ever change.
 - Tasters can't see what the cook changed in a batch, or tell that it's a repeat, until it's closed.
 - Results have no names, and a comment isn't set beside its mark. With very few cards both can be worked out.
+- A closed batch's printout has no "Your card", no notice about that card, and not the name or initials of whoever printed it.
 
 Suggestions:
 - A complaint's cost is how much lower its tasters marked the batch, on average, than those who said "just right" about the same thing, times the share of all the cards that made it.

@@ -12,7 +12,7 @@ Open http://127.0.0.1:8081 and sign in with those, as the head cook. Add a recip
 
 An invitation ends if whoever last sent it or chose its role is disabled, or is given a role that couldn't send it. **Invitations from before senders were recorded stay as they are,** whatever happens to whoever sent them. So after upgrading, look through People for anyone who is still invited, and withdraw each invitation or send it again.
 
-`stet test` runs the tests, which need Node 22.15 or later, and `stet prove` checks the proofs. With `--scripts`, the tests also need Python 3.
+`stet test` runs the tests, which need Node 22.15 or later and Chromium, and `stet prove` checks the proofs. With `--scripts`, the tests also need Python 3.
 
 ## What's proved
 These are about the server and the sums, and none covers the page. **That each screen gets the right batch's results, and that a list picks out the right advice, is only tested.** NOTES.md defines luck, a repeat, a series and its Together, which adds up the cards of several batches.
@@ -75,6 +75,7 @@ These rules aren't proved, but are checked on every call, and a change that brea
 - That disabling or demoting someone ends just the right links, and that joining is refused. src/invitation_model.tests compares accounts and links with a plain list, over generated actions, and src/old_data.tests starts on an earlier release's newcomers and invitations.
 - That fair changes are accepted, and that the head cook is told the right number of ended invitations.
 - Everything on the page: its figures, rounding, wording and drawings, which are compared with sums done by hand, and when it advises tasting a batch again.
+- That a closed batch's printout has nothing of the card or the name of whoever printed it, whatever they were doing at the close.
 - That the server sends a recipe with 400 batches of 20 cards, in series of three, within a second (test/long_history.py). The work grows with the square of a series' length, and one series of all 400 took from 0.6 s to 2 s.
 - The limit on an account's changes in a day.
 - Stale screens, people acting at once, lost replies, crashes and restarts.

@@ -71,3 +71,8 @@ header > .titled { flex: 1 1 20rem }
 
 .colophon { padding-top: 1rem; font-size: 0.9rem }
 main .brand { display: inline-flex; align-items: center; gap: 0.5rem; font-family: var(--font-heading); font-size: 1.15rem; font-weight: 700; text-decoration: none }
+
+/* A closed batch's printout gets pinned up in the kitchen, so it has nothing of whoever printed it. */
+@media print {
+  body:has(.closed-batch) .personal { display: none }
+}

@@ -30,7 +30,7 @@ view BatchScreen(id: Text) at "/batches/{id}" in Shell {
   }
 
   <title>"{@batch.recipe.name}, batch {@batch.number}"</title>
-  <header>
+  <header class.closed-batch={@page.results is not none}>
     <div class="titled">
       <DishMark dish={@batch.recipe.dish}/>
       <hgroup>
@@ -50,11 +50,11 @@ view BatchScreen(id: Text) at "/batches/{id}" in Shell {
   if @page.results is some(results) {
     // A half-filled card has just gone from the screen, so say why.
     if @page.own_card is none and (@was_filling_in or (@was_open and not @me.role.is_cook())) {
-      <p class="alert warning" role="status">
+      <p class="alert warning personal" role="status">
         "The cook closed this batch before your card was in."
       </p>
     } else if @was_filling_in {
-      <p class="alert warning" role="status">
+      <p class="alert warning personal" role="status">
         "The cook closed this batch while you were changing your card. The one that counts is at the foot of this page."
       </p>
     }
@@ -104,7 +104,7 @@ view ClosedBatch(page: BatchPage, results: Results, is_cook: Bool) {
   </Summary>
   <FollowUp batch={page.batch} results={results} earlier={page.earlier}/>
   <Evidence results={results} dish={@recipe.dish}/>
-  <section>
+  <section class="personal">
     <h2>"Your card"</h2>
     if page.own_card is some(card) {
       <CardSummary card={card} dish={@recipe.dish}/>

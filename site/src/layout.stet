@@ -39,7 +39,7 @@ pub view Shell(children: view()) in Layout {
         }
       </nav>
       <div class="row">
-        <a href="/account" aria-label="Your account"><Avatar name={@me.name}/></a>
+        <a class="personal" href="/account" aria-label="Your account"><Avatar name={@me.name}/></a>
         // This waits for unfinished saves itself, and holds even if the tab is closed meanwhile.
         <button class="ghost small" on.click={Server.sign_out("/")}>"Sign out"</button>
       </div>
