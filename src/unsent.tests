@@ -62,3 +62,104 @@ test "a card with no comment comes back, for its own batch alone, and doesn't co
     expect has_just(tab, [])
   })
 }
+
+const questions: List<List<Text>> = [
+  ["Mark 1", "Mark 4", "Mark 9"],
+  ["Salt: Too little", "Salt: Just right", "Salt: Too much"],
+  ["Sourness: Too little", "Sourness: Just right", "Sourness: Too much"],
+  ["Dill: Too little", "Dill: Just right", "Dill: Too much"],
+  [
+    "Texture (thickness): Too little",
+    "Texture (thickness): Just right",
+    "Texture (thickness): Too much",
+  ],
+]
+
+type Question = Int where 0 <= it < 5
+type Choice = Int where 0 <= it < 3
+type Number = Int where 1 <= it <= 2
+
+type Step =
+  | choose(Question, Choice)
+  | write(Choice)
+  | go_to(Number)
+  | look_away_and_back
+  | reload_elsewhere
+  | reload
+  | hand_in_and_take_back
+  | change_taster
+
+type Steps = List<Step> where it.size <= 12
+
+data Unsent { answers: List<Text?> = List.filled(5, none), comment: Text = "" }
+
+test "each card is as its taster left it, whatever they do in the tab" (steps: Steps) {
+  set_time_limit(5m)
+  follow(steps)
+}
+
+// A quick run of the test above has few inputs, so this one takes every kind of step.
+test "two half-filled cards are as they were left, over a busy tasting" {
+  follow([
+    :choose(4, 2), :go_to(2), :choose(0, 0), :write(1), :go_to(1), :reload, :choose(4, 0),
+    :look_away_and_back, :reload_elsewhere, :go_to(2), :write(0), :go_to(2), :hand_in_and_take_back,
+    :go_to(1), :go_to(2), :choose(1, 1), :change_taster, :choose(2, 1), :go_to(1), :change_taster,
+    :go_to(2),
+  ])
+}
+
+// Takes the steps in one tab, and after each compares its card with a plain list, by batch.
+fn follow(steps: [Step]) {
+  play(() => {
+    ((cook, ola, id), _) = (set_table(), invited("Jan"))
+    _ = open_batch(cook, cook.send(Server.recipes.list())[0].id)
+    tab = ola.open_tab("/batches/{id}")
+    var left = List.filled(2, Unsent {}), number = 1, is_ola = true
+    for step in steps {
+      match step {
+        :choose(question, choice) => {
+          tab.click(questions[question][choice])
+          left[number - 1].answers[question] = questions[question][choice]
+        }
+        :write(length) => {
+          tab.type("Anything else?", "Ż".repeat(length))
+          left[number - 1].comment = "Ż".repeat(length)
+        }
+        :go_to(other) => {
+          number = other
+          go_to_batch(tab, number)
+        }
+        :look_away_and_back => {
+          tab.click("My cards")
+          tab.back()
+        }
+        :reload_elsewhere => {
+          tab.click("Recipes")
+          tab.reload()
+          go_to_batch(tab, number)
+        }
+        :reload => tab.reload()
+        :hand_in_and_take_back => {
+          for choices in questions { tab.click(choices[0]) }
+          for button in ["Hand in my card", "Take back my card", "Take it back"] {
+            tab.click(button)
+          }
+
+          left[number - 1] = Unsent {}
+        }
+        :change_taster => {
+          is_ola = not is_ola
+          tab.click("Sign out")
+          sign_in_by_form(tab, if is_ola { "Ola" } else { "Jan" }, "a-password")
+          go_to_batch(tab, number)
+          left = List.filled(2, Unsent {})
+        }
+      }
+
+      expected = left[number - 1]
+      expect has_just(tab, expected.answers.filter_map(it => it), comment: expected.comment)
+    }
+
+    expect cook.send(Server.batches.open_ones()).all(batch => batch.card_count == 0)
+  })
+}
