@@ -26,6 +26,7 @@ Cards:
 - Nobody has more than one card for a batch.
 - A card has a mark from 1 to 9, and one answer each for salt, sourness, dill and texture.
 - Nobody can write, change or take back someone else's card.
+- Nobody sees another person's unsent answers.
 - Nobody sees a batch's results, or anything that's on someone else's card, until a cook closes it. That goes for cooks too.
 - Once a batch is closed it stays closed, and neither it nor its cards ever change.
 - Tasters can't see what the cook changed in a batch, or tell that it's a repeat, until it's closed.
@@ -69,6 +70,7 @@ Repeats:
 - A cook's own card counts.
 - Figures are compared exactly, and only rounded to be shown.
 - A taster can change or take back their card until the batch is closed. Anyone who has unsent answers on their screen at the close is told.
+- A card that hasn't been handed in comes back as it was left in that tab, for that person and that batch, and doesn't count. It's erased when they hand one in, discard it or sign out, or someone else signs in there. Their other tabs offer to continue it, and after the close it can still be read, under "Your card". Unsaved changes to a card that's already in don't come back after a link.
 - A batch can be deleted only while it's open and has no cards, and a recipe only while it has no batches. A batch isn't deleted if another cook has just changed what's different about it.
 - A close that's refused says whether the cards or what's different has changed, and names the cards if both have. A change that has been undone doesn't stop it.
 - A card still counts if its taster is disabled later.

@@ -75,6 +75,7 @@ These rules aren't proved, but are checked on every call, and a change that brea
 - That disabling or demoting someone ends just the right links, and that joining is refused. src/invitation_model.tests compares accounts and links with a plain list, over generated actions, and src/old_data.tests starts on an earlier release's newcomers and invitations.
 - That fair changes are accepted, and that the head cook is told the right number of ended invitations.
 - Everything on the page: its figures, rounding, wording and drawings, which are compared with sums done by hand, and when it advises tasting a batch again.
+- That a half-filled card comes back, and only for its own taster and batch. src/unsent.tests compares that with a plain list, over generated steps. The card is stored in the browser until they sign out, so on a shared device they should. Over plain http on a local network, one person's tabs may share it.
 - That a closed batch's printout has nothing of the card or the name of whoever printed it, whatever they were doing at the close.
 - That the server sends a recipe with 400 batches of 20 cards, in series of three, within a second (test/long_history.py). The work grows with the square of a series' length, and one series of all 400 took from 0.6 s to 2 s.
 - The limit on an account's changes in a day.

@@ -61,6 +61,7 @@ header > .titled { flex: 1 1 20rem }
 .beside > * { flex: 3 1 28rem; min-width: 0 }
 .beside > aside { flex: 1 1 18rem }
 .tasting-card { max-width: 44rem; border-top: 4px solid var(--primary) }
+.tasting-card div:not(.row) > button + button { margin-inline-start: 0.5rem } /* for a card that was begun in another tab */
 .beside.level { align-items: stretch }
 
 .eyebrow { color: var(--muted-foreground); font-size: 0.78rem; font-weight: 600; letter-spacing: 0.08em; text-transform: uppercase }

@@ -1,11 +1,13 @@
 // A card that has been begun, and not handed in.
 import test_tabs { BrowserTab, css }
 import server/scenarios { TestClient, wait }
-import ./account { sign_in_by_form }
+import ../share/results { card }
+import ./account { sign_in_by_form, signed_in }
 import ./batches
-import ./kitchen { open_batch, set_table }
+import ./cards { fill_in }
+import ./kitchen { close_batch, open_batch, set_table }
 import ./main { play }
-import ./people { invited }
+import ./people { id_of, invited }
 import ./recipes
 
 with scenarios, test_tabs
@@ -60,6 +62,72 @@ test "a card with no comment comes back, for its own batch alone, and doesn't co
 
     go_to_batch(tab, 1)
     expect has_just(tab, [])
+  })
+}
+
+test "the next person at a device finds nothing of a half-filled card, however its taster left" {
+  play(() => {
+    (cook, id, tab) = begin_card()
+    _ = invited("Jan")
+    tab.type("Anything else?", "Sharp!")
+    if each(true, false) { tab.click("Tasting") }
+    expect not tab.stored_keys(:unsent).is_empty()
+    if each(true, false) {
+      tab.click("Sign out")
+    } else {
+      _ = cook.send(Server.people.set_disabled(id_of(cook, "Ola"), true))
+      wait(1m)
+      if each(true, false) { tab.reload() }
+    }
+
+    expect not tab.screen().contains("Sharp!")
+    sign_in_by_form(tab, "Jan", "a-password")
+    tab.visit("/batches/{id}")
+    expect has_just(tab, []) and not tab.screen().contains("Sharp!")
+    expect tab.stored_keys(:unsent).is_empty()
+  })
+}
+
+test "each of a taster's tabs gets its own card back" {
+  play(() => {
+    (_, ola, id) = set_table()
+    tabs = [ola.open_tab("/batches/{id}"), ola.open_tab("/batches/{id}")]
+    for i, tab in tabs { tab.click("Mark {i + 1}") }
+    for tab in tabs { tab.click("Recipes") }
+    for i, tab in tabs {
+      go_to_batch(tab, 1)
+      expect has_just(tab, ["Mark {i + 1}"])
+    }
+  })
+}
+
+test "a half-filled card is forgotten once one has been handed in from somewhere else" {
+  play(() => {
+    (_, id, tab) = begin_card()
+    if each(true, false) { tab.click("Tasting") }
+    signed_in("Ola").send(Server.cards.hand_in(id, card(7)))
+    wait(10s)
+    go_to_batch(tab, 1)
+    tab.click("Take back my card")
+    tab.click("Take it back")
+    expect has_just(tab, [])
+  })
+}
+
+test "a card that has come back doesn't count at the close, and its cook is told and can read it" {
+  play(() => {
+    (cook, _, id) = set_table()
+    tab = cook.open_tab("/batches/{id}")
+    fill_in(tab)
+    tab.type("Anything else?", "Sharp!")
+    go_to_batch(tab, 1)
+    close_batch(cook, id)
+    wait(10s)
+    expect tab.is_visible("The cook closed this batch before your card was in.")
+    expect tab.is_visible("The batch was closed before anyone handed in a card.")
+    expect tab.is_visible("Sharp!")
+    tab.click("Discard")
+    expect not tab.screen().contains("Sharp!")
   })
 }
 

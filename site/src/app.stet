@@ -16,8 +16,8 @@ import ./recipes_screen
 import ./reset_screens
 import ./welcome { WaitingRoom, Welcome }
 
-// The page's settings, which an ordinary app leaves as they are.
-const config = site.Config {}
+// Tasters may share a device, so a card that wasn't handed in mustn't stay on it after a sign-out.
+const config = site.Config { erase_unsent_at_sign_out: true }
 
 // This takes a screen's place if there's no such address, or if a query that the screen awaits is
 // refused.

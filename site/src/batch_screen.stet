@@ -1,4 +1,5 @@
 // One batch, which has the card while it's open, and then the results.
+import drafts
 import locale
 import ../../share/results { Results }
 import ../../src/access { ShownBatch }
@@ -110,6 +111,7 @@ view ClosedBatch(page: BatchPage, results: Results, is_cook: Bool) {
       <CardSummary card={card} dish={@recipe.dish}/>
     } else {
       <p class="muted">"This batch was closed without a card from you."</p>
+      <drafts.UnsavedDrafts/>
     }
   </section>
 }

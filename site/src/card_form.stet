@@ -1,5 +1,6 @@
 // A taster's card for an open batch: blank, handed in, or being changed.
 import calls
+import drafts
 import editing { Draft }
 import form_state
 import icons { Icon }
@@ -36,6 +37,7 @@ view BlankCard(batch: ShownBatch) {
     }
   >
     <h2>"Your card"</h2>
+    <drafts.Autosave name="card"/>
     <CardFields card={edit @draft} dish={batch.recipe.dish}/>
     <footer><button class="primary">"Hand in my card"</button></footer>
   </form>
@@ -44,6 +46,16 @@ view BlankCard(batch: ShownBatch) {
 view HandedInCard(batch: ShownBatch, card: Card) {
   live decision = calls.deciding_on(card)
   var is_editing = false
+
+  // If this card came from another tab or device, one that was begun here would otherwise come back
+  // when it's taken back.
+  task forget_unsent_card {
+    restart on batch.id
+
+    for draft in drafts.all {
+      if draft.path == "/batches/{batch.id}" { drafts.discard(draft) }
+    }
+  }
 
   if @is_editing {
     <CardEditor batch={batch} card={card} on.close={@is_editing = false}/>
