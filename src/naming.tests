@@ -1,0 +1,72 @@
+// Which names of recipes and people read alike, and which are refused.
+import calls { Edit }
+import server/scenarios { TestClient }
+import ./account { signed_in }
+import ./cards
+import ./kitchen { set_table }
+import ./main { play }
+import ./people { invited }
+import ./recipes
+
+with scenarios
+
+const taken = "There's already a recipe with that name."
+const hidden = "That name has hidden characters. Type it again."
+const no_recipe_name = "Enter a name of up to 80 characters."
+const no_user_name = "Enter a name of up to 100 characters."
+
+fn recipe_names(cook: TestClient) -> List<Text> {
+  cook.send(Server.recipes.list()).map(recipe => recipe.name)
+}
+
+test "a recipe's name is refused if it reads like another's, shows nothing or hides something" {
+  play(() => {
+    cook = signed_in("admin")
+    names: List<Text> = ["Żurek", "Bigos", "Sour rye", "Babcia's", "Fifth"]
+    fifth = copy names.map(name => cook.send(Server.recipes.add(name, :soup)))[4]
+    for (name, message) in [
+      ("Żurek\u{2800}", taken),
+      ("Bigos\u{fffc}", taken),
+      ("Bigos\u{fff9}", taken),
+      ("Bigos\u{1}", taken),
+      ("Sour\u{2800}rye", taken),
+      ("Babcia’s", taken),
+      ("\u{202e}keruŻ", hidden),
+      ("\u{202e}Żurek", hidden),
+      ("\u{ad}", no_recipe_name),
+      ("\u{2800}", no_recipe_name),
+      ("\u{202e}", no_recipe_name),
+    ] {
+      expect cook.send(Server.recipes.add(name, :soup)) fails e and e.message == message
+      expect cook.send(Server.recipes.rename(fifth, Edit.of("Fifth", Text(name)))) fails e
+        and e.message == message
+    }
+
+    free: List<Text> = ["Zurek", "Борщ", "Ogórki ❤\u{fe0f}", "Żur\u{435}k"]
+    for name in free { _ = cook.send(Server.recipes.add(name, :soup)) }
+    expect recipe_names(cook) == names + free
+  })
+}
+
+test "someone may take a name that reads like another's, and the cook's list tells them apart" {
+  play(() => {
+    ((cook, _, id), (jan, _)) = (set_table(), invited("Jan"))
+    _ = jan.send(Server.account.rename(Edit.of("Jan", "Ola\u{2800}")))
+    expect cook.send(Server.cards.roster(id)).filter_map(seat => seat.email)
+      == ["ola@example.com", "jan@example.com"]
+  })
+}
+
+test "a person's name is refused if it shows nothing or hides something" {
+  play(() => {
+    (cook, (jan, _)) = (signed_in("admin"), invited("Jan"))
+    for (name, message) in [("\u{202e}alO", hidden), ("\u{ad}", no_user_name)] {
+      expect jan.send(Server.account.rename(Edit.of("Jan", Text(name)))) fails e
+        and e.message == message
+      expect cook.send(Server.people.invite(name, "ada@example.com", :taster)) fails e
+        and e.message == message
+    }
+
+    expect cook.send(Server.people.list()).map(it => it.name) == ["Head cook", "Jan"]
+  })
+}
