@@ -7,7 +7,8 @@ import ../share/roles { Role }
 import ../share/tasting { Card }
 import ./access
 import ./account
-import ./state { database, name_as_read, SavedCard, State }
+import ./naming { name_as_read }
+import ./state { database, SavedCard, State }
 
 spec fn may_fill_in(user: User, db: State, batch_id: Str) -> Bool {
   user.role >= Role.taster.rank

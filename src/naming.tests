@@ -70,3 +70,27 @@ test "a person's name is refused if it shows nothing or hides something" {
     expect cook.send(Server.people.list()).map(it => it.name) == ["Head cook", "Jan"]
   })
 }
+
+type Look = nothing | space | apostrophe | itself
+
+// From NOTES.md.
+fn look_of(code: Int, char: Char) -> Look {
+  if char.is_space() or code == 0x2800 { return :space }
+  if code is 0x27 | 0x2018 | 0x2019 { return :apostrophe }
+  if code is 0..=0x1f | 0x7f..=0x9f | 0xfff9..=0xfffc { return :nothing }
+  if unicode.is_default_ignorable(char) { :nothing } else { :itself }
+}
+
+test "every character in a name reads as nothing, a space, an apostrophe or itself" {
+  set_time_limit(2m)
+  plain = ["xx", "x x", "x'x"].map(name_as_read)
+  for code in 0..=0x10ffff {
+    char = Char.of(code) else continue
+    look = look_of(code, char)
+    expect (code, plain.find(name_as_read("x{char}x")) else 3) == (code, Int(look))
+
+    is_directional = code is 0x202a..=0x202e | 0x2066..=0x2069
+    expect is_legible("x{char}x") == not is_directional
+    expect is_legible("{char}") == (look is :apostrophe | :itself)
+  }
+}

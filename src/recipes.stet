@@ -3,7 +3,8 @@ import calls { Edit, Seen }
 import server/backend { Staff, Tx, User }
 import ../share/dishes { Dish }
 import ./access { ShownRecipe }
-import ./state { name_as_read, Recipe, State }
+import ./naming { name_as_read }
+import ./state { Recipe, State }
 
 pub type RecipeName = state.RecipeName
 

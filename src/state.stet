@@ -1,6 +1,5 @@
 // What the server saves, and the rules that it follows. Rows are held in memory, and each change is
 // synced to a log on disk before the reply is sent.
-import unicode
 import server/members { Members }
 import server/private_rows { Private }
 import server/saved_state
@@ -8,6 +7,7 @@ import server/store
 import ../share/dishes { Dish }
 import ../share/roles { Role }
 import ../share/tasting { Card, Complaint }
+import ./naming { is_legible, name_as_read }
 
 // A form shows the message that follows each `where`.
 pub type UserName = Text
@@ -17,17 +17,6 @@ pub type RecipeName = Text
   where not it.is_blank() and it.char_count() <= 80, "Enter a name of up to 80 characters."
 
 pub data Recipe { name: RecipeName, dish: Dish }
-
-// Two names are the same if they read alike. A page runs spaces together, and some characters don't
-// show at all.
-pub fn name_as_read(name: Str) -> Text {
-  var visible = ""
-  for char in name.chars {
-    if not unicode.is_default_ignorable(char) { visible.push_char(char) }
-  }
-
-  unicode.name_key(unicode.words(visible).join(" "))
-}
 
 pub data RecipeIndexes { name_as_read: store.Index<Text> }
 
@@ -211,6 +200,11 @@ pub State is saved_state.Stored {
     kept_own_name =
       tx.keeps_rule("a recipe never takes a name that reads like another's", has_own_name)
     proved require kept_own_name
+
+    legible_names = names.all_new_values(before.names, name => name, name => is_legible(name))
+      and recipes.all_new_values(before.recipes, recipe => recipe.name, name => is_legible(name))
+    kept_legible = tx.keeps_rule("a new or changed name is legible", legible_names)
+    proved require kept_legible
 
     // The dish decides what "too little texture" meant on the cards that are already in.
     same_dish = recipes.all_changes(before.recipes, (_, old_recipe, new_recipe) => {

@@ -132,6 +132,13 @@ test "a recipe never takes a name that reads like another's" {
   expect cooks_refusal(db => db.recipes.put("soup", Recipe { ..soup, name })) is none
 }
 
+test "a new or changed name is legible" {
+  (rule, name) = ("a new or changed name is legible", each("\u{ad}", "\u{202e}alO"))
+  id = each("new", "soup")
+  expect cooks_refusal(db => db.recipes.put(id, Recipe { ..soup, name })) == rule
+  expect cooks_refusal(db => db.names.put("ola", name)) == rule
+}
+
 test "a recipe's dish never changes" {
   expect cooks_refusal(db => db.recipes.put("soup", Recipe { ..soup, dish: :pickles }))
     == "a recipe's dish never changes"
