@@ -17,8 +17,13 @@ Invitations:
 - It works only while that person could still send it. It ends, as if it were withdrawn, in the change that disables them or gives them a role that couldn't, and enabling or promoting them doesn't bring it back.
 - That leaves out an invitation from before senders were recorded, which belongs to nobody until someone sends it again or chooses its role.
 
+Names, of both recipes and people:
+- Two names **read alike** whatever their case, spacing or invisible characters. Those are Unicode's default ignorable ones, U+FFF9 to U+FFFC, and control characters other than white space. U+2800 counts as a space, and ‘ and ’ as a straight apostrophe.
+- A new or changed name with nothing visible is refused as a blank one is. Otherwise, one with any of U+202A to U+202E or U+2066 to U+2069 is refused for its hidden characters, even if it's also taken.
+- A name that's already saved stays as it is, whatever it has in it.
+
 Recipes and batches:
-- A recipe is a soup or a pickle, which decides the words for its texture, so that never changes. A recipe can't take a name that reads like another's, whatever their case, spacing or invisible characters.
+- A recipe is a soup or a pickle, which decides the words for its texture, so that never changes. A recipe can't take a name that reads like another's.
 - A batch keeps its recipe and its number, and no other batch of that recipe has the same number.
 - A batch only closes with the number of cards, the adjustment, the repeat and the note that it had when the cook was asked to confirm.
 
@@ -74,7 +79,7 @@ Repeats:
 - A batch can be deleted only while it's open and has no cards, and a recipe only while it has no batches. A batch isn't deleted if another cook has just changed what's different about it.
 - A close that's refused says whether the cards or what's different has changed, and names the cards if both have. A change that has been undone doesn't stop it.
 - A card still counts if its taster is disabled later.
-- The cook's list of who has tasted leaves out anyone who hasn't accepted their invitation. Two people may have the same name, so where names on that list read alike, by the rule for recipes' names, each has its email address beside it.
+- The cook's list of who has tasted leaves out anyone who hasn't accepted their invitation. Two people may have the same name, so where names on that list read alike, each has its email address beside it.
 - A closed batch is compared with the nearest earlier batch of its recipe that's closed and has any cards.
 - The first screen has the last six batches to be closed, and a recipe's chart has its last eight that got any cards.
 - A new batch is numbered one above its recipe's highest, so deleting an earlier batch leaves a gap.

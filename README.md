@@ -33,6 +33,7 @@ Every change that the server saves (src/state.stet):
 - A recipe's dish never changes, and nor does a batch's recipe, number or opening time. No two batches of a recipe have the same number.
 - A repeat is of a lower-numbered, closed batch of its recipe that has cards, and tries no adjustment.
 - A recipe never takes a name that reads like another's. Which names read alike is only tested, here and below.
+- A recipe's or a person's new or changed name has something visible, and none of the characters that can have it drawn backwards. Which characters count is only tested, on every one in Unicode.
 - Every card has a batch, and every batch a recipe.
 
 Cards and batches (src/cards.stet, src/batches.stet and src/history.stet):
@@ -82,6 +83,8 @@ These rules aren't proved, but are checked on every call, and a change that brea
 - Stale screens, people acting at once, lost replies, crashes and restarts.
 
 Results have no names, but they aren't anonymous. With only a few cards it's easy to guess whose is whose, and with one a cook knows. A Together also shows when a complaint on three or more cards came from fewer than three people. Whoever runs the server can read its files. Any head cook can demote or disable any other.
+
+Names that look the same can still count as different, as with a Cyrillic "е" for a Latin one, or a backwards name that an earlier release saved.
 
 ## Finding your way
 - share/ has the card and the sums, src/ is the server, and site/ is the page. Start with share/penalty.stet and src/state.stet.

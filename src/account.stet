@@ -2,11 +2,17 @@
 import calls { Edit }
 import server/backend { Password, Session, User }
 import ../share/roles { Role }
+import ./naming { check_new_name }
 import ./state { database, State }
 
 pub type UserName = state.UserName
 
 pub fn name_of(db: State, user_id: Str) -> UserName { db.names.get(user_id) else "Someone" }
+
+pub fn set_name(edit db: State, user_id: Str, name: UserName) {
+  check_new_name(name, db.names.get(user_id), "Enter a name of up to 100 characters.")
+  db.names.put(user_id, name)
+}
 
 pub data Me { name: UserName, role: Role }
 
@@ -16,7 +22,7 @@ export query me(user: User, db: State) -> Me {
 
 export mutation rename(user: User, edit db: State, name: Edit<UserName>) -> UserName {
   new_name = name.over(name_of(db, user.id))
-  db.names.put(user.id, new_name)
+  set_name(edit db, user.id, new_name)
   new_name
 }
 

@@ -3,7 +3,7 @@ import test_tabs { css }
 import server/scenarios
 import ./account { signed_in }
 import ./kitchen { set_table }
-import ./old_data { save_old_data }
+import ./old_data { save_old_data, save_old_names }
 import ./recipes
 
 // Put any settings that the server needs here, as in "LIMIT=5".
@@ -29,6 +29,16 @@ pub fn play_on_old_data(scene: fn()) {
 
 fn main_on_old_data() -> u8 {
   save_old_data() catch e { panic("the old data wasn't saved: {e}") }
+  main()
+}
+
+// The same, with names that can no longer be given.
+pub fn play_on_old_names(scene: fn()) {
+  scenarios.run(main_on_old_names, settings: server_settings().map(it => it[..]), scene)
+}
+
+fn main_on_old_names() -> u8 {
+  save_old_names() catch e { panic("the old names weren't saved: {e}") }
   main()
 }
 

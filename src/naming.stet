@@ -1,4 +1,5 @@
 // How the name of a recipe or a person reads on a page.
+import calls
 import unicode
 
 // Two names are the same if they read alike. A page runs spaces together, and some characters don't
@@ -6,10 +7,20 @@ import unicode
 pub fn name_as_read(name: Str) -> Text {
   var visible = ""
   for char in name.chars {
-    if not unicode.is_default_ignorable(char) { visible.push_char(char) }
+    match char {
+      '\u{2800}' => visible.push(' ')  // a Braille cell with no dots
+      '‘' | '’' => visible.push('\'')
+      else => if not is_invisible(char) { visible.push_char(char) }
+    }
   }
 
   unicode.name_key(unicode.words(visible).join(" "))
+}
+
+fn is_invisible(char: Char) -> Bool {
+  unicode.is_default_ignorable(char)
+    or char is '\u{fff9}'..='\u{fffc}'
+    or (unicode.category(char) is :control and not char.is_space())
 }
 
 // A name's type can't ask for this, since an earlier release may have saved one that isn't.
@@ -19,3 +30,12 @@ pub fn is_legible(name: Str) -> Bool {
 
 // These can have a name drawn backwards, so that it looks like any other.
 fn sets_direction(char: Char) -> Bool { char is '\u{202a}'..='\u{202e}' | '\u{2066}'..='\u{2069}' }
+
+// `saved` is the name that this one replaces, which may be kept whatever it is.
+pub fn check_new_name(name: Str, saved: Text?, message_if_blank: Str) {
+  claim succeeds == (saved == name or is_legible(name))
+
+  if saved == name or is_legible(name) { return }
+  if name_as_read(name).is_empty() { fail calls.invalid(message_if_blank, field: "name") }
+  fail calls.invalid("That name has hidden characters. Type it again.", field: "name")
+}

@@ -1,9 +1,10 @@
 // Which names of recipes and people read alike, and which are refused.
 import calls { Edit }
+import test_tabs { css }
 import server/scenarios { TestClient }
 import ./account { signed_in }
 import ./cards
-import ./kitchen { set_table }
+import ./kitchen { add_soup, set_table }
 import ./main { play }
 import ./people { invited }
 import ./recipes
@@ -68,6 +69,32 @@ test "a person's name is refused if it shows nothing or hides something" {
     }
 
     expect cook.send(Server.people.list()).map(it => it.name) == ["Head cook", "Jan"]
+  })
+}
+
+test "each form says why a name is refused, and treats one that shows nothing as a blank one"
+    with test_tabs {
+  play(() => {
+    cook = signed_in("admin")
+    soup = add_soup(cook)
+    tab = cook.open_tab("/account")
+    for (name, is_blank) in [(" ", true), ("\u{2800}", true), ("\u{2067}Ola", false)] {
+      for (address, steps, field, button) in [
+        ("/account", List<Text>(), "Your name", "Change name"),
+        ("/people", ["Invite someone"], "Their name", "Send the invitation"),
+        ("/recipes", ["New recipe", "Soup"], "Name", "Add recipe"),
+        ("/recipes/{soup}", ["More", "Rename"], "Name", "Save"),
+      ] {
+        tab.visit(address)
+        for step in steps { tab.click(step) }
+        if address == "/people" { tab.type("Their email", "ada@example.com") }
+        tab.type(field, name)
+        tab.click(button)
+        blank = if field == "Name" { no_recipe_name } else { no_user_name }
+        expect tab.texts(css("form .field-error, form .form-error"))
+          == [if is_blank { blank } else { hidden }]
+      }
+    }
   })
 }
 

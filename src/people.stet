@@ -22,7 +22,9 @@ pub fn add_first_admin() {
     "ADMIN_PASSWORD",
     database,
     Role.head_cook.rank,
-    (draft, admin) => { draft.state.names.insert(admin.id, "Head cook") },
+    (draft, admin) => {
+      account.set_name(edit draft.state, admin.id, "Head cook") catch _ { panic("it's legible") }
+    },
   )
 }
 
@@ -70,8 +72,8 @@ Invitation is backend.Change {
 
     if @role is not :taster { access.check_head_cook(staff) }
     member = password_reset.invite(edit tx, @email, members.as_staff(staff), database)
+    account.set_name(edit db, member.id, @name)
     give_role(staff, edit db, edit tx, member.id, @role)
-    db.names.put(member.id, @name)
   }
 }
 
@@ -118,6 +120,10 @@ fn end_lapsed_invitations(staff: Staff, edit db: State, edit tx: Tx) -> Int {
     }
   }
 
+  claim every id: Text {
+    db.names.row(id) is none or db.names.row(id) == (old db).names.row(id)
+  }
+
   claim before members.withdraw_invitation(_, id, _, _) {
     (old db).invitations.row(id) is some(was) and not was.stands(id, (old tx).members)
   }
@@ -133,6 +139,10 @@ fn end_lapsed_invitations(staff: Staff, edit db: State, edit tx: Tx) -> Int {
         } else {
           (old db).invitations.row(other)
         }
+    }
+
+    invariant every other: Text {
+      db.names.row(other) is none or db.names.row(other) == (old db).names.row(other)
     }
 
     end_invitation(staff, edit db, edit tx, id)

@@ -3,7 +3,7 @@ import calls { Edit, Seen }
 import server/backend { Staff, Tx, User }
 import ../share/dishes { Dish }
 import ./access { ShownRecipe }
-import ./naming { name_as_read }
+import ./naming { check_new_name, name_as_read }
 import ./state { Recipe, State }
 
 pub type RecipeName = state.RecipeName
@@ -15,7 +15,7 @@ export query list(user: User, db: State) -> List<ShownRecipe> {
 // Returns the new recipe's id.
 export mutation add(_: Staff, edit db: State, edit tx: Tx, name: RecipeName, dish: Dish) -> Text {
   id = tx.new_id()
-  check_name_is_free(db, id, name)
+  check_name(db, id, name)
   db.recipes.insert(id, Recipe { name, dish })
   id
 }
@@ -28,7 +28,7 @@ export mutation rename(
 ) -> RecipeName {
   saved = access.recipe(db, access.cook(cook), id)
   new_name = name.over(saved.name)
-  check_name_is_free(db, id, new_name)
+  check_name(db, id, new_name)
   db.recipes.put(id, Recipe { name: new_name, dish: saved.dish })
   new_name
 }
@@ -41,6 +41,11 @@ export mutation delete(cook: Staff, edit db: State, seen: Seen<ShownRecipe>) {
   }
 
   db.recipes.remove(id)
+}
+
+fn check_name(db: State, id: Str, name: Str) {
+  check_new_name(name, db.recipes.get(id)?.name, "Enter a name of up to 80 characters.")
+  check_name_is_free(db, id, name)
 }
 
 fn check_name_is_free(db: State, id: Str, name: Str) {
