@@ -1,5 +1,5 @@
 import tasks
-import test_tabs
+import test_tabs { css }
 import server/scenarios { TestClient, anonymous, checkpoint, consistently, kill, start, wait }
 import ../share/roles { Role }
 import ./account { email_of, signed_in }
@@ -139,5 +139,53 @@ test "an invitation that's sent just as its sender is removed doesn't outlast he
       expect replies[0].status() < 500 and replies[1].status() == 200
       expect still_invited(admin) == []
     })
+  })
+}
+
+fn already_invited(role: Str) -> Text {
+  "They're already invited as a {role}. Choose that role, or change it in the list first."
+}
+
+test "an invitation that would lower a role is refused, and changes nothing" with test_tabs {
+  play(() => {
+    (admin, (halina, halina_id)) = (signed_in("admin"), invited("Halina", :head_cook))
+    (role, said) = each((Role.cook, "cook"), (Role.head_cook, "head cook"))
+    (_, code) = send_invitation(admin, "Ada", role: role)
+    (before, since, office) =
+      (admin.send(Server.people.list()), checkpoint(), halina.open_tab("/people"))
+    office.click("Invite someone")
+    office.type("Their name", "Adela")
+    office.type("Their email", "Ada@example.com")
+    office.click("Send the invitation")
+    expect office.texts(css(".field-error")) == [already_invited(said)]
+    expect consistently(20s, () => since.outgoing_calls("MAIL").is_empty())
+    expect admin.send(Server.people.list()) == before
+
+    // It hasn't become Halina's.
+    expect admin.send(Server.people.set_disabled(halina_id, true)) == 0
+    accept(code)
+    expect signed_in("Ada").send(Server.account.me()).role == role
+  })
+}
+
+test "an invitation that has expired still can't be lowered by sending it again" {
+  play(() => {
+    _ = send_invitation(signed_in("admin"), "Ada", role: :cook)
+    wait(192h)
+    expect signed_in("admin").send(Server.people.invite("Ada", email_of("Ada"), :taster)) fails e
+      and e.message == already_invited("cook")
+  })
+}
+
+test "an invitation can be sent again for the same role, a higher one, or one chosen in the list" {
+  play(() => {
+    admin = signed_in("admin")
+    (id, first) = send_invitation(admin, "Ada", role: :cook)
+    role: Role = each(:cook, :head_cook, :taster)
+    if role is :taster { _ = admin.send(Server.people.set_role(id, :taster)) }
+    (_, second) = send_invitation(admin, "Ada", role: role)
+    expect accept(first) fails e and e.kind is :invalid
+    accept(second)
+    expect signed_in("Ada").send(Server.account.me()).role == role
   })
 }
