@@ -62,6 +62,12 @@ test "an invitation lasts just as long as whoever it belongs to could send it" {
   run_on_both(handovers[each(0..8)] + [fate] + comeback)
 }
 
+test "whoever invites someone again, and as whatever, their role isn't lowered" {
+  set_time_limit(5m)
+  (by, whom) = (each(1, 2), each(2, 3, 4))
+  run_on_both(Role.all.map(role => Action.invite(by, whom, role)) + [:invite(by, whom, :cook)])
+}
+
 // Before the first action, Halina is a head cook and Marek a cook. She has invited Ada as a head
 // cook and Bartek as a taster, and he has invited Celina.
 fn run_on_both(actions: [Action]) {
@@ -94,7 +100,10 @@ fn Kitchen.act(edit self, action: Action) {
       reply = actor.post_call(Server.people.invite(names[whom], email_of(names[whom]), role))
       is_free = @accounts[whom] is none
         or (@is_invited(whom) and @may_change(by, whom) and @accounts[whom]?.is_disabled == false)
-      if not is_accepted(reply, is_free and @could_send(by, role)) { return }
+      would_lower = @accounts[whom] is some(it) and Int(role) < Int(it.role)
+      is_allowed_otherwise = is_free and @could_send(by, role)
+      expect reply.contains("already invited as") == (would_lower and is_allowed_otherwise)
+      if not is_accepted(reply, is_allowed_otherwise and not would_lower) { return }
       @accounts[whom] = Account { role, owner: by }
       @ids[whom] = id_of(actor, names[whom])
       @links[whom] = mailed_code(names[whom], since)

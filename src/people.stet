@@ -70,6 +70,11 @@ Invitation is backend.Change {
     claim if succeeds { @role is :taster or staff.role >= Role.head_cook.rank }
     claim before members.set_role(_, _, rank, _, _) { rank == @role.rank }
 
+    // Sending an invitation never lowers anyone's role.
+    claim before members.set_role(_, id, rank, _, _) {
+      last password_reset.invite returned invitee and invitee.id == id and invitee.role <= rank
+    }
+
     if @role is not :taster { access.check_head_cook(staff) }
     member = password_reset.invite(edit tx, @email, members.as_staff(staff), database)
     account.set_name(edit db, member.id, @name)
