@@ -13,6 +13,7 @@ Who may do what:
 - Tasters see no email address but their own.
 
 Invitations:
+- Sending an invitation never lowers anyone's role. One that would is refused, unless it's refused for something else first, and then nothing changes and no mail goes.
 - Until it's accepted, an invitation belongs to whoever last sent it or chose its role.
 - It works only while that person could still send it. It ends, as if it were withdrawn, in the change that disables them or gives them a role that couldn't, and enabling or promoting them doesn't bring it back.
 - That leaves out an invitation from before senders were recorded, which belongs to nobody until someone sends it again or chooses its role.

@@ -10,7 +10,7 @@ The cook opens a batch of soup or pickles. Each taster gives it a mark from 1 to
 
 Open http://127.0.0.1:8081 and sign in with those, as the head cook. Add a recipe, and open a batch. Invite your tasters from People, since nobody can create their own account. With no mail settings, their links are printed. The server also starts with no settings at all, but then has no cook to invite anyone.
 
-An invitation ends if whoever last sent it or chose its role is disabled, or is given a role that couldn't send it. **Invitations from before senders were recorded stay as they are,** whatever happens to whoever sent them. So after upgrading, look through People for anyone who is still invited, and withdraw each invitation or send it again.
+An invitation ends if whoever last sent it or chose its role is disabled, or is given a role that couldn't send it. **Invitations from before senders were recorded stay as they are,** whatever happens to whoever sent them. So after upgrading, look through People for anyone who is still invited, and withdraw each invitation or send it again, with the same role.
 
 `stet test` runs the tests, which need Node 22.15 or later and Chromium, and `stet prove` checks the proofs. With `--scripts`, the tests also need Python 3.
 
@@ -46,6 +46,7 @@ Cards and batches (src/cards.stet, src/batches.stet and src/history.stet):
 People (src/people.stet and src/main.stet):
 - Nobody can sign themselves up. An account comes only from an invitation, or from the server's settings.
 - Choosing someone's role, or inviting anyone but a taster, is refused to all but a head cook. The role that's given is the one that was asked for.
+- Sending an invitation never gives a role below the one that Stet's accounts say that person has.
 - Letting someone in gives no role but a taster's. That it leaves anyone but a newcomer alone is only tested.
 - The clean-up after someone is disabled or demoted withdraws only invitations that their owners could no longer send. That none of those is left is checked on every call. The rule for who could send what is only tested.
 

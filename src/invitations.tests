@@ -189,3 +189,19 @@ test "an invitation can be sent again for the same role, a higher one, or one ch
     expect signed_in("Ada").send(Server.account.me()).role == role
   })
 }
+
+test "an invitee who is made a cook just as she's invited again as a taster ends up a cook" {
+  play(() => {
+    (admin, (halina, _)) = (signed_in("admin"), invited("Halina", :head_cook))
+    (id, _) = send_invitation(admin, "Ada")
+    simulate(only: [], () => {
+      _ = tasks.map_index(2, i => {
+        if i == 0 { return admin.post_call(Server.people.set_role(id, :cook)) }
+        halina.post_call(Server.people.invite("Ada", email_of("Ada"), :taster))
+      })
+
+      expect admin.send(Server.people.list()).filter(it => it.id == id).map(it => it.role)
+        == [:cook]
+    })
+  })
+}

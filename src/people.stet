@@ -78,6 +78,14 @@ Invitation is backend.Change {
     if @role is not :taster { access.check_head_cook(staff) }
     member = password_reset.invite(edit tx, @email, members.as_staff(staff), database)
     account.set_name(edit db, member.id, @name)
+    if @role.rank < member.role {
+      held = roles.with_rank(member.role).label.lower_ascii()
+      fail calls.invalid(
+        "They're already invited as a {held}. Choose that role, or change it in the list first.",
+        field: "role",
+      )
+    }
+
     give_role(staff, edit db, edit tx, member.id, @role)
   }
 }

@@ -145,11 +145,11 @@ test "when an invitation is accepted and withdrawn at once, just one of those ha
 test "inviting someone again ends their first link" with scenarios {
   play(() => {
     admin = signed_in("admin")
-    (_, first) = send_invitation(admin, "Ola", role: :cook)
-    (_, second) = send_invitation(admin, "Ola")
+    (_, first) = send_invitation(admin, "Ola")
+    (_, second) = send_invitation(admin, "Ola", role: :cook)
     expect accept(first) fails e and e.kind is :invalid
     accept(second)
-    expect signed_in("Ola").send(Server.account.me()).role is :taster
+    expect signed_in("Ola").send(Server.account.me()).role is :cook
   })
 }
 
