@@ -1,8 +1,5 @@
 # Notes
 
-## Open questions about the spec
-- Should tasters see "Made again as batch 3" while batch 3 is still open? The ticket has the line appear as soon as a cook opens the repeat, but tasters mustn't be able to tell that an open batch is one. That rule was kept, so until the close only cooks see it named, and a taster's page goes on advising another tasting.
-
 ## Rules that must always hold
 Who may do what:
 - Nobody gets an account without an invitation, except a head cook who is added by the server's settings.

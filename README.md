@@ -85,7 +85,10 @@ These rules aren't proved, but are checked on every call, and a change that brea
 
 Results have no names, but they aren't anonymous. With only a few cards it's easy to guess whose is whose, and with one a cook knows. A Together also shows when a complaint on three or more cards came from fewer than three people. Whoever runs the server can read its files. Any head cook can demote or disable any other.
 
-Names that look the same can still count as different, as with a Cyrillic "е" for a Latin one, or a backwards name that an earlier release saved.
+## Other limits
+- Names that look the same can still count as different, as with a Cyrillic "е" for a Latin one, or a backwards name that an earlier release saved.
+- "Invited" doesn't mean that the mail arrived, or that its link still works.
+- The drawings don't show in high contrast mode.
 
 ## Finding your way
 - share/ has the card and the sums, src/ is the server, and site/ is the page. Start with share/penalty.stet and src/state.stet.
