@@ -75,5 +75,5 @@ main .brand { display: inline-flex; align-items: center; gap: 0.5rem; font-famil
 
 /* A closed batch's printout gets pinned up in the kitchen, so it has nothing of whoever printed it. */
 @media print {
-  body:has(.closed-batch) .personal { display: none }
+  main .personal, .shell > header:has(~ main > .closed-batch) .personal { display: none }
 }
