@@ -46,7 +46,7 @@ Cards and batches (src/cards.stet, src/batches.stet and src/history.stet):
 People (src/people.stet and src/main.stet):
 - Nobody can sign themselves up. An account comes only from an invitation, or from the server's settings.
 - Choosing someone's role, or inviting anyone but a taster, is refused to all but a head cook. The role that's given is the one that was asked for.
-- Sending an invitation never gives a role below the one that Stet's accounts say that person has.
+- Sending an invitation never sets a role below the one that the invitee already has. That a refused one changes nothing, and sends no mail, is only tested.
 - Letting someone in gives no role but a taster's. That it leaves anyone but a newcomer alone is only tested.
 - The clean-up after someone is disabled or demoted withdraws only invitations that their owners could no longer send. That none of those is left is checked on every call. The rule for who could send what is only tested.
 
@@ -77,7 +77,7 @@ These rules aren't proved, but are checked on every call, and a change that brea
 - That disabling or demoting someone ends just the right links, and that joining is refused. src/invitation_model.tests compares accounts and links with a plain list, over generated actions, and src/old_data.tests starts on an earlier release's newcomers and invitations.
 - That fair changes are accepted, and that the head cook is told the right number of ended invitations.
 - Everything on the page: its figures, rounding, wording and drawings, which are compared with sums done by hand, and when it advises tasting a batch again.
-- That a half-filled card comes back, and only for its own taster and batch. src/unsent.tests compares that with a plain list, over generated steps. The card is stored in the browser until they sign out, so on a shared device they should. Over plain http on a local network, one person's tabs may share it.
+- That a half-filled card comes back, and only for its own taster and batch. src/unsent.tests compares that with a plain list, over generated steps. It's stored in the browser meanwhile, and signing out erases it. Over plain http on a local network, one person's tabs may share it.
 - That a closed batch's printout has nothing of the card or the name of whoever printed it, whatever they were doing at the close.
 - That the server sends a recipe with 400 batches of 20 cards, in series of three, within a second (test/long_history.py). The work grows with the square of a series' length, and one series of all 400 took from 0.6 s to 2 s.
 - The limit on an account's changes in a day.
