@@ -6,9 +6,7 @@ import server/two_worlds
 import ../share/results { card }
 import ./account { signed_in }
 import ./batches { Plan }
-import ./kitchen {
-  add_soup, close_batch, no_plan, open_batch, repeat_of, set_table, taste_batch, tasters,
-}
+import ./kitchen { close_batch, no_plan, open_batch, repeat_of, serve_ola, Table }
 import ./main { play }
 import ./people { invited, send_invitation }
 import ./recipes
@@ -48,7 +46,7 @@ test "nobody else can tell what's on a card while its batch is open" with scenar
 
   // Closing is left out, since that's meant to reveal the results.
   two_worlds.run(play, except: ["POST /_calls/batches/close"], worlds => {
-    (cook, ola, id) = set_table()
+    (cook, ola, id) = serve_ola()
     (jan, _) = invited("Jan")
     jan.send(Server.cards.hand_in(id, card(5)))
     _ = worlds.secretly_either(
@@ -63,7 +61,7 @@ test "nobody else can tell what's on a card while its batch is open" with scenar
 test "nobody else can tell whose card was whose once the batch is closed" with scenarios {
   set_time_limit(5m)
   two_worlds.run(play, worlds => {
-    (cook, ola, id) = set_table()
+    (cook, ola, id) = serve_ola()
     (jan, _) = invited("Jan")
     (kind, harsh) = (card(9, comment: "Lovely"), card(1, salt: :too_much, comment: "Brine"))
     _ = worlds.secretly_either(
@@ -87,7 +85,7 @@ test "nobody else can tell whose card was whose once the batch is closed" with s
 test "nobody else can tell which mark a comment came with" with scenarios {
   set_time_limit(5m)
   two_worlds.run(play, worlds => {
-    (cook, ola, id) = set_table()
+    (cook, ola, id) = serve_ola()
     (jan, _) = invited("Jan")
     _ = worlds.secretly_either(
       owner: ola,
@@ -116,7 +114,7 @@ fn delete_a_spare_batch(cook: TestClient) {
 test "a taster can't tell what's different about an open batch" with scenarios {
   set_time_limit(5m)
   two_worlds.run(play, worlds => {
-    (cook, ola, id) = set_table()
+    (cook, ola, id) = serve_ola()
     change = Edit.of(no_plan, Plan { aim: :too_much_sourness, note: "Half the vinegar" })
     _ = worlds.secretly(
       owner: cook,
@@ -132,9 +130,9 @@ test "a taster can't tell what's different about an open batch" with scenarios {
 test "a taster can't tell that an open batch is a repeat" with scenarios {
   set_time_limit(5m)
   two_worlds.run(play, worlds => {
-    (cook, (ola, _)) = (signed_in("admin"), invited("Ola"))
-    soup = add_soup(cook)
-    _ = taste_batch(cook, soup, [ola], [card(7)])
+    table = Table(taster_count: 1)
+    (cook, ola, soup) = (table.cook, table.panel[0], table.recipe_id)
+    _ = table.taste([card(7)])
     delete_a_spare_batch(cook)
     _ = worlds.secretly_either(
       owner: cook,
@@ -152,49 +150,46 @@ test "a taster can't tell that an open batch is a repeat" with scenarios {
 test "nobody else can tell what's on a card for an open repeat" with scenarios {
   set_time_limit(5m)
   two_worlds.run(play, except: ["POST /_calls/batches/close"], worlds => {
-    (cook, (ola, _), (jan, _)) = (signed_in("admin"), invited("Ola"), invited("Jan"))
-    soup = add_soup(cook)
-    _ = taste_batch(cook, soup, [jan], [card(7)])
-    id = open_batch(cook, soup, plan: repeat_of(1))
-    jan.send(Server.cards.hand_in(id, card(5)))
+    (table, (jan, _)) = (Table(taster_count: 1), invited("Jan"))
+    _ = table.taste([card(7)])
+    id = table.serve([card(5)], plan: repeat_of(1))
     _ = worlds.secretly_either(
-      owner: ola,
-      outsiders: [copy cook, copy jan],
-      () => ola.post_call(Server.cards.hand_in(id, card(9))),
-      () => ola.post_call(Server.cards.hand_in(id, card(1, salt: :too_much))),
+      owner: jan,
+      outsiders: [copy table.cook, copy table.panel[0]],
+      () => jan.post_call(Server.cards.hand_in(id, card(9))),
+      () => jan.post_call(Server.cards.hand_in(id, card(1, salt: :too_much))),
     )
 
     // Another of its series closes meanwhile.
-    _ = taste_batch(cook, soup, [jan], [card(6)], plan: repeat_of(1))
-    delete_a_spare_batch(cook)
+    _ = table.taste([card(6)], plan: repeat_of(1))
+    delete_a_spare_batch(table.cook)
   })
 }
 
 test "nobody else can tell which cards of a series came from the same person" with scenarios {
   set_time_limit(5m)
   two_worlds.run(play, worlds => {
-    (cook, panel) = (signed_in("admin"), tasters(4))
-    soup = add_soup(cook)
+    table = Table(taster_count: 4)
     (sour, content) = (card(2, sourness: :too_much), card(8))
-    _ = taste_batch(cook, soup, panel, [sour, sour, sour, content])
+    _ = table.taste([sour, sour, sour, content])
 
     // Three people have said "too sour" in one world, and four in the other.
-    id = open_batch(cook, soup, plan: repeat_of(1))
+    id = table.serve([], plan: repeat_of(1))
     _ = worlds.secretly_either(
-      owner: panel[0],
-      outsiders: [copy cook],
+      owner: table.panel[0],
+      outsiders: [copy table.cook],
       () => {
-        panel[3].send(Server.cards.hand_in(id, content))
-        panel[0].post_call(Server.cards.hand_in(id, sour))
+        table.panel[3].send(Server.cards.hand_in(id, content))
+        table.panel[0].post_call(Server.cards.hand_in(id, sour))
       },
       () => {
-        panel[3].send(Server.cards.hand_in(id, sour))
-        panel[0].post_call(Server.cards.hand_in(id, content))
+        table.panel[3].send(Server.cards.hand_in(id, sour))
+        table.panel[0].post_call(Server.cards.hand_in(id, content))
       },
     )
 
-    close_batch(cook, id)
-    delete_a_spare_batch(cook)
+    close_batch(table.cook, id)
+    delete_a_spare_batch(table.cook)
   })
 }
 
@@ -259,9 +254,10 @@ fn cook_and_taste(name: Str, cook: TestClient, taster: TestClient) {
   cook.send(Server.recipes.delete(Seen.of(cook.send(Server.batches.next(spare_id)).recipe)))
 
   recipe_id = cook.send(Server.recipes.add("Soup of {name}", :soup))
-  _ = taste_batch(cook, recipe_id, [taster], [card(7)])
-  _ = taste_batch(cook, recipe_id, [taster], [card(6)], plan: repeat_of(1))
-  id = open_batch(cook, recipe_id)
+  table = Table { cook, panel: [taster], recipe_id }
+  _ = table.taste([card(7)])
+  _ = table.taste([card(6)], plan: repeat_of(1))
+  id = table.serve([])
   _ = cook.send(Server.batches.change_plan(id, Edit.of(no_plan, repeat_of(1))))
   _ = cook.send(Server.batches.change_plan(id, Edit.of(repeat_of(1), no_plan)))
   taster.send(Server.cards.hand_in(id, card(4)))

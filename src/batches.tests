@@ -2,10 +2,9 @@ import tasks
 import test_tabs { css }
 import server/scenarios { becomes_true, wait }
 import ./account { signed_in }
-import ./kitchen { add_soup, no_plan, open_batch }
+import ./kitchen { add_pickles, add_soup, no_plan, open_batch }
 import ./main { play }
 import ./people { invited }
-import ./recipes
 
 with scenarios
 
@@ -37,7 +36,7 @@ test "a cook opens a batch, and tasters find it but not what's different about i
 test "each recipe numbers its own batches, and a deleted batch frees its number" with test_tabs {
   play(() => {
     cook = signed_in("admin")
-    (soup, pickles) = (add_soup(cook), cook.send(Server.recipes.add("Dill pickles", :pickles)))
+    (soup, pickles) = (add_soup(cook), add_pickles(cook))
     _ = open_batch(cook, soup)
     tab = cook.open_tab("/batches/{open_batch(cook, soup)}")
     tab.click("Delete this batch")

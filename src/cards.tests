@@ -3,10 +3,9 @@ import test_tabs { BrowserTab, css }
 import server/scenarios { TestClient, becomes_true, kill, start, wait }
 import ../share/results { card }
 import ./batches
-import ./kitchen { no_plan, open_batch, set_table }
+import ./kitchen { add_pickles, no_plan, open_batch, serve_ola }
 import ./main { play }
 import ./people { invited }
-import ./recipes
 
 with scenarios
 
@@ -20,7 +19,7 @@ pub fn fill_in(tab: BrowserTab) {
 
 test "a taster hands in a card, changes it and takes it back" with test_tabs {
   play(() => {
-    (_, ola, id) = set_table()
+    (_, ola, id) = serve_ola()
     tab = ola.open_tab("/")
     tab.click("Mushroom soup, batch 1")
     fill_in(tab)
@@ -52,7 +51,7 @@ test "a taster hands in a card, changes it and takes it back" with test_tabs {
 
 test "a card that skips a question isn't handed in, and keeps its other answers" with test_tabs {
   play(() => {
-    (_, ola, id) = set_table()
+    (_, ola, id) = serve_ola()
     tab = ola.open_tab("/batches/{id}")
     skipped = each(0..5)
     answers = [
@@ -74,7 +73,7 @@ test "a card that skips a question isn't handed in, and keeps its other answers"
 
 test "a card is handed in once, whatever the network does" with test_tabs {
   play(() => {
-    (_, ola, id) = set_table()
+    (_, ola, id) = serve_ola()
     tab = ola.open_tab("/batches/{id}")
     fill_in(tab)
     tab.set_network(each(:lost_request(1), :lost_reply(1), :repeat(5s)))
@@ -87,7 +86,7 @@ test "a card is handed in once, whatever the network does" with test_tabs {
 
 test "of three cards that one taster sends at once, one counts, and it lasts through a restart" {
   play(() => {
-    (_, ola, id) = set_table()
+    (_, ola, id) = serve_ola()
     replies = tasks.map_index(3, i => ola.post_call(Server.cards.hand_in(id, card(i + 1))))
     expect replies.count(reply => reply.contains("already handed in a card")) == 2
     kill()
@@ -100,7 +99,7 @@ test "of three cards that one taster sends at once, one counts, and it lasts thr
 
 test "a screen that's out of date can't overwrite or take back a newer card" {
   play(() => {
-    (_, ola, id) = set_table()
+    (_, ola, id) = serve_ola()
     ola.send(Server.cards.hand_in(id, card(5)))
     _ = ola.send(Server.cards.revise(id, Edit.of(card(5), card(8))))
     expect ola.send(Server.cards.revise(id, Edit.of(card(5), card(2)))) fails _
@@ -111,7 +110,7 @@ test "a screen that's out of date can't overwrite or take back a newer card" {
 
 test "the cook sees whose cards are in, and can't delete a batch that has any" with test_tabs {
   play(() => {
-    (cook, ola, id) = set_table()
+    (cook, ola, id) = serve_ola()
     (_, newcomer) = (invited("Jan"), invited("Mal", :newcomer).0)
     _ = cook.send(Server.people.set_disabled(invited("Ewa").1, true))
     tab = cook.open_tab("/batches/{id}")
@@ -131,8 +130,8 @@ test "the cook sees whose cards are in, and can't delete a batch that has any" w
 
 test "the first screen says which batches still need the taster's card" with test_tabs {
   play(() => {
-    (cook, ola, id) = set_table()
-    pickles = open_batch(cook, cook.send(Server.recipes.add("Dill pickles", :pickles)))
+    (cook, ola, id) = serve_ola()
+    pickles = open_batch(cook, add_pickles(cook))
     ola.send(Server.cards.hand_in(id, card(5)))
     cook.send(Server.cards.hand_in(id, card(5)))
     cook.send(Server.cards.hand_in(pickles, card(5)))
@@ -144,7 +143,7 @@ test "the first screen says which batches still need the taster's card" with tes
 
 test "a card is saved once, even if the server crashes or its disk fails" {
   play(() => {
-    (_, ola, id) = set_table()
+    (_, ola, id) = serve_ola()
     same_call = ola.with_header("idempotency-key", "first-card")
     _ = simulate(() => same_call.post_call(Server.cards.hand_in(id, card(7))))
     same_call.send(Server.cards.hand_in(id, card(7)))
@@ -162,7 +161,7 @@ fn hand_in_by_hand(taster: TestClient, id: Str, mark: Int, comment: Str) -> scen
 
 test "the server refuses a mark that's off the scale" {
   play(() => {
-    (_, ola, id) = set_table()
+    (_, ola, id) = serve_ola()
     mark = each(0, 1, 9, 10)
     reply = hand_in_by_hand(ola, id, mark, "")
     expect reply.status() == if mark is 1 | 9 { 200 } else { 400 }
@@ -171,7 +170,7 @@ test "the server refuses a mark that's off the scale" {
 
 test "a taster is told if the batch that they're tasting is deleted" with test_tabs {
   play(() => {
-    (cook, ola, id) = set_table()
+    (cook, ola, id) = serve_ola()
     tab = ola.open_tab("/batches/{id}")
     cook.send(Server.batches.delete(id, Seen.of(no_plan)))
     expect becomes_true(
@@ -184,7 +183,7 @@ test "a taster is told if the batch that they're tasting is deleted" with test_t
 
 test "other people's cards coming in don't disturb one that's being filled in" with test_tabs {
   play(() => {
-    (cook, ola, id) = set_table()
+    (cook, ola, id) = serve_ola()
     tab = ola.open_tab("/batches/{id}")
     fill_in(tab)
     cook.send(Server.cards.hand_in(id, card(9)))
@@ -196,7 +195,7 @@ test "other people's cards coming in don't disturb one that's being filled in" w
 
 test "each question's answer is saved for that question, and read back under it" with test_tabs {
   play(() => {
-    (_, ola, id) = set_table()
+    (_, ola, id) = serve_ola()
     questions: List<Text> = ["Salt", "Sourness", "Dill", "Texture (thickness)"]
     (asked, expected) = each(
       (0, card(4, salt: :too_much)),
@@ -217,7 +216,7 @@ test "each question's answer is saved for that question, and read back under it"
 
 test "a comment can have 500 characters, however many bytes they take, and no more" {
   play(() => {
-    (_, ola, id) = set_table()
+    (_, ola, id) = serve_ola()
     length = each(500, 501)
     reply = hand_in_by_hand(ola, id, 5, "ż".repeat(length))
     expect reply.status() == if length == 500 { 200 } else { 400 }
@@ -228,7 +227,7 @@ test "a comment can have 500 characters, however many bytes they take, and no mo
 test "one account can save 2,000 changes in a day and no more, which stops nobody else" {
   set_time_limit(5m)
   play(() => {
-    (cook, ola, id) = set_table()
+    (cook, ola, id) = serve_ola()
     ola.send(Server.cards.hand_in(id, card(5)))
     again = Server.cards.revise(id, Edit.of(card(5), card(5)))
     for _ in 1..2_000 { _ = ola.send(again) }
@@ -243,7 +242,7 @@ test "one account can save 2,000 changes in a day and no more, which stops nobod
 
 test "a half-filled card comes back after a reload, or a look at another screen" with test_tabs {
   play(() => {
-    (_, ola, id) = set_table()
+    (_, ola, id) = serve_ola()
     tab = ola.open_tab("/batches/{id}")
     fill_in(tab)
     tab.type("Anything else?", "Sharp!")

@@ -5,10 +5,9 @@ import test_tabs
 import server/scenarios { becomes_true, kill, start, wait }
 import ../share/results { card }
 import ../share/roles { Role }
-import ./account { signed_in }
 import ./batches
 import ./cards { fill_in }
-import ./kitchen { add_soup, close_batch, no_plan, open_batch, set_table, tasters }
+import ./kitchen { close_batch, no_plan, serve_ola, Table }
 import ./main { play }
 import ./people { invited }
 
@@ -17,7 +16,7 @@ with scenarios
 test "the results appear for everyone when the cook closes the batch, and not before"
     with test_tabs {
   play(() => {
-    (cook, ola, id) = set_table()
+    (cook, ola, id) = serve_ola()
     ola.send(Server.cards.hand_in(id, card(7)))
     expect ola.send(Server.batches.one(id)).results is none
     expect cook.send(Server.batches.one(id)).results is none
@@ -39,7 +38,7 @@ test "the results appear for everyone when the cook closes the batch, and not be
 
 test "nothing about a closed batch can be changed, even after a restart" {
   play(() => {
-    (cook, ola, id) = set_table()
+    (cook, ola, id) = serve_ola()
     ola.send(Server.cards.hand_in(id, card(7)))
     close_batch(cook, id)
     kill()
@@ -62,7 +61,7 @@ test "nothing about a closed batch can be changed, even after a restart" {
 
 test "a batch stays open if a card comes in while the cook is being asked" with test_tabs {
   play(() => {
-    (cook, ola, id) = set_table()
+    (cook, ola, id) = serve_ola()
     tab = cook.open_tab("/batches/{id}")
     tab.click("Close the batch")
     ola.send(Server.cards.hand_in(id, card(7)))
@@ -75,7 +74,7 @@ test "a batch stays open if a card comes in while the cook is being asked" with 
 
 test "a taster whose card arrives after the close is told that it didn't count" with test_tabs {
   play(() => {
-    (cook, ola, id) = set_table()
+    (cook, ola, id) = serve_ola()
     tab = ola.open_tab("/batches/{id}")
     fill_in(tab)
     tab.set_network(:late_request(3s))
@@ -91,7 +90,7 @@ test "a taster whose card arrives after the close is told that it didn't count" 
 
 test "when cards race the close, the results have just those that were accepted" {
   play(() => {
-    (cook, ola, id) = set_table()
+    (cook, ola, id) = serve_ola()
     panel = [ola, invited("Jan").0, invited("Ewa").0]
     simulate(only: [], () => {
       replies = tasks.map_index(4, i => {
@@ -112,7 +111,7 @@ test "when cards race the close, the results have just those that were accepted"
 
 test "a card still counts if its taster is disabled or shut out before the close" {
   play(() => {
-    (cook, _, id) = set_table()
+    (cook, _, id) = serve_ola()
     (jan, jan_id) = invited("Jan")
     jan.send(Server.cards.hand_in(id, card(3)))
     if each(true, false) {
@@ -131,10 +130,9 @@ test "a card still counts if its taster is disabled or shut out before the close
 
 test "the cook is warned before closing on too few cards for any suggestion" with test_tabs {
   play(() => {
-    (cook, count) = (signed_in("admin"), each(3, 4))
-    id = open_batch(cook, add_soup(cook))
-    for taster in tasters(count) { taster.send(Server.cards.hand_in(id, card(5))) }
-    tab = cook.open_tab("/batches/{id}")
+    count = each(3, 4)
+    table = Table(taster_count: count)
+    tab = table.page(table.serve(List.filled(count, card(5))))
     tab.click("Close the batch")
     expect tab.is_visible("Close batch 1 with {count} cards?")
     expect tab.screen().contains("It takes at least 4 cards") == (count == 3)
@@ -143,7 +141,7 @@ test "the cook is warned before closing on too few cards for any suggestion" wit
 
 test "a taster who is changing their card at the close is told which card counts" with test_tabs {
   play(() => {
-    (cook, ola, id) = set_table()
+    (cook, ola, id) = serve_ola()
     ola.send(Server.cards.hand_in(id, card(7)))
     tab = ola.open_tab("/batches/{id}")
     tab.click("Change my card")
@@ -161,7 +159,7 @@ type Ending = left_unsent | sent | undone
 test "whoever has unsent answers at the close is told, and nobody who had sent theirs"
     with test_tabs {
   play(() => {
-    (cook, _, id) = set_table()
+    (cook, _, id) = serve_ola()
     (role, had_card) = (each(Role.taster, Role.cook), each(false, true))
     (jan, _) = invited("Jan", role)
     if had_card { jan.send(Server.cards.hand_in(id, card(7))) }

@@ -6,29 +6,24 @@ import server/scenarios { TestClient, wait }
 import ../share/results { card }
 import ./batches { Plan }
 import ./cards
-import ./kitchen { no_plan, open_batch, repeat_of }
+import ./kitchen { aiming_at, marked, no_plan, repeat_of, Table }
 import ./main { play }
 import ./people { invited }
 import ./report { luck_said }
-import ./together { marked, Table }
 
 with scenarios, test_tabs
 
 const plan_changed = "Another cook has just changed what's different about this batch, so it's still open. Look again before you close it."
 const cards_changed = "A card has just come in or been taken back, so the batch is still open. Look again before you close it."
 
-const less_sour = Plan { aim: :too_much_sourness, note: "" }
+const less_sour = aiming_at(:too_much_sourness)
 
 // Batch 1 was too sour, and batch 2 tries making it less so. Returns the kitchen, another cook,
 // batch 2's id, and the tab in which the head cook is being asked to confirm closing it.
 fn about_to_close() -> (Table, TestClient, Text, BrowserTab) {
   table = Table()
   _ = table.taste(marked([3, 4, 4, 7, 7, 8], [0, 1, 2]))
-  id = open_batch(table.cook, table.soup, plan: less_sour)
-  for i, filled_in in marked([7, 7, 8, 8, 8, 9], []) {
-    table.panel[i].send(Server.cards.hand_in(id, filled_in))
-  }
-
+  id = table.serve(marked([7, 7, 8, 8, 8, 9], []), plan: less_sour)
   (halina, tab) = (invited("Halina", :cook).0, table.page(id))
   tab.click("Close the batch")
   (table, halina, id, tab)
@@ -107,7 +102,7 @@ test "whatever happens behind the question, a batch only closes as it was when t
     table = Table(taster_count: 1)
     _ = table.taste([card(5)])
     (asked, later) = (plans()[each(0..4)], plans()[each(0..4)])
-    id = open_batch(table.cook, table.soup, plan: asked)
+    id = table.serve([], plan: asked)
     tab = table.page(id)
     tab.click("Close the batch")
 
@@ -124,7 +119,7 @@ test "when a batch is closed and made a repeat at once, just one of those happen
   play(() => {
     (table, (halina, _)) = (Table(taster_count: 1), invited("Halina", :cook))
     _ = table.taste([card(5)])
-    id = open_batch(table.cook, table.soup)
+    id = table.serve([])
     simulate(only: [], () => {
       replies = tasks.map_index(2, i => {
         if i == 0 {

@@ -2,33 +2,25 @@ import test_tabs { BrowserTab, css }
 import server/scenarios { TestClient, wait }
 import ../share/results { card }
 import ../share/tasting { Answer, Card }
-import ./account { signed_in }
 import ./batches { Plan }
-import ./cards
-import ./kitchen { add_soup, close_batch, open_batch, sour_soup_cards, taste_batch, tasters }
+import ./kitchen { add_pickles, aiming_at, close_batch, sour_soup_cards, Table }
 import ./main { play }
-import ./recipes
 
 with scenarios, test_tabs
 
-// The soup's batches average 6.00, 7.75 and 7.00, and a fourth is open. Returns the recipe's id.
-pub fn improve_soup(cook: TestClient, panel: [TestClient]) -> Text {
-  soup = add_soup(cook)
-  _ = taste_batch(cook, soup, panel, sour_soup_cards())
+// The soup's batches average 6.00, 7.75 and 7.00, and a fourth is open.
+pub fn improved_soup() -> Table {
+  table = Table(taster_count: 10)
+  _ = table.taste(sour_soup_cards())
   wait(24h)
   milder = [card(8), card(9), card(6, sourness: :too_much), card(8)]
-  _ = taste_batch(cook, soup, panel, milder, plan: Plan {
-    aim: :too_much_sourness,
-    note: "Half the juice",
-  })
-
+  _ = table.taste(milder, plan: Plan { aim: :too_much_sourness, note: "Half the juice" })
   wait(24h)
   thin =
     [9, 6, 6, 7].map(mark => card(mark, texture: if mark < 9 { :too_little } else { :just_right }))
-  _ = taste_batch(cook, soup, panel, thin)
-  open_id = open_batch(cook, soup, plan: Plan { aim: :too_little_texture, note: "" })
-  panel[0].send(Server.cards.hand_in(open_id, card(1)))
-  soup
+  _ = table.taste(thin)
+  _ = table.serve([card(1)], plan: aiming_at(:too_little_texture))
+  table
 }
 
 pub fn rows(tab: BrowserTab, columns: Int) -> List<Text> {
@@ -37,9 +29,8 @@ pub fn rows(tab: BrowserTab, columns: Int) -> List<Text> {
 
 test "a recipe shows how its batches have gone, and nothing of the one that's open" {
   play(() => {
-    (cook, panel) = (signed_in("admin"), tasters(10))
-    soup = improve_soup(cook, panel)
-    tab = panel[0].open_tab("/recipes")
+    table = improved_soup()
+    tab = table.panel[0].open_tab("/recipes")
     tab.click("Mushroom soup")
     expect rows(tab, 6) == [
       "Batch 4 | Mar 3, 2027 | – | 1 | – | Still being tasted",
@@ -59,15 +50,15 @@ test "a recipe shows how its batches have gone, and nothing of the one that's op
       end => tab.attribute(css(".progress .trend:last-of-type"), end) else ""
     ) == ["53%", "55", "84%", "70"]
     expect not tab.is_visible("New batch")
-    expect rows(cook.open_tab("/recipes/{soup}"), 6)[0].contains("| Make it thicker | 1 | – |")
+    expect rows(table.cook.open_tab("/recipes/{table.recipe_id}"), 6)[0]
+      .contains("| Make it thicker | 1 | – |")
   })
 }
 
 test "the first screen has the latest results, newest first" {
   play(() => {
-    (cook, panel) = (signed_in("admin"), tasters(10))
-    _ = improve_soup(cook, panel)
-    tab = panel[0].open_tab("/")
+    table = improved_soup()
+    tab = table.panel[0].open_tab("/")
     expect tab.texts(css("section .tile h3"))
       == [3, 2, 1].map(number => "Mushroom soup, batch {number}")
     expect tab.texts(css("section .score b")) == ["7.00", "7.75", "6.00"]
@@ -90,12 +81,11 @@ fn said_in_lists(client: TestClient, recipe_id: Str, selector: Str = "") -> List
 
 test "each list says how sure its suggestion is" {
   play(() => {
-    (cook, panel) = (signed_in("admin"), tasters(10))
-    soup = add_soup(cook)
-    _ = taste_batch(cook, soup, panel, sour_soup_cards())
-    expect said_in_lists(panel[0], soup) == List.filled(4, "Make it less sour")
-    for (address, count) in [("/", 1), ("/recipes", 1), ("/recipes/{soup}", 2)] {
-      expect panel[0].open_tab(address).texts(css(".sureness"))
+    table = Table(taster_count: 10)
+    _ = table.taste(sour_soup_cards())
+    expect said_in_lists(table.panel[0], table.recipe_id) == List.filled(4, "Make it less sour")
+    for (address, count) in [("/", 1), ("/recipes", 1), ("/recipes/{table.recipe_id}", 2)] {
+      expect table.panel[0].open_tab(address).texts(css(".sureness"))
         == List.filled(count, "Strong evidence")
     }
   })
@@ -103,22 +93,17 @@ test "each list says how sure its suggestion is" {
 
 test "a batch that everyone found too sour says so in the lists, once it's closed" {
   play(() => {
-    (cook, panel) = (signed_in("admin"), tasters(6))
-    soup = add_soup(cook)
-    id = open_batch(cook, soup)
-    for i, mark in [2, 3, 2, 3, 2, 3] {
-      panel[i].send(Server.cards.hand_in(id, card(mark, sourness: :too_much)))
+    table = Table()
+    id = table.serve([2, 3, 2, 3, 2, 3].map(mark => card(mark, sourness: :too_much)))
+    expect said_in_lists(table.cook, table.recipe_id) == ["Still being tasted"]
+    close_batch(table.cook, id)
+    for person in [table.cook, table.panel[0]] {
+      expect said_in_lists(person, table.recipe_id) == List.filled(4, "Too sour: cost unknown")
     }
 
-    expect said_in_lists(cook, soup) == ["Still being tasted"]
-    close_batch(cook, id)
-    for person in [cook, panel[0]] {
-      expect said_in_lists(person, soup) == List.filled(4, "Too sour: cost unknown")
-    }
-
-    expect said_in_lists(cook, soup, selector: ".suggested") == []
-    expect said_in_lists(cook, soup, selector: ".costly") == []
-    tab = cook.open_tab("/batches/{id}")
+    expect said_in_lists(table.cook, table.recipe_id, selector: ".suggested") == []
+    expect said_in_lists(table.cook, table.recipe_id, selector: ".costly") == []
+    tab = table.page(id)
     expect tab.is_visible("No adjustment to suggest")
     expect tab.screen().contains("6 tasters said “too sour” and nobody said “just right”")
   })
@@ -126,47 +111,43 @@ test "a batch that everyone found too sour says so in the lists, once it's close
 
 test "the lists name the commonest complaint whose cost is unknown, in the dish's words" {
   play(() => {
-    (cook, panel) = (signed_in("admin"), tasters(6))
-    pickles = cook.send(Server.recipes.add("Dill pickles", :pickles))
+    table = Table(dish: :pickles)
     (texture, expected) = each(
       (Answer.just_right, "Not salty enough: cost unknown"),
       (Answer.too_little, "Too soft: cost unknown"),
     )
     split = List.filled(3, card(4, salt: :too_much, texture: texture))
       + List.filled(3, card(4, salt: :too_little, texture: texture))
-    _ = taste_batch(cook, pickles, panel, split)
-    expect said_in_lists(cook, pickles) == List.filled(4, Text(expected))
+    _ = table.taste(split)
+    expect said_in_lists(table.cook, table.recipe_id) == List.filled(4, Text(expected))
   })
 }
 
 test "a suggestion goes ahead of a complaint whose cost is unknown" {
   play(() => {
-    (cook, panel) = (signed_in("admin"), tasters(5))
-    soup = add_soup(cook)
+    table = Table(taster_count: 5)
     all_sour = List.filled(3, card(2, salt: :too_much, sourness: :too_much))
       + List.filled(2, card(5, sourness: :too_much))
-    _ = taste_batch(cook, soup, panel, all_sour)
-    expect said_in_lists(cook, soup) == List.filled(4, "Use less salt")
+    _ = table.taste(all_sour)
+    expect said_in_lists(table.cook, table.recipe_id) == List.filled(4, "Use less salt")
   })
 }
 
 test "a complaint that only two made isn't named in the lists" {
   play(() => {
-    (cook, panel) = (signed_in("admin"), tasters(2))
-    soup = add_soup(cook)
-    _ = taste_batch(cook, soup, panel, List.filled(2, card(2, sourness: :too_much)))
-    expect said_in_lists(cook, soup)
+    table = Table(taster_count: 2)
+    _ = table.taste(List.filled(2, card(2, sourness: :too_much)))
+    expect said_in_lists(table.cook, table.recipe_id)
       == List<Text>.filled(3, "Nothing to suggest") + ["No adjustment to suggest"]
   })
 }
 
 test "a long history is cut to its last eight results in the chart, and six on the first screen" {
   play(() => {
-    (cook, panel) = (signed_in("admin"), tasters(1))
-    soup = add_soup(cook)
-    for mark in 1..=9 { _ = taste_batch(cook, soup, panel, [card(mark)]) }
-    _ = taste_batch(cook, soup, panel, [])
-    tab = cook.open_tab("/recipes/{soup}")
+    table = Table(taster_count: 1)
+    for mark in 1..=9 { _ = table.taste([card(mark)]) }
+    _ = table.taste([])
+    tab = table.cook.open_tab("/recipes/{table.recipe_id}")
     expect tab.texts(css(".progress .batch")) == List.filled_by(8, i => "No. {i + 2}")
     expect tab.is_visible("After batch 9") and rows(tab, 6).size == 10
     tab.click("Tasting")
@@ -176,8 +157,8 @@ test "a long history is cut to its last eight results in the chart, and six on t
 
 test "a batch is set beside the one before, to show whether its adjustment worked" {
   play(() => {
-    (cook, panel) = (signed_in("admin"), tasters(10))
-    tab = panel[0].open_tab("/recipes/{improve_soup(cook, panel)}")
+    table = improved_soup()
+    tab = table.panel[0].open_tab("/recipes/{table.recipe_id}")
     tab.click("Batch 3")
     expect tab.texts(css(".comparison dd")) == ["7.75 → 7.00", "Down 0.75"]
     tab.click("batch 2")
@@ -190,18 +171,14 @@ test "a batch is set beside the one before, to show whether its adjustment worke
 
 test "the comparison skips batches that are open, empty or of another recipe" {
   play(() => {
-    (cook, panel) = (signed_in("admin"), tasters(10))
-    (soup, pickles) = (add_soup(cook), cook.send(Server.recipes.add("Dill pickles", :pickles)))
-    _ = taste_batch(cook, soup, panel, sour_soup_cards())
-    panel[0].send(Server.cards.hand_in(open_batch(cook, soup), card(1)))
-    _ = taste_batch(cook, soup, panel, [])
-    _ = taste_batch(cook, pickles, panel, [card(2)])
-    id = taste_batch(cook, soup, panel, sour_soup_cards(), plan: Plan {
-      aim: :too_much_sourness,
-      note: "",
-    })
-
-    tab = cook.open_tab("/batches/{id}")
+    table = Table(taster_count: 10)
+    pickles = Table { ..table, recipe_id: add_pickles(table.cook) }
+    _ = table.taste(sour_soup_cards())
+    _ = table.serve([card(1)])
+    _ = table.taste([])
+    _ = pickles.taste([card(2)])
+    id = table.taste(sour_soup_cards(), plan: aiming_at(:too_much_sourness))
+    tab = table.page(id)
     expect tab.is_visible("Beside batch 1")
     expect tab.texts(css(".comparison dd")) == [
       "6.00 → 6.00",
@@ -215,9 +192,8 @@ test "the comparison skips batches that are open, empty or of another recipe" {
 
 test "a taster sees their own cards beside the averages, and which way they lean" {
   play(() => {
-    (cook, panel) = (signed_in("admin"), tasters(10))
-    _ = improve_soup(cook, panel)
-    tab = panel[1].open_tab("/")
+    table = improved_soup()
+    tab = table.panel[1].open_tab("/")
     tab.click("My cards")
     expect rows(tab, 4) == [
       "Mushroom soup, batch 3 | Too thin | 6 | 7.00",
@@ -233,19 +209,18 @@ test "a taster sees their own cards beside the averages, and which way they lean
     ]
 
     expect tab.attribute(css(".leaning:nth-of-type(2) .bar .just_right"), "style") == "width: 66%;"
-    expect rows(panel[0].open_tab("/my-cards"), 4)[0]
+    expect rows(table.panel[0].open_tab("/my-cards"), 4)[0]
       == "Mushroom soup, batch 4 | All just right | 1 | Still open"
-    expect cook.open_tab("/my-cards").is_visible("No cards yet")
+    expect table.cook.open_tab("/my-cards").is_visible("No cards yet")
   })
 }
 
 // Returns what a soup's second batch, which tries less salt, says of that beside the first.
 fn salt_compared(first: [Card], second: [Card]) -> List<Text> {
-  (cook, panel) = (signed_in("admin"), tasters(4))
-  soup = add_soup(cook)
-  _ = taste_batch(cook, soup, panel, first)
-  id = taste_batch(cook, soup, panel, second, plan: Plan { aim: :too_much_salt, note: "" })
-  cook.open_tab("/batches/{id}").texts(css(".comparison div:nth-of-type(2) dd"))
+  table = Table(taster_count: 4)
+  _ = table.taste(first)
+  id = table.taste(second, plan: aiming_at(:too_much_salt))
+  table.page(id).texts(css(".comparison div:nth-of-type(2) dd"))
 }
 
 // Of four tasters, these many find it too salty and give this mark. The others give it 8.

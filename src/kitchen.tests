@@ -1,17 +1,63 @@
 // Helpers that set up a kitchen for a scene.
 import calls { Seen }
+import test_tabs { BrowserTab }
 import server/scenarios { TestClient }
+import ../share/dishes { Dish }
 import ../share/results { card }
-import ../share/tasting { Card }
+import ../share/tasting { Card, Complaint, Mark }
 import ./account { signed_in }
 import ./batches { Plan }
 import ./people { invited }
 import ./recipes
 import ./cards
 
-pub const no_plan = Plan { aim: none, note: "" }
+// ## A table of tasters
 
-pub fn repeat_of(number: Int) -> Plan { Plan { ..no_plan, repeat_of: number } }
+// The head cook, their tasters, and the recipe that they're testing.
+pub data Table { cook: TestClient, panel: List<TestClient>, recipe_id: Text }
+
+const names: List<Text> = [
+  "Ola", "Jan", "Ewa", "Piotr", "Zofia", "Marek", "Kasia", "Tomek", "Basia", "Wojtek",
+]
+
+// The panel is in the order of those names, and the recipe is "Mushroom soup" or "Dill pickles".
+pub fn Table.new(taster_count: Int = 6, dish: Dish = :soup) -> Table {
+  cook = signed_in("admin")
+  recipe_id = if dish is :soup { add_soup(cook) } else { add_pickles(cook) }
+  Table { cook, panel: names[..taster_count].map(name => invited(name).0), recipe_id }
+}
+
+// Opens a batch, has the first tasters hand in these cards, and returns its id.
+pub fn Table.serve(self, cards: [Card], plan: Plan = no_plan) -> Text {
+  id = open_batch(@cook, @recipe_id, plan: plan)
+  for i, filled_in in cards { @panel[i].send(Server.cards.hand_in(id, filled_in)) }
+  id
+}
+
+// The same, and closes it.
+pub fn Table.taste(self, cards: [Card], plan: Plan = no_plan) -> Text {
+  id = @serve(cards, plan: plan)
+  close_batch(@cook, id)
+  id
+}
+
+// Opens the cook's page on that batch.
+pub fn Table.page(self, id: Str) -> BrowserTab { @cook.open_tab("/batches/{id}") }
+
+// For a scene about one card. Returns the cook and the only taster of a new table, and the id of a
+// batch that's waiting for her.
+pub fn serve_ola() -> (TestClient, TestClient, Text) {
+  table = Table(taster_count: 1)
+  (table.cook, table.panel[0], table.serve([]))
+}
+
+// ## What any cook can do
+
+pub fn add_soup(cook: TestClient) -> Text { cook.send(Server.recipes.add("Mushroom soup", :soup)) }
+
+pub fn add_pickles(cook: TestClient) -> Text {
+  cook.send(Server.recipes.add("Dill pickles", :pickles))
+}
 
 // Opens the next batch of a recipe, and returns its id.
 pub fn open_batch(cook: TestClient, recipe_id: Str, plan: Plan = no_plan) -> Text {
@@ -19,39 +65,26 @@ pub fn open_batch(cook: TestClient, recipe_id: Str, plan: Plan = no_plan) -> Tex
   cook.send(Server.batches.open(recipe_id, Seen.of(number), plan))
 }
 
-pub fn add_soup(cook: TestClient) -> Text { cook.send(Server.recipes.add("Mushroom soup", :soup)) }
-
 pub fn close_batch(cook: TestClient, id: Str) {
   batch = cook.send(Server.batches.one(id)).batch
   plan = batch.plan else panic("a cook sees the plan")
   cook.send(Server.batches.close(id, Seen.of(batch.card_count), Seen.of(plan)))
 }
 
-// Returns the cook, a taster called Ola, and the id of an open batch.
-pub fn set_table() -> (TestClient, TestClient, Text) {
-  cook = signed_in("admin")
-  id = open_batch(cook, add_soup(cook))
-  (cook, invited("Ola").0, id)
-}
+// ## Plans and cards
 
-const names: List<Text> = [
-  "Ola", "Jan", "Ewa", "Piotr", "Zofia", "Marek", "Kasia", "Tomek", "Basia", "Wojtek",
-]
+pub const no_plan = Plan { aim: none, note: "" }
 
-pub fn tasters(count: Int) -> List<TestClient> { names[..count].map(name => invited(name).0) }
+pub fn repeat_of(number: Int) -> Plan { Plan { ..no_plan, repeat_of: number } }
 
-// Opens a batch, has the first tasters hand in these cards, closes it, and returns its id.
-pub fn taste_batch(
-  cook: TestClient,
-  recipe_id: Str,
-  panel: [TestClient],
-  cards: [Card],
-  plan: Plan = no_plan,
-) -> Text {
-  id = open_batch(cook, recipe_id, plan: plan)
-  for i, filled_in in cards { panel[i].send(Server.cards.hand_in(id, filled_in)) }
-  close_batch(cook, id)
-  id
+pub fn aiming_at(complaint: Complaint) -> Plan { Plan { ..no_plan, aim: complaint } }
+
+// The tasters whose positions are listed say "too sour".
+pub fn marked(marks: [Mark], too_sour: [Int]) -> List<Card> {
+  List.filled_by(
+    marks.size,
+    i => card(marks[i], sourness: if too_sour.has(i) { :too_much } else { :just_right }),
+  )
 }
 
 // The commonest complaint here is about the dill, but it's the sourness that costs marks.

@@ -3,13 +3,12 @@ import calls { Edit, Seen }
 import test_tabs { becomes_true, BrowserTab, css }
 import server/scenarios { kill, start }
 import ../share/tasting { Card }
-import ./batches { Plan }
+import ./batches
 import ./history { rows }
-import ./kitchen { close_batch, no_plan, repeat_of, taste_batch }
+import ./kitchen { aiming_at, close_batch, marked, no_plan, repeat_of, Table }
 import ./main { play }
 import ./recipes
 import ./report { luck_said, taste_again }
-import ./together { marked, Table }
 
 with scenarios, test_tabs
 
@@ -33,7 +32,7 @@ test "a batch that was made again says so, and keeps its figures" {
     tabs = [table.page(first), table.panel[0].open_tab("/batches/{first}")]
     for tab in tabs { expect lines(tab) == [] and tab.is_visible(taste_again) }
 
-    second = table.taste(repeat_cards(), repeating: 1)
+    second = table.taste(repeat_cards(), plan: repeat_of(1))
     for tab in tabs {
       tab.reload()
       expect lines(tab) == ["Made again as batch 2", "Newer advice: batches 1 and 2 together"]
@@ -58,14 +57,13 @@ test "a batch names its own repeats, and not theirs or another recipe's" {
   play(() => {
     table = Table()
     other_soup = table.cook.send(Server.recipes.add("Sorrel soup", :soup))
-    less_sour = Plan { ..no_plan, aim: :too_much_sourness }
     ids = [
       table.taste(doubtful_cards()),
-      table.taste(repeat_cards(), repeating: 1),
-      taste_batch(table.cook, table.soup, table.panel, repeat_cards(), plan: less_sour),
-      table.taste(repeat_cards(), repeating: 1),
-      table.taste(repeat_cards(), repeating: 2),
-      taste_batch(table.cook, other_soup, table.panel, doubtful_cards()),
+      table.taste(repeat_cards(), plan: repeat_of(1)),
+      table.taste(repeat_cards(), plan: aiming_at(:too_much_sourness)),
+      table.taste(repeat_cards(), plan: repeat_of(1)),
+      table.taste(repeat_cards(), plan: repeat_of(2)),
+      Table { ..table, recipe_id: other_soup }.taste(doubtful_cards()),
     ]
 
     tabs = ids.map(id => table.page(id))
@@ -86,7 +84,8 @@ test "a batch names its own repeats, and not theirs or another recipe's" {
 test "repeats that close out of order are named lowest first, and the last to close advises" {
   play(() => {
     table = Table()
-    ids = [table.taste(doubtful_cards())] + List.filled_by(3, _ => table.serve(repeat_cards(), 1))
+    ids = [table.taste(doubtful_cards())]
+      + List.filled_by(3, _ => table.serve(repeat_cards(), plan: repeat_of(1)))
     for number in [4, 2, 3] { close_batch(table.cook, ids[number - 1]) }
     kill()
     start([])
@@ -134,7 +133,7 @@ test "a taster's page is just as before until the repeat is closed" {
     table = Table()
     tab = table.panel[0].open_tab("/batches/{table.taste(doubtful_cards())}")
     before = tab.screen()
-    second = table.serve(repeat_cards(), 1)
+    second = table.serve(repeat_cards(), plan: repeat_of(1))
     tab.reload()
     expect tab.screen() == before and tab.is_visible(taste_again)
     close_batch(table.cook, second)
@@ -148,10 +147,10 @@ test "a taster's page is just as before until the repeat is closed" {
 test "a repeat that was closed with no cards is left out" {
   play(() => {
     table = Table()
-    ids = [table.taste(doubtful_cards()), table.taste([], repeating: 1)]
+    ids = [table.taste(doubtful_cards()), table.taste([], plan: repeat_of(1))]
     expect ids.map(id => lines(table.page(id))) == [[], []]
     expect table.page(ids[0]).is_visible(taste_again)
-    _ = table.taste(repeat_cards(), repeating: 1)
+    _ = table.taste(repeat_cards(), plan: repeat_of(1))
     expect ids.map(id => lines(table.page(id)))
       == [["Made again as batch 3", "Newer advice: batches 1 and 3 together"], []]
   })
@@ -165,9 +164,9 @@ test "either line stops a repeat's page from advising another tasting, whichever
       (marked([9, 9, 9, 1, 1, 1], [0, 1, 2]), "main >"),
     )
     _ = table.taste(cards)
-    tab = table.page(table.taste(doubtful_cards(), repeating: 1))
+    tab = table.page(table.taste(doubtful_cards(), plan: repeat_of(1)))
     expect tab.texts(css("{part} .beside .taste-again")) == [taste_again]
-    third = table.serve(doubtful_cards(), 2)
+    third = table.serve(doubtful_cards(), plan: repeat_of(2))
     tab.reload()
     expect lines(tab) == ["Made again as batch 3"] and not tab.is_visible(taste_again)
 
@@ -184,16 +183,16 @@ test "a batch's row in the recipe's table says that it was made again, and no li
     table = Table()
     ids = [
       table.taste(doubtful_cards()),
-      table.taste(repeat_cards(), repeating: 1),
-      table.taste([], repeating: 2),
-      table.serve([], 1),
+      table.taste(repeat_cards(), plan: repeat_of(1)),
+      table.taste([], plan: repeat_of(2)),
+      table.serve([], plan: repeat_of(1)),
     ]
 
     for (person, line) in [
       (table.cook, "Made again as batches 2 and 4"),
       (table.panel[0], "Made again as batch 2"),
     ] {
-      tab = person.open_tab("/recipes/{table.soup}")
+      tab = person.open_tab("/recipes/{table.recipe_id}")
       expect lines(tab) == [line]
       expect rows(tab, 6)[3]
         == "Batch 1 | Mar 1, 2027 | – | 6 | 5.67 | Make it less sour Could be chance {line}"
@@ -203,7 +202,7 @@ test "a batch's row in the recipe's table says that it was made again, and no li
       }
     }
 
-    tab = table.cook.open_tab("/recipes/{table.soup}")
+    tab = table.cook.open_tab("/recipes/{table.recipe_id}")
     _ = table.cook.send(Server.batches.change_plan(ids[3], Edit.of(repeat_of(1), repeat_of(2))))
     expect becomes_true(5s, () => lines(tab) == ["Made again as batch 4", "Made again as batch 2"])
     expect linked(tab, ".made-again") == [ids[3], ids[1]]

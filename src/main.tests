@@ -2,7 +2,7 @@
 import test_tabs { css }
 import server/scenarios
 import ./account { signed_in }
-import ./kitchen { set_table }
+import ./kitchen { serve_ola }
 import ./old_data { save_old_data, save_old_names }
 import ./recipes
 
@@ -59,7 +59,7 @@ test "each link in the bar opens its screen, and is marked as current" with scen
 test "a taster has no form at any address, but for their card and their account"
     with scenarios, test_tabs {
   play(() => {
-    (cook, ola, id) = set_table()
+    (cook, ola, id) = serve_ola()
     recipe_id = copy cook.send(Server.recipes.list())[0].id
     tab = ola.open_tab("/")
 

@@ -6,13 +6,11 @@ import ../share/luck { Luck, Sureness }
 import ../share/results { card, Results }
 import ../share/tasting { Card, Complaint, Mark, SignedCard }
 import ./access
-import ./account { signed_in }
 import ./batches { Plan }
 import ./cards
 import ./history { Advice, Outcome, Suggestion }
-import ./kitchen { add_soup, no_plan, open_batch, repeat_of, tasters }
+import ./kitchen { add_pickles, no_plan, open_batch, repeat_of, Table }
 import ./main { play }
-import ./recipes
 
 // These are small, so that actions often meet on one batch. Person 0 is the cook.
 type Person = Int where 0 <= it < 5
@@ -112,9 +110,9 @@ test "the server agrees with plain lists over two series that close out of order
 // The cook has opened four batches before the first action.
 fn run_on_both(actions: [Action]) {
   play(() => {
-    cook = signed_in("admin")
-    recipe_ids = [add_soup(cook), cook.send(Server.recipes.add("Dill pickles", :pickles))]
-    var model = Kitchen { people: [cook] + tasters(4), recipe_ids }
+    table = Table(taster_count: 4)
+    recipe_ids = [table.recipe_id, add_pickles(table.cook)]
+    var model = Kitchen { people: [table.cook] + table.panel, recipe_ids }
     for recipe in [0, 0, 1, 0] { model.act(:open(recipe)) }
     for action in actions { model.act(action) }
     for person in 0..5 { model.compare(person) }

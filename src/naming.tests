@@ -4,7 +4,7 @@ import test_tabs { css }
 import server/scenarios { TestClient }
 import ./account { signed_in }
 import ./cards
-import ./kitchen { add_soup, set_table }
+import ./kitchen { add_soup, serve_ola }
 import ./main { play }
 import ./people { invited }
 import ./recipes
@@ -51,7 +51,7 @@ test "a recipe's name is refused if it reads like another's, shows nothing or hi
 
 test "someone may take a name that reads like another's, and the cook's list tells them apart" {
   play(() => {
-    ((cook, _, id), (jan, _)) = (set_table(), invited("Jan"))
+    ((cook, _, id), (jan, _)) = (serve_ola(), invited("Jan"))
     _ = jan.send(Server.account.rename(Edit.of("Jan", "Ola\u{2800}")))
     expect cook.send(Server.cards.roster(id)).filter_map(seat => seat.email)
       == ["ola@example.com", "jan@example.com"]

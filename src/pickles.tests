@@ -3,10 +3,8 @@ import calls { Edit }
 import test_tabs { BrowserTab, css }
 import server/scenarios
 import ../share/results { card }
-import ./account { signed_in }
-import ./batches { Plan }
 import ./cards
-import ./kitchen { open_batch, taste_batch, tasters }
+import ./kitchen { aiming_at, Table }
 import ./main { play }
 import ./recipes
 
@@ -20,13 +18,14 @@ fn expect_words(tab: BrowserTab, wanted: [Str]) {
 
 test "every screen speaks of a pickle's crunch, even once it's renamed" {
   play(() => {
-    cook = signed_in("admin")
-    (id, panel) = (cook.send(Server.recipes.add("Dill pickles", :pickles)), [cook] + tasters(3))
+    var table = Table(taster_count: 3, dish: :pickles)
+    (cook, id) = (copy table.cook, copy table.recipe_id)
+    table.panel.insert(0, cook)  // so that the cook has cards of their own to read
     soft = List.filled(3, card(2, texture: :too_little)) + [card(8)]
-    firmer = Plan { aim: :too_little_texture, note: "" }
-    _ = taste_batch(cook, id, panel, soft)
-    closed_id = taste_batch(cook, id, panel, soft, plan: firmer)
-    open_id = open_batch(cook, id, plan: firmer)
+    firmer = aiming_at(:too_little_texture)
+    _ = table.taste(soft)
+    closed_id = table.taste(soft, plan: firmer)
+    open_id = table.serve([], plan: firmer)
     _ = cook.send(Server.recipes.rename(id, Edit.of("Dill pickles", "Ogórki")))
 
     tab = cook.open_tab("/")

@@ -3,10 +3,9 @@ import test_tabs { BrowserTab, css }
 import server/scenarios
 import ../share/results { card }
 import ./cards { fill_in }
-import ./kitchen { close_batch, set_table }
+import ./kitchen { close_batch, marked, serve_ola, Table }
 import ./main { play }
 import ./people { invited }
-import ./together { marked, Table }
 
 with scenarios, test_tabs
 
@@ -60,7 +59,7 @@ type Doing =
 test "whatever someone was doing at the close, their printout is the same as anyone else's" {
   set_time_limit(5m)
   play(() => {
-    ((cook, ola, id), (jan, _)) = (set_table(), invited("Jan"))
+    ((cook, ola, id), (jan, _)) = (serve_ola(), invited("Jan"))
     jan.send(Server.cards.hand_in(id, card(8)))
     doing = Doing.all[each(0..7)]
     has_card = doing is :changing | :saving_late | :taking_back

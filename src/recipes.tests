@@ -1,8 +1,8 @@
 import test_tabs { css }
 import server/scenarios { anonymous }
 import ./account { signed_in }
-import ./history { improve_soup }
-import ./kitchen { add_soup, open_batch, tasters }
+import ./history { improved_soup }
+import ./kitchen { add_pickles, add_soup, open_batch }
 import ./main { play }
 import ./people { invited }
 
@@ -38,10 +38,9 @@ test "a taster sees the recipes but can't add one, and a visitor sees none"
 
 test "the recipes are in order of name, each with its latest result" with scenarios, test_tabs {
   play(() => {
-    (cook, panel) = (signed_in("admin"), tasters(10))
-    _ = improve_soup(cook, panel)
-    _ = cook.send(Server.recipes.add("Dill pickles", :pickles))
-    tab = panel[0].open_tab("/recipes")
+    table = improved_soup()
+    _ = add_pickles(table.cook)
+    tab = table.panel[0].open_tab("/recipes")
     expect tab.texts(css(".tile h2")) == ["Dill pickles", "Mushroom soup"]
     expect tab.texts(css(".tile p")) == ["0 batches", "No results yet", "4 batches"]
     expect tab.is_visible("Make it thicker") and tab.is_visible("7.00 out of 9")

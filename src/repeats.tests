@@ -3,34 +3,30 @@ import calls { Edit, Seen }
 import test_tabs { css }
 import server/scenarios
 import ../share/results { card }
-import ./account { signed_in }
 import ./batches { Plan }
-import ./cards
 import ./history { rows }
-import ./kitchen { add_soup, close_batch, no_plan, open_batch, repeat_of, taste_batch, tasters }
+import ./kitchen { add_pickles, close_batch, no_plan, open_batch, repeat_of, Table }
 import ./main { play }
-import ./recipes
 
 with scenarios
 
 test "a repeat that breaks a rule is refused, and changes nothing" {
   play(() => {
-    (cook, panel) = (signed_in("admin"), tasters(1))
-    (soup, pickles) = (add_soup(cook), cook.send(Server.recipes.add("Dill pickles", :pickles)))
+    table = Table(taster_count: 1)
+    (cook, soup, pickles) = (table.cook, table.recipe_id, add_pickles(table.cook))
 
     // The soup's batches 1 and 3 have results, 2 and 5 are open, and 4 got no cards.
-    _ = taste_batch(cook, soup, panel, [card(5)])
-    second = open_batch(cook, soup)
-    panel[0].send(Server.cards.hand_in(second, card(5)))
-    third = taste_batch(cook, soup, panel, [card(5)])
-    _ = taste_batch(cook, soup, panel, [])
-    fifth = open_batch(cook, soup)
+    _ = table.taste([card(5)])
+    second = table.serve([card(5)])
+    third = table.taste([card(5)])
+    _ = table.taste([])
+    fifth = table.serve([])
 
     // The pickles' own batch 1 is still open.
     _ = open_batch(cook, pickles)
     before = [soup, pickles].map(id => cook.send(Server.history.of_recipe(id)))
 
-    expect panel[0].send(Server.batches.open(soup, Seen.of(6), repeat_of(1))) fails e
+    expect table.panel[0].send(Server.batches.open(soup, Seen.of(6), repeat_of(1))) fails e
       and e.kind is :forbidden
     adjusted = Plan { ..repeat_of(1), aim: :too_much_salt }
     for plan in [2, 4, 5, 6, 0, -1].map(repeat_of) + [adjusted] {
@@ -54,10 +50,10 @@ test "a repeat that breaks a rule is refused, and changes nothing" {
 
 test "a cook makes a batch again unchanged, which tasters learn at the close" with test_tabs {
   play(() => {
-    (cook, panel) = (signed_in("admin"), tasters(1))
-    soup = add_soup(cook)
-    first = taste_batch(cook, soup, panel, [card(5)])
-    (tab, ola) = (cook.open_tab("/batches/{first}"), panel[0].open_tab("/batches/{first}"))
+    table = Table(taster_count: 1)
+    (cook, soup) = (table.cook, table.recipe_id)
+    first = table.taste([card(5)])
+    (tab, ola) = (table.page(first), table.panel[0].open_tab("/batches/{first}"))
     expect not ola.is_visible("Make it again unchanged")
     tab.click("Make it again unchanged")
     tab.type("Kitchen note", "Same pot")
@@ -85,15 +81,12 @@ test "a cook makes a batch again unchanged, which tasters learn at the close" wi
 
 test "a cook sets, changes and clears a repeat while the batch is open" with test_tabs {
   play(() => {
-    (cook, panel) = (signed_in("admin"), tasters(1))
-    soup = add_soup(cook)
-    for count in [1, 0, 1] {
-      _ = taste_batch(cook, soup, panel, List.filled(count, card(5)))
-    }
+    table = Table(taster_count: 1)
+    for count in [1, 0, 1] { _ = table.taste(List.filled(count, card(5))) }
 
-    id = open_batch(cook, soup)
-    _ = taste_batch(cook, soup, panel, [card(5)])
-    tab = cook.open_tab("/batches/{id}")
+    id = table.serve([])
+    _ = table.taste([card(5)])
+    tab = table.page(id)
     for (choice, shown) in [
       ("Batch 1", "Repeat of batch 1"),
       ("Batch 3", "Repeat of batch 3"),
@@ -112,15 +105,15 @@ test "a cook sets, changes and clears a repeat while the batch is open" with tes
     tab.type("Adjustment you're trying", "Use more salt")
     tab.click("Save")
     expect tab.is_visible("A repeat is made unchanged, so it can't try an adjustment.")
-    expect cook.send(Server.batches.one(id)).batch.plan == no_plan
+    expect table.cook.send(Server.batches.one(id)).batch.plan == no_plan
   })
 }
 
 test "a form that was left half filled in doesn't undo a repeat, or make one" with test_tabs {
   play(() => {
-    (cook, panel) = (signed_in("admin"), tasters(4))
+    table = Table(taster_count: 4)
     cards = List.filled(3, card(2, salt: :too_much)) + [card(8)]
-    tab = cook.open_tab("/batches/{taste_batch(cook, add_soup(cook), panel, cards)}")
+    tab = table.page(table.taste(cards))
     (first, second, shown) = each(
       ("Try it in a new batch", "Make it again unchanged", "Repeat of batch 1"),
       ("Make it again unchanged", "Try it in a new batch", "Trying: Use less salt"),

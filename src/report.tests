@@ -4,18 +4,15 @@ import test_tabs { BrowserTab, css, open_tab }
 import server/scenarios
 import ../share/results { card }
 import ../share/tasting { Card }
-import ./account { signed_in }
-import ./kitchen { add_soup, sour_soup_cards, taste_batch, tasters }
+import ./kitchen { add_pickles, sour_soup_cards, Table }
 import ./main { play }
-import ./recipes
 
 with scenarios, test_tabs
 
 // Opens the cook's page on a closed batch of soup that got these cards.
 fn report_on(cards: [Card]) -> BrowserTab {
-  cook = signed_in("admin")
-  id = taste_batch(cook, add_soup(cook), tasters(cards.size), cards)
-  cook.open_tab("/batches/{id}")
+  table = Table(taster_count: cards.size)
+  table.page(table.taste(cards))
 }
 
 test "the cook is told what to try first, and can check every figure" {
@@ -72,9 +69,9 @@ test "the drawings put each taster at their mark, and shade only the drops that 
 
 test "each complaint is answered by a change in the right direction" {
   play(() => {
-    (cook, panel) = (signed_in("admin"), tasters(4))
-    (soup, pickles) = (add_soup(cook), cook.send(Server.recipes.add("Dill pickles", :pickles)))
-    tab = cook.open_tab("/")
+    table = Table(taster_count: 4)
+    (soup, pickles) = (table.recipe_id, add_pickles(table.cook))
+    tab = table.cook.open_tab("/")
     for (recipe_id, grumble, complaint, adjustment) in [
       (soup, card(2, salt: :too_little), "Not salty enough", "Use more salt"),
       (soup, card(2, salt: :too_much), "Too salty", "Use less salt"),
@@ -87,7 +84,7 @@ test "each complaint is answered by a change in the right direction" {
       (pickles, card(2, texture: :too_little), "Too soft", "Make it crunchier"),
       (pickles, card(2, texture: :too_much), "Too hard", "Make it more tender"),
     ] {
-      id = taste_batch(cook, recipe_id, panel, List.filled(3, grumble) + [card(8)])
+      id = Table { ..table, recipe_id }.taste(List.filled(3, grumble) + [card(8)])
       tab.visit("/batches/{id}")
       expect tab.texts(css("tbody strong")) == [complaint]
       expect tab.texts(css(".advice h2")) == [adjustment]
@@ -130,9 +127,9 @@ test "the cook is warned of a tie, a thin comparison and a split" {
 
 test "a suggestion leads the cook, and only the cook, to a new batch that tries it" {
   play(() => {
-    (cook, panel) = (signed_in("admin"), tasters(10))
-    id = taste_batch(cook, add_soup(cook), panel, sour_soup_cards())
-    (tab, tasters_tab) = (cook.open_tab("/batches/{id}"), panel[0].open_tab("/batches/{id}"))
+    table = Table(taster_count: 10)
+    id = table.taste(sour_soup_cards())
+    (tab, tasters_tab) = (table.page(id), table.panel[0].open_tab("/batches/{id}"))
     expect tasters_tab.is_visible("Make it less sour")
       and tasters_tab.is_visible("3 out of 9. Dislike it.")
     expect not tasters_tab.is_visible("Try it in a new batch")

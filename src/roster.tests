@@ -5,7 +5,7 @@ import server/scenarios { wait }
 import ../share/results { card }
 import ./account
 import ./cards
-import ./kitchen { set_table }
+import ./kitchen { serve_ola }
 import ./main { play }
 import ./people { accept, invited, send_invitation }
 
@@ -26,7 +26,7 @@ fn taster_called(name: Str, mailbox: Str) -> Text {
 
 test "people whose names read alike have their addresses, and invitees are left out" {
   play(() => {
-    (cook, ola, id) = set_table()
+    (cook, ola, id) = serve_ola()
     ola.send(Server.cards.hand_in(id, card(5)))
     other_id = taster_called("ola", "ola.k")
     _ = invited("Jan")
@@ -47,7 +47,7 @@ test "people whose names read alike have their addresses, and invitees are left 
 
 test "names on the list read alike by the rule for recipes' names" {
   play(() => {
-    (cook, _, id) = set_table()
+    (cook, _, id) = serve_ola()
     for i, name in [
       "Ola K",
       " OLA  k",
@@ -67,7 +67,7 @@ test "names on the list read alike by the rule for recipes' names" {
 
 test "only a namesake who is on the list brings out an address" {
   play(() => {
-    (cook, ola, id) = set_table()
+    (cook, ola, id) = serve_ola()
     cook.send(Server.people.invite("Ola", "invited@example.com", :taster))
     _ = cook.send(Server.people.set_role(taster_called("Ola", "waiting"), :newcomer))
     tab = cook.open_tab("/batches/{id}")

@@ -4,50 +4,19 @@ import tasks
 import test_tabs { BrowserTab, css }
 import server/scenarios { TestClient, kill, start }
 import ../share/results { card }
-import ../share/tasting { Card, Mark }
-import ./account { signed_in }
+import ../share/tasting { Card }
 import ./batches
 import ./cards
 import ./history { rows }
-import ./kitchen { add_soup, close_batch, no_plan, open_batch, repeat_of, taste_batch, tasters }
+import ./kitchen { close_batch, marked, no_plan, repeat_of, Table }
 import ./main { play }
 import ./report { luck_said, taste_again }
 
 with scenarios
 
-// The tasters whose positions are listed say "too sour".
-pub fn marked(marks: [Mark], too_sour: [Int]) -> List<Card> {
-  List.filled_by(
-    marks.size,
-    i => card(marks[i], sourness: if too_sour.has(i) { :too_much } else { :just_right }),
-  )
-}
-
 fn first_cards() -> List<Card> { marked([3, 4, 7, 7, 6, 8], [0, 1]) }
 fn second_cards() -> List<Card> { marked([6, 4, 3, 7, 8, 7], [1, 2]) }
 fn third_cards() -> List<Card> { marked([5, 5, 6, 6, 5, 7], [0, 1, 2]) }
-
-// Ola, Jan, Ewa, Piotr, Zofia and Marek, and a soup.
-pub data Table { cook: TestClient, panel: List<TestClient>, soup: Text }
-
-pub fn Table.new(taster_count: Int = 6) -> Table {
-  cook = signed_in("admin")
-  Table { soup: add_soup(cook), cook, panel: tasters(taster_count) }
-}
-
-// Returns the id of the closed batch.
-pub fn Table.taste(self, cards: [Card], repeating: Int? = none) -> Text {
-  taste_batch(@cook, @soup, @panel, cards, plan: repeating.map(repeat_of) else no_plan)
-}
-
-// Returns the id of a repeat that has these cards, and is still open.
-pub fn Table.serve(self, cards: [Card], repeating: Int) -> Text {
-  id = open_batch(@cook, @soup, plan: repeat_of(repeating))
-  for i, filled_in in cards { @panel[i].send(Server.cards.hand_in(id, filled_in)) }
-  id
-}
-
-pub fn Table.page(self, id: Str) -> BrowserTab { @cook.open_tab("/batches/{id}") }
 
 fn Table.counted(self, id: Str) -> List<Int>? {
   @cook.send(Server.batches.one(id)).together?.numbers
@@ -64,7 +33,7 @@ test "two batches that suggest nothing alone make a suggestion together" with te
     before = table.page(first).screen()
     var cards = second_cards()
     cards[0].comment = "Much the same"
-    tab = table.page(table.taste(cards, repeating: 1))
+    tab = table.page(table.taste(cards, plan: repeat_of(1)))
     expect tab.texts(css("main h2")) == [
       "Batches 1 and 2 together",
       "Make it less sour",
@@ -108,7 +77,7 @@ test "two people who complain twice aren't three people" with test_tabs {
   play(() => {
     table = Table()
     _ = table.taste(first_cards())
-    tab = table.page(table.taste(first_cards(), repeating: 1))
+    tab = table.page(table.taste(first_cards(), plan: repeat_of(1)))
     expect said_together(tab, ".advice h2") == ["No adjustment to suggest"]
     expect said_together(tab, ".reason")[0].contains("3 or more different people")
     expect said_together(tab, "tbody td").join(" | ")
@@ -121,7 +90,7 @@ test "Together gives its warnings in cards" with test_tabs {
     table = Table()
     sides = [card(4, salt: :too_little, dill: :too_much), card(4, salt: :too_much, dill: :too_much)]
     _ = table.taste(sides[..] + sides)
-    tab = table.page(table.taste(sides.reversed() + [card(8, dill: :too_much)], repeating: 1))
+    tab = table.page(table.taste(sides.reversed() + [card(8, dill: :too_much)], plan: repeat_of(1)))
     expect said_together(tab, ".alert") == [
       "It's a tie: “too salty” cost just as much.",
       "Only 1 card said “just right”, so the comparison rests on little.",
@@ -136,8 +105,8 @@ test "each repeat counts the batches that were closed before it, for good" with 
   play(() => {
     table = Table()
     _ = table.taste(first_cards())
-    second = table.serve(second_cards(), 1)
-    third = table.taste(third_cards(), repeating: 1)
+    second = table.serve(second_cards(), plan: repeat_of(1))
+    third = table.taste(third_cards(), plan: repeat_of(1))
     tab = table.page(third)
     expect said_together(tab, ".part h2") == ["Batches 1 and 3 together"]
     expect said_together(tab, ".cost") == ["0.82"]
@@ -165,7 +134,7 @@ test "a repeat's own doubtful suggestion calls for another tasting, if Together 
   play(() => {
     table = Table()
     _ = table.taste(marked([9, 9, 9, 1, 1, 1], [0, 1, 2]))
-    tab = table.page(table.taste(third_cards(), repeating: 1))
+    tab = table.page(table.taste(third_cards(), plan: repeat_of(1)))
     expect tab.texts(css(".advice hgroup > *")) == [
       "The verdict",
       "No adjustment to suggest",
@@ -180,12 +149,12 @@ test "a repeat that's cleared before the close begins a series of its own" {
   play(() => {
     table = Table()
     _ = table.taste(first_cards())
-    second = table.serve(second_cards(), 1)
+    second = table.serve(second_cards(), plan: repeat_of(1))
     expect table.counted(second) is none
     _ = table.cook.send(Server.batches.change_plan(second, Edit.of(repeat_of(1), no_plan)))
     close_batch(table.cook, second)
     expect table.counted(second) is none
-    expect table.counted(table.taste(third_cards(), repeating: 2)) == [2, 3]
+    expect table.counted(table.taste(third_cards(), plan: repeat_of(2))) == [2, 3]
   })
 }
 
@@ -193,9 +162,9 @@ test "a repeat with no cards has no Together, and no later one names it" {
   play(() => {
     table = Table()
     _ = table.taste(first_cards())
-    expect table.counted(table.taste([], repeating: 1)) is none
-    expect table.counted(table.taste(second_cards(), repeating: 1)) == [1, 3]
-    expect table.counted(table.taste(third_cards(), repeating: 3)) == [1, 3, 4]
+    expect table.counted(table.taste([], plan: repeat_of(1))) is none
+    expect table.counted(table.taste(second_cards(), plan: repeat_of(1))) == [1, 3]
+    expect table.counted(table.taste(third_cards(), plan: repeat_of(3))) == [1, 3, 4]
   })
 }
 
@@ -203,7 +172,7 @@ test "of two repeats that are closed at the same moment, just one counts the oth
   play(() => {
     table = Table(taster_count: 1)
     _ = table.taste([card(5)])
-    ids = [table.serve([card(6)], 1), table.serve([card(7)], 1)]
+    ids = [table.serve([card(6)], plan: repeat_of(1)), table.serve([card(7)], plan: repeat_of(1))]
     simulate(only: [], () => {
       _ = tasks.map_index(2, i => {
         table.cook.post_call(Server.batches.close(ids[i], Seen.of(1), Seen.of(repeat_of(1))))
@@ -225,8 +194,8 @@ fn Table.lists(self) -> List<List<Text>> {
   [
     ("/", "section .labeled"),
     ("/recipes", ".labeled"),
-    ("/recipes/{@soup}", "tbody .labeled"),
-    ("/recipes/{@soup}", ".next-step > *"),
+    ("/recipes/{@recipe_id}", "tbody .labeled"),
+    ("/recipes/{@recipe_id}", ".next-step > *"),
   ].map(((address, target)) => @panel[0].open_tab(address).texts(css(target)))
 }
 
@@ -234,7 +203,7 @@ test "the lists give a repeat's advice from its Together" with test_tabs {
   play(() => {
     table = Table()
     _ = table.taste(first_cards())
-    _ = table.taste(second_cards(), repeating: 1)
+    _ = table.taste(second_cards(), plan: repeat_of(1))
     together = "Make it less sour Strong evidence From 2 batches together"
     expect table.lists() == [
       [together, "Nothing to suggest"],
@@ -258,7 +227,7 @@ test "the lists only say that a cost is unknown if three different people compla
     (companion, said) = each((1, "Nothing to suggest"), (2, "Too sour: cost unknown"))
     sour = card(3, sourness: :too_much)
     _ = table.taste([sour, sour])
-    second = table.serve([sour], 1)
+    second = table.serve([sour], plan: repeat_of(1))
     table.panel[companion].send(Server.cards.hand_in(second, sour))
     close_batch(table.cook, second)
     lists = table.lists()
@@ -273,8 +242,8 @@ test "a recipe stands on its whole series, even if its highest batch didn't clos
   play(() => {
     table = Table()
     _ = table.taste(first_cards())
-    second = table.serve(second_cards(), 1)
-    _ = table.taste(third_cards(), repeating: 1)
+    second = table.serve(second_cards(), plan: repeat_of(1))
+    _ = table.taste(third_cards(), plan: repeat_of(1))
     of_two = "Make it less sour Some evidence From 2 batches together"
     expect table.lists()[1..3] == [[of_two], [of_two, "Still being tasted", "Nothing to suggest"]]
 
@@ -311,11 +280,11 @@ test "a suggestion from over 120 cards still stands, but isn't checked" with tes
     content = List.filled_by(60, i => card(if i < 29 { 5 } else { 6 }))
     var id = ""
     for i, cards in (too_sour + content).chunks(6) {
-      id = table.taste(cards, repeating: if i > 0 { some(i) } else { none })
+      id = table.taste(cards, plan: if i > 0 { repeat_of(i) } else { no_plan })
     }
 
     expect said_together(table.page(id), ".luck") == [luck_said("Could be chance", "42.8%")]
-    tab = table.page(table.taste([card(6)], repeating: 20))
+    tab = table.page(table.taste([card(6)], plan: repeat_of(20)))
     expect said_together(tab, ".advice h2") == ["Make it less sour"]
     expect said_together(tab, ".luck")
       == ["Not checked Luck isn't worked out when over 120 cards are compared."]

@@ -5,7 +5,7 @@ import ../share/results { card }
 import ./account { sign_in_by_form, signed_in }
 import ./batches
 import ./cards { fill_in }
-import ./kitchen { close_batch, open_batch, set_table }
+import ./kitchen { close_batch, open_batch, serve_ola }
 import ./main { play }
 import ./people { id_of, invited }
 import ./recipes
@@ -29,7 +29,7 @@ fn has_just(tab: BrowserTab, answers: [Text], comment: Str = "") -> Bool {
 // Batches 1 and 2 are open. Returns the cook, batch 1's id, and the tab in which Ola has given it
 // three answers.
 fn begin_card() -> (TestClient, Text, BrowserTab) {
-  (cook, ola, id) = set_table()
+  (cook, ola, id) = serve_ola()
   _ = open_batch(cook, cook.send(Server.recipes.list())[0].id)
   tab = ola.open_tab("/batches/{id}")
   for answer in three_answers { tab.click(answer) }
@@ -90,7 +90,7 @@ test "the next person at a device finds nothing of a half-filled card, however i
 
 test "each of a taster's tabs gets its own card back" {
   play(() => {
-    (_, ola, id) = set_table()
+    (_, ola, id) = serve_ola()
     tabs = [ola.open_tab("/batches/{id}"), ola.open_tab("/batches/{id}")]
     for i, tab in tabs { tab.click("Mark {i + 1}") }
     for tab in tabs { tab.click("Recipes") }
@@ -116,7 +116,7 @@ test "a half-filled card is forgotten once one has been handed in from somewhere
 
 test "a card that has come back doesn't count at the close, and its cook is told and can read it" {
   play(() => {
-    (cook, _, id) = set_table()
+    (cook, _, id) = serve_ola()
     tab = cook.open_tab("/batches/{id}")
     fill_in(tab)
     tab.type("Anything else?", "Sharp!")
@@ -179,7 +179,7 @@ test "two half-filled cards are as they were left, over a busy tasting" {
 // Takes the steps in one tab, and after each compares its card with a plain list, by batch.
 fn follow(steps: [Step]) {
   play(() => {
-    ((cook, ola, id), _) = (set_table(), invited("Jan"))
+    ((cook, ola, id), _) = (serve_ola(), invited("Jan"))
     _ = open_batch(cook, cook.send(Server.recipes.list())[0].id)
     tab = ola.open_tab("/batches/{id}")
     var left = List.filled(2, Unsent {}), number = 1, is_ola = true
