@@ -6,16 +6,9 @@ import ./batches
 import ./kitchen { add_pickles, no_plan, open_batch, serve_ola }
 import ./main { play }
 import ./people { invited }
+import ./screens { fill_in }
 
 with scenarios
-
-pub fn fill_in(tab: BrowserTab) {
-  tab.click("Mark 4")
-  tab.click("Salt: Too little")
-  tab.click("Sourness: Too much")
-  tab.click("Dill: Just right")
-  tab.click("Texture (thickness): Too much")
-}
 
 test "a taster hands in a card, changes it and takes it back" with test_tabs {
   play(() => {

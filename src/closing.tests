@@ -6,10 +6,11 @@ import server/scenarios { becomes_true, kill, start, wait }
 import ../share/results { card }
 import ../share/roles { Role }
 import ./batches
-import ./cards { fill_in }
+import ./cards
 import ./kitchen { close_batch, no_plan, serve_ola, Table }
 import ./main { play }
 import ./people { invited }
+import ./screens { fill_in }
 
 with scenarios
 

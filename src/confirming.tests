@@ -9,7 +9,7 @@ import ./cards
 import ./kitchen { aiming_at, marked, no_plan, repeat_of, Table }
 import ./main { play }
 import ./people { invited }
-import ./report { luck_said }
+import ./screens { luck_said }
 
 with scenarios, test_tabs
 

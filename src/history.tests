@@ -5,6 +5,7 @@ import ../share/tasting { Answer, Card }
 import ./batches { Plan }
 import ./kitchen { add_pickles, aiming_at, close_batch, sour_soup_cards, Table }
 import ./main { play }
+import ./screens { rows, said_in_lists }
 
 with scenarios, test_tabs
 
@@ -21,10 +22,6 @@ pub fn improved_soup() -> Table {
   _ = table.taste(thin)
   _ = table.serve([card(1)], plan: aiming_at(:too_little_texture))
   table
-}
-
-pub fn rows(tab: BrowserTab, columns: Int) -> List<Text> {
-  tab.texts(css("tbody td")).chunks(columns).map(cells => cells.join(" | "))
 }
 
 test "a recipe shows how its batches have gone, and nothing of the one that's open" {
@@ -67,23 +64,16 @@ test "the first screen has the latest results, newest first" {
   })
 }
 
-// Returns what's said of a recipe's only batch on the first screen, in the list of recipes, in its
-// table of batches and in its "After batch 1" box.
-fn said_in_lists(client: TestClient, recipe_id: Str, selector: Str = "") -> List<Text> {
-  places = [
-    ("/", "section .badge"),
-    ("/recipes", ".tile .badge"),
-    ("/recipes/{recipe_id}", "tbody .badge"),
-    ("/recipes/{recipe_id}", ".next-step h2"),
-  ]
-  places.flat_map(((address, target)) => client.open_tab(address).texts(css("{target}{selector}")))
+// What each list says to do, without its label.
+fn headlines(reader: TestClient, recipe_id: Str) -> List<Text> {
+  said_in_lists(reader, recipe_id, part: ":is(.badge, .next-step h2)").flat_map(it => it)
 }
 
 test "each list says how sure its suggestion is" {
   play(() => {
     table = Table(taster_count: 10)
     _ = table.taste(sour_soup_cards())
-    expect said_in_lists(table.panel[0], table.recipe_id) == List.filled(4, "Make it less sour")
+    expect headlines(table.panel[0], table.recipe_id) == List.filled(4, "Make it less sour")
     for (address, count) in [("/", 1), ("/recipes", 1), ("/recipes/{table.recipe_id}", 2)] {
       expect table.panel[0].open_tab(address).texts(css(".sureness"))
         == List.filled(count, "Strong evidence")
@@ -95,14 +85,14 @@ test "a batch that everyone found too sour says so in the lists, once it's close
   play(() => {
     table = Table()
     id = table.serve([2, 3, 2, 3, 2, 3].map(mark => card(mark, sourness: :too_much)))
-    expect said_in_lists(table.cook, table.recipe_id) == ["Still being tasted"]
+    expect headlines(table.cook, table.recipe_id) == ["Still being tasted"]
     close_batch(table.cook, id)
     for person in [table.cook, table.panel[0]] {
-      expect said_in_lists(person, table.recipe_id) == List.filled(4, "Too sour: cost unknown")
+      expect headlines(person, table.recipe_id) == List.filled(4, "Too sour: cost unknown")
     }
 
-    expect said_in_lists(table.cook, table.recipe_id, selector: ".suggested") == []
-    expect said_in_lists(table.cook, table.recipe_id, selector: ".costly") == []
+    expect said_in_lists(table.cook, table.recipe_id, part: ":is(.suggested, .costly)")
+      .all(it => it.is_empty())
     tab = table.page(id)
     expect tab.is_visible("No adjustment to suggest")
     expect tab.screen().contains("6 tasters said “too sour” and nobody said “just right”")
@@ -119,7 +109,7 @@ test "the lists name the commonest complaint whose cost is unknown, in the dish'
     split = List.filled(3, card(4, salt: :too_much, texture: texture))
       + List.filled(3, card(4, salt: :too_little, texture: texture))
     _ = table.taste(split)
-    expect said_in_lists(table.cook, table.recipe_id) == List.filled(4, Text(expected))
+    expect headlines(table.cook, table.recipe_id) == List.filled(4, Text(expected))
   })
 }
 
@@ -129,7 +119,7 @@ test "a suggestion goes ahead of a complaint whose cost is unknown" {
     all_sour = List.filled(3, card(2, salt: :too_much, sourness: :too_much))
       + List.filled(2, card(5, sourness: :too_much))
     _ = table.taste(all_sour)
-    expect said_in_lists(table.cook, table.recipe_id) == List.filled(4, "Use less salt")
+    expect headlines(table.cook, table.recipe_id) == List.filled(4, "Use less salt")
   })
 }
 
@@ -137,7 +127,7 @@ test "a complaint that only two made isn't named in the lists" {
   play(() => {
     table = Table(taster_count: 2)
     _ = table.taste(List.filled(2, card(2, sourness: :too_much)))
-    expect said_in_lists(table.cook, table.recipe_id)
+    expect headlines(table.cook, table.recipe_id)
       == List<Text>.filled(3, "Nothing to suggest") + ["No adjustment to suggest"]
   })
 }

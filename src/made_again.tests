@@ -4,11 +4,10 @@ import test_tabs { becomes_true, BrowserTab, css }
 import server/scenarios { kill, start }
 import ../share/tasting { Card }
 import ./batches
-import ./history { rows }
 import ./kitchen { aiming_at, close_batch, marked, no_plan, repeat_of, Table }
 import ./main { play }
 import ./recipes
-import ./report { luck_said, taste_again }
+import ./screens { luck_said, rows, taste_again }
 
 with scenarios, test_tabs
 

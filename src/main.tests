@@ -3,7 +3,6 @@ import test_tabs { css }
 import server/scenarios
 import ./account { signed_in }
 import ./kitchen { serve_ola }
-import ./old_data { save_old_data, save_old_names }
 import ./recipes
 
 // Put any settings that the server needs here, as in "LIMIT=5".
@@ -22,24 +21,16 @@ pub fn play(scene: fn()) {
   scenarios.run(main, settings: server_settings().map(it => it[..]), scene)
 }
 
-// The same, on the data that src/old_data.tests saves.
-pub fn play_on_old_data(scene: fn()) {
-  scenarios.run(main_on_old_data, settings: server_settings().map(it => it[..]), scene)
-}
-
-fn main_on_old_data() -> u8 {
-  save_old_data() catch e { panic("the old data wasn't saved: {e}") }
-  main()
-}
-
-// The same, with names that can no longer be given.
-pub fn play_on_old_names(scene: fn()) {
-  scenarios.run(main_on_old_names, settings: server_settings().map(it => it[..]), scene)
-}
-
-fn main_on_old_names() -> u8 {
-  save_old_names() catch e { panic("the old names weren't saved: {e}") }
-  main()
+// The same, on the data that one of the functions in src/old_data.tests saves.
+pub fn play_after<E>(save: concurrent fn() fails E, scene: fn()) {
+  scenarios.run(
+    () => {
+      save() catch e { panic("the old data wasn't saved: {e}") }
+      main()
+    },
+    settings: server_settings().map(it => it[..]),
+    scene,
+  )
 }
 
 test "each link in the bar opens its screen, and is marked as current" with scenarios, test_tabs {

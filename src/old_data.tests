@@ -11,11 +11,11 @@ import server/store
 import ../share/roles { Role }
 import ./account { email_of, mailed_code, signed_in }
 import ./batches
-import ./cards { fill_in }
 import ./kitchen { close_batch, open_batch }
-import ./main { play_on_old_data, play_on_old_names }
+import ./main { play_after }
 import ./people { accept, id_of }
 import ./recipes
+import ./screens { fill_in }
 import ./state { Recipe, store_options, UserName }
 
 // As much of that release's State as these scenes need.
@@ -59,7 +59,7 @@ pub fn save_old_data() {
 
 test "a newcomer who was already waiting sees nothing, and can be let in or disabled"
     with scenarios {
-  play_on_old_data(() => {
+  play_after(save_old_data, () => {
     (halina, mal, zofia) = (signed_in("Halina"), signed_in("Mal"), signed_in("Zofia"))
     expect zofia.send(Server.recipes.list()) fails e and e.kind is :forbidden
     halina.send(Server.people.let_in(id_of(halina, "Zofia")))
@@ -72,7 +72,7 @@ test "a newcomer who was already waiting sees nothing, and can be let in or disa
 }
 
 test "an old invitation stays as it is, until someone chooses its role" with scenarios {
-  play_on_old_data(() => {
+  play_after(save_old_data, () => {
     (admin, halina) = (signed_in("admin"), signed_in("Halina"))
     _ = halina.send(Server.people.set_role(id_of(halina, "Bartek"), :taster))
     expect admin.send(Server.people.set_disabled(id_of(admin, "Halina"), true)) == 1
@@ -107,7 +107,7 @@ pub fn save_old_names() {
 
 test "names that would now be refused stay as they are, and get in nobody's way"
     with scenarios, test_tabs {
-  play_on_old_names(() => {
+  play_after(save_old_names, () => {
     (cook, ola) = (signed_in("admin"), signed_in("Ola"))
     saved = cook.send(Server.recipes.list())
     expect saved.map(recipe => recipe.name) == old_recipe_names

@@ -2,10 +2,11 @@
 import test_tabs { BrowserTab, css }
 import server/scenarios
 import ../share/results { card }
-import ./cards { fill_in }
+import ./cards
 import ./kitchen { close_batch, marked, serve_ola, Table }
 import ./main { play }
 import ./people { invited }
+import ./screens { fill_in }
 
 with scenarios, test_tabs
 

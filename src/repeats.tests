@@ -4,9 +4,10 @@ import test_tabs { css }
 import server/scenarios
 import ../share/results { card }
 import ./batches { Plan }
-import ./history { rows }
 import ./kitchen { add_pickles, close_batch, no_plan, open_batch, repeat_of, Table }
 import ./main { play }
+import ./screens { rows }
+import ./history
 
 with scenarios
 

@@ -6,6 +6,7 @@ import ../share/results { card }
 import ../share/tasting { Card }
 import ./kitchen { add_pickles, sour_soup_cards, Table }
 import ./main { play }
+import ./screens { luck_said, rows, taste_again }
 
 with scenarios, test_tabs
 
@@ -26,7 +27,7 @@ test "the cook is told what to try first, and can check every figure" {
     expect tab.count(css(".advice .alert")) == 0
     expect tab.is_visible("6.00 out of 9") and tab.is_visible("From 10 cards")
 
-    expect tab.texts(css("tbody td")).chunks(7).map(cells => cells.join(" | ")) == [
+    expect rows(tab, 7) == [
       "Too sour | 4 of 10 | 4.00 | 7.60 | 3.60 | 1.44 | Worth fixing Strong evidence",
       "Not salty enough | 4 of 10 | 5.50 | 6.33 | 0.83 | 0.33 | Worth fixing Could be chance",
       "Not enough dill | 5 of 10 | 6.20 | 5.80 | −0.40 | −0.20 | Cost no liking",
@@ -144,7 +145,7 @@ test "a visitor can read the worked example, whose figures bear out its words" {
     tab = open_tab("/")
     tab.click("See how it works")
     expect tab.texts(css(".advice h2")) == ["Make it less sour"]
-    expect tab.texts(css("tbody td")).chunks(7).map(cells => cells.join(" | "))[..3] == [
+    expect rows(tab, 7)[..3] == [
       "Too sour | 4 of 12 | 4.00 | 7.43 | 3.43 | 1.14 | Worth fixing Strong evidence",
       "Too soft | 3 of 12 | 4.67 | 6.78 | 2.11 | 0.53 | Worth fixing Could be chance",
       "Not enough dill | 6 of 12 | 6.50 | 6.00 | −0.50 | −0.25 | Cost no liking",
@@ -181,13 +182,6 @@ test "complaints that fall short of the rule aren't reported as no complaints" {
     ]
   })
 }
-
-// What the page says of a suggestion's luck.
-pub fn luck_said(label: Str, share: Str) -> Text {
-  "{label} By luck alone, the chance of a drop at least this large is {share}."
-}
-
-pub const taste_again = "Taste it again before you change the recipe."
 
 test "each suggestion says how sure it is, and a doubtful runner-up calls for no second tasting" {
   play(() => {

@@ -7,10 +7,9 @@ import ../share/results { card }
 import ../share/tasting { Card }
 import ./batches
 import ./cards
-import ./history { rows }
 import ./kitchen { close_batch, marked, no_plan, repeat_of, Table }
 import ./main { play }
-import ./report { luck_said, taste_again }
+import ./screens { luck_said, rows, said_in_lists, taste_again }
 
 with scenarios
 
@@ -53,7 +52,7 @@ test "two batches that suggest nothing alone make a suggestion together" with te
       "4 of 12 cards said “too sour”. They marked it 3.50 on average, against 7.00 from the 8 that said “just right”. That cost the batches 1.17 points.",
     ]
     expect tab.texts(css(".luck")) == [luck_said("Strong evidence", "0.2%")]
-    expect tab.texts(css("tbody td")).chunks(7).map(cells => cells.join(" | ")) == [
+    expect rows(tab, 7) == [
       "Too sour | 4 of 12 | 3.50 | 7.00 | 3.50 | 1.17 | Worth fixing Strong evidence",
       "Too sour | 2 of 6 | 3.50 | 7.00 | 3.50 | 1.17 | Fewer than 3 said so",
     ]
@@ -189,23 +188,13 @@ test "of two repeats that are closed at the same moment, just one counts the oth
   })
 }
 
-// What the first screen, the list of recipes and the recipe's table advise, and then its box.
-fn Table.lists(self) -> List<List<Text>> {
-  [
-    ("/", "section .labeled"),
-    ("/recipes", ".labeled"),
-    ("/recipes/{@recipe_id}", "tbody .labeled"),
-    ("/recipes/{@recipe_id}", ".next-step > *"),
-  ].map(((address, target)) => @panel[0].open_tab(address).texts(css(target)))
-}
-
 test "the lists give a repeat's advice from its Together" with test_tabs {
   play(() => {
     table = Table()
     _ = table.taste(first_cards())
     _ = table.taste(second_cards(), plan: repeat_of(1))
     together = "Make it less sour Strong evidence From 2 batches together"
-    expect table.lists() == [
+    expect said_in_lists(table.panel[0], table.recipe_id) == [
       [together, "Nothing to suggest"],
       [together],
       [together, "Nothing to suggest"],
@@ -230,7 +219,7 @@ test "the lists only say that a cost is unknown if three different people compla
     second = table.serve([sour], plan: repeat_of(1))
     table.panel[companion].send(Server.cards.hand_in(second, sour))
     close_batch(table.cook, second)
-    lists = table.lists()
+    lists = said_in_lists(table.panel[0], table.recipe_id)
     expect lists[..3].map(list => list[0]) == List.filled(3, "{said} From 2 batches together")
     expect lists[3][1..3]
       == [if companion == 1 { "No adjustment to suggest" } else { said }, "From 2 batches together"]
@@ -245,11 +234,12 @@ test "a recipe stands on its whole series, even if its highest batch didn't clos
     second = table.serve(second_cards(), plan: repeat_of(1))
     _ = table.taste(third_cards(), plan: repeat_of(1))
     of_two = "Make it less sour Some evidence From 2 batches together"
-    expect table.lists()[1..3] == [[of_two], [of_two, "Still being tasted", "Nothing to suggest"]]
+    expect said_in_lists(table.panel[0], table.recipe_id)[1..3]
+      == [[of_two], [of_two, "Still being tasted", "Nothing to suggest"]]
 
     close_batch(table.cook, second)
     of_three = "Make it less sour Strong evidence From 3 batches together"
-    expect table.lists() == [
+    expect said_in_lists(table.panel[0], table.recipe_id) == [
       [of_three, of_two, "Nothing to suggest"],
       [of_three],
       [of_two, of_three, "Nothing to suggest"],
@@ -289,6 +279,7 @@ test "a suggestion from over 120 cards still stands, but isn't checked" with tes
     expect said_together(tab, ".luck")
       == ["Not checked Luck isn't worked out when over 120 cards are compared."]
     expect not tab.is_visible(taste_again)
-    expect table.lists()[1] == ["Make it less sour Not checked From 21 batches together"]
+    expect said_in_lists(table.panel[0], table.recipe_id)[1]
+      == ["Make it less sour Not checked From 21 batches together"]
   })
 }

@@ -4,11 +4,12 @@ import server/scenarios { TestClient, wait }
 import ../share/results { card }
 import ./account { sign_in_by_form, signed_in }
 import ./batches
-import ./cards { fill_in }
+import ./cards
 import ./kitchen { close_batch, open_batch, serve_ola }
 import ./main { play }
 import ./people { id_of, invited }
 import ./recipes
+import ./screens { fill_in }
 
 with scenarios, test_tabs
 
