@@ -174,18 +174,6 @@ test "a taster is told if the batch that they're tasting is deleted" with test_t
   })
 }
 
-test "other people's cards coming in don't disturb one that's being filled in" with test_tabs {
-  play(() => {
-    (cook, ola, id) = serve_ola()
-    tab = ola.open_tab("/batches/{id}")
-    fill_in(tab)
-    cook.send(Server.cards.hand_in(id, card(9)))
-    wait(5s)
-    tab.click("Hand in my card")
-    expect ola.send(Server.batches.one(id)).own_card?.mark == 4
-  })
-}
-
 test "each question's answer is saved for that question, and read back under it" with test_tabs {
   play(() => {
     (_, ola, id) = serve_ola()
@@ -230,24 +218,5 @@ test "one account can save 2,000 changes in a day and no more, which stops nobod
     expect ola.send(Server.batches.one(id)).batch.card_count == 2
     wait(25h)
     _ = ola.send(again)
-  })
-}
-
-test "a half-filled card comes back after a reload, or a look at another screen" with test_tabs {
-  play(() => {
-    (_, ola, id) = serve_ola()
-    tab = ola.open_tab("/batches/{id}")
-    fill_in(tab)
-    tab.type("Anything else?", "Sharp!")
-    if each(true, false) {
-      tab.reload()
-    } else {
-      tab.click("Tasting")
-      tab.click("Mushroom soup, batch 1")
-    }
-
-    tab.click("Hand in my card")
-    expect ola.send(Server.batches.one(id)).own_card
-      == card(4, salt: :too_little, sourness: :too_much, texture: :too_much, comment: "Sharp!")
   })
 }

@@ -1,3 +1,4 @@
+// Withdrawing an invitation, sending it again, and what becomes of it when its owner leaves.
 import tasks
 import test_tabs { css }
 import server/scenarios { TestClient, anonymous, checkpoint, consistently, kill, start, wait }
@@ -12,6 +13,71 @@ with scenarios
 // The names of those who haven't accepted yet, in the order that they were first invited.
 fn still_invited(staff: TestClient) -> List<Text> {
   staff.send(Server.people.list()).filter(it => it.is_invited).map(it => it.name)
+}
+
+test "withdrawing an invitation ends its link, and frees its address" with test_tabs {
+  play(() => {
+    (cook, _) = invited("Halina", :cook)
+    (_, code) = send_invitation(cook, "Ola")
+    office = cook.open_tab("/people")
+    office.click("Change ola@example.com")
+    office.click("Withdraw the invitation")
+    expect not office.screen().contains("ola@example.com")
+    expect accept(code) fails e and e.kind is :invalid
+    expect anonymous().send(Server.account.sign_in("ola@example.com", "a-password")) fails _
+    expect invited("Ola").0.send(Server.account.me()).role is :taster
+  })
+}
+
+test "a late Withdraw doesn't remove someone who has accepted, or their name" {
+  play(() => {
+    (ola, id) = invited("Ola")
+    expect signed_in("admin").send(Server.people.withdraw(id)) fails e and e.code == "in_use"
+    expect ola.send(Server.account.me()) == account.Me { name: "Ola", role: :taster }
+  })
+}
+
+test "when an invitation is accepted and withdrawn at once, just one of those happens" {
+  play(() => {
+    admin = signed_in("admin")
+    (id, code) = send_invitation(admin, "Ola")
+    simulate(only: [], () => {
+      replies = tasks.map_index(2, i => {
+        if i == 0 {
+          return anonymous().post_call(Server.reset.set_password(code, "a-password"))
+        }
+
+        admin.post_call(Server.people.withdraw(id))
+      })
+
+      is_accepted = replies[0].status() < 300
+      expect is_accepted != (replies[1].status() < 300)
+      expect admin.send(Server.people.list()).count(it => it.name == "Ola") == Int(is_accepted)
+    })
+  })
+}
+
+test "inviting someone again ends their first link" {
+  play(() => {
+    admin = signed_in("admin")
+    (_, first) = send_invitation(admin, "Ola")
+    (_, second) = send_invitation(admin, "Ola", role: :cook)
+    expect accept(first) fails e and e.kind is :invalid
+    accept(second)
+    expect signed_in("Ola").send(Server.account.me()).role is :cook
+  })
+}
+
+test "a cook can't withdraw or replace the invitation of another cook" {
+  play(() => {
+    (cook, _) = invited("Halina", :cook)
+    (id, code) = send_invitation(signed_in("admin"), "Jan", role: :cook)
+    expect cook.send(Server.people.withdraw(id)) fails e and e.kind is :forbidden
+    expect cook.send(Server.people.invite("Mal", email_of("Jan"), :taster)) fails e
+      and e.kind is :forbidden
+    accept(code)
+    expect signed_in("Jan").send(Server.account.me()) == account.Me { name: "Jan", role: :cook }
+  })
 }
 
 test "a head cook who is disabled can't come back by an invitation that she sent" {

@@ -1,4 +1,4 @@
-// What a batch says once it has been made again. The figures are the ticket's.
+// What a batch says once it has been made again.
 import calls { Edit, Seen }
 import test_tabs { becomes_true, BrowserTab, css }
 import server/scenarios { kill, start }

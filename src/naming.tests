@@ -5,7 +5,8 @@ import server/scenarios { TestClient }
 import ./account { signed_in }
 import ./cards
 import ./kitchen { add_soup, serve_ola }
-import ./main { play }
+import ./main { play, play_after }
+import ./old_data { save_old_names }
 import ./people { invited }
 import ./recipes
 
@@ -46,6 +47,36 @@ test "a recipe's name is refused if it reads like another's, shows nothing or hi
     free: List<Text> = ["Zurek", "Борщ", "Ogórki ❤\u{fe0f}", "Żur\u{435}k"]
     for name in free { _ = cook.send(Server.recipes.add(name, :soup)) }
     expect recipe_names(cook) == names + free
+  })
+}
+
+test "a name that only looks like another recipe's is taken too" {
+  play(() => {
+    cook = signed_in("admin")
+    (_, other) = (add_soup(cook), cook.send(Server.recipes.add("Żurek", :soup)))
+    name: Text = each(
+      "Mushroom  soup",
+      "Mushroom\u{a0}soup",
+      "Mushroom\tsoup",
+      "Mush\u{ad}room soup",
+      "\u{200e} mushroom soup",
+    )
+    expect cook.send(Server.recipes.add(name, :soup)) fails e and e.message == taken
+    expect cook.send(Server.recipes.rename(other, Edit.of("Żurek", name))) fails e
+      and e.message == taken
+
+    // These can be told apart.
+    for free in ["Mushroomsoup", "Zurek"] { _ = cook.send(Server.recipes.add(free, :soup)) }
+  })
+}
+
+test "of two recipes that an earlier release let read alike, one can only take a new name" {
+  play_after(save_old_names, () => {
+    cook = signed_in("admin")
+    id = copy cook.send(Server.recipes.list())[1].id
+    expect cook.send(Server.recipes.rename(id, Edit.of("Babcia’s", "Babcia's"))) fails e
+      and e.message == taken
+    _ = cook.send(Server.recipes.rename(id, Edit.of("Babcia’s", "Babcia's own")))
   })
 }
 

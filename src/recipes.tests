@@ -103,35 +103,6 @@ test "a cook whose screen is out of date can't rename or delete a recipe" with s
   })
 }
 
-test "a name that only looks like another recipe's is taken too" with scenarios {
-  play(() => {
-    cook = signed_in("admin")
-    (_, other) = (add_soup(cook), cook.send(Server.recipes.add("Żurek", :soup)))
-    name: Text = each(
-      "Mushroom  soup",
-      "Mushroom\u{a0}soup",
-      "Mushroom\tsoup",
-      "Mush\u{ad}room soup",
-      "\u{200e} mushroom soup",
-    )
-    taken = "There's already a recipe with that name."
-    expect cook.send(Server.recipes.add(name, :soup)) fails e and e.message == taken
-    expect cook.send(Server.recipes.rename(other, Edit.of("Żurek", name))) fails e
-      and e.message == taken
-
-    // These can be told apart.
-    for free in ["Mushroomsoup", "Zurek"] { _ = cook.send(Server.recipes.add(free, :soup)) }
-  })
-}
-
-test "of two recipes that an earlier release let read alike, one can only take a new name" {
-  var db = State {}
-  db.recipes.insert("first", Recipe { name: "Mushroom soup", dish: :soup })
-  db.recipes.insert("second", Recipe { name: "Mushroom  soup", dish: :soup })
-  expect check_name_is_free(db, "second", "Mushroom soup") fails _
-  check_name_is_free(db, "second", "Wild mushroom soup")
-}
-
 test "a taster who follows a cook's link to add a recipe just gets the list"
     with scenarios, test_tabs {
   play(() => {

@@ -1,4 +1,4 @@
-// A repeat's results, added up with the rest of its series. The figures are the ticket's.
+// A repeat's results, added up with the rest of its series.
 import calls { Edit, Seen }
 import tasks
 import test_tabs { BrowserTab, css }

@@ -37,6 +37,25 @@ fn begin_card() -> (TestClient, Text, BrowserTab) {
   (cook, id, tab)
 }
 
+test "a half-filled card comes back after a reload, or a look at another screen" {
+  play(() => {
+    (_, ola, id) = serve_ola()
+    tab = ola.open_tab("/batches/{id}")
+    fill_in(tab)
+    tab.type("Anything else?", "Sharp!")
+    if each(true, false) {
+      tab.reload()
+    } else {
+      tab.click("Tasting")
+      tab.click("Mushroom soup, batch 1")
+    }
+
+    tab.click("Hand in my card")
+    expect ola.send(Server.batches.one(id)).own_card
+      == card(4, salt: :too_little, sourness: :too_much, texture: :too_much, comment: "Sharp!")
+  })
+}
+
 test "a card with no comment comes back, for its own batch alone, and doesn't count yet" {
   play(() => {
     (cook, id, tab) = begin_card()
@@ -63,6 +82,18 @@ test "a card with no comment comes back, for its own batch alone, and doesn't co
 
     go_to_batch(tab, 1)
     expect has_just(tab, [])
+  })
+}
+
+test "other people's cards coming in don't disturb one that's being filled in" {
+  play(() => {
+    (cook, ola, id) = serve_ola()
+    tab = ola.open_tab("/batches/{id}")
+    fill_in(tab)
+    cook.send(Server.cards.hand_in(id, card(9)))
+    wait(5s)
+    tab.click("Hand in my card")
+    expect ola.send(Server.batches.one(id)).own_card?.mark == 4
   })
 }
 
