@@ -1,8 +1,10 @@
 import tasks
 import test_tabs { css }
 import server/scenarios { becomes_true, wait }
+import ../share/results { card }
 import ./account { signed_in }
-import ./kitchen { add_pickles, add_soup, no_plan, open_batch }
+import ./cards
+import ./kitchen { add_pickles, add_soup, no_plan, open_batch, serve_ola }
 import ./main { play }
 import ./people { invited }
 
@@ -129,5 +131,44 @@ test "a cook's own change to the note doesn't stop them from deleting the batch"
     tab.click("Delete this batch")
     tab.click("Delete")
     expect tab.is_visible("Nothing to taste just now")
+  })
+}
+
+test "a kitchen note can have 2,000 characters, however many bytes they take" with test_tabs {
+  play(() => {
+    cook = signed_in("admin")
+    tab = cook.open_tab("/recipes/{add_soup(cook)}/new-batch")
+    tab.type("Kitchen note", "ż".repeat(2_001))
+    tab.click("Open batch 1 for tasting")
+    expect tab.is_visible("Keep the note to 2,000 characters.")
+    tab.type("Kitchen note", "ż".repeat(2_000))
+    tab.click("Open batch 1 for tasting")
+    expect cook.send(Server.batches.open_ones()).map(batch => batch.plan?.note)
+      == [some("ż".repeat(2_000))]
+  })
+}
+
+test "a stale delete is refused for a card first, and for the note once the card is taken back" {
+  play(() => {
+    (cook, ola, id) = serve_ola()
+    deleting = Server.batches.delete(id, Seen.of(no_plan))
+    _ = cook.send(Server.batches.change_plan(id, Edit.of(no_plan, Plan {
+      ..no_plan,
+      note: "Less",
+    })))
+
+    ola.send(Server.cards.hand_in(id, card(5)))
+    expect cook.send(deleting) fails e
+      and e.message == "Someone has handed in a card for this batch, so it can't be deleted."
+
+    ola.send(Server.cards.take_back(id, Seen.of(card(5))))
+    before = ola.send(Server.batches.one(id))
+    ola.send(Server.cards.take_back(id, Seen.of(card(5))))
+    expect ola.send(Server.batches.one(id)) == before
+    expect ola.send(Server.cards.revise(id, Edit.of(card(5), card(6)))) fails e
+      and e.message == "You've taken that card back, so there's nothing to change."
+    expect cook.send(deleting) fails e
+      and e.message
+        == "Another cook has just changed what's different about this batch, so it hasn't been deleted."
   })
 }

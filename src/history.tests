@@ -145,6 +145,16 @@ test "a long history is cut to its last eight results in the chart, and six on t
   })
 }
 
+test "the best liked batch is the later of two that tie, even if it's too old for the chart" {
+  play(() => {
+    table = Table(taster_count: 1)
+    for mark in [8, 8, 5, 5, 5, 5, 5, 5, 5, 7] { _ = table.taste([card(mark)]) }
+    tab = table.cook.open_tab("/recipes/{table.recipe_id}")
+    expect tab.texts(css(".progress .batch")) == List.filled_by(8, i => "No. {i + 3}")
+    expect tab.texts(css(".best > *")) == ["Best liked so far", "Batch 2, at 8.00"]
+  })
+}
+
 test "a batch is set beside the one before, to show whether its adjustment worked" {
   play(() => {
     table = improved_soup()

@@ -234,6 +234,26 @@ test "an invitation that would lower a role is refused, and changes nothing" wit
   })
 }
 
+test "an invitation that would lower a role is refused for its name first" {
+  play(() => {
+    admin = signed_in("admin")
+    _ = send_invitation(admin, "Ada", role: :cook)
+    for (name, message) in [
+      ("\u{202e}adA", Text("That name has hidden characters. Type it again.")),
+      ("\u{ad}", "Enter a name of up to 100 characters."),
+      ("Adela", already_invited("cook")),
+    ] {
+      expect admin.send(Server.people.invite(name, email_of("Ada"), :taster)) fails e
+        and e.message == message
+    }
+
+    expect admin.send(Server.people.list())
+        .filter(it => it.is_invited)
+        .map(it => (it.name, it.role))
+      == [("Ada", :cook)]
+  })
+}
+
 test "an invitation that has expired still can't be lowered by sending it again" {
   play(() => {
     _ = send_invitation(signed_in("admin"), "Ada", role: :cook)

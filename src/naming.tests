@@ -1,6 +1,6 @@
 // Which names of recipes and people read alike, and which are refused.
 import calls { Edit }
-import test_tabs { css }
+import test_tabs { BrowserTab, css }
 import server/scenarios { TestClient }
 import ./account { signed_in }
 import ./cards
@@ -103,29 +103,57 @@ test "a person's name is refused if it shows nothing or hides something" {
   })
 }
 
+// `limit` is the most characters that its name may have.
+data NameForm { address: Text, steps: List<Text>, field: Text, button: Text, limit: Int }
+
+fn name_forms(recipe_id: Str) -> List<NameForm> {
+  [
+    ("/account", List<Text>(), "Your name", "Change name", 100),
+    ("/people", ["Invite someone"], "Their name", "Send the invitation", 100),
+    ("/recipes", ["New recipe", "Soup"], "Name", "Add recipe", 80),
+    ("/recipes/{recipe_id}", ["More", "Rename"], "Name", "Save", 80),
+  ].map(((address, steps, field, button, limit)) => NameForm {
+    address,
+    steps,
+    field,
+    button,
+    limit,
+  })
+}
+
+// Sends that name, and returns any errors that the form then shows.
+fn NameForm.submit(self, tab: BrowserTab, name: Str) -> List<Text> {
+  tab.visit(@address)
+  for step in @steps { tab.click(step) }
+  if @address == "/people" { tab.type("Their email", "ada@example.com") }
+  tab.type(@field, name)
+  tab.click(@button)
+  tab.texts(css("form .field-error, form .form-error"))
+}
+
 test "each form says why a name is refused, and treats one that shows nothing as a blank one"
     with test_tabs {
   play(() => {
     cook = signed_in("admin")
-    soup = add_soup(cook)
-    tab = cook.open_tab("/account")
+    (forms, tab) = (name_forms(add_soup(cook)), cook.open_tab("/account"))
     for (name, is_blank) in [(" ", true), ("\u{2800}", true), ("\u{2067}Ola", false)] {
-      for (address, steps, field, button) in [
-        ("/account", List<Text>(), "Your name", "Change name"),
-        ("/people", ["Invite someone"], "Their name", "Send the invitation"),
-        ("/recipes", ["New recipe", "Soup"], "Name", "Add recipe"),
-        ("/recipes/{soup}", ["More", "Rename"], "Name", "Save"),
-      ] {
-        tab.visit(address)
-        for step in steps { tab.click(step) }
-        if address == "/people" { tab.type("Their email", "ada@example.com") }
-        tab.type(field, name)
-        tab.click(button)
-        blank = if field == "Name" { no_recipe_name } else { no_user_name }
-        expect tab.texts(css("form .field-error, form .form-error"))
-          == [if is_blank { blank } else { hidden }]
+      for form in forms {
+        blank = if form.limit == 80 { no_recipe_name } else { no_user_name }
+        expect form.submit(tab, name) == [if is_blank { blank } else { hidden }]
       }
     }
+  })
+}
+
+test "a name's limit is in characters, however many bytes they take" with test_tabs {
+  play(() => {
+    cook = signed_in("admin")
+    (form, tab) = (copy name_forms(add_soup(cook))[each(0..4)], cook.open_tab("/account"))
+    longest = "ż".repeat(form.limit)
+    expect form.submit(tab, "{longest}ż") == ["Enter a name of up to {form.limit} characters."]
+    expect form.submit(tab, longest) == []
+    saved = recipe_names(cook) + cook.send(Server.people.list()).map(it => it.name)
+    expect saved.count(name => name == longest) == 1
   })
 }
 

@@ -4,9 +4,9 @@ import test_tabs { css }
 import server/scenarios
 import ../share/results { card }
 import ./batches { Plan }
-import ./kitchen { add_pickles, close_batch, no_plan, open_batch, repeat_of, Table }
+import ./kitchen { add_pickles, close_batch, marked, no_plan, open_batch, repeat_of, Table }
 import ./main { play }
-import ./screens { rows }
+import ./screens { rows, said_in_lists }
 import ./history
 
 with scenarios
@@ -77,6 +77,24 @@ test "a cook makes a batch again unchanged, which tasters learn at the close" wi
       expect person.is_visible("Repeat of batch 1")
       expect not person.is_visible("Make it again unchanged")
     }
+  })
+}
+
+test "a repeat that's closed with no cards leaves the recipe where it stood" with test_tabs {
+  play(() => {
+    table = Table()
+    _ = table.taste(marked([3, 4, 4, 7, 7, 8], [0, 1, 2]))
+    tab = table.page(table.serve([], plan: repeat_of(1)))
+    tab.click("Close the batch")
+    expect tab.is_visible("Close batch 2 with 0 cards?")
+    tab.click("Close and see results")
+    expect tab.texts(css("main h2"))
+      == ["No adjustment to suggest", "What was different", "Your card"]
+    expect tab.is_visible("Repeat of batch 1") and tab.count(css(".advice .button")) == 0
+    expect said_in_lists(table.cook, table.recipe_id)[2..] == [
+      ["Nothing to suggest", "Make it less sour Some evidence"],
+      ["After batch 1", "Make it less sour", "Some evidence", "See why"],
+    ]
   })
 }
 

@@ -41,6 +41,34 @@ test "the cook is told what to try first, and can check every figure" {
   })
 }
 
+test "three suggestions are in order of cost, and the table then has the other complaints" {
+  play(() => {
+    tab = report_on([
+      card(2, salt: :too_much, sourness: :too_much, dill: :too_little),
+      card(3, sourness: :too_much, dill: :too_little),
+      card(4, salt: :too_much, sourness: :too_much),
+      card(5, dill: :too_little, texture: :too_much),
+      card(7, salt: :too_much, texture: :too_much),
+      card(7, texture: :too_little),
+      card(8, texture: :too_little),
+      card(8),
+    ])
+
+    expect tab.texts(css(".advice h2")) == ["Make it less sour"]
+    expect tab.texts(css(".runners-up .eyebrow, .runner-up"))
+      == ["After that", "Use more dill, worth 1.30 points", "Use less salt, worth 0.70 points"]
+    expect tab.texts(css(".luck")) == [
+      luck_said("Some evidence", "1.8%"),
+      luck_said("Some evidence", "3.6%"),
+      luck_said("Could be chance", "17.9%"),
+    ]
+    expect tab.texts(css("tbody strong"))
+      == ["Too sour", "Not enough dill", "Too salty", "Too thin", "Too thick"]
+    expect tab.texts(css(".cost")) == ["1.50", "1.30", "0.70", "−0.81", "−0.44"]
+    expect tab.count(css(".advice .alert")) == 0
+  })
+}
+
 // How many dots there are over each mark from 1 to 9.
 fn dots(tab: BrowserTab, strip: Str) -> List<Int> {
   List.filled_by(9, i => tab.count(css("{strip} .cell:nth-of-type({i + 1}) .dot")))

@@ -7,7 +7,7 @@ import ../share/results { card }
 import ../share/tasting { Card }
 import ./batches
 import ./cards
-import ./kitchen { close_batch, marked, no_plan, repeat_of, Table }
+import ./kitchen { aiming_at, close_batch, marked, no_plan, repeat_of, Table }
 import ./main { play }
 import ./screens { luck_said, rows, said_in_lists, taste_again }
 
@@ -259,6 +259,33 @@ test "a recipe stands on its whole series, even if its highest batch didn't clos
     expect rows(tab, 6)[0].contains("| Repeat of batch 1 | 6 | 5.67 |")
     tab.click("See why")
     expect tab.is_visible("Batches 1, 2 and 3 together")
+  })
+}
+
+test "two series that take turns are each added up on their own" with test_tabs {
+  play(() => {
+    table = Table()
+    tabs = [
+      table.taste(first_cards()),
+      table.taste(marked([7, 7, 8, 8, 8, 9], []), plan: aiming_at(:too_much_sourness)),
+      table.taste(second_cards(), plan: repeat_of(1)),
+      table.taste(marked([8, 8, 8, 8, 7, 9], []), plan: repeat_of(2)),
+    ].map(id => table.page(id))
+    expect tabs.map(tab => tab.texts(css(".newer-advice"))) == [
+      ["Newer advice: batches 1 and 3 together"],
+      ["Newer advice: batches 2 and 4 together"],
+      [],
+      [],
+    ]
+
+    expect said_together(tabs[2], ":is(.advice h2, .cost)") == ["Make it less sour", "1.17"]
+    expect tabs[2].is_visible("Beside batch 2")
+    expect tabs[2].texts(css(".comparison dd")) == ["7.83 → 5.83", "Down 2.00"]
+    expect said_together(tabs[3], ":is(.advice h2, .average b)")
+      == ["No adjustment to suggest", "7.92"]
+    expect tabs[3].texts(css(".advice .button")) == ["Make it again unchanged"]
+    expect said_in_lists(table.cook, table.recipe_id)[3]
+      == ["After batch 4", "No adjustment to suggest", "From 2 batches together", "See why"]
   })
 }
 
