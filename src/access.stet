@@ -70,7 +70,7 @@ pub data ShownBatch {
   has_own_card: Bool,
 }
 
-pub fn ShownBatch.has_results(self) -> Bool { @closed_at is not none and @card_count > 0 }
+pub fn ShownBatch.is_closed_with_cards(self) -> Bool { @closed_at is not none and @card_count > 0 }
 
 fn show_batch(db: State, asker: Viewer, id: Str, saved: Batch) -> ShownBatch {
   // Knowing that there's less vinegar this time would sway a taster.

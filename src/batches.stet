@@ -32,7 +32,7 @@ export query one(user: User, db: State, id: Text) -> BatchPage {
     series.are_repeats_of(db, user, saved.recipe_id, saved.number, result.repeats)
   }
 
-  claim if succeeds and db.batches.row(id) is some(saved) and result.batch.has_results() {
+  claim if succeeds and db.batches.row(id) is some(saved) and result.batch.is_closed_with_cards() {
     series.are_all_repeats_of(db, user, saved.recipe_id, saved.number, result.repeats)
   }
 
@@ -41,29 +41,34 @@ export query one(user: User, db: State, id: Text) -> BatchPage {
   }
 
   viewer = access.viewer(user)
-  batch = access.batch(db, viewer, id)
-
-  // A batch without results is neither compared nor repeated.
-  siblings = if batch.has_results() { access.batches_of(db, viewer, batch.recipe.id) } else { [] }
-  BatchPage {
+  page = BatchPage {
+    batch: access.batch(db, viewer, id),
     own_card: access.own_card(db, viewer, id),
     results: access.results(db, viewer, id),
     together: access.together(db, viewer, id),
-    earlier: batch_to_compare(db, viewer, batch, siblings),
-    repeats: series.repeats_among(siblings).get(batch.number) else [],
-    newer_advice: series.newer_advice(db, batch, siblings),
-    batch,
+    earlier: none,
+    repeats: [],
+    newer_advice: none,
   }
+
+  // Only a batch that's closed with cards is compared or repeated.
+  if not page.batch.is_closed_with_cards() { return page }
+  siblings = access.batches_of(db, viewer, page.batch.recipe.id)
+  earlier = batch_to_compare(db, viewer, page.batch, siblings)
+  repeats = series.repeats_among(siblings).get(page.batch.number) else []
+  newer_advice = series.newer_advice(db, page.batch, siblings)
+  BatchPage { ..page, earlier, repeats, newer_advice }
 }
 
-// The nearest earlier batch that has results.
+// The nearest earlier batch that's closed with cards.
 fn batch_to_compare(
   db: State,
   viewer: Viewer,
   batch: ShownBatch,
   siblings: [ShownBatch],
 ) -> EarlierBatch? {
-  earlier = try siblings.last_where(other => other.number < batch.number and other.has_results())
+  earlier =
+    try siblings.last_where(other => other.number < batch.number and other.is_closed_with_cards())
   EarlierBatch {
     id: earlier.id,
     number: earlier.number,
@@ -76,7 +81,7 @@ pub data NextBatch { recipe: access.ShownRecipe, number: Int, repeatable: List<I
 
 export query next(cook: Staff, db: State, recipe_id: Text) -> NextBatch {
   viewer = access.cook(cook)
-  tasted = access.batches_of(db, viewer, recipe_id).filter(batch => batch.has_results())
+  tasted = access.batches_of(db, viewer, recipe_id).filter(batch => batch.is_closed_with_cards())
   NextBatch {
     recipe: access.recipe(db, viewer, recipe_id),
     number: next_number(db, recipe_id),
@@ -185,8 +190,16 @@ export mutation close(
   )
 
   batch.closed_at = tx.now
-  batch.together = series.counted_at_close(db, id, batch)
+  batch.together = counted_at_close(db, access.cook(cook), id)
   db.batches.put(id, batch)
+}
+
+// The ids of the batches that this one's Together counts if it's closed now. There are none unless
+// it's a repeat with cards.
+fn counted_at_close(db: State, cook: Viewer, id: Str) -> List<Text> {
+  batch = access.batch(db, cook, id)
+  if batch.plan?.repeat_of is none or batch.card_count == 0 { return [] }
+  series.of(batch, access.batches_of(db, cook, batch.recipe.id)).map(it => it.id)
 }
 
 // For a batch that was opened by mistake.

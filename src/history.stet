@@ -34,26 +34,33 @@ fn Advice.of(results: Results, batch_id: Str, batch_count: Int) -> Advice {
 // A batch with the gist of its results, which are none while it's open.
 pub data Outcome { batch: ShownBatch, average: Fraction?, advice: Advice? }
 
+// The advice is from the batch's Together if it has one, and otherwise from its own results.
 fn outcome(db: State, viewer: Viewer, batch: ShownBatch) -> Outcome {
-  outcome_advised_by(db, viewer, batch, batch.id)
-}
-
-// The advice is from that batch's Together. If it has none, it's from this batch's own results.
-fn outcome_advised_by(db: State, viewer: Viewer, batch: ShownBatch, repeat_id: Str) -> Outcome {
   results = access.results(db, viewer, batch.id)
-  advice = match access.together(db, viewer, repeat_id) {
-    some(together) => some(Advice.of(together.results, repeat_id, together.numbers.size))
-    none => results.map(found => Advice.of(found, batch.id, 1))
-  }
-
+  advice = advice_together(db, viewer, batch) else results.map(own => Advice.of(own, batch.id, 1))
   Outcome { batch, average: results?.everyone.average(), advice }
 }
 
-// Where a recipe stands, given its batches in order. That's the last to have any results, with the
-// advice of its whole series.
+fn advice_together(db: State, viewer: Viewer, batch: ShownBatch) -> Advice? {
+  together = try access.together(db, viewer, batch.id)
+  Advice.of(together.results, batch.id, together.numbers.size)
+}
+
+fn average_of(db: State, viewer: Viewer, batch: ShownBatch) -> Fraction? {
+  access.results(db, viewer, batch.id)?.everyone.average()
+}
+
+// Where a recipe stands, given its batches in order. That's the highest that's closed with cards,
+// with the advice of its whole series.
 fn standing(db: State, viewer: Viewer, batches: [ShownBatch]) -> Outcome? {
-  batch = try batches.last_where(it => it.has_results())
-  outcome_advised_by(db, viewer, batch, series.last_closed(db, batch.recipe.id, batch.id))
+  batch = try batches.last_where(it => it.is_closed_with_cards())
+  last = series.last_closed(db, series.of(batch, batches))
+  if last.id == batch.id { return outcome(db, viewer, batch) }
+  Outcome {
+    batch,
+    average: average_of(db, viewer, batch),
+    advice: advice_together(db, viewer, last),
+  }
 }
 
 const latest_count = 6
@@ -113,7 +120,7 @@ export query own_cards(user: User, db: State) -> List<OwnCard> {
   viewer = access.viewer(user)
   access.batches_tasted(db, viewer).map(batch => OwnCard {
     card: access.own_card(db, viewer, batch.id) else panic("a card is saved under its taster"),
-    average: access.results(db, viewer, batch.id)?.everyone.average(),
+    average: average_of(db, viewer, batch),
     batch,
   })
 }

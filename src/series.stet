@@ -1,93 +1,90 @@
-// A batch, its repeats and their repeats form a series.
+// A batch, its repeats and their repeats form a series. Wherever this file takes `siblings`,
+// they're all of one recipe's batches in order, as `access.batches_of` gives them.
 import server/backend { User }
 import ../share/roles { Role }
 import ./access { ShownBatch }
-import ./state { Batch, State }
+import ./state { State }
 
-// The batches that this one's Together counts if it's closed now, in order. There are none unless
-// it's a repeat with cards.
-pub fn counted_at_close(db: State, id: Str, closing: Batch) -> List<Text> {
-  if closing.plan.repeat_of is none or db.cards.count_under(id) == 0 { return [] }
-  siblings = db.batches.all_with_key(it => it.recipe, closing.recipe_id).to_list()
-  tasted = siblings
-    .filter(((other_id, _)) => other_id == id or db.has_results(other_id))
-    .sorted_by(((_, batch)) => batch.number)
+// This batch, and the others of its series that are closed with cards, in order.
+pub fn of(batch: ShownBatch, siblings: [ShownBatch]) -> List<ShownBatch> {
+  // `batches.one` needs these to prove its newer advice.
+  claim every member in result { siblings.has(member) }
+  claim result.any(it => it.id == batch.id) == siblings.any(it => it.id == batch.id)
 
-  origins = origins_of(tasted.map(((_, batch)) => batch))
-  tasted
-    .filter(((_, batch)) => origins.get(batch.number) == origins.get(closing.number))
-    .map(((other_id, _)) => other_id)
+  origins = origins_of(siblings)
+  origin = origins.get(batch.number)
+  siblings.filter(it => {
+    it.id == batch.id or (it.is_closed_with_cards() and origins.get(it.number) == origin)
+  })
 }
 
-// For each batch's number, gives that of the first in its series. They have to be in order.
-fn origins_of(batches: [Batch]) -> Map<Int, Int> {
+// For each batch's number, gives that of the first in its series.
+fn origins_of(siblings: [ShownBatch]) -> Map<Int, Int> {
   var origins = Map<Int, Int>()
-  for batch in batches {
-    origins[batch.number] = match batch.plan.repeat_of {
+  for batch in siblings {
+    origins[batch.number] = match batch.plan?.repeat_of {
       none => batch.number
-      some(original) =>
-        origins.get(original) else panic("a repeat is of an earlier batch with results")
+      some(original) => origins.get(original) else panic("a repeat is of an earlier batch")
     }
   }
 
   origins
 }
 
-// Of the batches with results in this one's series, returns the id of the last to be closed. Its
-// Together counts them all, unless there's just the one.
-pub fn last_closed(db: State, recipe_id: Str, id: Str) -> Text {
-  siblings = db.batches.all_with_key(it => it.recipe, recipe_id).to_list()
-  counting_it = siblings.filter(((_, batch)) => batch.together.has(Text(id)))
-  (last_id, _) = counting_it.max_by(((_, batch)) => batch.together.size) else return id
-  last_id
+// Of a series' batches that are closed with cards, this is the one whose Together counts them all,
+// unless there's just the one.
+pub fn last_closed(db: State, members: [ShownBatch]) -> ShownBatch {
+  claim members.has(result)
+  claim members.size == 1 or db.batches.row(result.id)?.together == members.map(it => it.id)
+
+  if members is [only] { return only }
+  ids = members.map(it => it.id)
+  members.last_where(it => db.batches.get(it.id)?.together == ids)
+    else panic("the last batch to close counts its whole series")
 }
 
 // The batch whose Together counts the whole series, and the numbers of the batches in that.
 pub data NewerAdvice { batch_id: Text, numbers: List<Int> }
 
-// This is none for a batch without results, and for the last of its series to close. `siblings`
-// are all of its recipe's batches.
+// For a batch that's closed with cards. It's none for the last of its series to close.
 pub fn newer_advice(db: State, batch: ShownBatch, siblings: [ShownBatch]) -> NewerAdvice? {
-  if not batch.has_results() { return none }
-  last_id = last_closed(db, batch.recipe.id, batch.id)
-  if last_id == batch.id { return none }
-  last = db.batches.get(last_id) else panic("a closed batch is never deleted")
-  numbers = last.together.map(
-    id => db.batches.get(id)?.number else panic("a closed batch is never deleted")
-  )
+  members = of(batch, siblings)
+  last = last_closed(db, members)
+  if last.id == batch.id { return none }
+  numbers = members.map(it => it.number)
   if siblings.any(it => is_parted_from_original(it, numbers)) {
-    panic("the last batch to close counts its whole series")
+    panic("a repeat is in the same series as the batch that it repeats")
   }
 
-  NewerAdvice { batch_id: last_id, numbers }
+  NewerAdvice { batch_id: last.id, numbers }
 }
 
-// Whether it's a repeat with results, and the numbers have just one of it and the batch it repeats.
+// Whether it's a closed repeat with cards, and the numbers have just one of it and its original.
 fn is_parted_from_original(batch: ShownBatch, numbers: [Int]) -> Bool {
   original = batch.plan?.repeat_of else return false
-  batch.has_results() and numbers.has(batch.number) != numbers.has(original)
+  batch.is_closed_with_cards() and numbers.has(batch.number) != numbers.has(original)
 }
 
 pub data BatchLink { key id: Text, number: Int }
 
 // For the number of each of a recipe's batches that was made again, gives its own repeats. This
 // reads the plans as the viewer is shown them, so a taster learns of a repeat only at its close.
-pub fn repeats_among(batches: [ShownBatch]) -> Map<Int, List<BatchLink>> {
+pub fn repeats_among(siblings: [ShownBatch]) -> Map<Int, List<BatchLink>> {
   claim every number: Int {
     (result.get(number) else [])
-      == batches
+      == siblings
         .filter(it => it.plan?.repeat_of == number and (it.closed_at is none or it.card_count > 0))
         .map(it => BatchLink { id: it.id, number: it.number })
   }
 
-  claim if every j in 0..batches.size {
-    every i in 0..j { batches[i].number <= batches[j].number }
+  claim if every j in 0..siblings.size {
+    every i in 0..j { siblings[i].number <= siblings[j].number }
   } {
     every number: Int { are_lowest_first(result.get(number) else []) }
   }
 
   var repeats = Map<Int, List<BatchLink>>()
-  for batch in batches {
+  for batch in siblings {
     original = batch.plan?.repeat_of else continue
     if batch.closed_at is none or batch.card_count > 0 {
       repeats.get_or_insert(original, []).push(BatchLink { id: batch.id, number: batch.number })
@@ -147,8 +144,9 @@ spec fn are_lowest_first(links: [BatchLink]) -> Bool {
   }
 }
 
-// The newer advice is another batch's Together, which counts this one. Of each repeat with results
-// and the batch that it repeats, it counts both or neither, so it leaves out none of the series.
+// The newer advice is another batch's Together, which counts this one. Of each closed repeat with
+// cards and the batch that it repeats, it counts both or neither, so it leaves out none of the
+// series.
 pub spec fn counts_whole_series(db: State, id: Text, advice: NewerAdvice) -> Bool {
   (some(batch), some(last)) =
     (db.batches.row(id), db.batches.row(advice.batch_id)) else return false

@@ -113,17 +113,20 @@ pub fn State.can_be_repeated(self, recipe_id: Str, number: Int) -> Bool {
       and @cards.count_under(id) > 0
   }
 
-  @batches.all_with_key(it => it.number, (recipe_id, number)).keys().any(id => @has_results(id))
+  @batches
+    .all_with_key(it => it.number, (recipe_id, number))
+    .keys()
+    .any(id => @is_closed_with_cards(id))
 }
 
-pub fn State.has_results(self, batch_id: Str) -> Bool {
+fn State.is_closed_with_cards(self, batch_id: Str) -> Bool {
   @batches.get(batch_id)?.closed_at is not none and @cards.count_under(batch_id) > 0
 }
 
 fn State.can_go_together(self, repeat: Batch) -> Bool {
   Set.of(repeat.together).size == repeat.together.size
     and repeat.together.all(
-      id => @has_results(id) and @batches.get(id)?.recipe_id == repeat.recipe_id
+      id => @is_closed_with_cards(id) and @batches.get(id)?.recipe_id == repeat.recipe_id
     )
 }
 
@@ -245,7 +248,7 @@ pub State is saved_state.Stored {
 
     fair_togethers = batches.all_changes(before.batches, (id, _, new_batch) => {
       batch = new_batch else return true
-      is_due = batch.plan.repeat_of is not none and after.has_results(id)
+      is_due = batch.plan.repeat_of is not none and after.is_closed_with_cards(id)
       if is_due {
         batch.together.has(id) and after.can_go_together(batch)
       } else {
