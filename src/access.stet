@@ -184,7 +184,7 @@ pub fn own_card_to_change(db: State, asker: Viewer, batch_id: Str) -> Card? {
   own_card(db, asker, batch_id)
 }
 
-// This and `together` are the only ways to learn anything from other people's cards, even for a
+// This and `Together.of` are the only ways to learn anything from other people's cards, even for a
 // cook.
 pub fn results(db: State, _asker: Viewer, batch_id: Str) -> Results? {
   claim (result is not none) == (db.batches.row(batch_id)?.closed_at is not none)
@@ -206,53 +206,9 @@ fn all_cards(db: State, batch_id: Str) -> List<Card> {
   })
 }
 
-// A closed repeat's results, added up with those of the batches that have these numbers. Its own is
-// one of them.
-pub data Together { numbers: List<Int>, results: Results }
-
-pub fn together(db: State, _asker: Viewer, batch_id: Str) -> Together? {
-  spec counted_ids = db.batches.row(batch_id)?.together else []
-  claim (result is none) == counted_ids.is_empty()
-  claim every id in counted_ids { db.batches.row(id)?.closed_at is not none }
-
-  // It has every card of the batches that it names, and no other. A rule lets none be named twice.
-  claim if result is some(found) {
-    identical(found.numbers, counted_ids.map(id => db.batches.row(id)?.number else 0))
-      and identical(
-        found.results,
-        Results.together(counted_ids.flat_map(id => signed_cards_of(db, id))),
-      )
-  }
-
-  ids = (try db.batches.get(batch_id)).together
-  if ids.is_empty() { return none }
-  counted = ids.map(id => db.batches.get(id) else panic("a closed batch is never deleted"))
-  if counted.any(batch => batch.closed_at is none) { panic("only closed batches are counted") }
-  Together {
-    numbers: counted.map(batch => batch.number),
-    results: Results.together(ids.flat_map(id => signed_cards(db, id))),
-  }
-}
-
-// Nothing that happens after a repeat's close changes its Together, so long as closed batches and
-// their cards stay as they are, which `State.rules` sees to.
-pub proof fn together_never_changes(before: State, after: State, asker: Viewer, batch_id: Text) {
-  require before.batches.row(batch_id)?.closed_at is not none
-  require every id: Text {
-    before.batches.row(id)?.closed_at is none
-      or (identical(before.batches.row(id), after.batches.row(id))
-        and identical(card_rows.rows_of(before, id), card_rows.rows_of(after, id)))
-  }
-
-  claim if together(before, asker, batch_id) returns was
-      and together(after, asker, batch_id) returns now {
-    identical(was, now)
-  }
-}
-
-// Like `all_cards`, this doesn't ask whether the batch is closed. It leaves out the comments, which
+// Nor does this, and that claim lets only `Together.of` call it. It leaves out the comments, which
 // Together doesn't show, and which would be most of the copying for a long series.
-fn signed_cards(db: State, batch_id: Str) -> List<SignedCard> {
+pub fn signed_cards(db: State, batch_id: Str) -> List<SignedCard> {
   claim identical(result, signed_cards_of(db, batch_id))
 
   card_rows.of_batch(db, batch_id).map((((_, taster_id), stored)) => {
@@ -261,7 +217,7 @@ fn signed_cards(db: State, batch_id: Str) -> List<SignedCard> {
   })
 }
 
-spec fn signed_cards_of(db: State, batch_id: Str) -> [SignedCard] {
+pub spec fn signed_cards_of(db: State, batch_id: Str) -> [SignedCard] {
   card_rows.rows_of(db, batch_id).map(((key, stored)) => SignedCard {
     taster_id: key.1,
     card: Card { ..card_in(stored), comment: "" },

@@ -3,9 +3,10 @@ import calls { Edit, Seen }
 import server/backend { Staff, Tx, User }
 import ../share/results { Results }
 import ../share/tasting { Card }
-import ./access { ShownBatch, Together, Viewer }
+import ./access { ShownBatch, Viewer }
 import ./series { BatchLink, NewerAdvice }
 import ./state { Batch, State }
+import ./together { Together }
 
 pub type Plan = state.Plan
 
@@ -45,7 +46,7 @@ export query one(user: User, db: State, id: Text) -> BatchPage {
     batch: access.batch(db, viewer, id),
     own_card: access.own_card(db, viewer, id),
     results: access.results(db, viewer, id),
-    together: access.together(db, viewer, id),
+    together: Together.of(db, viewer, id),
     earlier: none,
     repeats: [],
     newer_advice: none,

@@ -7,6 +7,7 @@ import ../share/tasting { Card, Complaint }
 import ./access { ShownBatch, ShownRecipe, Viewer }
 import ./series { BatchLink }
 import ./state { State }
+import ./together { Together }
 
 pub data Suggestion { complaint: Complaint, sureness: Sureness }
 
@@ -42,7 +43,7 @@ fn outcome(db: State, viewer: Viewer, batch: ShownBatch) -> Outcome {
 }
 
 fn advice_together(db: State, viewer: Viewer, batch: ShownBatch) -> Advice? {
-  together = try access.together(db, viewer, batch.id)
+  together = try Together.of(db, viewer, batch.id)
   Advice.of(together.results, batch.id, together.numbers.size)
 }
 

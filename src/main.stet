@@ -21,10 +21,11 @@ import ./people
 import ./privacy  // only so that it's proved
 import ./routes
 import ./state { database }
+import ./together { Together }
 
 // Only these functions can look inside a saved card, and each claims whose cards it gives, and
 // when.
-claim never uses private_rows.read_as except [access.own_card, access.results, access.together]
+claim never uses private_rows.read_as except [access.own_card, access.results, Together.of]
 claim never uses private_rows.Private.read_for_index
 
 // These two believe whatever State they're given, even a copy in which an open batch has been
@@ -37,7 +38,7 @@ claim never uses access.results except [
   history.own_cards,
 ]
 
-claim never uses access.together except [
+claim never uses Together.of except [
   batches.one,
   history.latest,
   history.of_every_recipe,

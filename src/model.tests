@@ -11,6 +11,7 @@ import ./cards
 import ./history { Advice, Outcome, Suggestion }
 import ./kitchen { add_pickles, no_plan, open_batch, repeat_of, Table }
 import ./main { play }
+import ./together { Together }
 
 // These are small, so that actions often meet on one batch. Person 0 is the cook.
 type Person = Int where 0 <= it < 5
@@ -313,7 +314,7 @@ fn Kitchen.compare(self, person: Person) {
     page = client.send(Server.batches.one(batch.id))
     expect @compare_batch(person, page.batch) == batch.id
     expect page.own_card == batch.cards[person] and page.results == batch.results()
-    expect page.together == @counted_with(batch).map(counted => access.Together {
+    expect page.together == @counted_with(batch).map(counted => Together {
       numbers: counted.map(it => it.number),
       results: Results.together(signed_cards(counted)),
     })

@@ -13,6 +13,7 @@ import ./card_rows { keys_of, rows_of }
 import ./cards
 import ./history
 import ./state { SavedCard, State }
+import ./together { Together }
 
 // The two agree on all but what's written on other people's cards for open batches.
 spec fn look_alike(a: State, b: State, user_id: Str) -> Bool {
@@ -269,8 +270,8 @@ proof fn same_togethers(a: State, b: State, user_id: Str) {
   require look_alike(a, b, user_id)
   claim every viewer: Viewer, id: Text {
     if viewer.id == user_id
-        and access.together(a, viewer, id) returns x
-        and access.together(b, viewer, id) returns y {
+        and Together.of(a, viewer, id) returns x
+        and Together.of(b, viewer, id) returns y {
       identical(x, y)
     }
   }
