@@ -1,5 +1,5 @@
 // All that's shown of a closed batch's cards.
-import ./brief { goes_before, is_at_most }
+import ./brief { goes_before }
 import ./fraction
 import ./penalty { Finding, Group }
 import ./tasting { Card, Complaint, SignedCard }
@@ -28,11 +28,8 @@ pub fn Results.of(cards: [Card]) -> Results {
   claim every finding in result.findings { brief.is_the_finding(cards, finding) }
   claim brief.are_the_marks(cards, result.everyone.marks)
 
-  // So are a suggestion's, and none costs more than the first.
-  claim every finding in result.suggestions {
-    brief.is_the_finding(cards, finding) and is_at_most(finding.cost, result.suggestions[0].cost)
-  }
-
+  // So are a suggestion's, and the costliest comes first.
+  claim every finding in result.suggestions { brief.is_the_finding(cards, finding) }
   claim every i in 0..result.suggestions.size {
     every j in 0..i { goes_before(result.suggestions[j], result.suggestions[i]) }
   }

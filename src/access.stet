@@ -132,19 +132,6 @@ pub fn batches_of(db: State, asker: Viewer, recipe_id: Str) -> List<ShownBatch> 
   rows.map(((id, saved)) => show_batch(db, asker, id, saved)).sorted_by(shown => shown.number)
 }
 
-// All that `batches_of` takes from the cards is how many there are, and which are the viewer's.
-pub proof fn lists_batches_alike(a: State, b: State, asker: Viewer, recipe_id: Text) {
-  require identical(a.batches, b.batches) and identical(a.recipes, b.recipes)
-  require every id: Text {
-    a.cards.count_in(:under(id)) == b.cards.count_in(:under(id))
-      and identical(a.cards.row((id, asker.id)), b.cards.row((id, asker.id)))
-  }
-
-  claim if batches_of(a, asker, recipe_id) returns x and batches_of(b, asker, recipe_id) returns y {
-    identical(x, y)
-  }
-}
-
 // Those that the viewer has a card for, newest first.
 pub fn batches_tasted(db: State, asker: Viewer) -> List<ShownBatch> {
   card_rows.of_taster(db, asker.id).reversed().map(((id, _)) => {

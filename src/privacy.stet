@@ -199,7 +199,7 @@ fn outcome<T, E>(take db: State, call: fn(edit State) -> T fails E) -> Outcome<T
 }
 
 // ## Lemmas
-// The functions in access.stet give the user the same in both kitchens.
+// The functions in access.stet, and `Together.of`, give the user the same in both kitchens.
 
 proof fn same_open_batches(a: State, b: State, user_id: Str) {
   require look_alike(a, b, user_id)
@@ -242,16 +242,23 @@ proof fn same_batches(a: State, b: State, user_id: Str) {
         and access.batches_of(b, viewer, id) returns y {
       identical(x, y)
     }
+  } by {
+    if viewer.id == user_id { lists_batches_alike(a, b, viewer, id) }
+  }
+}
+
+// All that `batches_of` takes from the cards is how many there are, and which are the viewer's.
+// The prover doesn't find that by itself, so `same_batches` has to be told.
+proof fn lists_batches_alike(a: State, b: State, viewer: Viewer, recipe_id: Text) {
+  require identical(a.batches, b.batches) and identical(a.recipes, b.recipes)
+  require every id: Text {
+    a.cards.count_in(:under(id)) == b.cards.count_in(:under(id))
+      and identical(a.cards.row((id, viewer.id)), b.cards.row((id, viewer.id)))
   }
 
-  prove every viewer: Viewer, id: Text {
-    if viewer.id == user_id
-        and access.batches_of(a, viewer, id) returns x
-        and access.batches_of(b, viewer, id) returns y {
-      identical(x, y)
-    }
-  } by {
-    if viewer.id == user_id { access.lists_batches_alike(a, b, viewer, id) }
+  claim if access.batches_of(a, viewer, recipe_id) returns x
+      and access.batches_of(b, viewer, recipe_id) returns y {
+    identical(x, y)
   }
 }
 
