@@ -2,7 +2,7 @@
 // synced to a log on disk before the reply is sent.
 import server/members { Members }
 import server/private_rows { Private }
-import server/saved_state
+import server/saved_state { Tx }
 import server/store
 import ../share/dishes { Dish }
 import ../share/roles { Role }
@@ -123,13 +123,6 @@ fn State.is_closed_with_cards(self, batch_id: Str) -> Bool {
   @batches.get(batch_id)?.closed_at is not none and @cards.count_under(batch_id) > 0
 }
 
-fn State.can_go_together(self, repeat: Batch) -> Bool {
-  Set.of(repeat.together).size == repeat.together.size
-    and repeat.together.all(
-      id => @is_closed_with_cards(id) and @batches.get(id)?.recipe_id == repeat.recipe_id
-    )
-}
-
 pub const database = saved_state.Database<State>.new()
 
 // Users sign in with an email address that they've shown is theirs. Their session is in a cookie.
@@ -153,176 +146,237 @@ pub State is saved_state.Stored {
 
   // This runs after every change, whichever mutation, job or sign-up made it. If a rule is broken,
   // nothing is saved. `stet prove` shows that no change breaks one that has a `proved require`.
-  fn rules(before: State, after: State, edit tx: saved_state.Tx) {
-    State { names, recipes, batches, cards, invitations } = after
-    is_cook = tx.role >= Role.cook.rank
+  // All that guards a table is in its section below.
+  fn rules(before: State, after: State, edit tx: Tx) {
+    // A new table won't compile until it's listed here.
+    State { names: _, invitations: _, recipes: _, batches: _, cards: _ } = after
 
-    only_own_name = names.all_changes(before.names, (member_id, _, _) => member_id == tx.user_id)
-    kept_names = tx.keeps_rule("only a cook can set someone else's name", only_own_name or is_cook)
-    proved require kept_names
+    name_rules(before, after, edit tx)
+    role_rules(edit tx)
+    invitation_rules(before, after, edit tx)
+    recipe_rules(before, after, edit tx)
+    batch_rules(before, after, edit tx)
+    repeat_rules(before, after, edit tx)
+    card_rules(before, after, edit tx)
 
-    // A cook can make someone a taster, by inviting them or letting them in.
-    head_gives_roles = tx.role >= Role.head_cook.rank
-      or tx.members.new_roles().all(given => is_cook and given.role == Role.taster.rank)
-    tx.guard_rule("only a head cook can give any role but a taster's", head_gives_roles)
-
-    // Sending an invitation sets its role too.
-    owned_by_chooser = tx.members.new_roles().all(given => {
-      tx.members.get(given.id)?.invited != true or invitations.get(given.id)?.owner_id == tx.user_id
-    })
-
-    tx.guard_rule("an invitation belongs to whoever chose its role", owned_by_chooser)
-
-    // Without its row, it would pass for an old one, which nothing ends.
-    keeps_owner = invitations.all_changes(before.invitations, (id, _, invitation) => {
-      match invitation {
-        some(it) => is_cook and it.owner_id == tx.user_id
-        none => tx.members.get(id)?.invited != true
-      }
-    })
-
-    tx.guard_rule("an invitation keeps its owner until a cook takes it over", keeps_owner)
-
-    // A change doesn't list whom it disabled, so this reads every invitation. It's skipped for a
-    // taster, who can't change anyone's standing.
-    all_stand = not is_cook
-      or invitations.all().to_list().all(((id, invitation)) => invitation.stands(id, tx.members))
-    tx.guard_rule("an invitation lasts only while its owner could send it", all_stand)
-
-    cooks_keep_recipes = recipes.all_changes(before.recipes, (_, _, _) => is_cook)
-    kept_recipes =
-      tx.keeps_rule("only a cook can add, change or delete a recipe", cooks_keep_recipes)
-    proved require kept_recipes
-
-    has_own_name = recipes.all_new_values(
-      before.recipes,
-      recipe => name_as_read(recipe.name),
-      name => recipes.count_by(it => it.name_as_read, name) <= 1,
-    )
-
-    kept_own_name =
-      tx.keeps_rule("a recipe never takes a name that reads like another's", has_own_name)
-    proved require kept_own_name
-
-    legible_names = names.all_new_values(before.names, name => name, name => is_legible(name))
-      and recipes.all_new_values(before.recipes, recipe => recipe.name, name => is_legible(name))
-    kept_legible = tx.keeps_rule("a new or changed name is legible", legible_names)
+    // This one is about two tables. It also has to stay here, since only a function with a `proved
+    // require` of its own passes its helpers' on, for each change to prove.
+    are_legible = user_names_are_legible(before, after) and recipe_names_are_legible(before, after)
+    kept_legible = tx.keeps_rule("a new or changed name is legible", are_legible)
     proved require kept_legible
-
-    // The dish decides what "too little texture" meant on the cards that are already in.
-    same_dish = recipes.all_changes(before.recipes, (_, old_recipe, new_recipe) => {
-      (some(was), some(now)) = (old_recipe, new_recipe) else return true
-      now.dish == was.dish
-    })
-
-    kept_dish = tx.keeps_rule("a recipe's dish never changes", same_dish)
-    proved require kept_dish
-
-    cooks_keep_batches = batches.all_changes(before.batches, (_, _, _) => is_cook)
-    kept_batches =
-      tx.keeps_rule("only a cook can open, change or close a batch", cooks_keep_batches)
-    proved require kept_batches
-
-    same_batch = batches.all_changes(before.batches, (_, old_batch, new_batch) => {
-      (some(was), some(now)) = (old_batch, new_batch) else return true
-      now.recipe_id == was.recipe_id and now.number == was.number and now.opened_at == was.opened_at
-    })
-
-    kept_same_batch = tx.keeps_rule("a batch keeps its recipe, number and opening time", same_batch)
-    proved require kept_same_batch
-
-    fair_repeats = batches.all_new_values(
-      before.batches,
-      batch => (batch.recipe_id, batch.number, batch.plan),
-      ((recipe_id, number, plan)) => {
-        original = plan.repeat_of else return true
-        plan.aim is none and original < number and after.can_be_repeated(recipe_id, original)
-      },
-    )
-
-    kept_repeats = tx.keeps_rule(
-      "a repeat is of an earlier batch with results, and adjusts nothing",
-      fair_repeats,
-    )
-    proved require kept_repeats
-
-    fair_togethers = batches.all_changes(before.batches, (id, _, new_batch) => {
-      batch = new_batch else return true
-      is_due = batch.plan.repeat_of is not none and after.is_closed_with_cards(id)
-      if is_due {
-        batch.together.has(id) and after.can_go_together(batch)
-      } else {
-        batch.together.is_empty()
-      }
-    })
-
-    tx.guard_rule(
-      "a closed repeat with cards counts its recipe's closed batches, once each",
-      fair_togethers,
-    )
-
-    only_own_cards = cards.all_changes(before.cards, ((_, taster_id), _, card) => {
-      taster_id == tx.user_id
-        and tx.role >= Role.taster.rank
-        and (card?.owner else taster_id) == taster_id
-    })
-
-    kept_own_cards =
-      tx.keeps_rule("only its taster can write, change or take back a card", only_own_cards)
-    proved require kept_own_cards
-
-    closed_is_final = batches.all_old_rows(before.batches, batch => batch.closed_at is none)
-    kept_closed =
-      tx.keeps_rule("a closed batch is never reopened, changed or deleted", closed_is_final)
-    proved require kept_closed
-
-    // That takes in the change that closes it, so the results are of the cards that the cook
-    // counted.
-    only_while_open = cards.all_changes(before.cards, ((batch_id, _), _, _) => {
-      before.batches.get(batch_id) is some(batch)
-        and batch.closed_at is none
-        and batches.get(batch_id)?.closed_at is none
-    })
-
-    kept_while_open = tx.keeps_rule("a batch's cards only change while it's open", only_while_open)
-    proved require kept_while_open
   }
 
   // These are proved too, and a release tests them on the rows that it starts with.
   fn invariants(before: State, after: State, edit checks: saved_state.Checks) {
-    State { recipes, batches, cards, .. } = after
-
-    has_recipe = batches.all_new_values(
-      before.batches,
-      batch => batch.recipe_id,
-      id => recipes.has(id),
-    )
-      and recipes.all_changes(before.recipes, (id, _, _) => {
-        recipes.has(id) or batches.count_by(it => it.recipe, id) == 0
-      })
-
-    kept_has_recipe = checks.keeps_rule("every batch has a recipe", has_recipe)
+    kept_has_recipe =
+      checks.keeps_rule("every batch has a recipe", batches_have_recipes(before, after))
     proved require kept_has_recipe
 
-    has_own_number = batches.all_new_values(
-      before.batches,
-      batch => (batch.recipe_id, batch.number),
-      numbered => numbered.1 >= 1 and batches.count_by(it => it.number, numbered) <= 1,
+    kept_own_number = checks.keeps_rule(
+      "each batch of a recipe has a number of its own, from 1",
+      batch_numbers_differ(before, after),
     )
-
-    kept_own_number =
-      checks.keeps_rule("each batch of a recipe has a number of its own, from 1", has_own_number)
     proved require kept_own_number
 
-    has_batch = cards.all_changes(
-      before.cards,
-      ((batch_id, _), _, card) => card is none or batches.has(batch_id),
-    )
-      and batches.all_changes(
-        before.batches,
-        (id, _, _) => batches.has(id) or cards.count_under(id) == 0,
-      )
-    kept_has_batch = checks.keeps_rule("every card has a batch", has_batch)
+    kept_has_batch = checks.keeps_rule("every card has a batch", cards_have_batches(before, after))
     proved require kept_has_batch
   }
+}
+
+fn is_by_cook(tx: Tx) -> Bool { tx.role >= Role.cook.rank }
+
+// ## People's names
+
+fn name_rules(before: State, after: State, edit tx: Tx) {
+  may_set = is_by_cook(tx) or after.names.all_changes(before.names, (id, _, _) => id == tx.user_id)
+  kept_names = tx.keeps_rule("only a cook can set someone else's name", may_set)
+  proved require kept_names
+}
+
+fn user_names_are_legible(before: State, after: State) -> Bool {
+  after.names.all_new_values(before.names, name => name, name => is_legible(name))
+}
+
+// ## Roles and invitations
+
+fn role_rules(edit tx: Tx) {
+  // A cook can make someone a taster, by inviting them or letting them in.
+  head_gives_roles = tx.role >= Role.head_cook.rank
+    or tx.members.new_roles().all(given => is_by_cook(tx) and given.role == Role.taster.rank)
+  tx.guard_rule("only a head cook can give any role but a taster's", head_gives_roles)
+}
+
+fn invitation_rules(before: State, after: State, edit tx: Tx) {
+  State { invitations, .. } = after
+
+  // Sending an invitation sets its role too.
+  owned_by_chooser = tx.members.new_roles().all(given => {
+    tx.members.get(given.id)?.invited != true or invitations.get(given.id)?.owner_id == tx.user_id
+  })
+
+  tx.guard_rule("an invitation belongs to whoever chose its role", owned_by_chooser)
+
+  // Without its row, it would pass for an old one, which nothing ends.
+  keeps_owner = invitations.all_changes(before.invitations, (id, _, invitation) => {
+    match invitation {
+      some(it) => is_by_cook(tx) and it.owner_id == tx.user_id
+      none => tx.members.get(id)?.invited != true
+    }
+  })
+
+  tx.guard_rule("an invitation keeps its owner until a cook takes it over", keeps_owner)
+
+  // A change doesn't list whom it disabled, so this reads every invitation. It's skipped for a
+  // taster, who can't change anyone's standing.
+  all_stand = not is_by_cook(tx)
+    or invitations.all().to_list().all(((id, invitation)) => invitation.stands(id, tx.members))
+  tx.guard_rule("an invitation lasts only while its owner could send it", all_stand)
+}
+
+// ## Recipes
+// `batches_have_recipes` also keeps one that has a batch from being deleted.
+
+fn recipe_rules(before: State, after: State, edit tx: Tx) {
+  State { recipes, .. } = after
+
+  cooks_keep_recipes = recipes.all_changes(before.recipes, (_, _, _) => is_by_cook(tx))
+  kept_recipes = tx.keeps_rule("only a cook can add, change or delete a recipe", cooks_keep_recipes)
+  proved require kept_recipes
+
+  is_unlike_others = recipes.all_new_values(
+    before.recipes,
+    recipe => name_as_read(recipe.name),
+    name => recipes.count_by(it => it.name_as_read, name) <= 1,
+  )
+
+  kept_unlike =
+    tx.keeps_rule("a recipe never takes a name that reads like another's", is_unlike_others)
+  proved require kept_unlike
+
+  // The dish decides what "too little texture" meant on the cards that are already in.
+  same_dish = recipes.all_changes(before.recipes, (_, old_recipe, new_recipe) => {
+    (some(was), some(now)) = (old_recipe, new_recipe) else return true
+    now.dish == was.dish
+  })
+
+  kept_dish = tx.keeps_rule("a recipe's dish never changes", same_dish)
+  proved require kept_dish
+}
+
+fn recipe_names_are_legible(before: State, after: State) -> Bool {
+  after.recipes.all_new_values(before.recipes, recipe => recipe.name, name => is_legible(name))
+}
+
+// ## Batches
+// `cards_have_batches` also keeps one that has a card from being deleted.
+
+fn batch_rules(before: State, after: State, edit tx: Tx) {
+  State { batches, .. } = after
+
+  cooks_keep_batches = batches.all_changes(before.batches, (_, _, _) => is_by_cook(tx))
+  kept_batches = tx.keeps_rule("only a cook can open, change or close a batch", cooks_keep_batches)
+  proved require kept_batches
+
+  same_batch = batches.all_changes(before.batches, (_, old_batch, new_batch) => {
+    (some(was), some(now)) = (old_batch, new_batch) else return true
+    now.recipe_id == was.recipe_id and now.number == was.number and now.opened_at == was.opened_at
+  })
+
+  kept_same_batch = tx.keeps_rule("a batch keeps its recipe, number and opening time", same_batch)
+  proved require kept_same_batch
+
+  closed_is_final = batches.all_old_rows(before.batches, batch => batch.closed_at is none)
+  kept_closed =
+    tx.keeps_rule("a closed batch is never reopened, changed or deleted", closed_is_final)
+  proved require kept_closed
+}
+
+fn repeat_rules(before: State, after: State, edit tx: Tx) {
+  State { batches, .. } = after
+
+  fair_repeats = batches.all_new_values(
+    before.batches,
+    batch => (batch.recipe_id, batch.number, batch.plan),
+    ((recipe_id, number, plan)) => {
+      original = plan.repeat_of else return true
+      plan.aim is none and original < number and after.can_be_repeated(recipe_id, original)
+    },
+  )
+
+  kept_repeats =
+    tx.keeps_rule("a repeat is of an earlier batch with results, and adjusts nothing", fair_repeats)
+  proved require kept_repeats
+
+  fair_togethers = batches.all_changes(before.batches, (id, _, new_batch) => {
+    batch = new_batch else return true
+    is_due = batch.plan.repeat_of is not none and after.is_closed_with_cards(id)
+    if is_due {
+      batch.together.has(id) and after.can_go_together(batch)
+    } else {
+      batch.together.is_empty()
+    }
+  })
+
+  tx.guard_rule(
+    "a closed repeat with cards counts its recipe's closed batches, once each",
+    fair_togethers,
+  )
+}
+
+fn State.can_go_together(self, repeat: Batch) -> Bool {
+  Set.of(repeat.together).size == repeat.together.size
+    and repeat.together.all(
+      id => @is_closed_with_cards(id) and @batches.get(id)?.recipe_id == repeat.recipe_id
+    )
+}
+
+fn batches_have_recipes(before: State, after: State) -> Bool {
+  State { recipes, batches, .. } = after
+  batches.all_new_values(before.batches, batch => batch.recipe_id, id => recipes.has(id))
+    and recipes.all_changes(before.recipes, (id, _, _) => {
+      recipes.has(id) or batches.count_by(it => it.recipe, id) == 0
+    })
+}
+
+fn batch_numbers_differ(before: State, after: State) -> Bool {
+  after.batches.all_new_values(
+    before.batches,
+    batch => (batch.recipe_id, batch.number),
+    numbered => numbered.1 >= 1 and after.batches.count_by(it => it.number, numbered) <= 1,
+  )
+}
+
+// ## Cards
+
+fn card_rules(before: State, after: State, edit tx: Tx) {
+  State { batches, cards, .. } = after
+
+  only_own_cards = cards.all_changes(before.cards, ((_, taster_id), _, card) => {
+    taster_id == tx.user_id
+      and tx.role >= Role.taster.rank
+      and (card?.owner else taster_id) == taster_id
+  })
+
+  kept_own_cards =
+    tx.keeps_rule("only its taster can write, change or take back a card", only_own_cards)
+  proved require kept_own_cards
+
+  // That takes in the change that closes it, so the results are of the cards that the cook
+  // counted.
+  only_while_open = cards.all_changes(before.cards, ((batch_id, _), _, _) => {
+    before.batches.get(batch_id) is some(batch)
+      and batch.closed_at is none
+      and batches.get(batch_id)?.closed_at is none
+  })
+
+  kept_while_open = tx.keeps_rule("a batch's cards only change while it's open", only_while_open)
+  proved require kept_while_open
+}
+
+fn cards_have_batches(before: State, after: State) -> Bool {
+  State { batches, cards, .. } = after
+  cards.all_changes(before.cards, ((id, _), _, card) => card is none or batches.has(id))
+    and batches.all_changes(before.batches, (id, _, _) => {
+      batches.has(id) or cards.count_under(id) == 0
+    })
 }
