@@ -8,7 +8,8 @@ import ../share/results { Results }
 import ../share/roles { Role }
 import ../share/tasting { Card, SignedCard }
 import ./card_rows
-import ./state { Batch, Plan, Recipe, RecipeName, SavedCard, State }
+import ./naming { RecipeName }
+import ./state { Batch, Plan, Recipe, SavedCard, State }
 
 // Someone who has been let into the kitchen. Only this module can make one, so an export can't skip
 // the check, or ask as someone else.

@@ -2,15 +2,13 @@
 import calls { Edit }
 import server/backend { Password, Session, User }
 import ../share/roles { Role }
-import ./naming { check_new_name }
+import ./naming { check_legible, UserName }
 import ./state { database, State }
-
-pub type UserName = state.UserName
 
 pub fn name_of(db: State, user_id: Str) -> UserName { db.names.get(user_id) else "Someone" }
 
 pub fn set_name(edit db: State, user_id: Str, name: UserName) {
-  check_new_name(name, db.names.get(user_id), "Enter a name of up to 100 characters.")
+  check_legible(:user, name, db.names.get(user_id))
   db.names.put(user_id, name)
 }
 

@@ -13,10 +13,11 @@ import ./account { email_of, mailed_code, signed_in }
 import ./batches
 import ./kitchen { close_batch, open_batch }
 import ./main { play_after }
+import ./naming { UserName }
 import ./people { accept, id_of }
 import ./recipes
 import ./screens { fill_in }
-import ./state { Recipe, store_options, UserName }
+import ./state { Recipe, store_options }
 
 // As much of that release's State as these scenes need.
 type OldState {

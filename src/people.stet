@@ -10,8 +10,9 @@ import server/members
 import server/password_reset
 import ../share/roles { Role }
 import ./access
-import ./account { UserName }
+import ./account
 import ./account_mail
+import ./naming { UserName }
 import ./state { database, SavedInvitation, State }
 
 // If the role went to whoever came first, a stranger could take over a new server. If no head
@@ -76,6 +77,9 @@ Invitation is backend.Change {
     }
 
     if @role is not :taster { access.check_head_cook(staff) }
+
+    // A lower role is refused last. It's `invite` that finds who has this address, and a refusal of
+    // the address or the name goes ahead of that one. Failing undoes both steps, and sends no mail.
     member = password_reset.invite(edit tx, @email, members.as_staff(staff), database)
     account.set_name(edit db, member.id, @name)
     if @role.rank < member.role {
@@ -133,6 +137,8 @@ fn end_lapsed_invitations(staff: Staff, edit db: State, edit tx: Tx) -> Int {
     }
   }
 
+  // Ending an invitation removes a name, and every change has to prove that the names it sets are
+  // legible. Saying that this loop sets none spares that proof a long search.
   claim every id: Text {
     db.names.row(id) is none or db.names.row(id) == (old db).names.row(id)
   }

@@ -3,10 +3,8 @@ import calls { Edit, Seen }
 import server/backend { Staff, Tx, User }
 import ../share/dishes { Dish }
 import ./access { ShownRecipe }
-import ./naming { check_new_name, name_as_read }
+import ./naming { check_legible, name_as_read, RecipeName }
 import ./state { Recipe, State }
-
-pub type RecipeName = state.RecipeName
 
 export query list(user: User, db: State) -> List<ShownRecipe> {
   access.recipes(db, access.viewer(user))
@@ -15,7 +13,8 @@ export query list(user: User, db: State) -> List<ShownRecipe> {
 // Returns the new recipe's id.
 export mutation add(_: Staff, edit db: State, edit tx: Tx, name: RecipeName, dish: Dish) -> Text {
   id = tx.new_id()
-  check_name(db, id, name)
+  check_legible(:recipe, name, none)
+  check_not_taken(db, id, name)
   db.recipes.insert(id, Recipe { name, dish })
   id
 }
@@ -28,7 +27,8 @@ export mutation rename(
 ) -> RecipeName {
   saved = access.recipe(db, access.cook(cook), id)
   new_name = name.over(saved.name)
-  check_name(db, id, new_name)
+  check_legible(:recipe, new_name, saved.name)
+  check_not_taken(db, id, new_name)
   db.recipes.put(id, Recipe { name: new_name, dish: saved.dish })
   new_name
 }
@@ -43,12 +43,8 @@ export mutation delete(cook: Staff, edit db: State, seen: Seen<ShownRecipe>) {
   db.recipes.remove(id)
 }
 
-fn check_name(db: State, id: Str, name: Str) {
-  check_new_name(name, db.recipes.get(id)?.name, "Enter a name of up to 80 characters.")
-  check_name_is_free(db, id, name)
-}
-
-fn check_name_is_free(db: State, id: Str, name: Str) {
+// Refuses a name that reads like that of any recipe but this one.
+fn check_not_taken(db: State, id: Str, name: Str) {
   wanted = name_as_read(name)
   is_its_own = db.recipes.get(id) is some(recipe) and name_as_read(recipe.name) == wanted
   if db.recipes.count_by(it => it.name_as_read, wanted) > Int(is_its_own) {

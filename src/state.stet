@@ -7,14 +7,7 @@ import server/store
 import ../share/dishes { Dish }
 import ../share/roles { Role }
 import ../share/tasting { Card, Complaint }
-import ./naming { is_legible, name_as_read }
-
-// A form shows the message that follows each `where`.
-pub type UserName = Text
-  where not it.is_blank() and it.char_count() <= 100, "Enter a name of up to 100 characters."
-
-pub type RecipeName = Text
-  where not it.is_blank() and it.char_count() <= 80, "Enter a name of up to 80 characters."
+import ./naming { is_legible, name_as_read, RecipeName, UserName }
 
 pub data Recipe { name: RecipeName, dish: Dish }
 
