@@ -78,7 +78,9 @@ test "two people who complain twice aren't three people" with test_tabs {
     _ = table.taste(first_cards())
     tab = table.page(table.taste(first_cards(), plan: repeat_of(1)))
     expect said_together(tab, ".advice h2") == ["No adjustment to suggest"]
-    expect said_together(tab, ".reason")[0].contains("3 or more different people")
+    expect said_together(tab, ".reason") == [
+      "A suggestion takes 3 or more different people with the same complaint, on cards whose average mark is below that of the cards that said “just right”. No complaint here had both.",
+    ]
     expect said_together(tab, "tbody td").join(" | ")
       == "Too sour | 4 of 12 | 3.50 | 7.00 | 3.50 | 1.17 | Fewer than 3 people said so"
   })

@@ -105,11 +105,7 @@ fn why_nothing(results: Results, unit: Unit) -> Text {
     return "Every {unit.one} found everything just right."
   }
 
-  if unit is :cards {
-    return "A suggestion takes {fewest_complainers} or more different people with the same complaint, on cards whose average mark is below that of the cards that said “just right”. No complaint here had both."
-  }
-
-  "A suggestion takes {fewest_complainers} or more tasters with the same complaint, whose average mark is below that of the people who said “just right”. No complaint here had both."
+  "A suggestion takes {unit.needed_for_suggestion()}. No complaint here had both."
 }
 
 // What a cook should know before acting on the figures.

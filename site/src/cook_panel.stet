@@ -2,13 +2,12 @@
 import calls { Seen }
 import router
 import widgets/dialog
-import ../../share/dishes { Dish }
 import ../../share/penalty { fewest_complainers }
 import ../../src/access { ShownBatch }
 import ../../src/batches { Plan }
 import ../../src/cards { Seat }
 import ./plan_forms { PlanDialog }
-import ./wording
+import ./plan_text { PlanText }
 
 pub view CookPanel(batch: ShownBatch, plan: Plan) {
   var is_editing = false
@@ -72,18 +71,6 @@ view Names(title: Str, seats: List<Seat>, ...ul) {
         }
       </ul>
     </div>
-  }
-}
-
-pub view PlanText(plan: Plan, dish: Dish) {
-  if plan.aim is some(aim) {
-    <p><strong>"Trying: {wording.adjustment(aim, dish)}"</strong></p>
-  }
-  if plan.repeat_of is some(number) { <p><strong>{wording.repeat_of(number)}</strong></p> }
-  if not plan.note.is_blank() {
-    <p class="written">{plan.note}</p>
-  } else if plan.aim is none and plan.repeat_of is none {
-    <p class="muted">"Nothing was noted."</p>
   }
 }
 

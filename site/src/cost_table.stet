@@ -3,7 +3,7 @@ import fields
 import extra/data_table
 import ../../share/dishes { Dish }
 import ../../share/luck { Luck, Sureness }
-import ../../share/penalty { fewest_complainers, Finding, Verdict }
+import ../../share/penalty { Finding, Verdict }
 import ../../share/results { Results }
 import ./figures { figure }
 import ./sureness { SurenessLabel }
@@ -94,8 +94,7 @@ fn verdict_label(verdict: Verdict, unit: Unit) -> Text {
   match verdict {
     :suggested => "Worth fixing"
     :harmless => "Cost no liking"
-    :too_few if unit is :cards => "Fewer than {fewest_complainers} people said so"
-    :too_few | :not_made => "Fewer than {fewest_complainers} said so"
+    :too_few | :not_made => unit.too_few()
     :nobody_satisfied => "Nobody to compare with"
   }
 }

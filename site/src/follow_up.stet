@@ -5,16 +5,14 @@ import ../../share/results { Results }
 import ../../share/tasting { Complaint }
 import ../../src/access { ShownBatch }
 import ../../src/batches { EarlierBatch }
-import ./cook_panel { PlanText }
+import ./plan_text { PlanText, says_nothing }
 import ./sureness { SurenessLabel }
 import ./wording
 
 pub view FollowUp(batch: ShownBatch, results: Results, earlier: EarlierBatch?) {
   plan = batch.plan else return
 
-  if earlier is none and plan.aim is none and plan.repeat_of is none and plan.note.is_blank() {
-    return
-  }
+  if earlier is none and says_nothing(plan) { return }
 
   <div class="columns">
     <section><h2>"What was different"</h2><PlanText plan={plan} dish={batch.recipe.dish}/></section>

@@ -1,6 +1,7 @@
 // The kitchen's words for each question, complaint and remedy. Texture is thickness in a soup, and
 // crunch in pickles.
 import ../../share/dishes { Dish }
+import ../../share/penalty { fewest_complainers }
 import ../../share/tasting { Answer, Aspect, Complaint, Mark }
 
 // What a page's figures count. Over several batches that's cards, since a taster may have several.
@@ -10,6 +11,16 @@ pub table Unit | one: Str | many: Str | who: Str | batch: Str {
 }
 
 pub fn Unit.count(self, count: Int) -> Text { count.with_noun(@one, @many) }
+
+pub table Unit.too_few(self) -> Text {
+  :tasters => "Fewer than {fewest_complainers} said so"
+  :cards   => "Fewer than {fewest_complainers} people said so"
+}
+
+pub table Unit.needed_for_suggestion(self) -> Text {
+  :tasters => "{fewest_complainers} or more tasters with the same complaint, whose average mark is below that of the people who said “just right”"
+  :cards   => "{fewest_complainers} or more different people with the same complaint, on cards whose average mark is below that of the cards that said “just right”"
+}
 
 pub table mark(given: Mark) -> Str {
   1    => "Can't stand it"
