@@ -9,31 +9,28 @@ import ./figures { figure }
 import ./sureness { SurenessLabel }
 import ./wording { Unit }
 
-// `children` goes under the first suggestion, for a button that acts on it. `above` is the
-// Together that leads the page, if these are a repeat's own results. A batch `is_followed_up` if
-// its page leads to a later one of its series.
+// Advice that `leads` its page is the one to act on. Any other is a repeat's own, below its
+// Together. `children` goes under the first suggestion, for a button that acts on it.
 pub view Advice(
   results: Results,
   dish: Dish,
-  unit: Unit,
-  above: read Results?,
-  is_followed_up: Bool,
+  unit: Unit = :tasters,
+  leads: Bool = true,
+  may_advise_tasting_again: Bool = true,
   children: view(),
 ) {
   <div class="card advice stack" class.has-suggestion={not results.suggestions.is_empty()}>
     if results.suggestions.first() is some(first) {
       <hgroup>
         <p class="eyebrow">
-          if above is none { "Try this first" } else { "This batch alone suggests" }
+          if leads { "Try this first" } else { "This batch alone suggests" }
         </p>
         <h2>{wording.adjustment(first.complaint, dish)}</h2>
       </hgroup>
       <Reason finding={first} card_count={results.everyone.count()} dish={dish} unit={unit}/>
       luck = Luck.of(first)
       <HowSure luck={luck}/>
-      if Sureness.of(luck) is :could_be_chance
-          and above?.suggestions.first() is none
-          and not is_followed_up {
+      if may_advise_tasting_again and Sureness.of(luck) is :could_be_chance {
         <p class="taste-again"><b>"Taste it again before you change the recipe."</b></p>
       }
       <p class="tip">

@@ -5,6 +5,7 @@ import ../../share/results { Results }
 import ../../src/access { ShownBatch }
 import ../../src/account
 import ../../src/batches { BatchPage }
+import ./advice { Advice }
 import ./card_fields { CardSummary }
 import ./card_form { has_unsent_answers, OwnCard }
 import ./cook_panel { CookPanel }
@@ -13,7 +14,7 @@ import ./follow_up { FollowUp }
 import ./layout { Shell }
 import ./report { Evidence, Summary }
 import ./series_lines { MadeAgain, NewerAdviceLink }
-import ./wording
+import ./wording { Unit }
 
 view BatchScreen(id: Text) at "/batches/{id}" in Shell {
   live page = await Server.batches.one(id)
@@ -69,9 +70,6 @@ view BatchScreen(id: Text) at "/batches/{id}" in Shell {
 }
 
 view ClosedBatch(page: BatchPage, results: Results, is_cook: Bool) {
-  live recipe = page.batch.recipe
-  live is_followed_up = not page.repeats.is_empty() or page.newer_advice is not none
-
   if page.newer_advice is some(advice) { <NewerAdviceLink advice={advice}/> }
   if page.together is some(together) {
     <section class="together stack">
@@ -79,41 +77,65 @@ view ClosedBatch(page: BatchPage, results: Results, is_cook: Bool) {
         <h2>{wording.together(together.numbers)}</h2>
         <p>"They were made the same way, so their cards are added up."</p>
       </hgroup>
-      <Summary
-        results={together.results}
-        dish={@recipe.dish}
-        unit={:cards}
-        is_followed_up={@is_followed_up}
-      >
-        if is_cook {
-          <NextBatchLinks batch={page.batch} results={together.results}/>
-        }
-      </Summary>
-      <Evidence results={together.results} dish={@recipe.dish} unit={:cards}/>
+      <Part page={page} results={together.results} unit={:cards} leads={true} is_cook={is_cook}/>
     </section>
     <section class="part"><h2>"Batch {page.batch.number} on its own"</h2></section>
   }
-  <Summary
+  <Part
+    page={page}
     results={results}
-    dish={@recipe.dish}
-    above={page.together?.results}
-    is_followed_up={@is_followed_up}
+    unit={:tasters}
+    leads={page.together is none}
+    is_cook={is_cook}
   >
-    if is_cook and page.batch.card_count > 0 and page.together is none {
-      <NextBatchLinks batch={page.batch} results={results}/>
-    }
-  </Summary>
-  <FollowUp batch={page.batch} results={results} earlier={page.earlier}/>
-  <Evidence results={results} dish={@recipe.dish}/>
+    <FollowUp batch={page.batch} results={results} earlier={page.earlier}/>
+  </Part>
   <section class="personal">
     <h2>"Your card"</h2>
     if page.own_card is some(card) {
-      <CardSummary card={card} dish={@recipe.dish}/>
+      <CardSummary card={card} dish={page.batch.recipe.dish}/>
     } else {
       <p class="muted">"This batch was closed without a card from you."</p>
       <drafts.UnsavedDrafts/>
     }
   </section>
+}
+
+// Lays out a Together's results, or the batch's own. The part that `leads` the page has the cook's
+// buttons. `children` goes between the advice and the figures behind it.
+view Part(
+  page: BatchPage,
+  results: Results,
+  unit: Unit,
+  leads: Bool,
+  is_cook: Bool,
+  children: view(),
+) {
+  live dish = page.batch.recipe.dish
+
+  <Summary results={results}>
+    <Advice
+      results={results}
+      dish={@dish}
+      unit={unit}
+      leads={leads}
+      may_advise_tasting_again={may_advise_tasting_again(page, leads)}
+    >
+      if leads and is_cook and page.batch.card_count > 0 {
+        <NextBatchLinks batch={page.batch} results={results}/>
+      }
+    </Advice>
+  </Summary>
+  children()
+  <Evidence results={results} dish={@dish} unit={unit}/>
+}
+
+// There's no call to taste a batch again if its page links to a later one of its series, or if the
+// Together above this part has a suggestion.
+fn may_advise_tasting_again(page: BatchPage, leads: Bool) -> Bool {
+  page.repeats.is_empty()
+    and page.newer_advice is none
+    and (leads or page.together?.results.suggestions.first() is none)
 }
 
 view NextBatchLinks(batch: ShownBatch, results: Results) {

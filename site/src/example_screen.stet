@@ -3,6 +3,7 @@ import ../../share/luck { most_cards_checked }
 import ../../share/penalty { fewest_complainers }
 import ../../share/results { Results }
 import ../../share/tasting { Answer, Card, Mark }
+import ./advice { Advice }
 import ./layout { Brand, Layout }
 import ./report { Evidence, Summary }
 
@@ -67,7 +68,7 @@ view ExampleScreen() at "/how-it-works" in Layout {
           "Half of them wanted more dill, but liked the pickles just as well. Only a third found them too sour, and that's what pulled the marks down."
         </p>
       </hgroup>
-      <Summary results={@results} dish={:pickles}/>
+      <Summary results={@results}><Advice results={@results} dish={:pickles}/></Summary>
     </section>
     <Evidence results={@results} dish={:pickles}/>
   </main>

@@ -2,25 +2,15 @@
 import ../../share/dishes { Dish }
 import ../../share/results { Results }
 import ../../share/tasting { Aspect, highest_mark }
-import ./advice { Advice }
 import ./cost_table { CostTable }
 import ./figures { figure }
 import ./mark_plots { AspectPlot, Histogram }
 import ./wording { Unit }
 
-// `above`, `is_followed_up` and `children` go to the advice.
-pub view Summary(
-  results: Results,
-  dish: Dish,
-  unit: Unit = :tasters,
-  above: read Results? = none,
-  is_followed_up: Bool = false,
-  children: view(),
-) {
+// Sets `children`, which is the advice, beside the average mark.
+pub view Summary(results: Results, children: view()) {
   <div class="beside level">
-    <Advice results={results} dish={dish} unit={unit} above={above} is_followed_up={is_followed_up}>
-      children()
-    </Advice>
+    children()
     if results.everyone.count() > 0 { <Liking results={results}/> }
   </div>
 }
