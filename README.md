@@ -32,7 +32,7 @@ The page now says:
 
 The cost is that drop of 4 points, times the three fifths of the cards that complained. Three people also wanted more dill, but they liked the soup better than the others did, so their complaint "Cost no liking".
 
-Five cards aren't many, so the page also warns that this "Could be chance": luck alone would give such a drop 10.0% of the time. To be surer, press **Make it again unchanged**. That opens a *repeat*, which the tasters can't tell from any other batch. When it's closed, its cards are added to those of the first batch and of any repeats that have already closed, and the advice comes from them all together. Or press **Try it in a new batch**, whose results will be set beside these to show whether the change worked.
+Five cards aren't many, so the page also warns that this "Could be chance": luck alone would give such a drop 10.0% of the time. To be surer, press **Make it again unchanged** and open batch 2. It's a *repeat*, which the tasters can't tell from any other batch. When it's closed, its cards are added to those of the first batch and of any repeats that have already closed, and the advice comes from them all together. Or press **Try it in a new batch**, whose results will be set beside these to show whether the change worked.
 
 The page at /how-it-works has a larger example, and [NOTES.md](NOTES.md) has the finer rules.
 

@@ -138,7 +138,7 @@ fn end_lapsed_invitations(staff: Staff, edit db: State, edit tx: Tx) -> Int {
   }
 
   // Ending an invitation removes a name, and every change has to prove that the names it sets are
-  // legible. Saying that this loop sets none spares that proof a long search.
+  // legible. This claim and its invariant tell that proof that the loop sets none.
   claim every id: Text {
     db.names.row(id) is none or db.names.row(id) == (old db).names.row(id)
   }
